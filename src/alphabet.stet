@@ -1,0 +1,158 @@
+// Reads the teacher's table of letter shapes and marks. README.md describes its lines.
+
+import unicode
+import ./codes { Code, code_of }
+
+// Two shapes are reserved, and the table's own are numbered from the next.
+pub const unknown_shape = 0
+pub const space_shape = 1
+const first_shape = 2
+
+// Characters below this, which include Arabic, are looked up in an array.
+const near_chars = 0x800
+
+// What the table says about a character.
+pub type Role = letter(Code) | mark(bit: u8) | space | ignored | alias | unknown
+
+pub data Mark { name: Text, char: Char }
+
+// A teacher's table, checked and ready to pack text with.
+pub type Alphabet {
+  near_roles: List<Role> = List.filled(near_chars, Role.unknown),
+  far_roles: Map<Char, Role> = Map(),
+  aliases: Map<Char, List<Char>> = Map(),
+  shapes: List<List<Char>> = [],
+  marks: List<Mark> = [],
+}
+
+pub data BadTable { line: Int, problem: TableProblem }
+
+pub type TableProblem =
+  | unknown_keyword(Text)
+  | incomplete
+  | not_one_character(Text)
+  | listed_twice(Char)
+  | name_used_twice(Text)
+  | not_defined_above(Char)
+  | too_many_shapes
+  | too_many_letters
+  | too_many_marks
+
+BadTable is Shown {
+  fn text(self) -> Text {
+    reason: Text = match @problem {
+      :unknown_keyword(word) => "\"{word}\" isn't shape, mark, space, ignore or same"
+      :incomplete => "the line has the wrong number of words"
+      :not_one_character(word) => "\"{word}\" isn't one character, or a number such as U+0628"
+      :listed_twice(char) => "{number_of(char)} is already in the table"
+      :name_used_twice(name) => "there's already a mark called \"{name}\""
+      :not_defined_above(char) => "{number_of(char)} isn't a letter or a mark on an earlier line"
+      :too_many_shapes => "a table has room for {codes.shape_count - first_shape} shapes"
+      :too_many_letters => "a shape has room for {codes.dots_count} letters"
+      :too_many_marks => "a table has room for {codes.mark_count} marks"
+    }
+
+    "line {@line} of the table: {reason}"
+  }
+}
+
+// Returns a character's number as a table writes it, such as U+0628.
+pub fn number_of(char: Char) -> Text { "U+{Int(char).hex(4).upper_ascii()}" }
+
+pub fn Alphabet.parse(text: Str) -> Alphabet fails BadTable {
+  var alphabet = Alphabet {}
+  for index, line in text.trim_prefix("\u{feff}").lines() {
+    words = unicode.words(line)
+    if words.is_empty() or words[0].starts_with("#") { continue }
+    alphabet.add_line(words[0], words[1..]) catch problem {
+      fail BadTable { line: index + 1, problem }
+    }
+  }
+
+  alphabet
+}
+
+fn Alphabet.add_line(edit self, keyword: Str, words: [Str]) fails TableProblem {
+  match (keyword, words.size) {
+    ("shape", 1..) => @add_shape(parse_chars(words))
+    ("mark", 2) => @add_mark(words[0], parse_char(words[1]))
+    ("space", 1..) => for char in parse_chars(words) { @define(char, :space) }
+    ("ignore", 1..) => for char in parse_chars(words) { @define(char, :ignored) }
+    ("same", 2..) => @add_alias(parse_char(words[0]), parse_chars(words[1..]))
+    ("shape" | "mark" | "space" | "ignore" | "same", _) => fail :incomplete
+    else => fail :unknown_keyword(keyword)
+  }
+}
+
+fn Alphabet.add_shape(edit self, letters: [Char]) fails TableProblem {
+  shape = codes.Shape.of(first_shape + @shapes.size) else fail :too_many_shapes
+  if letters.size > codes.dots_count { fail :too_many_letters }
+  for dots, char in letters { @define(char, :letter(code_of(shape, dots, 0))) }
+  @shapes.push(copy letters)
+}
+
+fn Alphabet.add_mark(edit self, name: Str, char: Char) fails TableProblem {
+  if @marks.size >= codes.mark_count { fail :too_many_marks }
+  if @mark_bit(name) is not none { fail :name_used_twice(name) }
+  @define(char, :mark(u8(1) << @marks.size))
+  @marks.push(Mark { name, char })
+}
+
+// An alias can't stand for another, so expanding one always ends.
+fn Alphabet.add_alias(edit self, alias: Char, meaning: [Char]) fails TableProblem {
+  for char in meaning {
+    if @role(char) is not :letter(_) | :mark(_) { fail :not_defined_above(char) }
+  }
+
+  @define(alias, :alias)
+  @aliases[alias] = copy meaning
+}
+
+fn Alphabet.define(edit self, char: Char, role: Role) fails TableProblem {
+  if @role(char) is not :unknown { fail :listed_twice(char) }
+  if Int(char) < near_chars { @near_roles[Int(char)] = role } else { @far_roles[char] = role }
+}
+
+fn parse_chars(words: [Str]) -> List<Char> fails TableProblem {
+  words.map(word => parse_char(word))
+}
+
+fn parse_char(word: Str) -> Char fails TableProblem {
+  if word.char_list() is [char] { return char }
+  numbered_char(word) else fail :not_one_character(word)
+}
+
+fn numbered_char(word: Str) -> Char? {
+  digits = try word.strip_prefix("U+")
+  Char.of(try u32.of(try digits.parse_digits(16)))
+}
+
+internal inline fn Alphabet.role(self, char: Char) -> Role {
+  if Int(char) < near_chars { @near_roles[Int(char)] } else { @far_roles.get(char) else :unknown }
+}
+
+// Returns the letters and marks that an alias stands for.
+internal fn Alphabet.meaning(self, alias: Char) -> [Char] {
+  @aliases.get(alias) else panic("an alias is defined together with its meaning")
+}
+
+internal fn Alphabet.mark_bit(self, name: Str) -> u8? {
+  u8(1) << (try @marks.find_where(mark => mark.name == name))
+}
+
+// Returns the character that a code's shape and dots stand for, or none if it isn't in the table.
+internal fn Alphabet.base_of(self, code: Code) -> Char? {
+  shape = codes.shape_of(code)
+  if shape == unknown_shape { return none }
+  if shape == space_shape { ' ' } else { @shapes[shape - first_shape][codes.dots_of(code)] }
+}
+
+// Returns a code's marks, in the table's order.
+internal fn Alphabet.marks_of(self, code: Code) -> List<Char> {
+  var chars = List<Char>()
+  for position, mark in @marks {
+    if (code >> position) & 1 == 1 { chars.push(mark.char) }
+  }
+
+  chars
+}
