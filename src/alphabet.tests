@@ -1,4 +1,4 @@
-const standard: Str = embed "../tables/standard.txt"
+import ./samples { standard }
 
 test "letters on one line share a shape, and differ in their dots" {
   alphabet = Alphabet.parse("# two shapes\nshape ب ت\n\nshape U+062F\nmark a U+064E\nmark u U+064F")
@@ -11,7 +11,7 @@ test "letters on one line share a shape, and differ in their dots" {
 }
 
 test "the standard table gives each Arabic letter a code of its own" {
-  alphabet = Alphabet.parse(standard)
+  alphabet = standard()
   for char in "ءآأؤإئابةتثجحخدذرزسشصضطظعغفقكلمنهوىي".chars {
     expect alphabet.role(char) is :letter(code) and alphabet.base_of(code) == char
   }
