@@ -48,6 +48,8 @@ fn explain(
     else => {
       var previous = from
       for waypoint in waypoints(comparison, from, to, trail_step) {
+        // allow(may-not-terminate): each stretch is smaller than the whole, and has only a small
+        // share of its edits, so this goes just a few calls deep.
         explain(comparison, previous, waypoint, trail_step, edit edits)
         previous = waypoint
       }

@@ -1,0 +1,72 @@
+import ./src/samples { dagger_alef, damma, fatha, kasra, shadda, standard }
+
+const beginner = Level { vowels: :only([]) }
+
+fn mark(model: Str, answer: Str, level: Level = Level {}) -> Marking {
+  Dictation(standard(), model, level).mark(answer)
+}
+
+fn kinds(marked: Marking) -> List<Kind> { marked.mistakes.map(mistake => mistake.kind) }
+
+test "an answer with each kind of mistake, worked by hand" {
+  marked = mark("كَتَبَ دَرْسًا", "كُثَتُ رْصًاو")
+  expect kinds(marked) == [:vowels, :dots, :dots_and_vowels, :missing, :shape, :extra]
+  expect marked.out_of == 8 * 4 and marked.score == 32 - (1 + 2 + 3 + 4 + 4 + 4)
+  expect marked.mistakes[2] == Mistake {
+    kind: :dots_and_vowels,
+    cost: 3,
+    expected: Letter { base: 'ب', marks: ['\u{64e}'] },
+    written: Letter { base: 'ت', marks: ['\u{64f}'] },
+    model_offset: 8,
+    answer_offset: 8,
+  }
+
+  expect marked.mistakes[3].written is none and marked.mistakes[5].expected is none
+  expect marked.mistakes[3..].map(m => (m.model_offset, m.answer_offset))
+    == [(13, 13), (21, 17), (27, 23)]
+}
+
+test "the order of marks doesn't matter" {
+  marked = mark("ر{shadda}{fatha}{dagger_alef}", "ر{dagger_alef}{fatha}{shadda}")
+  expect marked.score == marked.out_of
+}
+
+test "a level charges only for what it checks" {
+  model = "م{damma}د{fatha}ر{shadda}{kasra}سة"
+  answer = "م{kasra}درسه"
+  expect kinds(mark(model, answer)) == [:vowels, :vowels, :vowels, :dots]
+  expect kinds(mark(model, answer, Level { vowels: :only(["shadda"]) })) == [:vowels, :dots]
+  expect kinds(mark(model, answer, beginner)) == [:dots]
+  expect kinds(mark(model, answer, Level { ..beginner, checks_dots: false })) == []
+}
+
+test "a hidden mark is free even where there's no letter to hold it" {
+  expect kinds(mark("ب د", "{fatha} ب {kasra} د {dagger_alef}", beginner)) == []
+}
+
+test "unknown characters are reported for both texts, even if they cost nothing" {
+  marked = mark("ه{dagger_alef}ذا 7", "هذا 7", beginner)
+  expect marked.mistakes == []
+  expect marked.unknown_in_model
+    == [Unknown { char: '\u{670}', offset: 2 }, Unknown { char: '7', offset: 9 }]
+  expect marked.unknown_in_answer == [Unknown { char: '7', offset: 7 }]
+  expect Dictation(standard(), "ب7").unknown() == [Unknown { char: '7', offset: 2 }]
+}
+
+test "a mistake shows the unknown character that was written" {
+  expect mark("ب", "پ{fatha}{dagger_alef}").mistakes[0].written
+    == Letter { base: 'پ', marks: ['\u{64e}', '\u{670}'] }
+}
+
+test "a blank answer scores 0, and no answer scores less" {
+  expect mark("في البيت", each("", " \n", fatha, "the quick brown fox jumps")).score == 0
+}
+
+test "a scaled score rounds down" {
+  marked = mark("ب".repeat(100), "ب".repeat(100) + fatha)
+  expect marked.score == 399 and marked.scaled_to(20) == 19 and marked.scaled_to(1000) == 997
+}
+
+test "a model needs a letter" {
+  expect Dictation(Alphabet.parse(standard_table), each("", " ", fatha)) fails EmptyModel {}
+}

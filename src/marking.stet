@@ -1,0 +1,104 @@
+// Marks answers against a model text.
+
+import ./aligning { Edit, align }
+import ./alphabet { Alphabet }
+import ./codes { Kind }
+import ./comparing { Comparison }
+import ./levels { Cost, Level, NoSuchMark, Scheme }
+import ./packing { Overflow, Packed, Unknown, pack }
+
+// A letter as the table spells it, with just the marks that the level checks. A space is one too.
+pub data Letter { base: Char, marks: List<Char> = [] }
+
+pub data Mistake {
+  kind: Kind,
+  cost: Cost,
+  // None if the letter is extra.
+  expected: Letter?,
+  // None if the letter is missing.
+  written: Letter?,
+  // The byte at which the letter starts in each text. In one that lacks it, that of the next
+  // letter, or else the text's size.
+  model_offset: Size,
+  answer_offset: Size,
+}
+
+pub data Marking {
+  score: Int,
+  // What a blank answer loses: the cost of every letter and space of the model.
+  out_of: Int,
+  // In the order of the text.
+  mistakes: List<Mistake>,
+  unknown_in_model: List<Unknown>,
+  unknown_in_answer: List<Unknown>,
+} where 0 <= score <= out_of and out_of > 0
+
+// Returns the score out of another total, such as 20 or 100. It rounds down, so that an answer with
+// a mistake never gets full marks.
+pub fn Marking.scaled_to(self, total: u32) -> Int {
+  claim result == @score * total / @out_of
+  claim 0 <= result <= total
+  claim if total > 0 { (result == total) == (@score == @out_of) }
+
+  Int(i128(@score) * i128(total) / i128(@out_of))
+}
+
+// There would be nothing to mark an answer out of.
+pub data EmptyModel {}
+
+EmptyModel is Shown {
+  fn text(self) -> Text { "the model text has no letters" }
+}
+
+// A model text at one level, packed once for a whole class.
+pub type Dictation { alphabet: Alphabet, scheme: Scheme, model: Packed, model_size: Size }
+
+pub fn Dictation.new(take alphabet: Alphabet, model_text: Str, level: Level = Level {}) -> Dictation
+    fails EmptyModel | NoSuchMark {
+  scheme = Scheme(level, alphabet)
+  model = pack(alphabet, model_text)
+  if model.codes.is_empty() { fail EmptyModel {} }
+  Dictation { alphabet, scheme, model, model_size: model_text.size }
+}
+
+// Returns the model's characters that are missing from the table, so that a teacher can add them
+// before anyone is marked. Each Marking has them too.
+pub fn Dictation.unknown(self) -> [Unknown] { @model.unknown }
+
+pub fn Dictation.mark(self, answer_text: Str) -> Marking {
+  claim result.score == max(result.out_of - result.mistakes.sum(mistake => mistake.cost), 0)
+  claim (result.score == result.out_of) == result.mistakes.is_empty()
+
+  answer = pack(@alphabet, answer_text)
+  edits = align(Comparison(@model, answer, @scheme))
+  mistakes = edits.map(each_edit => @describe(each_edit, answer, answer_text.size))
+  out_of = @model.codes.size * @scheme.letter_cost
+  Marking {
+    score: max(out_of - mistakes.sum(mistake => Int(mistake.cost)), 0),
+    out_of,
+    mistakes,
+    unknown_in_model: @model.unknown,
+    unknown_in_answer: answer.unknown,
+  }
+}
+
+fn Dictation.describe(self, found: Edit, answer: Packed, answer_size: Size) -> Mistake {
+  Edit { kind, at } = found
+  Mistake {
+    kind,
+    cost: @scheme.cost(kind),
+    expected: if kind == :extra { none } else { @letter(@model, at.model) },
+    written: if kind == :missing { none } else { @letter(answer, at.answer) },
+    model_offset: @model.offsets.get(at.model) else @model_size,
+    answer_offset: answer.offsets.get(at.answer) else answer_size,
+  }
+}
+
+fn Dictation.letter(self, packed: Packed, position: Size) -> Letter {
+  code = packed.codes[position]
+  overflow = packed.overflows.get(position) else Overflow {}
+  base = overflow.base else @alphabet.base_of(code) else panic("an unknown base has an overflow")
+  var marks = @alphabet.marks_of(code & @scheme.mask)
+  if @scheme.checks_unknown_marks { marks.extend(overflow.marks) }
+  Letter { base, marks }
+}
