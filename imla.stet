@@ -8,6 +8,7 @@ pub module
 
 import ./src/alphabet
 import ./src/codes
+import ./src/gradebook
 import ./src/levels
 import ./src/marking
 import ./src/packing
@@ -34,3 +35,9 @@ pub type Mistake = marking.Mistake
 pub type Kind = codes.Kind
 pub type Letter = marking.Letter
 pub type Unknown = packing.Unknown
+
+// Each student's totals and confusions.
+pub type Gradebook = gradebook.Gradebook
+pub type Report = gradebook.Report
+pub type Tally = gradebook.Tally
+pub type Confusion = gradebook.Confusion
