@@ -1,11 +1,16 @@
 // Packs a text into one code for each written letter.
 
 import unicode
-import ./alphabet { Alphabet, Role, space_shape, unknown_shape }
+import ./alphabet { Alphabet, Role, number_of, space_shape, unknown_shape }
 import ./codes { Code, code_of }
 
 // A character that's missing from the table, and its byte offset in the text.
 pub data Unknown { char: Char, offset: Size }
+
+// The character may be invisible, or unsafe to print, so this gives its number.
+Unknown is Shown {
+  fn text(self) -> Text { "{number_of(@char)} at byte {@offset}" }
+}
 
 // The part of a letter that its code can't hold, since it's missing from the table. The marks are
 // sorted and have no repeats, so the order of typing leaves no trace here either.
