@@ -6,7 +6,7 @@
 
 pub module
 
-import ./src/alphabet
+import ./src/alphabet as tables
 import ./src/codes
 import ./src/gradebook
 import ./src/levels
@@ -17,9 +17,9 @@ import ./src/packing
 pub const standard_table: Str = embed "tables/standard.txt"
 
 // The teacher's table.
-pub type Alphabet = alphabet.Alphabet
-pub type BadTable = alphabet.BadTable
-pub type TableProblem = alphabet.TableProblem
+pub type Alphabet = tables.Alphabet
+pub type BadTable = tables.BadTable
+pub type TableProblem = tables.TableProblem
 
 // What a level checks, and what it charges.
 pub type Level = levels.Level
@@ -41,3 +41,21 @@ pub type Gradebook = gradebook.Gradebook
 pub type Report = gradebook.Report
 pub type Tally = gradebook.Tally
 pub type Confusion = gradebook.Confusion
+
+// The packed form, for a caller that compares letters itself.
+pub type Code = codes.Code
+pub type Packed = packing.Packed
+pub type Overflow = packing.Overflow
+
+pub const shape_bits: u16 = codes.shape_bits
+pub const dots_bits: u16 = codes.dots_bits
+pub const vowel_bits: u16 = codes.vowel_bits
+
+// Packs each letter of a text, with its marks, into one Code. Characters that are missing from the
+// table are in the result's `overflows`, so compare those as well as the codes.
+pub fn pack(alphabet: Alphabet, text: Str) -> Packed { packing.pack(alphabet, text) }
+
+// Returns the kind of mistake between two codes that a mask shows, or none if it shows none.
+pub fn classify(expected: Code, written: Code, mask: u16) -> Kind? {
+  codes.classify(codes.difference(expected, written, mask))
+}

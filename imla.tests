@@ -70,3 +70,11 @@ test "a scaled score rounds down" {
 test "a model needs a letter" {
   expect Dictation(Alphabet.parse(standard_table), each("", " ", fatha)) fails EmptyModel {}
 }
+
+test "a caller can pack letters and mask them itself" {
+  packed = pack(standard(), "بَتُ").codes
+  expect packed == [0b00011_000_00000010, 0b00011_001_00000100]
+  expect classify(packed[0], packed[1], shape_bits | dots_bits | vowel_bits) == :dots_and_vowels
+  expect classify(packed[0], packed[1], shape_bits | dots_bits) == :dots
+  expect classify(packed[0], packed[1], shape_bits) is none
+}
