@@ -13,3 +13,16 @@
 4. I get full marks only if I made no mistake that my level shows, and each mistake is called what it is: shape, dots or vowels.
 5. I'm charged for the cheapest way to explain my answer, so one slip doesn't spoil the letters after it, and trying a letter never costs more than leaving it out.
 6. My confusions count my own mistakes, all of them, and nobody else's.
+
+## Other rules
+- A mark that's typed twice on a letter counts once. Two different vowels on one letter are both kept.
+- A mark that's typed after a space goes on the letter before it, and one at the very start goes on the first letter. A text with only marks is blank.
+- A letter and a combining hamza or madda are read as the table's letter that Unicode makes of them, wherever it comes among the marks. That mark isn't reported as unknown.
+- A combining mark that's missing from the table is hidden at any level that lists its marks with `only`. It's still reported.
+- A letter of the wrong shape is one mistake, whatever its dots and vowels are.
+- A model with no letters is refused, and so is a level that names a mark that the table lacks.
+- If two explanations cost the same, either may be listed, but the same letters always get the same one.
+- A scaled score rounds down.
+- A vowel confusion names only the marks that differ, and is the same confusion on any letter. Wrong dots and a wrong vowel on one letter are two confusions.
+- Confusions that are equally common are listed in the order in which they were first made.
+- A gradebook tells students apart by the exact text that it's given, and counts a marking each time that it's recorded.
