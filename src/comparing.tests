@@ -12,6 +12,8 @@ fn first_mistake(model: Str, answer: Str, level: Level = Level {}) -> (Int, Kind
   comparison = Comparison(packed_model, packed_answer, Scheme(level, alphabet))
   stop = comparison.slide(start, comparison.end())
   if stop == comparison.end() { return none }
+  if stop.model == comparison.end().model { return (stop.model, :extra) }
+  if stop.answer == comparison.end().answer { return (stop.model, :missing) }
   (stop.model, comparison.kind_at(stop) else panic("a slide stops at a mistake"))
 }
 
@@ -20,6 +22,12 @@ test "a slide stops at the first mistake that the level shows" {
   expect first_mistake("مدرسة", "مدرصة") == (3, :shape)
   expect first_mistake("م{fatha}درسة", "مدرسه") == (0, :vowels)
   expect first_mistake("م{fatha}درسة", "مدرسه", Level { vowels: :only([]) }) == (4, :dots)
+}
+
+test "a slide stops where the shorter text ends" {
+  expect first_mistake("", "مدرسة") == (0, :extra)
+  expect first_mistake("مدرسة", "") == (0, :missing)
+  expect first_mistake("مxرسة", "مxر") == (3, :missing)
 }
 
 test "an unknown character matches itself, and nothing else" {
