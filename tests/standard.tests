@@ -1,0 +1,101 @@
+// Checks tables/standard.txt, entry by entry, against what a teacher would say about Arabic.
+
+import imla { Alphabet, Dictation, Kind, Level }
+import unicode
+
+const alphabet = Alphabet.parse(imla.standard_table) catch e { panic("{e}") }
+
+// Each letter that has dots, a hamza or a madda, and what's left when those are rubbed out.
+const undotted: Map<Char, Char> = Map.of_pairs([
+  ('أ', 'ا'),
+  ('إ', 'ا'),
+  ('آ', 'ا'),
+  ('ٱ', 'ا'),
+  ('ب', 'ٮ'),
+  ('ت', 'ٮ'),
+  ('ث', 'ٮ'),
+  ('ن', 'ٮ'),
+  ('ج', 'ح'),
+  ('خ', 'ح'),
+  ('ذ', 'د'),
+  ('ز', 'ر'),
+  ('ش', 'س'),
+  ('ض', 'ص'),
+  ('ظ', 'ط'),
+  ('غ', 'ع'),
+  ('ف', 'ڡ'),
+  ('ق', 'ڡ'),
+  ('ة', 'ه'),
+  ('ؤ', 'و'),
+  ('ي', 'ى'),
+  ('ئ', 'ى'),
+])
+
+const letters: List<Char> = "ءآأؤإئابةتثجحخدذرزسشصضطظعغفقكلمنهوىيٱ.،؛:؟!".char_list()
+
+// In Unicode's order, which isn't the table's.
+const marks: List<(Text, Char)> = [
+  ("fathatan", '\u{64b}'),
+  ("dammatan", '\u{64c}'),
+  ("kasratan", '\u{64d}'),
+  ("fatha", '\u{64e}'),
+  ("damma", '\u{64f}'),
+  ("kasra", '\u{650}'),
+  ("shadda", '\u{651}'),
+  ("sukun", '\u{652}'),
+]
+
+const spaces: List<Char> = " \t\n\r\u{a0}".char_list()
+const ignored: List<Char> = "\u{640}\u{200e}\u{200f}\u{61c}\u{200c}\u{200d}\u{feff}".char_list()
+const ligatures: List<Char> = "\u{fef5}\u{fef7}\u{fef9}\u{fefb}".char_list()
+
+fn kinds(model: Str, answer: Str, level: Level = Level {}) -> List<Kind> {
+  Dictation(alphabet, model, level).mark(answer).mistakes.map(mistake => mistake.kind)
+}
+
+fn shape_of(letter: Char) -> Char { undotted.get(letter) else letter }
+
+test "mixing up two letters is a mistake of dots only if they're alike without their dots" {
+  for expected in letters {
+    dictation = Dictation(alphabet, "{expected}")
+    for written in letters.filter(letter => letter != expected) {
+      kind: Kind = if shape_of(expected) == shape_of(written) { :dots } else { :shape }
+      expect dictation.mark("{written}").mistakes.map(mistake => mistake.kind) == [kind]
+    }
+  }
+}
+
+test "a level checks just the marks that it names, for any choice of names" {
+  for choice in 0..1 << marks.size {
+    var names = List<Text>()
+    for i, (name, _) in marks {
+      if (choice >> i) & 1 == 1 { names.push(name) }
+    }
+
+    dictation = Dictation(alphabet, "ب", Level { vowels: :only(names) })
+    for (name, mark) in marks {
+      shown = dictation.mark("ب{mark}").mistakes.map(mistake => mistake.written?.marks else [])
+      expect shown == if names.has(name) { [[mark]] } else { [] }
+    }
+  }
+}
+
+test "each space parts two words, and each ignored character leaves no trace" {
+  for space in spaces { expect kinds("ب د", "ب{space}د") == [] }
+  for char in ignored { expect kinds("بد", "ب{char}د") == [] }
+}
+
+test "each ligature stands for the letters that Unicode says it does" {
+  for ligature in ligatures { expect kinds(unicode.nfkc("{ligature}"), "{ligature}") == [] }
+}
+
+test "the table has those characters, and no others" {
+  listed = letters + marks.map(mark => mark.1) + spaces + ignored + ligatures
+  var known = List<Char>()
+  for number in 0..u32(0x10000) {
+    char = Char.of(number) else continue
+    if imla.pack(alphabet, "{char}").unknown.is_empty() { known.push(char) }
+  }
+
+  expect known == listed.sorted()
+}
