@@ -29,6 +29,13 @@ test "these pack alike" {
   expect pack(standard(), a).unknown == []
 }
 
+test "an alias may stand for marks, with or without a letter" {
+  lines = "shape ب\nmark a {fatha}\nmark w {shadda}\nsame 1 ب {fatha}\nsame 2 {shadda} {fatha}"
+  packed = pack(Alphabet.parse(lines), "1ب2")
+  expect packed.codes == [code_of(2, 0, 0b01), code_of(2, 0, 0b11)]
+  expect packed.offsets == [0, 1] and packed.unknown == []
+}
+
 test "the order of marks leaves no trace, even if the table lacks some" (picks: List<u8>) {
   marks = [fatha, damma, shadda, hamza_above, hamza_below, dagger_alef, small_meem]
   typed = picks.map(pick => marks[Int(pick) % marks.size])

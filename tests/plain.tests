@@ -1,24 +1,9 @@
 // Checks the package against a plain marker, which is written from the rules alone. It has no codes
 // or masks, and never reads a text: it's given the letters that the text is typed from.
 
-import imla { Alphabet, Dictation, Kind, Level, Marking }
+import imla { Dictation, Kind, Level, Marking }
 import random
-
-const alphabet = Alphabet.parse(imla.standard_table) catch e { panic("{e}") }
-
-// Each row is a shape. The last two aren't in the table.
-const shapes: List<Text> = ["بتث", "دذ", "اأ", "x", "😀"]
-
-// The last two aren't in the table either.
-const marks: List<(Text, Char)> = [
-  ("fatha", '\u{64e}'),
-  ("kasratan", '\u{64d}'),
-  ("shadda", '\u{651}'),
-  ("", '\u{670}'),
-  ("", '\u{6e2}'),
-]
-
-data Written { base: Char, marks: Set<Char> }
+import ./cases { Case, Written, alphabet, any_case, any_dotting, marks, shapes, typed }
 
 fn shape_of(base: Char) -> Int? { shapes.find_where(row => row.char_list().has(base)) }
 
@@ -57,75 +42,9 @@ fn plain_penalty(model: [Written], answer: [Written], level: Level) -> Int {
   above[answer.size]
 }
 
-fn any_dotting(row: Str, edit rng: random.Rng) -> Char {
-  letters = row.char_list()
-  letters[rng.below(letters.size)]
-}
-
-fn any_letter(edit rng: random.Rng, is_all_known: Bool) -> Written {
-  unknown_count = if is_all_known { 2 } else { 0 }
-  var chosen = Set<Char>()
-  for _ in 0..rng.below(4) { chosen.add(marks[rng.below(marks.size - unknown_count)].1) }
-  row = shapes[rng.below(shapes.size - unknown_count)]
-  Written { base: any_dotting(row, edit rng), marks: chosen }
-}
-
-fn any_level(edit rng: random.Rng) -> Level {
-  var names = List<Text>()
-  for (name, _) in marks[..3] {
-    if rng.below(2) == 0 { names.push(name) }
-  }
-
-  Level {
-    letter_cost: u8(1 + rng.below(8)),
-    dots_cost: u8(1 + rng.below(5)),
-    vowel_cost: u8(1 + rng.below(3)),
-    checks_dots: rng.below(3) > 0,
-    vowels: if rng.below(2) == 0 { :all } else { :only(names) },
-  }
-}
-
-// Types each letter's marks in a random order. Half the time, a hamza is typed as one of them.
-fn typed(letters: [Written], edit rng: random.Rng) -> Text {
-  var text = ""
-  for letter in letters {
-    var keys = letter.marks.keys()
-    if letter.base == 'أ' and rng.below(2) == 0 {
-      text.push_char('ا')
-      keys.push('\u{654}')
-    } else {
-      text.push_char(letter.base)
-    }
-
-    rng.shuffle(edit keys)
-    for key in keys { text.push_char(key) }
-  }
-
-  text
-}
-
-data Case { model: List<Written>, answer: List<Written>, level: Level }
-
-fn any_case(edit rng: random.Rng) -> Case {
-  is_all_known = rng.below(2) == 0
-  var model = List<Written>()
-  for _ in 0..1 + rng.below(40) { model.push(any_letter(edit rng, is_all_known)) }
-  var answer = copy model
-  for _ in 0..rng.below(15) {
-    at = rng.below(answer.size + 1)
-    if rng.below(3) > 0 and at < answer.size { _ = answer.remove(at) }
-    if rng.below(3) > 0 { answer.insert(at, any_letter(edit rng, is_all_known)) }
-  }
-
-  if rng.below(2) == 0 and model.size > 1 { model.insert(model.size / 2, space()) }
-  if rng.below(2) == 0 and answer.size > 1 { answer.insert(answer.size / 2, space()) }
-  Case { model, answer, level: any_level(edit rng) }
-}
-
-fn space() -> Written { Written { base: ' ', marks: Set() } }
-
 fn mark(case: Case, edit rng: random.Rng) -> Marking {
-  Dictation(alphabet, typed(case.model, edit rng), case.level).mark(typed(case.answer, edit rng))
+  model = typed(case.model, edit rng)
+  Dictation(alphabet, model.text, case.level).mark(typed(case.answer, edit rng).text)
 }
 
 fn verdict(marking: Marking) -> (Int, List<Kind>) {
@@ -142,7 +61,9 @@ test "the score is the plain marker's" (seed: u64) {
   expect marking.score == max(marking.out_of - penalty, 0)
 }
 
-test "typing the marks in another order changes no score and no mistake" (seed: u64) {
+test "typing the marks in another order, or by other keys, changes no score and no mistake" (
+  seed: u64,
+) {
   var rng = random.new(seed)
   case = any_case(edit rng)
   first = mark(case, edit rng)

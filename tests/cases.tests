@@ -1,0 +1,184 @@
+// Makes up dictations as lists of letters, and types them in all the ways that a keyboard could.
+
+import imla { Alphabet, Level, Unknown }
+import random
+
+// Each row is a shape. The last two aren't in the table.
+pub const shapes: List<Text> = ["بتث", "دذ", "اأ", "ل", "x", "😀"]
+
+// The last two aren't in the table either.
+pub const marks: List<(Text, Char)> = [
+  ("shadda", '\u{651}'),
+  ("fatha", '\u{64e}'),
+  ("damma", '\u{64f}'),
+  ("kasra", '\u{650}'),
+  ("sukun", '\u{652}'),
+  ("fathatan", '\u{64b}'),
+  ("dammatan", '\u{64c}'),
+  ("kasratan", '\u{64d}'),
+  ("", '\u{670}'),
+  ("", '\u{6e2}'),
+]
+
+const unknown: List<Char> = ['x', '😀', '\u{670}', '\u{6e2}']
+const spaces: List<Char> = " \t\n\u{a0}".char_list()
+const ignored: List<Char> = "\u{640}\u{200f}\u{feff}".char_list()
+
+// These stand for a letter, a mark, two marks, a letter with a mark, and two letters.
+const aliases: List<(Char, List<Char>)> = [
+  ('پ', ['ب']),
+  ('\u{618}', ['\u{64e}']),
+  ('\u{fc60}', ['\u{64e}', '\u{651}']),
+  ('\u{fd3d}', ['ا', '\u{64b}']),
+  ('\u{fedf}', ['ل', 'د']),
+]
+
+fn extended_table() -> Text {
+  lines =
+    aliases.map(((alias, meaning)) => { "same {alias} " + meaning.map(char => "{char}").join(" ") })
+
+  imla.standard_table + "\n" + lines.join("\n")
+}
+
+pub const alphabet = Alphabet.parse(extended_table()) catch e { panic("{e}") }
+
+pub data Written { base: Char, marks: Set<Char> = Set() }
+
+pub data Case { model: List<Written>, answer: List<Written>, level: Level }
+
+fn any_of(chars: [Char], edit rng: random.Rng) -> Char { chars[rng.below(chars.size)] }
+
+pub fn any_dotting(row: Str, edit rng: random.Rng) -> Char { any_of(row.char_list(), edit rng) }
+
+fn any_letter(edit rng: random.Rng, is_all_known: Bool) -> Written {
+  if rng.below(6) == 0 { return Written { base: ' ' } }
+  unknown_count = if is_all_known { 2 } else { 0 }
+  var chosen = Set<Char>()
+  for _ in 0..rng.below(4) {
+    // The first two are common, so that letters often agree.
+    variety = if rng.below(2) == 0 { 2 } else { marks.size - unknown_count }
+    chosen.add(marks[rng.below(variety)].1)
+  }
+
+  row = shapes[rng.below(shapes.size - unknown_count)]
+  Written { base: any_dotting(row, edit rng), marks: chosen }
+}
+
+fn any_level(edit rng: random.Rng) -> Level {
+  var names = List<Text>()
+  for (name, _) in marks[..8] {
+    if rng.below(2) == 0 { names.push(name) }
+  }
+
+  rng.shuffle(edit names)
+  Level {
+    letter_cost: u8(1 + rng.below(8)),
+    dots_cost: u8(1 + rng.below(5)),
+    vowel_cost: u8(1 + rng.below(3)),
+    checks_dots: rng.below(3) > 0,
+    vowels: if rng.below(2) == 0 { :all } else { :only(names) },
+  }
+}
+
+pub fn any_case(edit rng: random.Rng) -> Case {
+  is_all_known = rng.below(2) == 0
+  var model = List<Written>()
+  while model.is_empty() {
+    model = tidied(List.filled_by(1 + rng.below(40), _ => any_letter(edit rng, is_all_known)))
+  }
+
+  var answer = copy model
+  for _ in 0..rng.below(15) {
+    at = rng.below(answer.size + 1)
+    letter = any_letter(edit rng, is_all_known)
+    if rng.below(4) == 0 and at < answer.size and answer[at].base != ' ' {
+      answer[at].marks = letter.marks
+      continue
+    }
+
+    if rng.below(3) > 0 and at < answer.size { _ = answer.remove(at) }
+    if rng.below(3) > 0 { answer.insert(at, letter) }
+  }
+
+  Case { model, answer: tidied(answer), level: any_level(edit rng) }
+}
+
+// Keeps just the spaces that part two words. `typed` adds others, which mustn't count.
+fn tidied(letters: [Written]) -> List<Written> {
+  words = letters.split_where(letter => letter.base == ' ').filter(word => not word.is_empty())
+  var kept = List<Written>()
+  for word in words {
+    if not kept.is_empty() { kept.push(Written { base: ' ' }) }
+    kept.extend(word)
+  }
+
+  kept
+}
+
+// A text, the byte at which each of its letters starts, and the characters that the table lacks.
+pub data Typed { text: Text = "", offsets: List<Int> = [], unknown: List<Unknown> = [] }
+
+pub fn typed(letters: [Written], edit rng: random.Rng) -> Typed {
+  keys = keys_for(letters, edit rng)
+  var out = Typed {}, at = 0
+  while at < keys.size {
+    if rng.below(8) == 0 { out.text.push_char(any_of(ignored, edit rng)) }
+    var char = keys[at], count = 1
+    for (alias, meaning) in aliases {
+      if keys[at..].first_items(meaning.size) == meaning and rng.below(2) == 0 {
+        char = alias
+        count = meaning.size
+      }
+    }
+
+    for key in keys[at..at + count] {
+      // A letter starts at its base, and a space at the first of its run.
+      next = letters.get(out.offsets.size)?.base
+      is_base = not spaces.has(key) and key != '\u{654}' and not marks.any(mark => mark.1 == key)
+      if is_base or (spaces.has(key) and next == ' ') { out.offsets.push(out.text.size) }
+    }
+
+    if unknown.has(char) { out.unknown.push(Unknown { char, offset: out.text.size }) }
+    out.text.push_char(char)
+    at += count
+  }
+
+  out
+}
+
+// Types each letter's marks in a random order, some of them twice, and some among the spaces that
+// follow. The first letter's may come before it. Half the time, a hamza is typed as a mark.
+fn keys_for(letters: [Written], edit rng: random.Rng) -> List<Char> {
+  var keys = any_spaces(0, edit rng)
+  for at, letter in letters {
+    if letter.base == ' ' { continue }
+    var base = letter.base, rest = letter.marks.keys()
+    if base == 'أ' and rng.below(2) == 0 {
+      base = 'ا'
+      rest.push('\u{654}')
+    }
+
+    if not rest.is_empty() and rng.below(4) == 0 { rest.push(any_of(rest, edit rng)) }
+    if at == 0 {
+      rng.shuffle(edit rest)
+      keys.append(rest.split_off(rng.below(rest.size + 1)))
+      rng.shuffle(edit keys)
+    }
+
+    if at == letters.size - 1 {
+      rest.append(any_spaces(0, edit rng))
+    } else if letters[at + 1].base == ' ' {
+      rest.append(any_spaces(1, edit rng))
+    }
+
+    rng.shuffle(edit rest)
+    keys.push(base)
+    keys.append(rest)
+  }
+
+  keys
+}
+
+fn any_spaces(fewest: Int, edit rng: random.Rng) -> List<Char> {
+  List.filled_by(fewest + rng.below(3), _ => any_of(spaces, edit rng))
+}
