@@ -1,9 +1,9 @@
 // Checks the package against a plain marker, which is written from the rules alone. It has no codes
 // or masks, and never reads a text: it's given the letters that the text is typed from.
 
-import imla { Dictation, Kind, Level, Marking }
+import imla { Confusion, Dictation, Gradebook, Kind, Letter, Level, Marking, Mistake, Tally }
 import random
-import ./cases { Case, Written, alphabet, any_case, any_dotting, marks, shapes, typed }
+import ./cases { Case, Typed, Written, alphabet, any_case, any_dotting, marks, shapes, typed }
 
 fn shape_of(base: Char) -> Int? { shapes.find_where(row => row.char_list().has(base)) }
 
@@ -23,6 +23,25 @@ fn plain_cost(expected: Written, written: Written, level: Level) -> Int {
   }
 
   min(cost, Int(level.letter_cost))
+}
+
+// The list of marks has the table's in its own order, and then the others by their numbers.
+fn shown(letter: Written, level: Level) -> Letter {
+  chars = marks.map(mark => mark.1)
+  Letter {
+    base: letter.base,
+    marks: chars.filter(char => letter.marks.has(char) and is_checked(char, level)),
+  }
+}
+
+fn plain_kind(expected: Written, written: Written, level: Level) -> Kind? {
+  if shape_of(expected.base) != shape_of(written.base) { return :shape }
+  has_wrong_dots = level.checks_dots and expected.base != written.base
+  if shown(expected, level).marks != shown(written, level).marks {
+    return if has_wrong_dots { :dots_and_vowels } else { :vowels }
+  }
+
+  if has_wrong_dots { :dots } else { none }
 }
 
 fn plain_penalty(model: [Written], answer: [Written], level: Level) -> Int {
@@ -59,6 +78,129 @@ test "the score is the plain marker's" (seed: u64) {
   expect marking.mistakes.sum(mistake => Int(mistake.cost)) == penalty
   expect marking.out_of == plain_penalty(case.model, [], case.level)
   expect marking.score == max(marking.out_of - penalty, 0)
+}
+
+// Returns the mistake of a kind that a teacher would list at two letters, if it can be made there.
+fn plain_mistake(kind: Kind, case: Case, texts: (Typed, Typed), at: (Int, Int)) -> Mistake? {
+  var mistake = Mistake {
+    kind,
+    cost: case.level.letter_cost,
+    expected: none,
+    written: none,
+    model_offset: texts.0.offsets.get(at.0) else texts.0.text.size,
+    answer_offset: texts.1.offsets.get(at.1) else texts.1.text.size,
+  }
+
+  if kind != :extra {
+    mistake.expected = shown(try case.model.get(at.0), case.level)
+  }
+
+  if kind != :missing {
+    mistake.written = shown(try case.answer.get(at.1), case.level)
+  }
+
+  if kind is :missing | :extra { return mistake }
+
+  if plain_kind(case.model[at.0], case.answer[at.1], case.level) != kind { return none }
+  mistake.cost = u8(plain_cost(case.model[at.0], case.answer[at.1], case.level))
+  mistake
+}
+
+test "each mistake is real and rightly described, and the letters between them match" (seed: u64) {
+  var rng = random.new(seed)
+  case = any_case(edit rng)
+  texts = (typed(case.model, edit rng), typed(case.answer, edit rng))
+  var model = 0, answer = 0
+  for mistake in Dictation(alphabet, texts.0.text, case.level).mark(texts.1.text).mistakes {
+    while plain_mistake(mistake.kind, case, texts, (model, answer)) != mistake {
+      expect model < case.model.size and answer < case.answer.size
+      expect plain_kind(case.model[model], case.answer[answer], case.level) is none
+      model += 1
+      answer += 1
+    }
+
+    model += Int(mistake.kind != :extra)
+    answer += Int(mistake.kind != :missing)
+  }
+
+  expect case.model.size - model == case.answer.size - answer
+  for i, expected in case.model[model..] {
+    expect plain_kind(expected, case.answer[answer + i], case.level) is none
+  }
+}
+
+test "both texts' unknown characters are reported, at any level" (seed: u64) {
+  var rng = random.new(seed)
+  case = any_case(edit rng)
+  model = typed(case.model, edit rng)
+  answer = typed(case.answer, edit rng)
+  dictation = Dictation(alphabet, model.text, case.level)
+  marking = dictation.mark(answer.text)
+  expect dictation.unknown() == model.unknown and marking.unknown_in_model == model.unknown
+  expect marking.unknown_in_answer == answer.unknown
+}
+
+fn plain_confusions(mistake: Mistake) -> List<Confusion> {
+  letters = [mistake.expected, mistake.written]
+  bases = letters.map(letter => if letter is some(present) { "{present.base}" } else { "" })
+  if mistake.kind is :shape | :missing | :extra {
+    return [Confusion { kind: mistake.kind, expected: bases[0], written: bases[1] }]
+  }
+
+  var found = List<Confusion>(), sides: List<Text> = ["", ""]
+  if mistake.kind != :vowels {
+    found.push(Confusion { kind: :dots, expected: bases[0], written: bases[1] })
+  }
+
+  for (_, char) in marks {
+    is_on = letters.map(letter => letter is some(present) and present.marks.has(char))
+    if is_on[0] != is_on[1] { sides[Int(is_on[1])].push_char(char) }
+  }
+
+  if sides != ["", ""] {
+    found.push(Confusion { kind: :vowels, expected: sides[0], written: sides[1] })
+  }
+
+  found
+}
+
+// Counts each confusion, and lists the commonest first, and those that tie as they were first made.
+fn plain_tallies(made: [Confusion]) -> List<Tally> {
+  var tallies = List<Tally>()
+  for confusion in made {
+    tallies.push_unique(Tally { confusion, count: made.count(other => other == confusion) })
+  }
+
+  var ranked = List<Tally>()
+  for count in reverse 0..made.size + 1 {
+    ranked.append(tallies.filter(tally => tally.count == count))
+  }
+
+  ranked
+}
+
+test "a student's report is a plain count of their own mistakes" (seed: u64) {
+  var rng = random.new(seed), book = Gradebook(), work = Map<Text, List<Marking>>()
+  for _ in 0..6 {
+    student = ["Lina", "lina", "Lina "][rng.below(3)]
+    case = any_case(edit rng)
+    marking = mark(case, edit rng)
+    for _ in 0..1 + rng.below(2) {
+      book.record(student, marking)
+      work.get_or_insert(student, []).push(marking)
+    }
+  }
+
+  expect book.students() == work.keys()
+  for student, markings in work {
+    made = markings.flat_map(marking => marking.mistakes).flat_map(plain_confusions)
+    expect book.report(student) == imla.Report {
+      dictations: markings.size,
+      score: markings.sum(marking => marking.score),
+      out_of: markings.sum(marking => marking.out_of),
+      confusions: plain_tallies(made),
+    }
+  }
 }
 
 test "typing the marks in another order, or by other keys, changes no score and no mistake" (
