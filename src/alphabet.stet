@@ -16,14 +16,37 @@ pub type Role = letter(Code) | mark(bit: u8) | space | ignored | alias | unknown
 
 pub data Mark { name: Text, char: Char }
 
+type Roles {
+  near: List<Role> = List.filled(near_chars, Role.unknown),
+  far: Map<Char, Role> = Map(),
+}
+
 // A teacher's table, checked and ready to pack text with.
 pub type Alphabet {
-  near_roles: List<Role> = List.filled(near_chars, Role.unknown),
-  far_roles: Map<Char, Role> = Map(),
+  roles: Roles = Roles {},
   aliases: Map<Char, List<Char>> = Map(),
-  shapes: List<List<Char>> = [],
-  marks: List<Mark> = [],
+  // The letters of each `shape` line, and the `mark` lines, in the table's order.
+  internal readonly shapes: List<List<Char>> = [],
+  internal readonly marks: List<Mark> = [],
 }
+  claim @roles.near.size == near_chars
+  claim first_shape + @shapes.size <= codes.shape_count and @marks.size <= codes.mark_count
+
+  // Letters on one line share a shape and differ in their dots, and no other line has that shape.
+  claim every line, letters in @shapes {
+    every dots, char in letters {
+      @roles.get(char) is :letter(code)
+        and codes.shape_of(code) == first_shape + line
+        and codes.dots_of(code) == dots
+        and codes.vowels_of(code) == 0
+    }
+  }
+
+  // Each mark has a bit and a name of its own.
+  claim every at, mark in @marks { @roles.get(mark.char) is :mark(bit) and bit == 1 << at }
+  claim every at, mark in @marks {
+    every before in 0..at { @marks[before].name != mark.name }
+  }
 
 pub data BadTable { line: Int, problem: TableProblem }
 
@@ -76,8 +99,8 @@ fn Alphabet.add_line(edit self, keyword: Str, words: [Str]) fails TableProblem {
   match (keyword, words.size) {
     ("shape", 1..) => @add_shape(parse_chars(words))
     ("mark", 2) => @add_mark(words[0], parse_char(words[1]))
-    ("space", 1..) => for char in parse_chars(words) { @define(char, :space) }
-    ("ignore", 1..) => for char in parse_chars(words) { @define(char, :ignored) }
+    ("space", 1..) => for char in parse_chars(words) { @roles.define(char, :space) }
+    ("ignore", 1..) => for char in parse_chars(words) { @roles.define(char, :ignored) }
     ("same", 2..) => @add_alias(parse_char(words[0]), parse_chars(words[1..]))
     ("shape" | "mark" | "space" | "ignore" | "same", _) => fail :incomplete
     else => fail :unknown_keyword(keyword)
@@ -87,14 +110,14 @@ fn Alphabet.add_line(edit self, keyword: Str, words: [Str]) fails TableProblem {
 fn Alphabet.add_shape(edit self, letters: [Char]) fails TableProblem {
   shape = codes.Shape.of(first_shape + @shapes.size) else fail :too_many_shapes
   if letters.size > codes.dots_count { fail :too_many_letters }
-  for dots, char in letters { @define(char, :letter(code_of(shape, dots, 0))) }
+  for dots, char in letters { @roles.define(char, :letter(code_of(shape, dots, 0))) }
   @shapes.push(copy letters)
 }
 
 fn Alphabet.add_mark(edit self, name: Str, char: Char) fails TableProblem {
   if @marks.size >= codes.mark_count { fail :too_many_marks }
   if @mark_bit(name) is not none { fail :name_used_twice(name) }
-  @define(char, :mark(u8(1) << @marks.size))
+  @roles.define(char, :mark(u8(1) << @marks.size))
   @marks.push(Mark { name, char })
 }
 
@@ -104,13 +127,25 @@ fn Alphabet.add_alias(edit self, alias: Char, meaning: [Char]) fails TableProble
     if @role(char) is not :letter(_) | :mark(_) { fail :not_defined_above(char) }
   }
 
-  @define(alias, :alias)
+  @roles.define(alias, :alias)
   @aliases[alias] = copy meaning
 }
 
-fn Alphabet.define(edit self, char: Char, role: Role) fails TableProblem {
-  if @role(char) is not :unknown { fail :listed_twice(char) }
-  if Int(char) < near_chars { @near_roles[Int(char)] = role } else { @far_roles[char] = role }
+fn Roles.define(edit self, char: Char, role: Role) fails TableProblem {
+  proved require @near.size == near_chars
+
+  claim @near.size == near_chars
+  claim fails == ((old self).get(char) is not :unknown)
+  claim every other: Char {
+    @get(other) == if succeeds and other == char { role } else { (old self).get(other) }
+  }
+
+  if @get(char) is not :unknown { fail :listed_twice(char) }
+  if Int(char) < near_chars { @near[Int(char)] = role } else { @far[char] = role }
+}
+
+inline fn Roles.get(self, char: Char) -> Role {
+  if Int(char) < near_chars { @near[Int(char)] } else { @far.get(char) else :unknown }
 }
 
 fn parse_chars(words: [Str]) -> List<Char> fails TableProblem {
@@ -127,9 +162,7 @@ fn numbered_char(word: Str) -> Char? {
   Char.of(try u32.of(try digits.parse_digits(16)))
 }
 
-internal inline fn Alphabet.role(self, char: Char) -> Role {
-  if Int(char) < near_chars { @near_roles[Int(char)] } else { @far_roles.get(char) else :unknown }
-}
+internal inline fn Alphabet.role(self, char: Char) -> Role { @roles.get(char) }
 
 // Returns the letters and marks that an alias stands for.
 internal fn Alphabet.meaning(self, alias: Char) -> [Char] {

@@ -36,7 +36,35 @@ pub data Scheme {
   vowel_cost: Cost,
 }
 
+pub spec fn Vowels.checks(self, mark_name: Str) -> Bool {
+  :only(names) = self else return true
+  any name in names { name == mark_name }
+}
+
 pub fn Scheme.new(level: Level, alphabet: Alphabet) -> Scheme fails NoSuchMark {
+  // A level is refused just when it names a mark that the table lacks.
+  claim fails
+    == (level.vowels is :only(names) and any name in names {
+      every mark in alphabet.marks { mark.name != name }
+    })
+
+  // The mask shows each of the table's marks just when the level checks it.
+  claim if succeeds {
+    every mark in alphabet.marks {
+      alphabet.role(mark.char) is :mark(bit)
+        and (result.mask & u16(bit) != 0) == level.vowels.checks(mark.name)
+    }
+  }
+
+  claim if succeeds {
+    result.mask & shape_bits == shape_bits
+      and result.mask & dots_bits == (if level.checks_dots { dots_bits } else { 0 })
+      and result.checks_unknown_marks == (level.vowels is :all)
+      and result.letter_cost == level.letter_cost
+      and result.dots_cost == level.dots_cost
+      and result.vowel_cost == level.vowel_cost
+  }
+
   Scheme {
     mask: mask_of(level.checks_dots, checked_marks(level.vowels, alphabet)),
     checks_unknown_marks: level.vowels is :all,
@@ -46,10 +74,20 @@ pub fn Scheme.new(level: Level, alphabet: Alphabet) -> Scheme fails NoSuchMark {
   }
 }
 
+spec fn has_bit(bits: u8, at: Int) -> Bool { 0 <= at < 8 and (bits >> at) & 1 == 1 }
+
 fn checked_marks(vowels: Vowels, alphabet: Alphabet) -> u8 fails NoSuchMark {
+  claim if succeeds {
+    every at, mark in alphabet.marks { has_bit(result, at) == vowels.checks(mark.name) }
+  }
+
   :only(names) = vowels else return u8(vowel_bits)
   var bits: u8 = 0
-  for name in names {
+  for done, name in names {
+    invariant every at, mark in alphabet.marks {
+      has_bit(bits, at) == any earlier in names[..done] { earlier == mark.name }
+    }
+
     bits |= alphabet.mark_bit(name) else fail NoSuchMark { name }
   }
 
@@ -64,6 +102,9 @@ pub fn Scheme.cost(self, kind: Kind) -> Cost {
   // Trying a letter never costs more than leaving it out.
   claim result <= @letter_cost
   claim if kind is :shape | :missing | :extra { result == @letter_cost }
+  claim if kind is :dots { result == min(@dots_cost, @letter_cost) }
+  claim if kind is :vowels { result == min(@vowel_cost, @letter_cost) }
+  claim if kind is :dots_and_vowels { result == min(@dots_cost + @vowel_cost, @letter_cost) }
 
   full_cost: Int = match kind {
     :shape | :missing | :extra => @letter_cost
