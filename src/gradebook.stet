@@ -38,7 +38,45 @@ pub type Gradebook { accounts: Map<Text, Account> }
 
 pub fn Gradebook.new() -> Gradebook { Gradebook { accounts: Map() } }
 
+// Whether a mistake is an instance of a confusion.
+spec fn shows(mistake: Mistake, confusion: Confusion) -> Bool {
+  expected = confusion.expected.char_list()
+  written = confusion.written.char_list()
+  if confusion.kind is :vowels {
+    return mistake.kind is :vowels | :dots_and_vowels
+      and mistake.expected is some(right)
+      and mistake.written is some(wrong)
+      and expected == right.marks.filter(mark => not wrong.marks.has(mark))
+      and written == wrong.marks.filter(mark => not right.marks.has(mark))
+  }
+
+  confusion.kind == (if mistake.kind is :dots_and_vowels { :dots } else { mistake.kind })
+    and expected == bases(mistake.expected)
+    and written == bases(mistake.written)
+}
+
+spec fn bases(letter: Letter?) -> [Char] {
+  if letter is some(present) { [present.base] } else { [] }
+}
+
+spec fn Account.count(self, confusion: Confusion) -> Int { @counts.get(confusion) else 0 }
+
+// Whether this is an earlier account, with a marking's totals and all of its confusions added.
+spec fn Account.follows(self, before: Account, marking: Marking) -> Bool {
+  @dictations == before.dictations + 1
+    and @score == before.score + marking.score
+    and @out_of == before.out_of + marking.out_of
+    and every confusion: Confusion {
+      made = marking.mistakes.count(mistake => shows(mistake, confusion))
+      @count(confusion) == min(before.count(confusion) + made, Int.max_value())
+    }
+}
+
 pub fn Gradebook.record(edit self, student: Str, marking: Marking) {
+  // All of my work is counted, once.
+  claim @accounts.get(student) is some(account)
+    and account.follows((old @accounts).get(student) else Account {}, marking)
+
   // Nobody is blamed for another student's work.
   claim every other: Text {
     other == student or identical(@accounts.get(other), (old @accounts).get(other))
@@ -52,6 +90,23 @@ pub fn Gradebook.students(self) -> List<Text> { @accounts.keys() }
 
 // Returns none if nothing has been recorded for the student.
 pub fn Gradebook.report(self, student: Str) -> Report? {
+  claim (result is not none) == @accounts.has(student)
+
+  // It has the student's totals, and each of their confusions once, with its count.
+  claim if result is some(report) and @accounts.get(student) is some(own) {
+    report.dictations == own.dictations
+      and report.score == own.score
+      and report.out_of == own.out_of
+      and is_permutation(report.confusions, own.counts.entry_list()
+        .map(entry => Tally { confusion: entry.key, count: entry.value }))
+  }
+
+  claim if result is some(report) {
+    every i in 1..report.confusions.size {
+      report.confusions[i - 1].count >= report.confusions[i].count
+    }
+  }
+
   account = try @accounts.get(student)
   var confusions = account.counts.map((confusion, count) => Tally { confusion, count })
   confusions.sort_by(tally => -tally.count)
@@ -64,10 +119,17 @@ pub fn Gradebook.report(self, student: Str) -> Report? {
 }
 
 fn Account.add(edit self, marking: Marking) {
+  claim @follows(old self, marking)
+
   @dictations += 1
   @score += marking.score
   @out_of += marking.out_of
-  for mistake in marking.mistakes {
+  for at, mistake in marking.mistakes {
+    invariant every confusion: Confusion {
+      made = marking.mistakes[..at].count(earlier => shows(earlier, confusion))
+      @count(confusion) == min((old self).count(confusion) + made, Int.max_value())
+    }
+
     match mistake.kind {
       :shape | :dots | :missing | :extra => @counts.increment(of_letters(mistake, mistake.kind))
       :vowels => @counts.increment(of_vowels(mistake))
@@ -80,14 +142,33 @@ fn Account.add(edit self, marking: Marking) {
 }
 
 fn of_letters(mistake: Mistake, kind: Kind) -> Confusion {
+  claim every confusion: Confusion {
+    (confusion == result)
+      == (confusion.kind == kind
+        and confusion.expected.char_list() == bases(mistake.expected)
+        and confusion.written.char_list() == bases(mistake.written))
+  } by {
+    chars_decide_equality(confusion, result)
+  }
+
   Confusion { kind, expected: bare(mistake.expected), written: bare(mistake.written) }
 }
 
 fn bare(letter: Letter?) -> Text {
+  claim result.char_list() == bases(letter)
+
   if letter is some(present) { "{present.base}" } else { "" }
 }
 
 fn of_vowels(mistake: Mistake) -> Confusion {
+  proved require mistake.kind is :vowels | :dots_and_vowels
+
+  claim every confusion: Confusion {
+    (confusion == result) == (confusion.kind is :vowels and shows(mistake, confusion))
+  } by {
+    chars_decide_equality(confusion, result)
+  }
+
   expected = mistake.expected else panic("a mistake of vowels has both letters")
   written = mistake.written else panic("a mistake of vowels has both letters")
   Confusion {
@@ -98,12 +179,24 @@ fn of_vowels(mistake: Mistake) -> Confusion {
 }
 
 fn marks_only_on(letter: Letter, other: Letter) -> Text {
+  claim result.char_list() == letter.marks.filter(mark => not other.marks.has(mark))
+
   var text = ""
-  for mark in letter.marks {
+  for at, mark in letter.marks {
+    invariant text.char_list() == letter.marks[..at].filter(earlier => not other.marks.has(earlier))
+
     if not other.marks.has(mark) { text.push_char(mark) }
   }
 
   text
+}
+
+proof fn chars_decide_equality(a: Confusion, b: Confusion) {
+  claim (a.expected == b.expected) == (a.expected.char_list() == b.expected.char_list())
+  claim (a.written == b.written) == (a.written.char_list() == b.written.char_list())
+
+  utf8_back(a.expected, b.expected)
+  utf8_back(a.written, b.written)
 }
 
 // Puts marks on a dotted circle, and gives the number of a character that wouldn't show.
