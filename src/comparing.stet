@@ -3,6 +3,7 @@
 import ./codes { Code, Kind, classify, difference, matching_run, shape_bits, vowel_bits }
 import ./levels { Scheme }
 import ./packing { Packed }
+import ./rules { Seen, Texts, kind_between, seen, texts_of }
 
 // How many letters of each text have been passed.
 pub data Point { model: Size, answer: Size }
@@ -17,21 +18,81 @@ pub type Comparison {
   // There's a tag for every letter of both texts, or none at all if neither has an overflow.
   model_tags: List<Tag> = [],
   answer_tags: List<Tag> = [],
+  pub readonly texts: ProofOnly<Texts>,
+  // The number of each set of unknown marks in the tags.
+  numbers: ProofOnly<Map<List<Char>, Size>>,
+}
+  claim @texts.scheme == @scheme and are_distinct(@numbers)
+  claim @texts.model.size == @model.size and @texts.answer.size == @answer.size
+  claim @model_tags.is_empty()
+    or (@model_tags.size == @model.size and @answer_tags.size == @answer.size)
+  claim every at, letter in @texts.model { has_code(letter, @model[at] & @scheme.mask) }
+  claim every at, letter in @texts.answer { has_code(letter, @answer[at] & @scheme.mask) }
+  claim every at, letter in @texts.model {
+    has_tag(letter, @model_tags.get(at) else Tag {}, @numbers)
+  }
+  claim @model.is_empty() or every at, letter in @texts.answer {
+    has_tag(letter, if @model_tags.is_empty() { Tag {} } else { @answer_tags[at] }, @numbers)
+  }
+
+spec fn has_code(letter: Seen, code: Code) -> Bool {
+  letter.shape == codes.shape_of(code)
+    and letter.dots == codes.dots_of(code)
+    and letter.vowels == codes.vowels_of(code)
+}
+
+spec fn has_tag(letter: Seen, tag: Tag, numbers: Map<List<Char>, Size>) -> Bool {
+  tag.base == letter.unknown_base
+    and if letter.unknown_marks.is_empty() {
+      tag.marks == 0
+    } else {
+      numbers.get(letter.unknown_marks) == tag.marks
+    }
+}
+
+spec fn are_distinct(numbers: Map<List<Char>, Size>) -> Bool {
+  every marks, number in numbers {
+    1 <= number <= numbers.size
+      and every other, other_number in numbers { other == marks or other_number != number }
+  }
 }
 
 pub fn Comparison.new(model: Packed, answer: Packed, scheme: Scheme) -> Comparison {
-  var comparison = Comparison { model: model.codes, answer: answer.codes, scheme }
-  if model.overflows.is_empty() and answer.overflows.is_empty() { return comparison }
+  claim result.texts == texts_of(model, answer, scheme)
 
-  var numbers = Map<List<Char>, Size>()
-  comparison.model_tags = tags_of(model, scheme, edit numbers)
-  comparison.answer_tags = tags_of(answer, scheme, edit numbers)
-  comparison
+  var numbers = Map<List<Char>, Size>(), model_tags = List<Tag>(), answer_tags = List<Tag>()
+  if not model.overflows.is_empty() or not answer.overflows.is_empty() {
+    model_tags = tags_of(model, scheme, edit numbers)
+    answer_tags = tags_of(answer, scheme, edit numbers)
+  }
+
+  Comparison {
+    model: model.codes,
+    answer: answer.codes,
+    scheme,
+    model_tags,
+    answer_tags,
+    texts: proof_only(texts_of(model, answer, scheme)),
+    numbers: proof_only(numbers),
+  }
 }
 
 fn tags_of(packed: Packed, scheme: Scheme, edit numbers: Map<List<Char>, Size>) -> List<Tag> {
+  proved require are_distinct(numbers)
+
+  claim are_distinct(numbers)
+  claim every marks, number in old numbers { numbers.get(marks) == number }
+  claim result.size == packed.codes.size
+  claim every at, letter in seen(packed, scheme) { has_tag(letter, result[at], numbers) }
+
   var tags = List.filled(packed.codes.size, Tag {})
   for position, overflow in packed.overflows {
+    invariant are_distinct(numbers)
+    invariant every marks, number in old numbers { numbers.get(marks) == number }
+    invariant every at, letter in seen(packed, scheme) {
+      if _rest.has(at) { tags[at] == Tag {} } else { has_tag(letter, tags[at], numbers) }
+    }
+
     tags[position].base = overflow.base
     if scheme.checks_unknown_marks and not overflow.marks.is_empty() {
       next_number = numbers.size + 1
@@ -46,6 +107,8 @@ pub fn Comparison.end(self) -> Point { Point { model: @model.size, answer: @answ
 
 // Returns the mistake in writing the answer's next letter for the model's, if it is one.
 pub inline fn Comparison.kind_at(self, at: Point) -> Kind? {
+  claim result == kind_between(@texts.model[at.model], @texts.answer[at.answer])
+
   var bits = difference(@model[at.model], @answer[at.answer], @scheme.mask)
   if not @model_tags.is_empty() {
     expected = @model_tags[at.model]
@@ -54,11 +117,51 @@ pub inline fn Comparison.kind_at(self, at: Point) -> Kind? {
     if expected.marks != written.marks { bits |= vowel_bits }
   }
 
+  spec first = @texts.model[at.model]
+  spec second = @texts.answer[at.answer]
+  prove if @model_tags.is_empty() {
+    first.unknown_base == second.unknown_base and first.unknown_marks == second.unknown_marks
+  } else {
+    (@model_tags[at.model].base == @answer_tags[at.answer].base)
+        == (first.unknown_base == second.unknown_base)
+      and (@model_tags[at.model].marks == @answer_tags[at.answer].marks)
+        == (first.unknown_marks == second.unknown_marks)
+  }
+
+  proof bits_name_the_kind(first, second, @model[at.model], @answer[at.answer], @scheme.mask, bits)
   classify(bits)
+}
+
+proof fn bits_name_the_kind(a: Seen, b: Seen, expected: Code, written: Code, mask: u16, bits: u16) {
+  require has_code(a, expected & mask), has_code(b, written & mask)
+  require bits
+    == difference(expected, written, mask)
+      | (if a.unknown_base != b.unknown_base { shape_bits } else { 0 })
+      | (if a.unknown_marks != b.unknown_marks { vowel_bits } else { 0 })
+
+  claim classify(bits) == kind_between(a, b)
+
+  prove (bits & shape_bits != 0) == (a.shape != b.shape or a.unknown_base != b.unknown_base)
+  prove (bits & codes.dots_bits != 0) == (a.dots != b.dots)
+  prove (bits & vowel_bits != 0) == (a.vowels != b.vowels or a.unknown_marks != b.unknown_marks)
+
+  unfold kind_between(a, b)
 }
 
 // Passes the letters that match, and stops at the first mistake or at a limit.
 pub inline fn Comparison.slide(self, from: Point, limit: Point) -> Point {
+  require from.model <= limit.model <= @model.size, from.answer <= limit.answer <= @answer.size
+
+  claim from.model <= result.model <= limit.model and from.answer <= result.answer <= limit.answer
+  claim result.model - from.model == result.answer - from.answer
+  claim every i in 0..result.model - from.model {
+    @texts.model[from.model + i] == @texts.answer[from.answer + i]
+  }
+
+  claim result.model == limit.model
+    or result.answer == limit.answer
+    or @texts.model[result.model] != @texts.answer[result.answer]
+
   run = if @model_tags.is_empty() {
     matching_run(@model[from.model..limit.model], @answer[from.answer..limit.answer], @scheme.mask)
   } else {
@@ -71,8 +174,22 @@ pub inline fn Comparison.slide(self, from: Point, limit: Point) -> Point {
 // Unknown characters all have one code, so a run of codes may go on far past where the tags first
 // differ. Going a block at a time limits how much of that work is wasted.
 fn Comparison.tagged_run(self, from: Point, most: Size) -> Size {
+  proved require not @model_tags.is_empty()
+  proved require from.model + most <= @model.size and from.answer + most <= @answer.size
+
+  claim result <= most
+  claim every i in 0..result {
+    @texts.model[from.model + i] == @texts.answer[from.answer + i]
+  }
+
+  claim result == most or @texts.model[from.model + result] != @texts.answer[from.answer + result]
+
   block = 16
   for start in 0..most by block {
+    invariant every i in 0..min(start, most) {
+      @texts.model[from.model + i] == @texts.answer[from.answer + i]
+    }
+
     model = from.model + start
     answer = from.answer + start
     size = min(block, most - start)

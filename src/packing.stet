@@ -27,6 +27,14 @@ pub type Packed {
   pub readonly overflows: Map<Size, Overflow> = Map(),
 }
 
+pub spec fn Packed.unknown_base(self, at: Int) -> Char? {
+  if 0 <= at < @codes.size and @overflows.get(at) is some(overflow) { overflow.base } else { none }
+}
+
+pub spec fn Packed.unknown_marks(self, at: Int) -> [Char] {
+  if 0 <= at < @codes.size and @overflows.get(at) is some(overflow) { overflow.marks } else { [] }
+}
+
 // A character that's missing from the table, and the position of the letter that it's part of.
 data Stray { position: Size, char: Char, offset: Size, is_mark: Bool }
 
