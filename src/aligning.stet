@@ -11,8 +11,11 @@
 // Remembering every step would take too much memory for a long, bad answer. So the longer the trail
 // gets, the fewer steps it keeps, and the short stretches between those are searched again.
 
+part proofs/aligning
+
 import ./codes { Kind }
 import ./comparing { Comparison, Point }
+import ./rules { Place, Texts, place }
 
 // A mistake, and the point just before it.
 pub data Edit { kind: Kind, at: Point }
@@ -22,6 +25,9 @@ const default_trail_step = 4096
 
 pub fn align(comparison: Comparison, trail_step: Size = default_trail_step) -> List<Edit> {
   require trail_step > 0
+
+  claim comparison.texts.explained_by(result, comparison.texts.end())
+  claim if comparison.texts.model == comparison.texts.answer { result.is_empty() }
 
   var edits = List<Edit>()
   explain(comparison, Point { model: 0, answer: 0 }, comparison.end(), trail_step, edit edits)
@@ -36,18 +42,31 @@ fn explain(
   trail_step: Size,
   edit edits: List<Edit>,
 ) {
+  spec texts = comparison.texts
+  proved require texts.explained_by(edits, place(start))
+
+  claim texts.explained_by(edits, place(to))
+  claim if texts.agree(place(start), place(to)) { edits == old edits }
+
   from = comparison.slide(start, to)
+  proof matches_need_no_edit(texts, edits, place(start), place(from))
   match (to.model - from.model, to.answer - from.answer) {
     (0, _) => for answer in from.answer..to.answer {
+      invariant texts.explained_by(edits, Place { model: from.model, answer })
+
       edits.push(Edit { kind: :extra, at: Point { ..from, answer } })
     }
     (_, 0) => for model in from.model..to.model {
+      invariant texts.explained_by(edits, Place { model, answer: from.answer })
+
       edits.push(Edit { kind: :missing, at: Point { ..from, model } })
     }
     (1, 1) => edits.push(Edit { kind: mistake_at(comparison, from), at: from })
     else => {
       var previous = from
       for waypoint in waypoints(comparison, from, to, trail_step) {
+        invariant texts.explained_by(edits, place(previous))
+
         // allow(may-not-terminate): each stretch is smaller than the whole, and has only a small
         // share of its edits, so this goes just a few calls deep.
         explain(comparison, previous, waypoint, trail_step, edit edits)
@@ -94,6 +113,8 @@ type Search {
 // Returns points along a cheapest path, the last of which is `to`. The first is just one edit after
 // `from`, so each stretch between them is smaller than the whole.
 fn waypoints(comparison: Comparison, from: Point, to: Point, trail_step: Size) -> List<Point> {
+  claim result.last() == to
+
   var search = Search(from, to, comparison.scheme.letter_cost, trail_step)
   loop {
     search.spread(comparison)

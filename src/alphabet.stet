@@ -1,7 +1,7 @@
 // Reads the teacher's table of letter shapes and marks. README.md describes its lines.
 
 import unicode
-import ./codes { Code, code_of }
+import ./codes { Code, code_of, has_bit }
 
 // Two shapes are reserved, and the table's own are numbered from the next.
 pub const unknown_shape = 0
@@ -173,17 +173,35 @@ internal fn Alphabet.mark_bit(self, name: Str) -> u8? {
   u8(1) << (try @marks.find_where(mark => mark.name == name))
 }
 
+internal spec fn Alphabet.base(self, code: Code) -> Char? {
+  if codes.shape_of(code) == space_shape { return ' ' }
+  (try @shapes.get(codes.shape_of(code) - first_shape)).get(codes.dots_of(code))
+}
+
 // Returns the character that a code's shape and dots stand for, or none if it isn't in the table.
 internal fn Alphabet.base_of(self, code: Code) -> Char? {
+  claim result == @base(code)
+
   shape = codes.shape_of(code)
   if shape == unknown_shape { return none }
   if shape == space_shape { ' ' } else { @shapes[shape - first_shape][codes.dots_of(code)] }
 }
 
+// The characters of those among the table's first marks whose bits are set.
+internal spec fn Alphabet.marks_in(self, vowels: u8, count: Int) -> [Char] {
+  if not (0 < count <= @marks.size) { return [] }
+  @marks_in(vowels, count - 1)
+    + if has_bit(vowels, count - 1) { [@marks[count - 1].char] } else { [] }
+}
+
 // Returns a code's marks, in the table's order.
 internal fn Alphabet.marks_of(self, code: Code) -> List<Char> {
+  claim result == @marks_in(codes.vowels_of(code), @marks.size)
+
   var chars = List<Char>()
   for position, mark in @marks {
+    invariant chars == @marks_in(codes.vowels_of(code), position)
+
     if (code >> position) & 1 == 1 { chars.push(mark.char) }
   }
 

@@ -34,6 +34,8 @@ pub fn shape_of(code: Code) -> Shape { Int(code >> 11) }
 pub fn dots_of(code: Code) -> Dots { Int((code & dots_bits) >> 8) }
 pub fn vowels_of(code: Code) -> u8 { u8(code & vowel_bits) }
 
+pub spec fn has_bit(bits: u8, at: Int) -> Bool { 0 <= at < 8 and (bits >> at) & 1 == 1 }
+
 // Returns the bits in which two letters differ, of those that the mask shows.
 pub fn difference(expected: Code, written: Code, mask: u16) -> u16 { (expected ^ written) & mask }
 

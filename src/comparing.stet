@@ -3,7 +3,7 @@
 import ./codes { Code, Kind, classify, difference, matching_run, shape_bits, vowel_bits }
 import ./levels { Scheme }
 import ./packing { Packed }
-import ./rules { Seen, Texts, kind_between, seen, texts_of }
+import ./rules { Seen, Texts, kind_between, place, seen, texts_of }
 
 // How many letters of each text have been passed.
 pub data Point { model: Size, answer: Size }
@@ -103,7 +103,11 @@ fn tags_of(packed: Packed, scheme: Scheme, edit numbers: Map<List<Char>, Size>) 
   tags
 }
 
-pub fn Comparison.end(self) -> Point { Point { model: @model.size, answer: @answer.size } }
+pub fn Comparison.end(self) -> Point {
+  claim place(result) == @texts.end()
+
+  Point { model: @model.size, answer: @answer.size }
+}
 
 // Returns the mistake in writing the answer's next letter for the model's, if it is one.
 pub inline fn Comparison.kind_at(self, at: Point) -> Kind? {
@@ -152,12 +156,7 @@ proof fn bits_name_the_kind(a: Seen, b: Seen, expected: Code, written: Code, mas
 pub inline fn Comparison.slide(self, from: Point, limit: Point) -> Point {
   require from.model <= limit.model <= @model.size, from.answer <= limit.answer <= @answer.size
 
-  claim from.model <= result.model <= limit.model and from.answer <= result.answer <= limit.answer
-  claim result.model - from.model == result.answer - from.answer
-  claim every i in 0..result.model - from.model {
-    @texts.model[from.model + i] == @texts.answer[from.answer + i]
-  }
-
+  claim @texts.agree(place(from), place(result)) and @texts.span(place(result), place(limit))
   claim result.model == limit.model
     or result.answer == limit.answer
     or @texts.model[result.model] != @texts.answer[result.answer]

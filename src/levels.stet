@@ -1,7 +1,7 @@
 // What a level looks at, and what it charges.
 
 import ./alphabet { Alphabet }
-import ./codes { Code, Kind, classify, difference, dots_bits, shape_bits, vowel_bits }
+import ./codes { Code, Kind, classify, difference, dots_bits, has_bit, shape_bits, vowel_bits }
 
 // To make a kind of mistake free, hide it.
 pub type Cost = u8 where it >= 1
@@ -73,8 +73,6 @@ pub fn Scheme.new(level: Level, alphabet: Alphabet) -> Scheme fails NoSuchMark {
     vowel_cost: level.vowel_cost,
   }
 }
-
-spec fn has_bit(bits: u8, at: Int) -> Bool { 0 <= at < 8 and (bits >> at) & 1 == 1 }
 
 fn checked_marks(vowels: Vowels, alphabet: Alphabet) -> u8 fails NoSuchMark {
   claim if succeeds {

@@ -6,6 +6,7 @@ import ./codes { Kind }
 import ./comparing { Comparison }
 import ./levels { Cost, Level, NoSuchMark, Scheme }
 import ./packing { Overflow, Packed, Unknown, pack }
+import ./rules { seen_at, texts_of }
 
 // A letter as the table spells it, with just the marks that the level checks. A space is one too.
 pub data Letter { base: Char, marks: List<Char> = [] }
@@ -66,6 +67,23 @@ pub fn Dictation.new(take alphabet: Alphabet, model_text: Str, level: Level = Le
 pub fn Dictation.unknown(self) -> [Unknown] { @model.unknown }
 
 pub fn Dictation.mark(self, answer_text: Str) -> Marking {
+  spec packed = pack(@alphabet, answer_text)
+  spec texts = texts_of(@model, packed, @scheme)
+
+  // Each mistake that's listed is one that the level shows, and all the other letters match.
+  claim any edits: List<Edit> {
+    texts.explained_by(edits, texts.end())
+      and edits.size == result.mistakes.size
+      and every at, found in edits {
+        @describes(result.mistakes[at], found, packed, answer_text.size)
+      }
+  }
+
+  // I get full marks just when my answer is the model, apart from what the level hides.
+  claim (result.score == result.out_of) == (texts.model == texts.answer)
+
+  claim result.unknown_in_model == @model.unknown and result.unknown_in_answer == packed.unknown
+  claim result.out_of == @model.codes.size * @scheme.letter_cost
   claim result.score == max(result.out_of - result.mistakes.sum(mistake => mistake.cost), 0)
   claim (result.score == result.out_of) == result.mistakes.is_empty()
 
@@ -82,7 +100,41 @@ pub fn Dictation.mark(self, answer_text: Str) -> Marking {
   }
 }
 
+spec fn Dictation.describes(
+  self,
+  mistake: Mistake,
+  found: Edit,
+  answer: Packed,
+  answer_size: Int,
+) -> Bool {
+  at = found.at
+  mistake.kind == found.kind
+    and mistake.cost == @scheme.cost(found.kind)
+    and (if mistake.expected is some(letter) {
+      found.kind is not :extra and @shows(letter, @model, at.model)
+    } else {
+      found.kind is :extra
+    })
+    and (if mistake.written is some(letter) {
+      found.kind is not :missing and @shows(letter, answer, at.answer)
+    } else {
+      found.kind is :missing
+    })
+    and mistake.model_offset == (@model.offsets.get(at.model) else @model_size)
+    and mistake.answer_offset == (answer.offsets.get(at.answer) else answer_size)
+}
+
+// Whether a Letter has a packed letter's base, and just those of its marks that the level checks.
+spec fn Dictation.shows(self, letter: Letter, packed: Packed, at: Int) -> Bool {
+  if not (0 <= at < packed.codes.size) { return false }
+  seen = seen_at(packed, @scheme, at)
+  (seen.unknown_base else @alphabet.base(packed.codes[at])) == letter.base
+    and letter.marks == @alphabet.marks_in(seen.vowels, @alphabet.marks.size) + seen.unknown_marks
+}
+
 fn Dictation.describe(self, found: Edit, answer: Packed, answer_size: Size) -> Mistake {
+  claim @describes(result, found, answer, answer_size)
+
   Edit { kind, at } = found
   Mistake {
     kind,
@@ -95,6 +147,8 @@ fn Dictation.describe(self, found: Edit, answer: Packed, answer_size: Size) -> M
 }
 
 fn Dictation.letter(self, packed: Packed, position: Size) -> Letter {
+  claim @shows(result, packed, position)
+
   code = packed.codes[position]
   overflow = packed.overflows.get(position) else Overflow {}
   base = overflow.base else @alphabet.base_of(code) else panic("an unknown base has an overflow")

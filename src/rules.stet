@@ -1,6 +1,8 @@
 // The rules of marking, in the terms that the claims use. None of this is ever built or run.
 
+import ./aligning { Edit }
 import ./codes { Kind, dots_of, shape_of, vowels_of }
+import ./comparing { Point }
 import ./levels { Scheme }
 import ./packing { Packed }
 
@@ -59,4 +61,45 @@ pub spec data Texts { model: List<Seen>, answer: List<Seen>, scheme: Scheme }
 
 pub spec fn texts_of(model: Packed, answer: Packed, scheme: Scheme) -> Texts {
   Texts { model: seen(model, scheme), answer: seen(answer, scheme), scheme }
+}
+
+// A Point, with no limit on its numbers.
+pub spec data Place { model: Int, answer: Int }
+
+pub spec fn place(point: Point) -> Place { Place { model: point.model, answer: point.answer } }
+
+pub spec fn origin() -> Place { Place { model: 0, answer: 0 } }
+
+pub spec fn Texts.end(self) -> Place { Place { model: @model.size, answer: @answer.size } }
+
+// Whether two places are in the texts, and in order.
+pub spec fn Texts.span(self, from: Place, to: Place) -> Bool {
+  0 <= from.model <= to.model <= @model.size and 0 <= from.answer <= to.answer <= @answer.size
+}
+
+// Whether the texts have the same letters between two places.
+pub spec fn Texts.agree(self, from: Place, to: Place) -> Bool {
+  @span(from, to)
+    and to.model - from.model == to.answer - from.answer
+    and every at in from.model..to.model { @model[at] == @answer[at - from.model + from.answer] }
+}
+
+pub spec fn after(found: Edit) -> Place {
+  Place {
+    model: found.at.model + (if found.kind is :extra { 0 } else { 1 }),
+    answer: found.at.answer + (if found.kind is :missing { 0 } else { 1 }),
+  }
+}
+
+// Whether an edit's letters are there, and differ in the way that it says.
+pub spec fn Texts.have(self, found: Edit) -> Bool {
+  @span(place(found.at), after(found))
+    and (found.kind is :missing | :extra
+      or kind_between(@model[found.at.model], @answer[found.at.answer]) == found.kind)
+}
+
+// Whether the edits are real, and are all the differences between the texts up to a place.
+pub spec fn Texts.explained_by(self, edits: [Edit], to: Place) -> Bool {
+  last = edits.last() else return @agree(origin(), to)
+  @explained_by(edits[..edits.size - 1], place(last.at)) and @have(last) and @agree(after(last), to)
 }
