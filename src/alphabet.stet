@@ -42,6 +42,10 @@ pub type Alphabet {
     }
   }
 
+  claim every _, meaning in @aliases {
+    every char in meaning { @roles.get(char) is :letter(_) | :mark(_) }
+  }
+
   // Each mark has a bit and a name of its own.
   claim every at, mark in @marks { @roles.get(mark.char) is :mark(bit) and bit == 1 << at }
   claim every at, mark in @marks {
@@ -164,8 +168,19 @@ fn numbered_char(word: Str) -> Char? {
 
 internal inline fn Alphabet.role(self, char: Char) -> Role { @roles.get(char) }
 
+// What typing a character comes to.
+internal spec fn Alphabet.keys_of(self, char: Char) -> [Char] {
+  claim if @role(char) is :alias {
+    every key in result { @role(key) is :letter(_) | :mark(_) }
+  }
+
+  if @role(char) is :alias { @aliases.get(char) else [] } else { [char] }
+}
+
 // Returns the letters and marks that an alias stands for.
 internal fn Alphabet.meaning(self, alias: Char) -> [Char] {
+  claim if @role(alias) is :alias { result == @keys_of(alias) }
+
   @aliases.get(alias) else panic("an alias is defined together with its meaning")
 }
 

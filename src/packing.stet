@@ -1,8 +1,14 @@
 // Packs a text into one code for each written letter.
 
+part proofs/packing
+
 import unicode
 import ./alphabet { Alphabet, Role, number_of, space_shape, unknown_shape }
 import ./codes { Code, code_of }
+import ./reading {
+  Glyph, Outsider, Reading, byte_count, held, is_combining, is_rising, outsiders, read, reported,
+  with_char,
+}
 
 // A character that's missing from the table, and its byte offset in the text.
 pub data Unknown { char: Char, offset: Size }
@@ -27,12 +33,24 @@ pub type Packed {
   pub readonly overflows: Map<Size, Overflow> = Map(),
 }
 
-pub spec fn Packed.unknown_base(self, at: Int) -> Char? {
+internal spec fn Packed.unknown_base(self, at: Int) -> Char? {
   if 0 <= at < @codes.size and @overflows.get(at) is some(overflow) { overflow.base } else { none }
 }
 
-pub spec fn Packed.unknown_marks(self, at: Int) -> [Char] {
+internal spec fn Packed.unknown_marks(self, at: Int) -> [Char] {
   if 0 <= at < @codes.size and @overflows.get(at) is some(overflow) { overflow.marks } else { [] }
+}
+
+internal spec fn Packed.glyph(self, at: Int) -> Glyph {
+  Glyph { code: @codes.get(at) else 0, base: @unknown_base(at), marks: @unknown_marks(at) }
+}
+
+internal spec fn Packed.reports(self) -> [(Char, Int)] {
+  @unknown.map(unknown => (unknown.char, Int(unknown.offset)))
+}
+
+internal spec fn Packed.spells(self, glyphs: [Glyph]) -> Bool {
+  @codes.size == glyphs.size and every at, glyph in glyphs { @glyph(at) == glyph }
 }
 
 // A character that's missing from the table, and the position of the letter that it's part of.
@@ -45,25 +63,61 @@ type Packer {
   space_offset: Size? = none,
   // Marks that came before any letter, which go on the first.
   early_marks: u8 = 0,
+  // What the rules make of the same characters.
+  alphabet: ProofOnly<Alphabet>,
+  reading: ProofOnly<Reading> = proof_only(Reading {}),
 }
 
 pub fn pack(alphabet: Alphabet, text: Str) -> Packed {
-  var packer = Packer {}
+  spec glyphs = read(alphabet, text.char_list()).glyphs(alphabet)
+
+  claim result.spells(glyphs)
+  claim result.reports() == reported(glyphs, outsiders(alphabet, text.char_list()))
+
+  var packer = Packer { alphabet: proof_only(alphabet) }
   packer.packed.codes.reserve(text.size / 2)
   packer.packed.offsets.reserve(text.size / 2)
-  for (offset, char) in unicode.char_indices(text) {
+  var offset: Size = 0
+  spec var done = List<Char>()
+  for char in text.chars {
+    invariant done + _rest.char_list() == text.char_list() and offset == byte_count(done)
+    invariant packer.follows(alphabet, read(alphabet, done))
+    invariant packer.outsiders() == outsiders(alphabet, done)
+
     role = alphabet.role(char)
     if role is :alias {
-      for part in alphabet.meaning(char) { packer.add(part, alphabet.role(part), offset) }
+      for at, part in alphabet.meaning(char) {
+        spec keys = alphabet.keys_of(char)[..at]
+
+        invariant packer.follows(alphabet, read(alphabet, done).after_keys(alphabet, keys))
+        invariant packer.outsiders() == outsiders(alphabet, done)
+
+        packer.add(part, alphabet.role(part), offset)
+      }
     } else {
       packer.add(char, role, offset)
     }
+
+    offset += char.utf8_size()
+    spec done = done + [char]
   }
 
   packer.finish(alphabet)
 }
 
 inline fn Packer.add(edit self, char: Char, role: Role, offset: Size) {
+  proved require @follows(@alphabet, @reading) and role == @alphabet.role(char)
+
+  claim @follows(old @alphabet, (old @reading).after_key(old @alphabet, char))
+  claim @outsiders()
+    == (old self).outsiders()
+      + if role is :unknown {
+        [Outsider { char, offset, position: @reading.earlier.size }]
+      } else {
+        []
+      }
+
+  @reading = proof_only(@reading.after_key(@alphabet, char))
   match role {
     :letter(code) => @add_letter(code, offset)
     :mark(bit) => if edit @packed.codes.last() is some(code) {
@@ -97,21 +151,73 @@ fn Packer.add_stray(edit self, char: Char, offset: Size) {
 }
 
 fn Packer.finish(take self, alphabet: Alphabet) -> Packed {
-  var packed = take @packed
+  spec glyphs = (old @reading).glyphs(alphabet)
+  spec all = (old self).outsiders()
+  proved require @follows(alphabet, @reading)
+
+  claim result.spells(glyphs)
+  claim result.reports() == reported(glyphs, all)
+
+  spec drafts = @reading.earlier + [@reading.last]
+  Packer { packed: unfinished, strays, early_marks, .. } = take self
+  var packed = unfinished
   if packed.codes.is_empty() {
     // There's no letter to put marks on, but the unknown ones are still reported.
-    packed.unknown = @strays.map(stray => Unknown { char: stray.char, offset: stray.offset })
+    packed.unknown = strays.map(stray => Unknown { char: stray.char, offset: stray.offset })
     return packed
   }
 
-  packed.codes[0] |= u16(@early_marks)
-  for strays in @strays.chunks_by(stray => stray.position) { packed.keep(alphabet, strays) }
+  packed.codes[0] |= u16(early_marks)
+  prove every at, draft in drafts {
+    draft == Glyph { ..gathered(strays, at), code: packed.codes[at] }
+  }
+
+  prove every at, draft in drafts { glyphs[at] == draft.composed(alphabet) }
+  var start = 0
+  while start < strays.size {
+    spec next = strays.get(start)?.position else drafts.size
+
+    invariant 0 <= start <= strays.size and packed.codes.size == drafts.size
+    invariant every stray in strays[..start] { stray.position < next }
+    invariant every at in 0..next { packed.glyph(at) == glyphs[at] }
+    invariant every at in next..drafts.size {
+      packed.codes[at] == drafts[at].code and not packed.overflows.has(at)
+    }
+
+    invariant packed.reports() == reported(glyphs, all[..start])
+
+    var end = start + 1
+    while end < strays.size and strays[end].position == strays[start].position {
+      invariant start < end <= strays.size and every i in start..end { strays[i].position == next }
+
+      end += 1
+    }
+
+    proof run_is_all(strays, start, end)
+    packed.keep(alphabet, strays[start..end])
+    proof reported_adds(glyphs, all[..start], all[start..end], glyphs[next])
+    start = end
+  }
+
   packed
 }
 
 // Keeps and reports the strays of one letter, apart from those that turn out to spell a letter of
 // the table, as ا and a combining hamza spell أ.
 fn Packed.keep(edit self, alphabet: Alphabet, strays: [Stray]) {
+  spec own = strays[0].position
+  spec glyph =
+    Glyph { ..gathered(strays, own), code: (old @codes).get(own) else 0 }.composed(alphabet)
+  proved require strays.size > 0 and own < @codes.size and not @overflows.has(own)
+  proved require are_sound(strays) and every stray in strays { stray.position == own }
+
+  claim @codes.size == old @codes.size and @glyph(own) == glyph
+  claim every at in 0..@codes.size {
+    at == own or (@codes[at] == old @codes[at] and @overflows.get(at) == (old @overflows).get(at))
+  }
+
+  claim @reports() == (old self).reports() + held(glyph, strays.map(stray => stray.outsider()))
+
   position = strays[0].position
   edit code = @codes[position]
   var overflow = Overflow {
@@ -120,8 +226,13 @@ fn Packed.keep(edit self, alphabet: Alphabet, strays: [Stray]) {
   }
 
   overflow.marks.dedup()
+  spec draft = Glyph { ..gathered(strays, own), code }
+  proof gathers_all(strays, own, overflow.marks)
+  prove overflow.base == draft.base and overflow.marks == draft.marks
   base = overflow.base else alphabet.base_of(code) else panic("a base is in the table, or a stray")
   for at, mark in overflow.marks {
+    invariant every earlier in 0..at { draft.spelled_with(alphabet, draft.marks[earlier]) is none }
+
     if unicode.compose_chars(base, mark) is some(char) and alphabet.role(char) is :letter(letter) {
       code = letter | (code & codes.vowel_bits)
       overflow.base = none
@@ -130,7 +241,11 @@ fn Packed.keep(edit self, alphabet: Alphabet, strays: [Stray]) {
     }
   }
 
-  for stray in strays {
+  prove glyph == Glyph { code, base: overflow.base, marks: overflow.marks }
+  for done, stray in strays {
+    invariant @reports()
+      == (old self).reports() + held(glyph, strays[..done].map(earlier => earlier.outsider()))
+
     is_kept = if stray.is_mark { overflow.marks.has(stray.char) } else { overflow.base is not none }
     if is_kept {
       @unknown.push(Unknown { char: stray.char, offset: stray.offset })

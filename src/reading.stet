@@ -1,0 +1,123 @@
+// The rules of reading a text, a character at a time, in the terms that the claims use. None of
+// this is ever built or run.
+
+import unicode
+import ./alphabet { Alphabet, space_shape }
+import ./codes { Code, code_of, vowel_bits }
+
+// A written letter: its code, and those of its parts that are missing from the table.
+pub spec data Glyph { code: Code = 0, base: Char? = none, marks: List<Char> = [] }
+
+// What has been read so far. Until there's a letter, `last` just collects marks.
+pub spec data Reading {
+  earlier: List<Glyph> = [],
+  last: Glyph = Glyph {},
+  has_letter: Bool = false,
+  is_after_space: Bool = false,
+}
+
+pub spec fn is_combining(char: Char) -> Bool {
+  opaque
+
+  unicode.category(char) is :nonspacing_mark | :spacing_mark | :enclosing_mark
+}
+
+pub spec fn is_rising(chars: [Char]) -> Bool {
+  every i in 0..chars.size {
+    every j in 0..i { chars[j] < chars[i] }
+  }
+}
+
+// Adds a character to a sorted list, unless it's there already.
+pub spec fn with_char(chars: [Char], char: Char) -> [Char] {
+  opaque
+
+  claim every other: Char { result.has(other) == (other == char or chars.has(other)) }
+  claim if is_rising(chars) { is_rising(result) }
+
+  last = chars.last() else return [char]
+  if last == char { return chars }
+  if last < char { chars + [char] } else { with_char(chars[..chars.size - 1], char) + [last] }
+}
+
+pub spec fn Reading.after_letter(self, code: Code, base: Char?) -> Reading {
+  if not @has_letter {
+    return Reading { last: Glyph { ..@last, code: code | @last.code, base }, has_letter: true }
+  }
+
+  space: List<Glyph> = if @is_after_space {
+    [Glyph { code: code_of(space_shape, 0, 0) }]
+  } else {
+    []
+  }
+
+  Reading { earlier: @earlier + [@last] + space, last: Glyph { code, base }, has_letter: true }
+}
+
+pub spec fn Reading.after_key(self, alphabet: Alphabet, key: Char) -> Reading {
+  match alphabet.role(key) {
+    :letter(code) => @after_letter(code, none)
+    :mark(bit) => Reading { ..self, last: Glyph { ..@last, code: @last.code | u16(bit) } }
+    :space => Reading { ..self, is_after_space: @has_letter }
+    :ignored | :alias => self
+    :unknown if is_combining(key) => {
+      Reading { ..self, last: Glyph { ..@last, marks: with_char(@last.marks, key) } }
+    }
+    :unknown => @after_letter(0, key)
+  }
+}
+
+pub spec fn Reading.after_keys(self, alphabet: Alphabet, keys: [Char]) -> Reading {
+  key = keys.last() else return self
+  @after_keys(alphabet, keys[..keys.size - 1]).after_key(alphabet, key)
+}
+
+pub spec fn read(alphabet: Alphabet, chars: [Char]) -> Reading {
+  char = chars.last() else return Reading {}
+  read(alphabet, chars[..chars.size - 1]).after_keys(alphabet, alphabet.keys_of(char))
+}
+
+// A character that's missing from the table, and the position of the letter that it's part of.
+pub spec data Outsider { char: Char, offset: Int, position: Int }
+
+pub spec fn byte_count(chars: [Char]) -> Int { chars.sum(char => char.utf8_size()) }
+
+pub spec fn outsiders(alphabet: Alphabet, chars: [Char]) -> [Outsider] {
+  char = chars.last() else return []
+  before = chars[..chars.size - 1]
+  if alphabet.role(char) is not :unknown { return outsiders(alphabet, before) }
+  position = read(alphabet, chars).earlier.size
+  outsiders(alphabet, before) + [Outsider { char, offset: byte_count(before), position }]
+}
+
+// The table's letter that Unicode makes of a glyph's base and a mark, if there is one.
+pub spec fn Glyph.spelled_with(self, alphabet: Alphabet, mark: Char) -> Code? {
+  char = try unicode.compose_chars(try (@base else alphabet.base(@code)), mark)
+  if alphabet.role(char) is :letter(code) { code } else { none }
+}
+
+// The first of its unknown marks that spells one of the table's letters makes it that letter.
+pub spec fn Glyph.composed(self, alphabet: Alphabet) -> Glyph {
+  at = @marks.find_where(mark => @spelled_with(alphabet, mark) is not none) else return self
+  letter = @spelled_with(alphabet, @marks[at]) else return self
+  Glyph { code: letter | (@code & vowel_bits), marks: @marks.without(at) }
+}
+
+pub spec fn Glyph.holds(self, char: Char) -> Bool {
+  if is_combining(char) { @marks.has(char) } else { @base == char }
+}
+
+pub spec fn Reading.glyphs(self, alphabet: Alphabet) -> [Glyph] {
+  if @has_letter { (@earlier + [@last]).map(glyph => glyph.composed(alphabet)) } else { [] }
+}
+
+// Each outsider is reported, unless it has become part of one of the table's letters.
+pub spec fn reported(glyphs: [Glyph], all: [Outsider]) -> [(Char, Int)] {
+  all
+    .filter(one => glyphs.get(one.position)?.holds(one.char) else true)
+    .map(one => (one.char, one.offset))
+}
+
+pub spec fn held(glyph: Glyph, all: [Outsider]) -> [(Char, Int)] {
+  all.filter(one => glyph.holds(one.char)).map(one => (one.char, one.offset))
+}
