@@ -40,6 +40,10 @@ pub spec fn with_char(chars: [Char], char: Char) -> [Char] {
   if last < char { chars + [char] } else { with_char(chars[..chars.size - 1], char) + [last] }
 }
 
+pub spec fn Reading.is_tidy(self) -> Bool {
+  is_rising(@last.marks) and (@has_letter or @earlier.is_empty())
+}
+
 pub spec fn Reading.after_letter(self, code: Code, base: Char?) -> Reading {
   if not @has_letter {
     return Reading { last: Glyph { ..@last, code: code | @last.code, base }, has_letter: true }
@@ -55,6 +59,7 @@ pub spec fn Reading.after_letter(self, code: Code, base: Char?) -> Reading {
 }
 
 pub spec fn Reading.after_key(self, alphabet: Alphabet, key: Char) -> Reading {
+  opaque
   match alphabet.role(key) {
     :letter(code) => @after_letter(code, none)
     :mark(bit) => Reading { ..self, last: Glyph { ..@last, code: @last.code | u16(bit) } }
@@ -68,11 +73,15 @@ pub spec fn Reading.after_key(self, alphabet: Alphabet, key: Char) -> Reading {
 }
 
 pub spec fn Reading.after_keys(self, alphabet: Alphabet, keys: [Char]) -> Reading {
+  claim if @is_tidy() { result.is_tidy() }
+
   key = keys.last() else return self
   @after_keys(alphabet, keys[..keys.size - 1]).after_key(alphabet, key)
 }
 
 pub spec fn read(alphabet: Alphabet, chars: [Char]) -> Reading {
+  claim result.is_tidy()
+
   char = chars.last() else return Reading {}
   read(alphabet, chars[..chars.size - 1]).after_keys(alphabet, alphabet.keys_of(char))
 }
@@ -106,6 +115,8 @@ pub spec fn Glyph.composed(self, alphabet: Alphabet) -> Glyph {
 pub spec fn Glyph.holds(self, char: Char) -> Bool {
   if is_combining(char) { @marks.has(char) } else { @base == char }
 }
+
+pub spec fn Reading.draft(self, at: Int) -> Glyph { @earlier.get(at) else @last }
 
 pub spec fn Reading.glyphs(self, alphabet: Alphabet) -> [Glyph] {
   if @has_letter { (@earlier + [@last]).map(glyph => glyph.composed(alphabet)) } else { [] }

@@ -1,0 +1,190 @@
+// Lemmas for the laws.
+
+part of laws
+
+spec fn are_mark_keys(alphabet: Alphabet, keys: [Char]) -> Bool {
+  every key in keys { is_mark_key(alphabet, key) }
+}
+
+spec fn expanded(alphabet: Alphabet, chars: [Char]) -> [Char] {
+  claim every key: Char {
+    result.has(key) == any char in chars { alphabet.keys_of(char).has(key) }
+  }
+
+  char = chars.last() else return []
+  expanded(alphabet, chars[..chars.size - 1]) + alphabet.keys_of(char)
+}
+
+proof fn keys_join(alphabet: Alphabet, start: Reading, a: [Char], b: [Char]) {
+  claim start.after_keys(alphabet, a + b) == start.after_keys(alphabet, a).after_keys(alphabet, b)
+
+  if b.size > 0 { keys_join(alphabet, start, a, b[..b.size - 1]) }
+}
+
+proof fn reading_goes_on(alphabet: Alphabet, a: [Char], b: [Char]) {
+  claim read(alphabet, a + b) == read(alphabet, a).after_keys(alphabet, expanded(alphabet, b))
+
+  if b.last() is some(char) {
+    reading_goes_on(alphabet, a, b[..b.size - 1])
+    keys_join(
+      alphabet,
+      read(alphabet, a),
+      expanded(alphabet, b[..b.size - 1]),
+      alphabet.keys_of(char),
+    )
+  }
+}
+
+proof fn two_marks_swap(alphabet: Alphabet, start: Reading, a: Char, b: Char) {
+  require start.is_tidy(), is_mark_key(alphabet, a), is_mark_key(alphabet, b)
+
+  claim start.after_key(alphabet, a).after_key(alphabet, b)
+    == start.after_key(alphabet, b).after_key(alphabet, a)
+  claim start.after_key(alphabet, a).after_key(alphabet, a) == start.after_key(alphabet, a)
+
+  a_mark_is_added(alphabet, start, a)
+  a_mark_is_added(alphabet, start, b)
+  a_mark_is_added(alphabet, start.after_key(alphabet, a), a)
+  a_mark_is_added(alphabet, start.after_key(alphabet, a), b)
+  a_mark_is_added(alphabet, start.after_key(alphabet, b), a)
+  bits_swap(start.last.code, bit_of(alphabet, a), bit_of(alphabet, b))
+  marks = start.last.marks
+  same_members_sorted(
+    with_char(with_char(marks, a), b),
+    with_char(with_char(marks, b), a),
+    (x, y) => x < y,
+  )
+  same_members_sorted(with_char(with_char(marks, a), a), with_char(marks, a), (x, y) => x < y)
+}
+
+proof fn a_mark_moves(alphabet: Alphabet, start: Reading, keys: [Char], key: Char) {
+  require start.is_tidy(), are_mark_keys(alphabet, keys), is_mark_key(alphabet, key)
+
+  spec moved = start.after_keys(alphabet, keys).after_key(alphabet, key)
+
+  claim moved == start.after_key(alphabet, key).after_keys(alphabet, keys)
+  claim if keys.has(key) { moved == start.after_keys(alphabet, keys) }
+
+  if keys.last() is some(last) {
+    a_mark_moves(alphabet, start, keys[..keys.size - 1], key)
+    two_marks_swap(alphabet, start.after_keys(alphabet, keys[..keys.size - 1]), last, key)
+  }
+}
+
+proof fn runs_of_marks_swap(alphabet: Alphabet, start: Reading, a: [Char], b: [Char]) {
+  require start.is_tidy(), are_mark_keys(alphabet, a), are_mark_keys(alphabet, b)
+
+  spec both = start.after_keys(alphabet, a).after_keys(alphabet, b)
+
+  claim both == start.after_keys(alphabet, b).after_keys(alphabet, a)
+  claim if every key in b { a.has(key) } { both == start.after_keys(alphabet, a) }
+
+  if b.last() is some(last) {
+    runs_of_marks_swap(alphabet, start, a, b[..b.size - 1])
+    a_mark_moves(alphabet, start.after_keys(alphabet, b[..b.size - 1]), a, last)
+    a_mark_moves(alphabet, start, a, last)
+  }
+}
+
+proof fn retyping_reads_alike(
+  alphabet: Alphabet,
+  before: [Char],
+  a: [Char],
+  b: [Char],
+  after: [Char],
+) {
+  require every mark in a { is_mark(alphabet, mark) and b.has(mark) }
+  require every mark in b { a.has(mark) }
+
+  claim read(alphabet, before + a + after) == read(alphabet, before + b + after)
+
+  runs_of_marks_swap(alphabet, read(alphabet, before), expanded(alphabet, a), expanded(alphabet, b))
+  runs_of_marks_swap(alphabet, read(alphabet, before), expanded(alphabet, b), expanded(alphabet, a))
+  reading_goes_on(alphabet, before, a)
+  reading_goes_on(alphabet, before, b)
+  reading_goes_on(alphabet, before + a, after)
+  reading_goes_on(alphabet, before + b, after)
+}
+
+spec fn has_kept(reading: Reading, position: Int, char: Char) -> Bool {
+  0 <= position <= reading.earlier.size
+    and reading.draft(position).holds(char)
+    and (reading.has_letter or (is_combining(char) and reading.earlier.is_empty()))
+}
+
+proof fn keys_drop_nothing(
+  alphabet: Alphabet,
+  start: Reading,
+  keys: [Char],
+  position: Int,
+  char: Char,
+) {
+  require has_kept(start, position, char)
+
+  claim has_kept(start.after_keys(alphabet, keys), position, char)
+
+  if keys.size > 0 {
+    keys_drop_nothing(alphabet, start, keys[..keys.size - 1], position, char)
+  }
+}
+
+proof fn outsider_is_listed(alphabet: Alphabet, chars: [Char], at: Int) {
+  require 0 <= at < chars.size and alphabet.role(chars[at]) is :unknown
+
+  spec position = read(alphabet, chars[..at + 1]).earlier.size
+
+  claim outsiders(alphabet, chars)
+    .has(Outsider { char: chars[at], offset: byte_count(chars[..at]), position })
+  claim has_kept(read(alphabet, chars), position, chars[at])
+
+  before = chars[..chars.size - 1]
+  if at < before.size {
+    outsider_is_listed(alphabet, before, at)
+    keys_drop_nothing(
+      alphabet,
+      read(alphabet, before),
+      alphabet.keys_of(chars[before.size]),
+      position,
+      chars[at],
+    )
+  } else {
+    prove read(alphabet, chars) == read(alphabet, before).after_key(alphabet, chars[at])
+  }
+}
+
+proof fn composing_keeps_the_rest(alphabet: Alphabet, glyph: Glyph, char: Char) {
+  require glyph.holds(char)
+
+  claim glyph.composed(alphabet).holds(char) or helps_spell(alphabet, glyph, char)
+}
+
+proof fn held_is_reported(glyphs: [Glyph], all: [Outsider], one: Outsider) {
+  require all.has(one)
+
+  claim if glyphs.get(one.position)?.holds(one.char) else true {
+    reported(glyphs, all).has((one.char, one.offset))
+  }
+}
+
+spec fn bit_of(alphabet: Alphabet, key: Char) -> u16 {
+  if alphabet.role(key) is :mark(bit) { u16(bit) } else { 0 }
+}
+
+proof fn a_mark_is_added(alphabet: Alphabet, start: Reading, key: Char) {
+  require is_mark_key(alphabet, key)
+
+  spec marks = start.last.marks
+
+  claim start.after_key(alphabet, key) == Reading {
+    ..start,
+    last: Glyph {
+      code: start.last.code | bit_of(alphabet, key),
+      base: start.last.base,
+      marks: if alphabet.role(key) is :unknown { with_char(marks, key) } else { marks },
+    },
+  }
+}
+
+proof fn bits_swap(code: u16, a: u16, b: u16) {
+  claim (code | a) | b == (code | b) | a and (code | a) | a == code | a
+}
