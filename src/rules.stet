@@ -103,3 +103,38 @@ pub spec fn Texts.explained_by(self, edits: [Edit], to: Place) -> Bool {
   last = edits.last() else return @agree(origin(), to)
   @explained_by(edits[..edits.size - 1], place(last.at)) and @have(last) and @agree(after(last), to)
 }
+
+pub spec fn Texts.gap(self) -> Int { @scheme.letter_cost }
+
+// What it costs to write the answer's next letter for the model's.
+pub spec fn Texts.change_cost(self, at: Place) -> Int {
+  opaque
+
+  claim 0 <= result <= @gap()
+
+  expected = @model.get(at.model) else return @gap()
+  written = @answer.get(at.answer) else return @gap()
+  if kind_between(expected, written) is some(kind) { @scheme.cost(kind) } else { 0 }
+}
+
+pub spec fn Place.moved(self, model: Int, answer: Int) -> Place {
+  Place { model: @model + model, answer: @answer + answer }
+}
+
+// The textbook edit distance between two places, which tries every choice.
+pub spec fn Texts.least_cost(self, from: Place, to: Place) -> Int {
+  opaque
+
+  decreases max(to.model - from.model, 0) + max(to.answer - from.answer, 0)
+  claim result >= 0
+
+  if from.model >= to.model and from.answer >= to.answer { return 0 }
+  if from.model >= to.model { return @gap() + @least_cost(from.moved(0, 1), to) }
+  if from.answer >= to.answer { return @gap() + @least_cost(from.moved(1, 0), to) }
+  min(
+    @change_cost(from) + @least_cost(from.moved(1, 1), to),
+    @gap() + min(@least_cost(from.moved(1, 0), to), @least_cost(from.moved(0, 1), to)),
+  )
+}
+
+pub spec fn Texts.cost_of(self, edits: [Edit]) -> Int { edits.sum(one => @scheme.cost(one.kind)) }
