@@ -3,10 +3,19 @@
 part proofs/laws
 
 import ./alphabet { Alphabet }
-import ./packing { pack }
+import ./codes { dots_of, has_bit, shape_of, vowels_of }
+import ./levels { Level, Scheme }
+import ./marking { Dictation }
+import ./packing { Packed, pack }
 import ./reading {
   Glyph, Outsider, Reading, byte_count, is_combining, is_rising, outsiders, read, reported,
   with_char,
+}
+import ./rules { seen, seen_at }
+
+// What a caller does to mark an answer.
+fn score(alphabet: Alphabet, level: Level, model: Str, answer: Str) -> Int {
+  Dictation(alphabet, model, level).mark(answer).score
 }
 
 // One of the table's marks, a combining mark that it lacks, or an alias for some marks.
@@ -44,6 +53,74 @@ pub proof fn mark_order_leaves_no_trace(alphabet: Alphabet, a: Str, b: Str, chan
   }
 
   retyping_reads_alike(alphabet, change.before, change.marks, change.retyped, change.after)
+}
+
+// The order in which I typed the marks on a letter never changes my score, and nor does the order
+// in which my teacher did.
+pub proof fn mark_order_never_changes_a_score(
+  alphabet: Alphabet,
+  level: Level,
+  a: Str,
+  b: Str,
+  change: Retyping,
+  other: Str,
+) {
+  require change.turns(alphabet, a, b)
+
+  claim if score(alphabet, level, other, a) returns first
+      and score(alphabet, level, other, b) returns second {
+    first == second
+  }
+
+  claim if score(alphabet, level, a, other) returns first
+      and score(alphabet, level, b, other) returns second {
+    first == second
+  }
+
+  retyping_reads_alike(alphabet, change.before, change.marks, change.retyped, change.after)
+  if Scheme(level, alphabet) returns scheme
+      and pack(alphabet, a) returns first
+      and pack(alphabet, b) returns second {
+    alike_is_seen_alike(alphabet, level, scheme, first, second)
+  }
+}
+
+// Whether two letters differ only in what a level hides.
+pub spec fn look_alike(alphabet: Alphabet, level: Level, a: Glyph, b: Glyph) -> Bool {
+  shape_of(a.code) == shape_of(b.code)
+    and a.base == b.base
+    and (not level.checks_dots or dots_of(a.code) == dots_of(b.code))
+    and (level.vowels is :only(_) or a.marks == b.marks)
+    and every at in 0..8 {
+      not level.vowels.checks_bit(alphabet, at)
+        or has_bit(vowels_of(a.code), at) == has_bit(vowels_of(b.code), at)
+    }
+}
+
+// A difference that my level hides costs me nothing, however many other mistakes I made.
+pub proof fn hidden_differences_are_free(
+  alphabet: Alphabet,
+  level: Level,
+  model: Str,
+  a: Str,
+  b: Str,
+) {
+  spec letters = read(alphabet, a.char_list()).glyphs(alphabet)
+  spec others = read(alphabet, b.char_list()).glyphs(alphabet)
+
+  require letters.size == others.size
+  require every at in 0..letters.size { look_alike(alphabet, level, letters[at], others[at]) }
+
+  claim if score(alphabet, level, model, a) returns first
+      and score(alphabet, level, model, b) returns second {
+    first == second
+  }
+
+  if Scheme(level, alphabet) returns scheme
+      and pack(alphabet, a) returns first
+      and pack(alphabet, b) returns second {
+    alike_is_seen_alike(alphabet, level, scheme, first, second)
+  }
 }
 
 // Whether a character is the base or the mark of a pair that spells one of the table's letters, as

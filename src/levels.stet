@@ -36,9 +36,14 @@ pub data Scheme {
   vowel_cost: Cost,
 }
 
-pub spec fn Vowels.checks(self, mark_name: Str) -> Bool {
+internal spec fn Vowels.checks(self, mark_name: Str) -> Bool {
   :only(names) = self else return true
   any name in names { name == mark_name }
+}
+
+// A table's marks have the bits of a code's vowels, in order.
+internal spec fn Vowels.checks_bit(self, alphabet: Alphabet, at: Int) -> Bool {
+  if alphabet.marks.get(at) is some(mark) { @checks(mark.name) } else { self is :all }
 }
 
 pub fn Scheme.new(level: Level, alphabet: Alphabet) -> Scheme fails NoSuchMark {
@@ -53,6 +58,12 @@ pub fn Scheme.new(level: Level, alphabet: Alphabet) -> Scheme fails NoSuchMark {
     every mark in alphabet.marks {
       alphabet.role(mark.char) is :mark(bit)
         and (result.mask & u16(bit) != 0) == level.vowels.checks(mark.name)
+    }
+  }
+
+  claim if succeeds {
+    every at in 0..8 {
+      has_bit(codes.vowels_of(result.mask), at) == level.vowels.checks_bit(alphabet, at)
     }
   }
 
@@ -76,14 +87,16 @@ pub fn Scheme.new(level: Level, alphabet: Alphabet) -> Scheme fails NoSuchMark {
 
 fn checked_marks(vowels: Vowels, alphabet: Alphabet) -> u8 fails NoSuchMark {
   claim if succeeds {
-    every at, mark in alphabet.marks { has_bit(result, at) == vowels.checks(mark.name) }
+    every at in 0..8 { has_bit(result, at) == vowels.checks_bit(alphabet, at) }
   }
 
   :only(names) = vowels else return u8(vowel_bits)
   var bits: u8 = 0
   for done, name in names {
-    invariant every at, mark in alphabet.marks {
-      has_bit(bits, at) == any earlier in names[..done] { earlier == mark.name }
+    invariant every at in 0..8 {
+      has_bit(bits, at)
+        == (at < alphabet.marks.size
+          and any earlier in names[..done] { earlier == alphabet.marks[at].name })
     }
 
     bits |= alphabet.mark_bit(name) else fail NoSuchMark { name }

@@ -6,7 +6,7 @@ import ./codes { Kind }
 import ./comparing { Comparison }
 import ./levels { Cost, Level, NoSuchMark, Scheme }
 import ./packing { Overflow, Packed, Unknown, pack }
-import ./rules { seen_at, texts_of }
+import ./rules { origin, seen_at, texts_of }
 
 // A letter as the table spells it, with just the marks that the level checks. A space is one too.
 pub data Letter { base: Char, marks: List<Char> = [] }
@@ -52,10 +52,26 @@ EmptyModel is Shown {
 }
 
 // A model text at one level, packed once for a whole class.
-pub type Dictation { alphabet: Alphabet, scheme: Scheme, model: Packed, model_size: Size }
+pub type Dictation {
+  internal readonly alphabet: Alphabet,
+  internal readonly scheme: Scheme,
+  internal readonly model: Packed,
+  model_size: Size,
+}
 
 pub fn Dictation.new(take alphabet: Alphabet, model_text: Str, level: Level = Level {}) -> Dictation
     fails EmptyModel | NoSuchMark {
+  spec table = old alphabet
+
+  claim succeeds
+    == (Scheme(level, table) returns _ and not pack(table, model_text).codes.is_empty())
+  claim if succeeds {
+    identical(result.alphabet, table)
+      and result.scheme == Scheme(level, table)
+      and identical(result.model, pack(table, model_text))
+      and result.model_size == model_text.size
+  }
+
   scheme = Scheme(level, alphabet)
   model = pack(alphabet, model_text)
   if model.codes.is_empty() { fail EmptyModel {} }
@@ -78,6 +94,9 @@ pub fn Dictation.mark(self, answer_text: Str) -> Marking {
         @describes(result.mistakes[at], found, packed, answer_text.size)
       }
   }
+
+  // I'm charged for the cheapest way to explain my answer.
+  claim result.mistakes.sum(mistake => mistake.cost) == texts.least_cost(origin(), texts.end())
 
   // I get full marks just when my answer is the model, apart from what the level hides.
   claim (result.score == result.out_of) == (texts.model == texts.answer)

@@ -188,3 +188,30 @@ proof fn a_mark_is_added(alphabet: Alphabet, start: Reading, key: Char) {
 proof fn bits_swap(code: u16, a: u16, b: u16) {
   claim (code | a) | b == (code | b) | a and (code | a) | a == code | a
 }
+
+proof fn alike_is_seen_alike(
+  alphabet: Alphabet,
+  level: Level,
+  scheme: Scheme,
+  a: Packed,
+  b: Packed,
+) {
+  require Scheme(level, alphabet) returns made and made == scheme
+  require a.codes.size == b.codes.size
+  require every at in 0..a.codes.size { look_alike(alphabet, level, a.glyph(at), b.glyph(at)) }
+
+  claim seen(a, scheme) == seen(b, scheme)
+
+  prove every at in 0..a.codes.size { seen_at(a, scheme, at) == seen_at(b, scheme, at) } by {
+    masked_alike(a.codes[at], b.codes[at], scheme.mask)
+  }
+}
+
+proof fn masked_alike(a: u16, b: u16, mask: u16) {
+  require shape_of(a) == shape_of(b), mask & codes.dots_bits == 0 or dots_of(a) == dots_of(b)
+  require every at in 0..8 {
+    not has_bit(vowels_of(mask), at) or has_bit(vowels_of(a), at) == has_bit(vowels_of(b), at)
+  }
+
+  claim a & mask == b & mask
+}
