@@ -1,3 +1,4 @@
+import random
 import ./samples { standard }
 
 test "letters on one line share a shape, and differ in their dots" {
@@ -18,6 +19,68 @@ test "the standard table gives each Arabic letter a code of its own" {
 
   expect alphabet.role('\n') == :space and alphabet.role('\u{200f}') == :ignored
   expect alphabet.role('\u{fefb}') == :alias and alphabet.meaning('\u{fefb}') == ['ل', 'ا']
+}
+
+// Writes each character as itself or by its number.
+fn written(chars: [Char], edit rng: random.Rng) -> Text {
+  var words = List<Text>()
+  for char in chars {
+    words.push(if rng.below(2) == 0 { "{char}" } else { number_of(char) })
+  }
+
+  words.join(" ")
+}
+
+test "any table that fits is read as it's written, with its lines in any order" (seed: u64) {
+  var rng = random.new(seed), chars = List<Char>()
+
+  // Half of these are in the array of near characters, and half are past it.
+  for number in u32(0x700)..0x900 { chars.push(Char.of(number) else panic("it's no surrogate")) }
+  rng.shuffle(edit chars)
+
+  var keywords = List.filled(30, "shape") + List.filled(8, "mark") + ["space", "ignore", "same"]
+  rng.shuffle(edit keywords)
+
+  var text = "", roles = Map<Char, Role>(), meanings = Map<Char, List<Char>>()
+  var shapes = 0, names = Map<Text, u8>(), defined = List<Char>()
+  for keyword in keywords {
+    count = if keyword == "mark" or keyword == "same" { 1 } else { 1 + rng.below(8) }
+    listed = chars.split_off(chars.size - count)
+    var words = written(listed, edit rng)
+    match keyword {
+      "shape" => {
+        for dots, char in listed { roles[char] = :letter(u16((2 + shapes) * 2048 + dots * 256)) }
+        shapes += 1
+        defined.extend(listed)
+      }
+      "mark" => {
+        name = "m{names.size}"
+        bit = u8(1) << names.size
+        names[name] = bit
+        roles[listed[0]] = :mark(bit)
+        words = "{name} {words}"
+        defined.extend(listed)
+      }
+      "same" => {
+        if defined.is_empty() { continue }
+        meaning = List.filled_by(1 + rng.below(5), _ => defined[rng.below(defined.size)])
+        words.add(" " + written(meaning, edit rng))
+        roles[listed[0]] = :alias
+        meanings[listed[0]] = meaning
+      }
+      else => for char in listed {
+        roles[char] = if keyword == "space" { :space } else { :ignored }
+      }
+    }
+
+    text.add("{keyword} {words}\n")
+  }
+
+  alphabet = Alphabet.parse(text)
+  for char, role in roles { expect alphabet.role(char) == role }
+  for char, meaning in meanings { expect alphabet.meaning(char) == meaning }
+  for name, bit in names { expect alphabet.mark_bit(name) == bit }
+  expect chars.all(char => alphabet.role(char) == :unknown)
 }
 
 test "a table may have a byte-order mark and CR LF, as Notepad saves it" {
@@ -59,4 +122,19 @@ test "a table that doesn't fit in 16 bits is refused, and one that just fits isn
 test "a refusal says which line to mend" {
   expect refusal("shape ب\n\nshape ت ب") is some(e)
     and "{e}" == "line 3 of the table: U+0628 is already in the table"
+}
+
+fn reason(found: TableProblem) -> Text {
+  "{BadTable { line: 1, problem: found }}".trim_prefix("line 1 of the table: ")
+}
+
+test reason {
+  :unknown_keyword("dot")  => "\"dot\" isn't shape, mark, space, ignore or same"
+  :incomplete              => "the line has the wrong number of words"
+  :not_one_character("ab") => "\"ab\" isn't one character, or a number such as U+0628"
+  :name_used_twice("a")    => "there's already a mark called \"a\""
+  :not_defined_above('x')  => "U+0078 isn't a letter or a mark on an earlier line"
+  :too_many_shapes         => "a table has room for 30 shapes"
+  :too_many_letters        => "a shape has room for 8 letters"
+  :too_many_marks          => "a table has room for 8 marks"
 }

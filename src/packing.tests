@@ -71,6 +71,18 @@ test "a letter of the table can be spelled with a base that the table lacks" {
   expect packed.codes == [code_of(2, 0, 0)] and packed.unknown == []
 }
 
+test "a hamza that the table lists as a mark stays a mark" {
+  packed = pack(Alphabet.parse("shape ا أ\nmark hamza {hamza_above}"), "ا{hamza_above}أ")
+  expect packed.codes == [code_of(2, 0, 1), code_of(2, 1, 0)]
+}
+
+test "a hamza that spells none of the table's letters is kept and reported" {
+  packed = pack(standard(), "ى{hamza_above}ا{hamza_below}{hamza_above}")
+  expect packed.codes == codes_of("ىأ")
+  expect packed.unknown
+    == [Unknown { char: '\u{654}', offset: 2 }, Unknown { char: '\u{655}', offset: 6 }]
+}
+
 test "each character that a table lacks is reported, in any text" (text: Text) {
   alphabet = Alphabet.parse("shape 0 1\nmark quote '\nspace U+0020")
   var expected = List<Unknown>()
