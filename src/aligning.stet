@@ -55,7 +55,6 @@ fn explain(
   claim if texts.agree(place(start), place(to)) { edits == old edits }
 
   from = comparison.slide(start, to)
-  proof matches_need_no_edit(texts, edits, place(start), place(from))
   proof further_is_better(texts, place(start), place(from), place(to))
   proof gaps_are_needed(texts, place(from), place(to))
   proof one_step(texts, place(from))
@@ -79,7 +78,6 @@ fn explain(
       points = waypoints(comparison, from, to, trail_step)
       for done, waypoint in points {
         invariant place(previous) == last_place(place(from), points[..done])
-        invariant texts.explained_by(edits, place(previous))
         invariant texts.cost_of(edits) <= spent + route_cost(texts, place(from), points[..done])
 
         // allow(may-not-terminate): each stretch is smaller than the whole, and has only a small
@@ -139,7 +137,7 @@ fn waypoints(comparison: Comparison, from: Point, to: Point, trail_step: Size) -
   var search = Search(comparison, from, to, trail_step)
   spec var lead = Target { diagonal: to.model - from.model, model: from.model, delay: 0 }
   loop {
-    invariant search.course == Course { texts, from: place(from), to: place(to) }
+    // Some point of a cheapest path is always on time. proofs/aligning.stet has the argument.
     invariant search.is_ready() and search.is_led_by(lead)
 
     search.spread(comparison)
@@ -177,13 +175,6 @@ fn Search.new(comparison: Comparison, from: Point, to: Point, trail_step: Size) 
     clock: proof_only(Time { value: course.toll(rows) }),
   }
 
-  proof one_step(course.texts, course.from)
-  prove course.is_paid(
-    [],
-    rows,
-    Head { model: from.model, waypoint: no_waypoint, edits: 0 },
-    course.toll(rows),
-  )
   _ = search.lanes[rows].offer(Head { model: from.model, waypoint: no_waypoint, edits: 0 })
   search
 }
@@ -207,7 +198,6 @@ fn Search.tick(edit self) {
   @now = @slot_after(1)
   @clock = proof_only(Time { value: @clock.value + 1 })
   for done, arrival in @arrivals[@now] {
-    invariant @is_fresh_only_in(@lowest, @highest) and @lanes.size == old @lanes.size
     invariant every diagonal, lane in @lanes {
       lane.is_sound(@course, @trail, diagonal, @clock.value)
         and lane.follows((old @lanes)[diagonal])
@@ -224,13 +214,10 @@ fn Search.tick(edit self) {
   }
 
   @arrivals[@now].clear()
-  prove @is_tick_after(old self)
   prove every target: Target {
     if (old self).will_reach(target) {
       @will_reach(target) and @will_reach(Target { ..target, delay: target.delay - 1 })
     }
-  } by {
-    a_tick_brings_it_nearer(old self, self, target)
   }
 }
 
@@ -254,7 +241,6 @@ fn Search.spread(edit self, comparison: Comparison) {
   }
 
   for diagonal in reverse @goal..highest + 1 {
-    invariant @is_sound() and @is_thorough() and @builds_on(old self)
     invariant @is_fresh_only_in(@goal, diagonal - 1)
 
     @advance(comparison, diagonal)
@@ -310,8 +296,8 @@ inline fn Search.advance(edit self, comparison: Comparison, diagonal: Int) {
   has_model = stop.model < @to.model
   has_answer = stop.answer < @to.answer
   proof one_step(comparison.texts, place(stop))
-  proof tolls_step(@course, diagonal)
   if has_model and has_answer {
+    // Like each gap below, the change is paid for by its delay.
     proof a_head_moves(@course, @trail, diagonal, head, diagonal, next_letter)
     @send(diagonal, next_letter, comparison.scheme.cost(mistake_at(comparison, stop)))
   }
@@ -344,10 +330,7 @@ inline fn Search.send(edit self, diagonal: Int, head: Head, delay: Int) {
   } else if head.model > @lanes[diagonal].head.model {
     slot = @slot_after(delay)
     @arrivals[slot].push(Arrival { diagonal, head })
-    prove @wait(slot) == delay and @arrivals[slot].has(Arrival { diagonal, head })
   }
-
-  proof nothing_is_forgotten(old self, self)
 }
 
 inline fn Search.record(edit self, waypoint: Waypoint) -> Int {
@@ -355,7 +338,6 @@ inline fn Search.record(edit self, waypoint: Waypoint) -> Int {
 
   claim @is_sound() and @trail == old @trail + [waypoint] and result == old @trail.size
 
-  proof a_longer_trail_changes_no_head(@course, @trail, waypoint)
   @trail.push(waypoint)
   if @trail.size == @stride * @trail_step { @stride += 1 }
   @trail.size - 1
@@ -372,7 +354,6 @@ fn Search.path(self) -> List<Point> {
       == route(@trail, @lanes[@goal].head.waypoint) + [@to]
 
     points.push(@trail[at].point)
-    prove route(@trail[..at], @trail[at].previous) == route(@trail, @trail[at].previous)
     at = @trail[at].previous
   }
 

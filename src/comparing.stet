@@ -123,14 +123,6 @@ pub inline fn Comparison.kind_at(self, at: Point) -> Kind? {
 
   spec first = @texts.model[at.model]
   spec second = @texts.answer[at.answer]
-  prove if @model_tags.is_empty() {
-    first.unknown_base == second.unknown_base and first.unknown_marks == second.unknown_marks
-  } else {
-    (@model_tags[at.model].base == @answer_tags[at.answer].base)
-        == (first.unknown_base == second.unknown_base)
-      and (@model_tags[at.model].marks == @answer_tags[at.answer].marks)
-        == (first.unknown_marks == second.unknown_marks)
-  }
 
   proof bits_name_the_kind(first, second, @model[at.model], @answer[at.answer], @scheme.mask, bits)
   classify(bits)
@@ -148,8 +140,6 @@ proof fn bits_name_the_kind(a: Seen, b: Seen, expected: Code, written: Code, mas
   prove (bits & shape_bits != 0) == (a.shape != b.shape or a.unknown_base != b.unknown_base)
   prove (bits & codes.dots_bits != 0) == (a.dots != b.dots)
   prove (bits & vowel_bits != 0) == (a.vowels != b.vowels or a.unknown_marks != b.unknown_marks)
-
-  unfold kind_between(a, b)
 }
 
 // Passes the letters that match, and stops at the first mistake or at a limit.
@@ -185,10 +175,6 @@ fn Comparison.tagged_run(self, from: Point, most: Size) -> Size {
 
   block = 16
   for start in 0..most by block {
-    invariant every i in 0..min(start, most) {
-      @texts.model[from.model + i] == @texts.answer[from.answer + i]
-    }
-
     model = from.model + start
     answer = from.answer + start
     size = min(block, most - start)

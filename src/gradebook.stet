@@ -182,9 +182,7 @@ fn marks_only_on(letter: Letter, other: Letter) -> Text {
   claim result.char_list() == letter.marks.filter(mark => not other.marks.has(mark))
 
   var text = ""
-  for at, mark in letter.marks {
-    invariant text.char_list() == letter.marks[..at].filter(earlier => not other.marks.has(earlier))
-
+  for mark in letter.marks {
     if not other.marks.has(mark) { text.push_char(mark) }
   }
 

@@ -151,6 +151,5 @@ pub proof fn unknown_is_kept_and_reported(alphabet: Alphabet, text: Str, at: Int
   outsider_is_listed(alphabet, chars, at)
   composing_keeps_the_rest(alphabet, draft, char)
   glyphs = read(alphabet, chars).glyphs(alphabet)
-  prove glyphs.is_empty() or glyphs.get(position) == draft.composed(alphabet)
   held_is_reported(glyphs, outsiders(alphabet, chars), Outsider { char, offset, position })
 }

@@ -2,12 +2,6 @@
 
 part of aligning
 
-proof fn matches_need_no_edit(texts: Texts, edits: [Edit], from: Place, to: Place) {
-  require texts.explained_by(edits, from), texts.agree(from, to)
-
-  claim texts.explained_by(edits, to)
-}
-
 // Why the search finds a cheapest path:
 // - Each head is paid for. Its path so far, and the gaps that it still needs, cost no more than the
 //   time at which it reaches its lane.
@@ -94,19 +88,6 @@ spec fn Course.due(self, trail: [Waypoint], diagonal: Int, head: Head) -> Int {
     + @toll(diagonal)
 }
 
-proof fn a_longer_trail_changes_no_head(course: Course, trail: [Waypoint], added: Waypoint) {
-  claim every diagonal: Int {
-    every head: Head {
-      if course.holds(trail, diagonal, head) {
-        course.holds(trail + [added], diagonal, head)
-          and course.due(trail + [added], diagonal, head) == course.due(trail, diagonal, head)
-      }
-    }
-  }
-
-  prove every at in no_waypoint..trail.size { route(trail + [added], at) == route(trail, at) }
-}
-
 proof fn a_waypoint_is_free(
   course: Course,
   trail: [Waypoint],
@@ -121,13 +102,6 @@ proof fn a_waypoint_is_free(
 
   claim course.holds(trail + [added], diagonal, next)
   claim course.due(trail + [added], diagonal, next) == course.due(trail, diagonal, head)
-
-  prove route(trail + [added], trail.size) == route(trail, head.waypoint) + [added.point]
-
-  one_step(course.texts, place(added.point))
-  unfold course.holds(trail + [added], diagonal, next)
-  unfold course.due(trail + [added], diagonal, next)
-  unfold course.due(trail, diagonal, head)
 }
 
 proof fn a_head_moves(
@@ -148,10 +122,6 @@ proof fn a_head_moves(
   claim course.due(trail, next_diagonal, next) - course.toll(next_diagonal)
     <= course.due(trail, diagonal, head) - course.toll(diagonal) + course.texts.least_cost(from, to)
 
-  unfold course.holds(trail, diagonal, head)
-  unfold course.holds(trail, next_diagonal, next)
-  unfold course.due(trail, diagonal, head)
-  unfold course.due(trail, next_diagonal, next)
   detour(course.texts, last_place(course.from, route(trail, head.waypoint)), from, to)
 }
 
@@ -259,33 +229,6 @@ proof fn nothing_is_forgotten(before: Search, search: Search) {
   claim every target: Target { not before.will_reach(target) or search.will_reach(target) }
 }
 
-// The facts of one tick, from which its claims follow.
-spec fn Search.is_tick_after(self, before: Search) -> Bool {
-  0 <= before.now < before.arrivals.size
-    and before.arrivals[before.now].is_empty()
-    and @arrivals.size == before.arrivals.size
-    and 0 <= @now < @arrivals.size
-    and before.wait(@now) == 1
-    and @lanes.size == before.lanes.size
-    and (every at, lane in before.lanes { @lanes[at].head.model >= lane.head.model })
-    and (every slot, due in before.arrivals { slot == @now or @arrivals[slot] == due })
-    and every arrival in before.arrivals[@now] {
-      0 <= arrival.diagonal < @lanes.size
-        and @lanes[arrival.diagonal].head.model >= arrival.head.model
-    }
-}
-
-proof fn a_tick_brings_it_nearer(before: Search, search: Search, target: Target) {
-  require search.is_tick_after(before), before.will_reach(target)
-
-  claim search.will_reach(target)
-    and search.will_reach(Target { ..target, delay: target.delay - 1 })
-
-  unfold before.will_reach(target)
-  unfold search.will_reach(target)
-  unfold search.will_reach(Target { ..target, delay: target.delay - 1 })
-}
-
 // Whether a head will reach a point in time to finish at the least cost.
 spec fn Search.is_led_by(self, lead: Target) -> Bool {
   course = @course
@@ -301,8 +244,6 @@ proof fn what_is_due_has_come(search: Search, target: Target) {
 
   claim 0 <= target.diagonal < search.lanes.size
   claim search.lanes[target.diagonal].head.model >= target.model
-
-  unfold search.will_reach(target)
 }
 
 // When every lane has been advanced and none is at the end, there's a lead that's still on its way.
@@ -364,7 +305,4 @@ proof fn the_route_is_cheapest(search: Search, lead: Target) {
     <= course.texts.least_cost(course.from, course.to)
 
   gaps_are_needed(course.texts, course.place(lead.diagonal, lead.model), course.to)
-  unfold course.toll(lead.diagonal)
-  tolls_step(course, search.goal)
-  unfold course.due(search.trail, search.goal, head)
 }

@@ -13,10 +13,10 @@ pub proof fn no_explanation_is_cheaper(texts: Texts, edits: [Edit], to: Place) {
     no_explanation_is_cheaper(texts, edits[..edits.size - 1], place(last.at))
     one_step(texts, place(last.at))
     matches_are_free(texts, after(last), to)
+
+    // The last edit, and the matches after it, are each one more leg of the way.
     detour(texts, origin(), place(last.at), after(last))
     detour(texts, origin(), after(last), to)
-  } else {
-    matches_are_free(texts, origin(), to)
   }
 }
 
@@ -25,11 +25,6 @@ pub proof fn one_step(texts: Texts, at: Place) {
   claim texts.least_cost(at, at.moved(1, 0)) == texts.gap()
   claim texts.least_cost(at, at.moved(0, 1)) == texts.gap()
   claim texts.least_cost(at, at.moved(1, 1)) == texts.change_cost(at)
-
-  unfold texts.least_cost(at, at)
-  unfold texts.least_cost(at, at.moved(1, 0)) 2
-  unfold texts.least_cost(at, at.moved(0, 1)) 2
-  unfold texts.least_cost(at, at.moved(1, 1)) 3
 }
 
 pub proof fn matches_are_free(texts: Texts, from: Place, to: Place) {
@@ -38,7 +33,6 @@ pub proof fn matches_are_free(texts: Texts, from: Place, to: Place) {
 
   claim texts.least_cost(from, to) == 0
 
-  unfold texts.least_cost(from, to)
   if from != to { matches_are_free(texts, from.moved(1, 1), to) }
 }
 
@@ -49,8 +43,6 @@ pub proof fn detour(texts: Texts, from: Place, via: Place, to: Place) {
 
   claim texts.least_cost(from, to) <= texts.least_cost(from, via) + texts.least_cost(via, to)
 
-  unfold texts.least_cost(from, to)
-  unfold texts.least_cost(from, via)
   if from.model < via.model { detour(texts, from.moved(1, 0), via, to) }
   if from.answer < via.answer { detour(texts, from.moved(0, 1), via, to) }
   if from.model < via.model and from.answer < via.answer {
@@ -67,7 +59,6 @@ pub proof fn gaps_are_needed(texts: Texts, from: Place, to: Place) {
 
   claim texts.least_cost(from, to) >= texts.gap() * max(surplus, -surplus)
 
-  unfold texts.least_cost(from, to)
   if from.model < to.model { gaps_are_needed(texts, from.moved(1, 0), to) }
   if from.answer < to.answer { gaps_are_needed(texts, from.moved(0, 1), to) }
   if from.model < to.model and from.answer < to.answer {
@@ -85,9 +76,6 @@ proof fn skipping_one(texts: Texts, from: Place, to: Place) {
   claim if from.model < to.model { texts.least_cost(from.moved(1, 0), to) <= most }
   claim if from.answer < to.answer { texts.least_cost(from.moved(0, 1), to) <= most }
 
-  unfold texts.least_cost(from, to)
-  unfold texts.least_cost(from.moved(1, 0), to)
-  unfold texts.least_cost(from.moved(0, 1), to)
   if from.model < to.model { skipping_one(texts, from.moved(1, 0), to) }
   if from.answer < to.answer { skipping_one(texts, from.moved(0, 1), to) }
 }
@@ -105,6 +93,5 @@ pub proof fn further_is_better(texts: Texts, from: Place, further: Place, to: Pl
     further_is_better(texts, from.moved(1, 1), further, to)
     skipping_one(texts, from.moved(1, 0), to)
     skipping_one(texts, from.moved(0, 1), to)
-    unfold texts.least_cost(from, to)
   }
 }

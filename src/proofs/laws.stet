@@ -82,7 +82,6 @@ proof fn runs_of_marks_swap(alphabet: Alphabet, start: Reading, a: [Char], b: [C
   if b.last() is some(last) {
     runs_of_marks_swap(alphabet, start, a, b[..b.size - 1])
     a_mark_moves(alphabet, start.after_keys(alphabet, b[..b.size - 1]), a, last)
-    a_mark_moves(alphabet, start, a, last)
   }
 }
 
@@ -100,6 +99,8 @@ proof fn retyping_reads_alike(
 
   runs_of_marks_swap(alphabet, read(alphabet, before), expanded(alphabet, a), expanded(alphabet, b))
   runs_of_marks_swap(alphabet, read(alphabet, before), expanded(alphabet, b), expanded(alphabet, a))
+
+  // Both texts are read alike up to the end of the marks, and so from there on.
   reading_goes_on(alphabet, before, a)
   reading_goes_on(alphabet, before, b)
   reading_goes_on(alphabet, before + a, after)
@@ -147,8 +148,6 @@ proof fn outsider_is_listed(alphabet: Alphabet, chars: [Char], at: Int) {
       position,
       chars[at],
     )
-  } else {
-    prove read(alphabet, chars) == read(alphabet, before).after_key(alphabet, chars[at])
   }
 }
 
