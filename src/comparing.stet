@@ -18,6 +18,7 @@ pub type Comparison {
   // There's a tag for every letter of both texts, or none at all if neither has an overflow.
   model_tags: List<Tag> = [],
   answer_tags: List<Tag> = [],
+  // The letters that the codes and tags stand for. The claims below tie them together.
   pub readonly texts: ProofOnly<Texts>,
   // The number of each set of unknown marks in the tags.
   numbers: ProofOnly<Map<List<Char>, Size>>,

@@ -101,6 +101,7 @@ pub fn Gradebook.report(self, student: Str) -> Report? {
         .map(entry => Tally { confusion: entry.key, count: entry.value }))
   }
 
+  // The commonest comes first.
   claim if result is some(report) {
     every i in 1..report.confusions.size {
       report.confusions[i - 1].count >= report.confusions[i].count

@@ -1,4 +1,4 @@
-// SPEC.md's rules, proved of whole texts. None of this is ever built or run.
+// SPEC.md's rules, proved of whole texts. A program doesn't call any of this.
 
 part proofs/laws
 

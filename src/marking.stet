@@ -63,6 +63,7 @@ pub fn Dictation.new(take alphabet: Alphabet, model_text: Str, level: Level = Le
     fails EmptyModel | NoSuchMark {
   spec table = old alphabet
 
+  // Any model with a letter is accepted, at any level whose marks are in the table.
   claim succeeds
     == (Scheme(level, table) returns _ and not pack(table, model_text).codes.is_empty())
   claim if succeeds {
@@ -119,6 +120,7 @@ pub fn Dictation.mark(self, answer_text: Str) -> Marking {
   }
 }
 
+// Whether a Mistake has an edit's kind, cost, letters and offsets.
 spec fn Dictation.describes(
   self,
   mistake: Mistake,

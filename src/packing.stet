@@ -71,6 +71,7 @@ type Packer {
 pub fn pack(alphabet: Alphabet, text: Str) -> Packed {
   spec glyphs = read(alphabet, text.char_list()).glyphs(alphabet)
 
+  // The letters and the unknown characters are just those that reading.stet gives.
   claim result.spells(glyphs)
   claim result.reports() == reported(glyphs, outsiders(alphabet, text.char_list()))
 

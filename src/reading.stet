@@ -1,5 +1,5 @@
-// The rules of reading a text, a character at a time, in the terms that the claims use. None of
-// this is ever built or run.
+// The rules of reading a text, a character at a time, in the terms that the claims use. A
+// program doesn't call any of this.
 
 import unicode
 import ./alphabet { Alphabet, space_shape }
@@ -58,6 +58,7 @@ pub spec fn Reading.after_letter(self, code: Code, base: Char?) -> Reading {
   Reading { earlier: @earlier + [@last] + space, last: Glyph { code, base }, has_letter: true }
 }
 
+// A key is a character that was typed, or one of those that an alias stands for.
 pub spec fn Reading.after_key(self, alphabet: Alphabet, key: Char) -> Reading {
   opaque
   match alphabet.role(key) {
@@ -116,8 +117,10 @@ pub spec fn Glyph.holds(self, char: Char) -> Bool {
   if is_combining(char) { @marks.has(char) } else { @base == char }
 }
 
+// A letter as it was typed, before it's composed.
 pub spec fn Reading.draft(self, at: Int) -> Glyph { @earlier.get(at) else @last }
 
+// The letters and spaces of the finished text.
 pub spec fn Reading.glyphs(self, alphabet: Alphabet) -> [Glyph] {
   if @has_letter { (@earlier + [@last]).map(glyph => glyph.composed(alphabet)) } else { [] }
 }
@@ -129,6 +132,7 @@ pub spec fn reported(glyphs: [Glyph], all: [Outsider]) -> [(Char, Int)] {
     .map(one => (one.char, one.offset))
 }
 
+// The same, for the outsiders of one letter.
 pub spec fn held(glyph: Glyph, all: [Outsider]) -> [(Char, Int)] {
   all.filter(one => glyph.holds(one.char)).map(one => (one.char, one.offset))
 }

@@ -1,4 +1,4 @@
-// The rules of marking, in the terms that the claims use. None of this is ever built or run.
+// The rules of marking, in the terms that the claims use. A program doesn't call any of this.
 
 import ./aligning { Edit }
 import ./codes { Kind, dots_of, shape_of, vowels_of }
