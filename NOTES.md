@@ -3,6 +3,7 @@
 ## Open questions
 - **What does a character that's missing from the table cost?** SPEC.md only says that it's kept and reported. Here it's compared as itself, so it's free if both texts have it in the same place. Otherwise it costs a letter, or a vowel if it's a combining mark.
 - **Is a hamza a dot?** SPEC.md names three fields, and none for the hamza or the madda. The table decides. The standard one puts ا أ إ آ on one shape, so mixing them up is a mistake of dots.
+- **What if a table lists the combining hamza or madda as a `mark`, and also has أ or آ as letters?** Here the mark then stays a mark, so that a level can hide it, and ا with that mark differs from the one-character letter. To make them alike, the table can have `same أ ا U+0654` in place of the letter.
 - **What scale are marks on?** SPEC.md gives none. Here each letter and space of the model is worth the cost of one letter, so a blank answer scores 0. A caller can scale that to any total.
 - **"Four letters per word"** is read as four 16-bit letters in a 64-bit machine word.
 
@@ -17,7 +18,8 @@
 ## Other rules
 - A mark that's typed twice on a letter counts once. Two different vowels on one letter are both kept.
 - A mark that's typed after a space goes on the letter before it, and one at the very start goes on the first letter. A text with only marks is blank.
-- A letter and a combining hamza or madda are read as the table's letter that Unicode makes of them, wherever it comes among the marks. That mark isn't reported as unknown.
+- A letter and a combining mark that the table lacks, such as a hamza or a madda, are read as the table's letter that Unicode makes of them, wherever it comes among the marks. Neither is then reported as unknown. If two marks could do that, the one with the lower number does.
+- A hamza that makes none of the table's letters, as on ى, is an unknown mark.
 - A combining mark that's missing from the table is hidden at any level that lists its marks with `only`. It's still reported.
 - A letter of the wrong shape is one mistake, whatever its dots and vowels are.
 - A model with no letters is refused, and so is a level that names a mark that the table lacks.

@@ -76,16 +76,27 @@ Matching stretches are compared four letters to a 64-bit word, so the time depen
 At worst, the time grows with the product of the two lengths. The package sets no limit on them, so a server should limit the size of an answer.
 
 ## What's proved
-- A code's shape, dots and vowels never spill into each other.
-- For any two codes, the XOR and the mask give the same kind of mistake as looking at each field would. Changing bits that the mask hides never changes that verdict.
-- Comparing codes four at a time stops exactly at the first that differs under the mask.
-- No mistake on one letter costs more than leaving the letter out.
-- The score is the total less the costs of the listed mistakes, or 0 if they cost more. It's full exactly when none are listed, and scaling never rounds it up to full.
-- Recording one student's work changes no other student's record.
+These hold for any table that has been read, any level and any texts. They're about calls that return.
+
+- **The order of marks never changes a score.** Retyping a run of marks in another order, or with repeats, in the answer or in the model, gives the same letters and the same score. That includes marks that the table lacks, and `same` characters that stand only for marks.
+- **A hidden difference costs nothing.** Two answers whose letters differ only in dots or marks that the level hides get the same score, whatever else is wrong with them. A level checks just the marks that it names, and is refused just when it names one that the table lacks.
+- **An unknown character is kept and reported.** It's listed with its byte offset, and stays on its letter if the text has any. The one exception is a character that combines with another into a letter of the table, as a hamza does with ا.
+- **Packing follows the rules** for marks, spaces, `ignore` and `same`, as src/reading.stet states them. Letters on one `shape` line share a shape and differ in their dots, and no other line has that shape.
+- **The listed mistakes are real, and are all there.** Each has the right kind and cost, and its letters show just the marks that the level checks. All the other letters match.
+- **They're the cheapest explanation of the answer,** and no mistake on one letter costs more than leaving the letter out.
+- **The score** is the total less the costs of those mistakes, or 0 if they cost more. It's full exactly when the answer matches the model in all that the level shows, and scaling never rounds it up to full.
+- **Recording a marking** adds its totals and each of its confusions once to that student's record, and changes no other. A report has the record's totals and every one of its confusions with its count, the commonest first.
+- A code's shape, dots and vowels never spill into each other. The XOR and the mask give the same kind of mistake as looking at each field would, and comparing four codes at a time stops exactly at the first that differs.
+
+The first three are in src/laws.stet, and src/rules.stet defines the terms of marking. The proofs take Unicode's data (which characters are marks, and which pairs combine) from Stet's `unicode` package, and don't check it.
 
 ## What's only tested
-- Reading the table, finding a level's marks in it, and packing a text. That includes the rules that the order of marks doesn't matter, and that unknown characters are kept, compared and reported.
-- That the listed mistakes are real, are all there and are the cheapest explanation, and so that a hidden difference costs nothing in a whole text. Scores are compared with a plain marker's (tests/plain.tests), on generated texts and levels.
-- Adding up a student's totals and confusions.
+- Reading the lines of a table's text, and refusing a bad table. Generated tables are read back, and the standard one is checked entry by entry (tests/standard.tests).
+- The byte offset at which each letter starts, and so a mistake's offsets.
+- Which of two equally cheap explanations is listed, and the order of students and of equally common confusions.
+- The wording of messages, and the thin wrappers `imla.pack`, `imla.classify` and `Dictation.unknown`.
+- That marking finishes, and doesn't panic. test/large.stet tries a million letters.
+
+The proofs would share a mistake in src/reading.stet or src/rules.stet. So whole markings and reports are also compared with those of a plain marker that uses neither (tests/plain.tests), on generated texts and levels.
 
 Outside src/codes.stet, indexes and sums that the compiler can't prove safe are checked at run time.
