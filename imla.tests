@@ -1,4 +1,4 @@
-import ./src/samples { dagger_alef, damma, fatha, kasra, shadda, standard }
+import ./src/samples { dagger_alef, damma, fatha, hamza_above, kasra, shadda, standard }
 
 const beginner = Level { vowels: :only([]) }
 
@@ -51,6 +51,13 @@ test "unknown characters are reported for both texts, even if they cost nothing"
     == [Unknown { char: '\u{670}', offset: 2 }, Unknown { char: '7', offset: 9 }]
   expect marked.unknown_in_answer == [Unknown { char: '7', offset: 7 }]
   expect Dictation(standard(), "ب7").unknown() == [Unknown { char: '7', offset: 2 }]
+}
+
+test "a hamza on a tatweel doesn't turn the letter before it into another" {
+  // The Quran's spelling of شيئا, and an answer that leaves out its ي.
+  marked = mark("شي\u{640}{hamza_above}ا", "شئا", beginner)
+  expect marked.score < marked.out_of
+  expect marked.unknown_in_model == [Unknown { char: '\u{654}', offset: 6 }]
 }
 
 test "a mistake shows the unknown character that was written" {
