@@ -92,3 +92,27 @@ test "each character that a table lacks is reported, in any text" (text: Text) {
 
   expect pack(alphabet, text).unknown == expected
 }
+
+// Unicode's own NFC is the judge here, so this shares nothing with reading.stet. A text has just
+// one hamza or madda, since NFC would go by the order of two, which mustn't count.
+test "a mark goes unreported just when Unicode makes it part of one of the table's letters" (
+  picks: [u8; 4],
+) {
+  alphabet = Alphabet.parse(
+    "shape ا أ إ آ\nshape ى ي ئ\nshape ؤ\nmark a {fatha}\nspace U+0020 U+00A0\n"
+      + "ignore U+0640 U+200D {damma}"
+  )
+
+  keys = "اىيوx \u{a0}\u{640}\u{200d}{fatha}{damma}{dagger_alef}".char_list()
+  others = picks.map(pick => "{keys[Int(pick) % keys.size]}")
+  for mark in [hamza_above, hamza_below, "\u{653}"] {
+    for at in 0..=others.size {
+      text = others[..at].join("") + mark + others[at..].join("")
+      composed = unicode.nfc(text)
+      lacking = composed.chars.filter(char => alphabet.role(char) is :unknown)
+      packed = pack(alphabet, text)
+      expect packed.unknown.map(unknown => unknown.char).sorted() == lacking.sorted()
+      expect packed.codes == pack(alphabet, composed).codes
+    }
+  }
+}
