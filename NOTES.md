@@ -18,8 +18,8 @@
 ## Other rules
 - A mark that's typed twice on a letter counts once. Two different vowels on one letter are both kept.
 - A mark that's typed after a space goes on the letter before it, and one at the very start goes on the first letter. A text with only marks is blank.
-- A letter and a combining mark that the table lacks, such as a hamza or a madda, are read as the table's letter that Unicode makes of them, wherever it comes among the marks. Neither is then reported as unknown. If two marks could do that, the one with the lower number does.
-- A hamza that makes none of the table's letters, as on ى, is an unknown mark.
+- A letter and a combining mark that the table lacks, such as a hamza or a madda, are read as the table's letter that Unicode makes of them, if only other marks come between them. Neither is then reported as unknown. If two marks could do that, the one with the lower number does.
+- A hamza that makes none of the table's letters, as on ى, is an unknown mark. So is one that's typed on a tatweel, after a space or before the first letter, even if it's also typed on its letter.
 - A combining mark that's missing from the table is hidden at any level that lists its marks with `only`. It's still reported.
 - A letter of the wrong shape is one mistake, whatever its dots and vowels are.
 - A model with no letters is refused, and so is a level that names a mark that the table lacks.

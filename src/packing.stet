@@ -53,8 +53,9 @@ internal spec fn Packed.spells(self, glyphs: [Glyph]) -> Bool {
   @codes.size == glyphs.size and every at, glyph in glyphs { @glyph(at) == glyph }
 }
 
-// A character that's missing from the table, and the position of the letter that it's part of.
-data Stray { position: Size, char: Char, offset: Size, is_mark: Bool }
+// A character that's missing from the table, and the position of the letter that it's part of. A
+// loose one is a mark that was typed apart from that letter.
+data Stray { position: Size, char: Char, offset: Size, is_mark: Bool, is_loose: Bool }
 
 type Packer {
   packed: Packed = Packed {},
@@ -63,6 +64,8 @@ type Packer {
   space_offset: Size? = none,
   // Marks that came before any letter, which go on the first.
   early_marks: u8 = 0,
+  // Whether there's a letter, and only marks have come since.
+  is_on_letter: Bool = false,
   // What the rules make of the same characters.
   alphabet: ProofOnly<Alphabet>,
   reading: ProofOnly<Reading> = proof_only(Reading {}),
@@ -126,8 +129,11 @@ inline fn Packer.add(edit self, char: Char, role: Role, offset: Size) {
     } else {
       @early_marks |= bit
     }
-    :space => if @space_offset is none and not @packed.codes.is_empty() { @space_offset = offset }
-    :ignored => {}
+    :space => {
+      if @space_offset is none and not @packed.codes.is_empty() { @space_offset = offset }
+      @is_on_letter = false
+    }
+    :ignored => if not is_unicode_mark(char) { @is_on_letter = false }
     :unknown => @add_stray(char, offset)
     :alias => panic("an alias is expanded before it's added")
   }
@@ -141,14 +147,22 @@ inline fn Packer.add_letter(edit self, code: Code, offset: Size) {
 
   @packed.codes.push(code)
   @packed.offsets.push(offset)
+  @is_on_letter = true
+}
+
+fn is_unicode_mark(char: Char) -> Bool {
+  claim result == is_combining(char)
+
+  unicode.category(char) is :nonspacing_mark | :spacing_mark | :enclosing_mark
 }
 
 // An unknown mark stays on its letter. As a letter of its own, it would take the marks that were
 // typed after it, and their order would count.
 fn Packer.add_stray(edit self, char: Char, offset: Size) {
-  is_mark = unicode.category(char) is :nonspacing_mark | :spacing_mark | :enclosing_mark
+  is_mark = is_unicode_mark(char)
   if not is_mark { @add_letter(code_of(unknown_shape, 0, 0), offset) }
-  @strays.push(Stray { position: max(@packed.codes.size - 1, 0), char, offset, is_mark })
+  position = max(@packed.codes.size - 1, 0)
+  @strays.push(Stray { position, char, offset, is_mark, is_loose: not @is_on_letter })
 }
 
 fn Packer.finish(take self, alphabet: Alphabet) -> Packed {
@@ -204,7 +218,8 @@ fn Packer.finish(take self, alphabet: Alphabet) -> Packed {
 }
 
 // Keeps and reports the strays of one letter, apart from those that turn out to spell a letter of
-// the table, as ا and a combining hamza spell أ.
+// the table, as ا and a combining hamza spell أ. A loose mark spells none: ي and a hamza on a
+// tatweel aren't ئ.
 fn Packed.keep(edit self, alphabet: Alphabet, strays: [Stray]) {
   spec own = strays[0].position
   spec glyph =
@@ -234,7 +249,9 @@ fn Packed.keep(edit self, alphabet: Alphabet, strays: [Stray]) {
   for at, mark in overflow.marks {
     invariant every earlier in 0..at { draft.spelled_with(alphabet, draft.marks[earlier]) is none }
 
-    if unicode.compose_chars(base, mark) is some(char) and alphabet.role(char) is :letter(letter) {
+    if unicode.compose_chars(base, mark) is some(char)
+        and alphabet.role(char) is :letter(letter)
+        and not strays.any(stray => stray.is_loose and stray.char == mark) {
       code = letter | (code & codes.vowel_bits)
       overflow.base = none
       _ = overflow.marks.remove(at)

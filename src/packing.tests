@@ -83,6 +83,11 @@ test "a hamza that spells none of the table's letters is kept and reported" {
     == [Unknown { char: '\u{654}', offset: 2 }, Unknown { char: '\u{655}', offset: 6 }]
 }
 
+test "a hamza on a tatweel isn't lost as a repeat of its letter's own" {
+  packed = pack(standard(), "ي{hamza_above}\u{640}{hamza_above}")
+  expect packed.codes == codes_of("ي") and packed.unknown.map(unknown => unknown.offset) == [2, 6]
+}
+
 test "each character that a table lacks is reported, in any text" (text: Text) {
   alphabet = Alphabet.parse("shape 0 1\nmark quote '\nspace U+0020")
   var expected = List<Unknown>()

@@ -6,7 +6,13 @@ import ./alphabet { Alphabet, space_shape }
 import ./codes { Code, code_of, vowel_bits }
 
 // A written letter: its code, and those of its parts that are missing from the table.
-pub spec data Glyph { code: Code = 0, base: Char? = none, marks: List<Char> = [] }
+pub spec data Glyph {
+  code: Code = 0,
+  base: Char? = none,
+  marks: List<Char> = [],
+  // Until it's composed, those of the marks that were typed apart from it.
+  loose: List<Char> = [],
+}
 
 // What has been read so far. Until there's a letter, `last` just collects marks.
 pub spec data Reading {
@@ -14,6 +20,8 @@ pub spec data Reading {
   last: Glyph = Glyph {},
   has_letter: Bool = false,
   is_after_space: Bool = false,
+  // Whether there's a letter, and only marks have come since.
+  is_on_letter: Bool = false,
 }
 
 pub spec fn is_combining(char: Char) -> Bool {
@@ -41,12 +49,13 @@ pub spec fn with_char(chars: [Char], char: Char) -> [Char] {
 }
 
 pub spec fn Reading.is_tidy(self) -> Bool {
-  is_rising(@last.marks) and (@has_letter or @earlier.is_empty())
+  is_rising(@last.marks) and is_rising(@last.loose) and (@has_letter or @earlier.is_empty())
 }
 
 pub spec fn Reading.after_letter(self, code: Code, base: Char?) -> Reading {
   if not @has_letter {
-    return Reading { last: Glyph { ..@last, code: code | @last.code, base }, has_letter: true }
+    first = Glyph { ..@last, code: code | @last.code, base }
+    return Reading { last: first, has_letter: true, is_on_letter: true }
   }
 
   space: List<Glyph> = if @is_after_space {
@@ -55,7 +64,12 @@ pub spec fn Reading.after_letter(self, code: Code, base: Char?) -> Reading {
     []
   }
 
-  Reading { earlier: @earlier + [@last] + space, last: Glyph { code, base }, has_letter: true }
+  Reading {
+    earlier: @earlier + [@last] + space,
+    last: Glyph { code, base },
+    has_letter: true,
+    is_on_letter: true,
+  }
 }
 
 // A key is a character that was typed, or one of those that an alias stands for.
@@ -64,10 +78,12 @@ pub spec fn Reading.after_key(self, alphabet: Alphabet, key: Char) -> Reading {
   match alphabet.role(key) {
     :letter(code) => @after_letter(code, none)
     :mark(bit) => Reading { ..self, last: Glyph { ..@last, code: @last.code | u16(bit) } }
-    :space => Reading { ..self, is_after_space: @has_letter }
-    :ignored | :alias => self
+    :space => Reading { ..self, is_after_space: @has_letter, is_on_letter: false }
+    :ignored => Reading { ..self, is_on_letter: @is_on_letter and is_combining(key) }
+    :alias => self
     :unknown if is_combining(key) => {
-      Reading { ..self, last: Glyph { ..@last, marks: with_char(@last.marks, key) } }
+      loose = if @is_on_letter { @last.loose } else { with_char(@last.loose, key) }
+      Reading { ..self, last: Glyph { ..@last, marks: with_char(@last.marks, key), loose } }
     }
     :unknown => @after_letter(0, key)
   }
@@ -102,14 +118,16 @@ pub spec fn outsiders(alphabet: Alphabet, chars: [Char]) -> [Outsider] {
 
 // The table's letter that Unicode makes of a glyph's base and a mark, if there is one.
 pub spec fn Glyph.spelled_with(self, alphabet: Alphabet, mark: Char) -> Code? {
+  if @loose.has(mark) { return none }
   char = try unicode.compose_chars(try (@base else alphabet.base(@code)), mark)
   if alphabet.role(char) is :letter(code) { code } else { none }
 }
 
 // The first of its unknown marks that spells one of the table's letters makes it that letter.
 pub spec fn Glyph.composed(self, alphabet: Alphabet) -> Glyph {
-  at = @marks.find_where(mark => @spelled_with(alphabet, mark) is not none) else return self
-  letter = @spelled_with(alphabet, @marks[at]) else return self
+  as_typed = Glyph { ..self, loose: [] }
+  at = @marks.find_where(mark => @spelled_with(alphabet, mark) is not none) else return as_typed
+  letter = @spelled_with(alphabet, @marks[at]) else return as_typed
   Glyph { code: letter | (@code & vowel_bits), marks: @marks.without(at) }
 }
 

@@ -20,6 +20,7 @@ pub const marks: List<(Text, Char)> = [
   ("", '\u{6e2}'),
 ]
 
+const hamza: Char = '\u{654}'
 const unknown: List<Char> = ['x', '😀', '\u{670}', '\u{6e2}']
 const spaces: List<Char> = " \t\n\u{a0}".char_list()
 const ignored: List<Char> = "\u{640}\u{200f}\u{feff}".char_list()
@@ -118,11 +119,14 @@ fn tidied(letters: [Written]) -> List<Written> {
 // A text, the byte at which each of its letters starts, and the characters that the table lacks.
 pub data Typed { text: Text = "", offsets: List<Int> = [], unknown: List<Unknown> = [] }
 
+fn is_mark(key: Char) -> Bool { marks.any(mark => mark.1 == key) }
+
 pub fn typed(letters: [Written], edit rng: random.Rng) -> Typed {
   keys = keys_for(letters, edit rng)
   var out = Typed {}, at = 0
   while at < keys.size {
-    if rng.below(8) == 0 { out.text.push_char(any_of(ignored, edit rng)) }
+    is_before_hamza = keys[at..].first_where(key => not is_mark(key)) == hamza
+    if not is_before_hamza and rng.below(8) == 0 { out.text.push_char(any_of(ignored, edit rng)) }
     var char = keys[at], count = 1
     for (alias, meaning) in aliases {
       if keys[at..].first_items(meaning.size) == meaning and rng.below(2) == 0 {
@@ -134,7 +138,7 @@ pub fn typed(letters: [Written], edit rng: random.Rng) -> Typed {
     for key in keys[at..at + count] {
       // A letter starts at its base, and a space at the first of its run.
       next = letters.get(out.offsets.size)?.base
-      is_base = not spaces.has(key) and key != '\u{654}' and not marks.any(mark => mark.1 == key)
+      is_base = not spaces.has(key) and key != hamza and not is_mark(key)
       if is_base or (spaces.has(key) and next == ' ') { out.offsets.push(out.text.size) }
     }
 
@@ -147,17 +151,14 @@ pub fn typed(letters: [Written], edit rng: random.Rng) -> Typed {
 }
 
 // Types each letter's marks in a random order, some of them twice, and some among the spaces that
-// follow. The first letter's may come before it. Half the time, a hamza is typed as a mark.
+// follow. The first letter's may come before it. Half the time, a hamza is typed as a mark, with
+// only other marks between it and its alef.
 fn keys_for(letters: [Written], edit rng: random.Rng) -> List<Char> {
   var keys = any_spaces(0, edit rng)
   for at, letter in letters {
     if letter.base == ' ' { continue }
     var base = letter.base, rest = letter.marks.keys()
-    if base == 'أ' and rng.below(2) == 0 {
-      base = 'ا'
-      rest.push('\u{654}')
-    }
-
+    if base == 'أ' and rng.below(2) == 0 { base = 'ا' }
     if not rest.is_empty() and rng.below(4) == 0 { rest.push(any_of(rest, edit rng)) }
     if at == 0 {
       rng.shuffle(edit rest)
@@ -172,6 +173,11 @@ fn keys_for(letters: [Written], edit rng: random.Rng) -> List<Char> {
     }
 
     rng.shuffle(edit rest)
+    if base != letter.base {
+      run = rest.find_where(key => not is_mark(key)) else rest.size
+      rest.insert(rng.below(run + 1), hamza)
+    }
+
     keys.push(base)
     keys.append(rest)
   }

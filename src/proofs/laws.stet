@@ -48,7 +48,16 @@ proof fn two_marks_swap(alphabet: Alphabet, start: Reading, a: Char, b: Char) {
   a_mark_is_added(alphabet, start.after_key(alphabet, a), b)
   a_mark_is_added(alphabet, start.after_key(alphabet, b), a)
   bits_swap(start.last.code, bit_of(alphabet, a), bit_of(alphabet, b))
-  marks = start.last.marks
+  chars_swap(start.last.marks, a, b)
+  chars_swap(start.last.loose, a, b)
+}
+
+proof fn chars_swap(marks: [Char], a: Char, b: Char) {
+  require is_rising(marks)
+
+  claim with_char(with_char(marks, a), b) == with_char(with_char(marks, b), a)
+  claim with_char(with_char(marks, a), a) == with_char(marks, a)
+
   same_members_sorted(
     with_char(with_char(marks, a), b),
     with_char(with_char(marks, b), a),
@@ -173,13 +182,16 @@ proof fn a_mark_is_added(alphabet: Alphabet, start: Reading, key: Char) {
   require is_mark_key(alphabet, key)
 
   spec marks = start.last.marks
+  spec loose = start.last.loose
+  spec is_unknown = alphabet.role(key) is :unknown
 
   claim start.after_key(alphabet, key) == Reading {
     ..start,
     last: Glyph {
       code: start.last.code | bit_of(alphabet, key),
       base: start.last.base,
-      marks: if alphabet.role(key) is :unknown { with_char(marks, key) } else { marks },
+      marks: if is_unknown { with_char(marks, key) } else { marks },
+      loose: if is_unknown and not start.is_on_letter { with_char(loose, key) } else { loose },
     },
   }
 }

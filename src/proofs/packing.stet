@@ -11,7 +11,8 @@ spec fn gathered(strays: [Stray], position: Int) -> Glyph {
   glyph = gathered(strays[..strays.size - 1], position)
   if stray.position != position { return glyph }
   if stray.is_mark {
-    return Glyph { ..glyph, marks: with_char(glyph.marks, stray.char) }
+    loose = if stray.is_loose { with_char(glyph.loose, stray.char) } else { glyph.loose }
+    return Glyph { ..glyph, marks: with_char(glyph.marks, stray.char), loose }
   }
 
   Glyph { ..glyph, base: glyph.base else stray.char }
@@ -28,6 +29,7 @@ spec fn Packer.stands_for(self, reading: Reading) -> Bool {
     and (reading.has_letter or (size == 0 and reading.last.base is none))
     and reading.is_after_space == (@space_offset is not none)
     and (reading.has_letter or not reading.is_after_space)
+    and reading.is_on_letter == @is_on_letter
     and reading.last == @glyph(size)
     and (every at in 0..size { reading.earlier[at] == @glyph(at) })
     and (every stray in @strays { stray.position <= size })
@@ -95,6 +97,10 @@ proof fn gathers_all(strays: [Stray], position: Int, marks: [Char]) {
   }
 
   claim gathered(strays, position).marks == marks
+  claim every char: Char {
+    gathered(strays, position).loose.has(char)
+      == any stray in strays { stray.is_mark and stray.is_loose and stray.char == char }
+  }
 
   gathers_each(strays, position)
   same_members_sorted(gathered(strays, position).marks, marks, (a, b) => a < b)
@@ -106,6 +112,11 @@ proof fn gathers_each(strays: [Stray], position: Int) {
   claim every char: Char {
     gathered(strays, position).marks.has(char)
       == any stray in strays { stray.is_mark and stray.char == char }
+  }
+
+  claim every char: Char {
+    gathered(strays, position).loose.has(char)
+      == any stray in strays { stray.is_mark and stray.is_loose and stray.char == char }
   }
 
   claim if every stray in strays { stray.is_mark } { gathered(strays, position).base is none }
