@@ -24,6 +24,9 @@ pub data Edit { kind: Kind, at: Point }
 // The distance between waypoints grows by one edit each time that the trail gains this many.
 const default_trail_step = 4096
 
+// A search is swept each time that it has sent this many heads for each of its lanes.
+const sweep_step = 8
+
 pub fn align(comparison: Comparison, trail_step: Size = default_trail_step) -> List<Edit> {
   require trail_step > 0
 
@@ -118,6 +121,8 @@ type Search {
   // A ring, with a slot for each tick up to the longest that an edit takes.
   arrivals: List<List<Arrival>>,
   now: Int = 0,
+  // How many heads have gone into the ring since it was last swept.
+  sent: Int = 0,
   trail: List<Waypoint> = [],
   trail_step: Size,
   stride: Int = 1,
@@ -148,6 +153,7 @@ fn waypoints(comparison: Comparison, from: Point, to: Point, trail_step: Size) -
 
     spec next = search.next_lead(lead)
     search.tick()
+    if search.sent > sweep_step * search.lanes.size { search.sweep() }
     spec lead = Target { ..next, delay: next.delay - 1 }
   }
 }
@@ -219,6 +225,21 @@ fn Search.tick(edit self) {
       @will_reach(target) and @will_reach(Target { ..target, delay: target.delay - 1 })
     }
   }
+}
+
+// Rebuilds the ring without its spare room, and without the heads that have been overtaken on their
+// way. That leaves a few for each lane, however many slots the level's costs give the ring.
+fn Search.sweep(edit self) {
+  proved require @is_ready()
+
+  claim @is_ready() and @builds_on(old self)
+
+  @arrivals = @arrivals.map(due => due.filter(arrival => arrival.is_ahead(@lanes)))
+  @sent = 0
+}
+
+inline fn Arrival.is_ahead(self, lanes: [Lane]) -> Bool {
+  @head.model > lanes[@diagonal].head.model
 }
 
 inline fn Search.slot_after(self, delay: Int) -> Int {
@@ -330,6 +351,7 @@ inline fn Search.send(edit self, diagonal: Int, head: Head, delay: Int) {
   } else if head.model > @lanes[diagonal].head.model {
     slot = @slot_after(delay)
     @arrivals[slot].push(Arrival { diagonal, head })
+    @sent += 1
   }
 }
 
