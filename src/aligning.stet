@@ -255,6 +255,7 @@ fn Search.spread(edit self, comparison: Comparison) {
 
   highest = max(@highest, @goal)
   for diagonal in @lowest..@goal {
+    // No progress is lost, and the lanes that have been passed stay done.
     invariant @is_sound() and @is_thorough() and @builds_on(old self)
     invariant @is_fresh_only_in(min(diagonal, @goal), highest)
 

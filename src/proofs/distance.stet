@@ -11,7 +11,6 @@ pub proof fn no_explanation_is_cheaper(texts: Texts, edits: [Edit], to: Place) {
 
   if edits.last() is some(last) {
     no_explanation_is_cheaper(texts, edits[..edits.size - 1], place(last.at))
-    one_step(texts, place(last.at))
     matches_are_free(texts, after(last), to)
 
     // The last edit, and the matches after it, are each one more leg of the way.

@@ -42,11 +42,6 @@ proof fn two_marks_swap(alphabet: Alphabet, start: Reading, a: Char, b: Char) {
     == start.after_key(alphabet, b).after_key(alphabet, a)
   claim start.after_key(alphabet, a).after_key(alphabet, a) == start.after_key(alphabet, a)
 
-  a_mark_is_added(alphabet, start, a)
-  a_mark_is_added(alphabet, start, b)
-  a_mark_is_added(alphabet, start.after_key(alphabet, a), a)
-  a_mark_is_added(alphabet, start.after_key(alphabet, a), b)
-  a_mark_is_added(alphabet, start.after_key(alphabet, b), a)
   bits_swap(start.last.code, bit_of(alphabet, a), bit_of(alphabet, b))
   chars_swap(start.last.marks, a, b)
   chars_swap(start.last.loose, a, b)
@@ -63,7 +58,6 @@ proof fn chars_swap(marks: [Char], a: Char, b: Char) {
     with_char(with_char(marks, b), a),
     (x, y) => x < y,
   )
-  same_members_sorted(with_char(with_char(marks, a), a), with_char(marks, a), (x, y) => x < y)
 }
 
 proof fn a_mark_moves(alphabet: Alphabet, start: Reading, keys: [Char], key: Char) {
@@ -176,24 +170,6 @@ proof fn held_is_reported(glyphs: [Glyph], all: [Outsider], one: Outsider) {
 
 spec fn bit_of(alphabet: Alphabet, key: Char) -> u16 {
   if alphabet.role(key) is :mark(bit) { u16(bit) } else { 0 }
-}
-
-proof fn a_mark_is_added(alphabet: Alphabet, start: Reading, key: Char) {
-  require is_mark_key(alphabet, key)
-
-  spec marks = start.last.marks
-  spec loose = start.last.loose
-  spec is_unknown = alphabet.role(key) is :unknown
-
-  claim start.after_key(alphabet, key) == Reading {
-    ..start,
-    last: Glyph {
-      code: start.last.code | bit_of(alphabet, key),
-      base: start.last.base,
-      marks: if is_unknown { with_char(marks, key) } else { marks },
-      loose: if is_unknown and not start.is_on_letter { with_char(loose, key) } else { loose },
-    },
-  }
 }
 
 proof fn bits_swap(code: u16, a: u16, b: u16) {
