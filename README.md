@@ -36,7 +36,7 @@ unknown in the answer: U+06CC at byte 15
 Lina's keyboard typed a Persian yeh, which the table doesn't have. To accept it, add the line `same U+06CC U+064A`. demo/main.stet marks a small class at two levels.
 
 ## The teacher's table
-Start from tables/standard.txt. Write a character as itself, or as a number such as `U+0628`. A line that starts with `#` is a comment. A bad table is refused, with its line number.
+Start from tables/standard.txt. Write a character as itself, or as a number such as `U+0628`. A line that starts with `#` is a comment, but later in a line `#` is an ordinary character. A bad table is refused, with its line number.
 
 | Line | Meaning |
 |-|-|
@@ -59,7 +59,7 @@ Any other character is kept, compared as itself, and listed in the Marking with 
 
 Costs are from 1 to 255. A dictation is out of `letter_cost` for each letter and space of the model. The score is that, less the cheapest set of mistakes that explains the answer, and is never below 0. Each of `marking.mistakes` has its kind, its cost, both letters, and where they are in both texts.
 
-To work with the codes yourself, use `imla.pack` and `imla.classify`, with the masks `shape_bits` (the top 5), `dots_bits` (the next 3) and `vowel_bits` (the low 8).
+To work with the codes yourself, use `imla.pack` and `imla.classify`, with the masks `shape_bits` (the top 5), `dots_bits` (the next 3) and `vowel_bits` (the low 8). A code doesn't hold what's missing from the table, so two unknown letters look alike until you compare their `overflows` too.
 
 ## Speed
 Matching stretches are compared four letters to a 64-bit word, so the time depends mostly on how many mistakes there are. bench/main.stet gave these on one core of a cloud server. Build it with `stet build bench/main.stet`.
@@ -73,7 +73,7 @@ Matching stretches are compared four letters to a 64-bit word, so the time depen
 | is an unrelated text | 30 ms |
 | is 100 KB of Latin letters | 4 s |
 
-At worst, the time grows with the product of the two lengths. The package sets no limit on them, so a server should limit the size of an answer.
+At worst, the time grows with the product of the two lengths. Memory is about 1 KB for each letter of the two texts when the answer is that bad, at any costs. The package sets no limit on the lengths, so a server should limit the size of an answer.
 
 ## What's proved
 These hold for any table that has been read, any level and any texts. They're about calls that return.
@@ -88,6 +88,8 @@ These hold for any table that has been read, any level and any texts. They're ab
 - **Recording a marking** adds its totals and each of its confusions once to that student's record, and changes no other. A report has the record's totals and every one of its confusions with its count, the commonest first.
 - A code's shape, dots and vowels never spill into each other. The XOR and the mask give the same kind of mistake as looking at each field would, and comparing four codes at a time stops exactly at the first that differs.
 
+A hamza or a madda that makes one of the table's letters is part of that letter, and the first two rules don't treat it as a mark. So أ with a madda differs from آ with a hamza, and ى with a hamza differs from ئ even where dots are hidden. NOTES.md has these cases.
+
 The first three are in src/laws.stet, and src/rules.stet defines the terms of marking. The proofs take Unicode's data (which characters are marks, and which pairs combine) from Stet's `unicode` package, and don't check it.
 
 ## What's only tested
@@ -96,6 +98,8 @@ The first three are in src/laws.stet, and src/rules.stet defines the terms of ma
 - Which of two equally cheap explanations is listed, and the order of students and of equally common confusions.
 - The wording of messages, and the thin wrappers `imla.pack`, `imla.classify` and `Dictation.unknown`.
 - That marking finishes, and doesn't panic. test/large.stet tries a million letters.
+- How much memory marking takes (test/memory.stet).
+- That a hamza or a madda only combines with its letter where Unicode would combine them.
 
 The proofs would share a mistake in src/reading.stet or src/rules.stet. So whole markings and reports are also compared with those of a plain marker that uses neither (tests/plain.tests), on generated texts and levels.
 
