@@ -61,6 +61,10 @@ Costs are from 1 to 255. A dictation is out of `letter_cost` for each letter and
 
 To work with the codes yourself, use `imla.pack` and `imla.classify`, with the masks `shape_bits` (the top 5), `dots_bits` (the next 3) and `vowel_bits` (the low 8). A code doesn't hold what's missing from the table, so two unknown letters look alike until you compare their `overflows` too.
 
+## Two limits that nothing warns of
+- A combining hamza or madda that the table lists as a `mark` stays a mark, so ا with that mark differs from the one-character أ or آ. To make them alike, take أ off its `shape` line and add `same أ ا U+0654` below the `mark` line, and likewise `same آ ا U+0653`.
+- A mark belongs to the letter that it's typed after. So كتاباً (the fathatan after the alef) differs from كتابًا (before it), and a mark after the one-character ﻻ goes on the alef, even if it was meant for the lam.
+
 ## Speed
 Matching stretches are compared four letters to a 64-bit word, so the time depends mostly on how many mistakes there are. bench/main.stet gave these on one core of a cloud server. Build it with `stet build bench/main.stet`.
 

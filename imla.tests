@@ -60,6 +60,19 @@ test "a hamza on a tatweel doesn't turn the letter before it into another" {
   expect marked.unknown_in_model == [Unknown { char: '\u{654}', offset: 6 }]
 }
 
+test "a mark belongs to the letter that it's typed after" {
+  expect kinds(mark("كتاب\u{64b}ا", "كتابا\u{64b}")) == [:vowels, :vowels]
+  expect kinds(mark("ل{fatha}ا", "\u{fefb}{fatha}")) == [:vowels, :vowels]
+  expect kinds(mark("لا{fatha}", "\u{fefb}{fatha}")) == []
+}
+
+test "a hamza that's listed as a mark only matches أ if the table says that they're the same" {
+  apart = Alphabet.parse("shape ا أ\nmark hamza U+0654")
+  alike = Alphabet.parse("shape ا\nmark hamza U+0654\nsame أ ا U+0654")
+  expect kinds(Dictation(apart, "أ").mark("ا{hamza_above}")) == [:dots_and_vowels]
+  expect kinds(Dictation(alike, "أ").mark("ا{hamza_above}")) == []
+}
+
 test "a mistake shows the unknown character that was written" {
   expect mark("ب", "پ{fatha}{dagger_alef}").mistakes[0].written
     == Letter { base: 'پ', marks: ['\u{64e}', '\u{670}'] }
