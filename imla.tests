@@ -78,6 +78,35 @@ test "a mistake shows the unknown character that was written" {
     == Letter { base: 'پ', marks: ['\u{64e}', '\u{670}'] }
 }
 
+// Each mistake's kind, and its bytes in the model and in the answer.
+fn located(marked: Marking) -> List<(Kind, Int, Int)> {
+  marked.mistakes.map(m => (m.kind, m.model_offset, m.answer_offset))
+}
+
+test "a right answer that's pasted with invisible characters gets full marks" {
+  answer = each("\u{202b}ذهب الولد\u{202c}", "\u{202b} ذهب \u{200b} الولد \u{202c}")
+  expect mark("ذهب الولد", answer)
+    == Marking { score: 36, out_of: 36, mistakes: [], unknown_in_model: [], unknown_in_answer: [] }
+}
+
+test "invisible characters are passed over in both texts, but count in the offsets" {
+  marked = mark("\u{2067}مدرسة\u{2069}", "مد\u{200b}رسه")
+  expect marked.score == 18 and marked.out_of == 20 and located(marked) == [(:dots, 11, 11)]
+  expect marked.unknown_in_model == [] and marked.unknown_in_answer == []
+}
+
+test "a zero-width space doesn't part two words" {
+  marked = mark("ذهب الولد", "ذهب\u{200b}الولد")
+  expect marked.score == 32 and marked.out_of == 36 and located(marked) == [(:missing, 6, 9)]
+  expect marked.mistakes[0].expected == Letter { base: ' ' }
+}
+
+test "an invisible character is still unknown to a table that lacks it" {
+  marked = Dictation(Alphabet.parse("shape ب ت"), "ب").mark("ب\u{200b}")
+  expect marked.score == 0 and marked.out_of == 4 and kinds(marked) == [:extra]
+  expect marked.unknown_in_answer == [Unknown { char: '\u{200b}', offset: 2 }]
+}
+
 test "a blank answer scores 0, and no answer scores less" {
   expect mark("في البيت", each("", " \n", fatha, "the quick brown fox jumps")).score == 0
 }
