@@ -23,7 +23,15 @@ pub const marks: List<(Text, Char)> = [
 const hamza: Char = '\u{654}'
 const unknown: List<Char> = ['x', '😀', '\u{670}', '\u{6e2}']
 const spaces: List<Char> = " \t\n\u{a0}".char_list()
-const ignored: List<Char> = "\u{640}\u{200f}\u{feff}".char_list()
+
+// What a text may have that a teacher wouldn't count: the tatweel, and invisible characters.
+pub const ignored: List<Char> = [
+  "\u{640}",
+  "\u{ad}\u{200b}\u{200c}\u{200d}\u{2060}\u{feff}",  // These say where to join or to break.
+  "\u{61c}\u{200e}\u{200f}",  // The rest are all of Unicode's controls of direction.
+  "\u{202a}\u{202b}\u{202c}\u{202d}\u{202e}",
+  "\u{2066}\u{2067}\u{2068}\u{2069}",
+].join("").char_list()
 
 // These stand for a letter, a mark, two marks, a letter with a mark, and two letters.
 const aliases: List<(Char, List<Char>)> = [

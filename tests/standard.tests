@@ -1,7 +1,9 @@
 // Checks tables/standard.txt, entry by entry, against what a teacher would say about Arabic.
 
 import imla { Alphabet, Dictation, Kind, Level }
+import random
 import unicode
+import ./cases { Typed, any_case, ignored, typed }
 
 const alphabet = Alphabet.parse(imla.standard_table) catch e { panic("{e}") }
 
@@ -46,7 +48,6 @@ const marks: List<(Text, Char)> = [
 ]
 
 const spaces: List<Char> = " \t\n\r\u{a0}".char_list()
-const ignored: List<Char> = "\u{640}\u{200e}\u{200f}\u{61c}\u{200c}\u{200d}\u{feff}".char_list()
 const ligatures: List<Char> = "\u{fef5}\u{fef7}\u{fef9}\u{fefb}".char_list()
 
 fn kinds(model: Str, answer: Str, level: Level = Level {}) -> List<Kind> {
@@ -83,6 +84,31 @@ test "a level checks just the marks that it names, for any choice of names" {
 test "each space parts two words, and each ignored character leaves no trace" {
   for space in spaces { expect kinds("ب د", "ب{space}د") == [] }
   for char in ignored { expect kinds("بد", "ب{char}د") == [] }
+}
+
+// Puts an ignored character before some of a text's letters and spaces, and at both its ends.
+fn pasted(original: Typed, edit rng: random.Rng) -> Text {
+  var text = copy original.text
+  places = [0] + original.offsets.filter(_ => rng.below(2) == 0) + [text.size]
+  for place in reverse places { text.insert(place, "{ignored[rng.below(ignored.size)]}") }
+  text
+}
+
+test "invisible characters between the letters of either text never change a score" (seed: u64) {
+  var rng = random.new(seed)
+  case = any_case(edit rng)
+  model = typed(case.model, edit rng)
+  answer = typed(case.answer, edit rng)
+  before = Dictation(alphabet, model.text, case.level).mark(answer.text)
+  after = Dictation(alphabet, pasted(model, edit rng), case.level).mark(pasted(answer, edit rng))
+  expect (after.score, after.out_of) == (before.score, before.out_of)
+}
+
+test "a teacher who adds a character that's already passed over is told so" {
+  for char in ignored {
+    table_text = "{imla.standard_table}\nignore {char}"
+    expect Alphabet.parse(table_text) fails imla.BadTable { problem: :listed_twice(_), .. }
+  }
 }
 
 test "each ligature stands for the letters that Unicode says it does" {
