@@ -10,17 +10,19 @@ None.
 4. I get full marks only if I made no mistake that my level shows, and each mistake is called what it is: shape, dots or vowels.
 5. I'm charged for the cheapest way to explain my answer, so one slip doesn't spoil the letters after it, and trying a letter never costs more than leaving it out.
 6. My confusions count my own mistakes, all of them, and nobody else's.
+7. Under the standard table, an invisible character that it passes over never changes my score by coming between the letters of my answer or of the model.
 
 ## Other rules
 - Each letter and space of the model is worth the cost of one letter, so a blank answer scores 0. A caller can scale that to any total.
 - SPEC.md's "four letters per word" means four 16-bit letters in a 64-bit machine word.
 - A character that's missing from the table is compared as itself, so it's free if both texts have it in the same place. Otherwise it costs a letter, or a vowel if it's a combining mark.
+- The standard table passes over U+00AD, U+200B, U+2060, U+202A to U+202E and U+2066 to U+2069, just as it does the joiners. None of them is a space. They're unknown to a table that lacks them.
 - The table decides whether a hamza or a madda counts as dots. The standard one puts ا أ إ آ on one shape, so mixing them up is a mistake of dots.
 - A mark belongs to the letter that it's typed after. So كتاباً for كتابًا is two vowel mistakes, and a mark after the one-character ﻻ goes on the alef.
 - A mark that's typed twice on a letter counts once. Two different vowels on one letter are both kept.
 - A mark that's typed after a space goes on the letter before it, and one at the very start goes on the first letter. A text with only marks is blank.
 - A letter and a combining mark that the table lacks, such as a hamza or a madda, are read as the table's letter that Unicode makes of them, if only other marks come between them. Neither is then reported as unknown. If two marks could do that, the one with the lower number does.
-- A hamza that makes none of the table's letters, as on ى, is an unknown mark. So is one that's typed on a tatweel, after a space or before the first letter, even if it's also typed on its letter.
+- A hamza that makes none of the table's letters, as on ى, is an unknown mark. So is one that's typed on a tatweel, after a space, after an invisible character that's passed over, or before the first letter, even if it's also typed on its letter.
 - In the Quran's شيـٔا, the hamza on the tatweel is an unknown mark on the ي. It's reported, and the usual spelling شيئا has an extra letter against it.
 - These spellings look alike but differ, and each is reported as unknown:
   - With both a hamza and a madda, as in the Quran's الأٓخر, ا and the two marks read as آ with a hamza. Against the one-character أ with a madda, that costs 3, or 2 with vowels hidden.

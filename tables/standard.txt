@@ -44,6 +44,11 @@ space U+0020 U+0009 U+000A U+000D U+00A0
 # These are passed over: the tatweel, the direction marks, the joiners and the byte-order mark.
 ignore U+0640 U+200E U+200F U+061C U+200C U+200D U+FEFF
 
+# So are these invisible characters, which come with pasted text: the soft hyphen, the zero-width
+# space and the word joiner, and then those that begin or end a run of text in one direction.
+ignore U+00AD U+200B U+2060
+ignore U+202A U+202B U+202C U+202D U+202E U+2066 U+2067 U+2068 U+2069
+
 # The first character stands for the rest. Some keyboards type a lam and an alef as one character.
 same U+FEFB U+0644 U+0627
 same U+FEF7 U+0644 U+0623
