@@ -107,6 +107,13 @@ test "an invisible character is still unknown to a table that lacks it" {
   expect marked.unknown_in_answer == [Unknown { char: '\u{200b}', offset: 2 }]
 }
 
+test "the standard table marks alike when it's saved with CR or CR LF" {
+  alphabet = Alphabet.parse(standard_table.replace("\n", each("\r", "\r\n")))
+  marked = Dictation(alphabet, "مدرسة").mark("مدرسه")
+  expect marked.score == 18 and marked.out_of == 20 and kinds(marked) == [:dots]
+  expect marked.unknown_in_model == [] and marked.unknown_in_answer == []
+}
+
 test "a blank answer scores 0, and no answer scores less" {
   expect mark("في البيت", each("", " \n", fatha, "the quick brown fox jumps")).score == 0
 }

@@ -124,6 +124,11 @@ test "a refusal says which line to mend" {
     and "{e}" == "line 3 of the table: U+0628 is already in the table"
 }
 
+test "a refusal counts each kind of line end once" {
+  expect refusal("# mine\rshape ب\r\nshape ت\nbogus\r")
+    == BadTable { line: 4, problem: :unknown_keyword("bogus") }
+}
+
 fn reason(found: TableProblem) -> Text {
   "{BadTable { line: 1, problem: found }}".trim_prefix("line 1 of the table: ")
 }
