@@ -129,6 +129,34 @@ test "a refusal counts each kind of line end once" {
     == BadTable { line: 4, problem: :unknown_keyword("bogus") }
 }
 
+// Ends each line in any of the three ways, or the last perhaps in none.
+fn saved(lines: [Text], edit rng: random.Rng) -> Text {
+  var text = ""
+  for at, line in lines {
+    text.add(line)
+    if at == lines.size - 1 and rng.below(2) == 0 { break }
+
+    // An LF that came straight after a CR would be part of the same line end.
+    text.add(["\r", "\r\n", "\n"][rng.below(if text.ends_with("\r") { 2 } else { 3 })])
+  }
+
+  text
+}
+
+test "a table means the same, and is refused at the same line, with any line ends" (seed: u64) {
+  var rng = random.new(seed)
+  var lines: List<Text> = ["shape ب ت", "shape د", "mark a U+064E", "space U+000D", "ignore x"]
+  lines.append(List.filled_by(rng.below(12), _ => ["", "", " \t", "# shape ر"][rng.below(4)]))
+  rng.shuffle(edit lines)
+  lines.push("same y ب د")
+  start = ["", "\u{feff}"][rng.below(2)]
+  expect Alphabet.parse(start + saved(lines, edit rng)) == Alphabet.parse(lines.join("\n"))
+
+  at = rng.below(lines.size + 1)
+  lines.insert(at, "shape")
+  expect refusal(start + saved(lines, edit rng)) == BadTable { line: at + 1, problem: :incomplete }
+}
+
 fn reason(found: TableProblem) -> Text {
   "{BadTable { line: 1, problem: found }}".trim_prefix("line 1 of the table: ")
 }
