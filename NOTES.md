@@ -11,6 +11,7 @@ None.
 5. I'm charged for the cheapest way to explain my answer, so one slip doesn't spoil the letters after it, and trying a letter never costs more than leaving it out.
 6. My confusions count my own mistakes, all of them, and nobody else's.
 7. Under the standard table, an invisible character that it passes over never changes my score by coming between the letters of my answer or of the model.
+8. A table means the same, and is refused at the same line, whichever line ends it was saved with.
 
 ## Other rules
 - Each letter and space of the model is worth the cost of one letter, so a blank answer scores 0. A caller can scale that to any total.

@@ -36,7 +36,7 @@ unknown in the answer: U+06CC at byte 15
 Lina's keyboard typed a Persian yeh, which the table doesn't have. To accept it, add the line `same U+06CC U+064A`. demo/main.stet marks a small class at two levels.
 
 ## The teacher's table
-Start from tables/standard.txt. Write a character as itself, or as a number such as `U+0628`. A line that starts with `#` is a comment, but later in a line `#` is an ordinary character. A bad table is refused, with its line number.
+Start from tables/standard.txt. Write a character as itself, or as a number such as `U+0628`. A line ends at LF, CR or CR LF, and these may be mixed. A line that starts with `#` is a comment, but later in a line `#` is an ordinary character. A bad table is refused, with its line number.
 
 | Line | Meaning |
 |-|-|

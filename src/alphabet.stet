@@ -88,7 +88,10 @@ pub fn number_of(char: Char) -> Text { "U+{Int(char).hex(4).upper_ascii()}" }
 
 pub fn Alphabet.parse(text: Str) -> Alphabet fails BadTable {
   var alphabet = Alphabet {}
-  for index, line in text.trim_prefix("\u{feff}").lines() {
+
+  // `lines` doesn't end a line at a bare CR.
+  lf_text = text.replace("\r\n", "\n").replace("\r", "\n")
+  for index, line in lf_text.trim_prefix("\u{feff}").lines() {
     words = unicode.words(line)
     if words.is_empty() or words[0].starts_with("#") { continue }
     alphabet.add_line(words[0], words[1..]) catch problem {
