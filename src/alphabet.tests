@@ -119,6 +119,15 @@ test "a table that doesn't fit in 16 bits is refused, and one that just fits isn
   expect problem("shape 1 2 3 4 5 6 7 8 9") == :too_many_letters
 }
 
+test "a table with no letters is refused at its first line" {
+  text = each("", "# mine\n# shape ب\n", "mark fatha U+064E\nspace U+0020")
+  expect refusal(text) is some(e) and "{e}" == "line 1 of the table: the table has no letters"
+}
+
+test "a bad line is reported before the lack of letters" {
+  expect refusal("space U+0020\nmark fatha") == BadTable { line: 2, problem: :incomplete }
+}
+
 test "a refusal says which line to mend" {
   expect refusal("shape ب\n\nshape ت ب") is some(e)
     and "{e}" == "line 3 of the table: U+0628 is already in the table"
