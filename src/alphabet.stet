@@ -87,6 +87,11 @@ BadTable is Shown {
 pub fn number_of(char: Char) -> Text { "U+{Int(char).hex(4).upper_ascii()}" }
 
 pub fn Alphabet.parse(text: Str) -> Alphabet fails BadTable {
+  // Every table that's accepted has at least one letter.
+  claim if succeeds {
+    any char: Char { result.role(char) is :letter(_) }
+  }
+
   var alphabet = Alphabet {}
 
   // `lines` doesn't end a line at a bare CR.
