@@ -12,6 +12,7 @@ None.
 6. My confusions count my own mistakes, all of them, and nobody else's.
 7. Under the standard table, an invisible character that it passes over never changes my score by coming between the letters of my answer or of the model.
 8. A table means the same, and is refused at the same line, whichever line ends it was saved with.
+9. Every table that's accepted has at least one letter.
 
 ## Other rules
 - Each letter and space of the model is worth the cost of one letter, so a blank answer scores 0. A caller can scale that to any total.
@@ -33,7 +34,6 @@ None.
 - A combining mark that's missing from the table is hidden at any level that lists its marks with `only`. It's still reported.
 - A letter of the wrong shape is one mistake, whatever its dots and vowels are.
 - A space before a punctuation mark counts like any other.
-- A table with no entries is accepted, and every character is then unknown.
 - A model with no letters is refused, and so is a level that names a mark that the table lacks.
 - If two explanations cost the same, either may be listed, but the same letters always get the same one.
 - A scaled score rounds down.

@@ -36,7 +36,7 @@ unknown in the answer: U+06CC at byte 15
 Lina's keyboard typed a Persian yeh, which the table doesn't have. To accept it, add the line `same U+06CC U+064A`. demo/main.stet marks a small class at two levels.
 
 ## The teacher's table
-Start from tables/standard.txt. Write a character as itself, or as a number such as `U+0628`. A line ends at LF, CR or CR LF, and these may be mixed. A line that starts with `#` is a comment, but later in a line `#` is an ordinary character. A bad table is refused, with its line number.
+Start from tables/standard.txt. Write a character as itself, or as a number such as `U+0628`. A line ends at LF, CR or CR LF, and these may be mixed. A line that starts with `#` is a comment, but later in a line `#` is an ordinary character. A bad table is refused, with its line number. One with no `shape` line is refused at line 1 with the problem `:no_letters`, unless it has a bad line to report.
 
 | Line | Meaning |
 |-|-|
@@ -86,6 +86,7 @@ These hold for any table that has been read, any level and any texts. They're ab
 - **A hidden difference costs nothing.** Two answers whose letters differ only in dots or marks that the level hides get the same score, whatever else is wrong with them. A level checks just the marks that it names, and is refused just when it names one that the table lacks.
 - **An unknown character is kept and reported.** It's listed with its byte offset, and stays on its letter if the text has any. The one exception is a character that combines with another into a letter of the table, as a hamza does with ا.
 - **Packing follows the rules** for marks, spaces, `ignore` and `same`, as src/reading.stet states them. Letters on one `shape` line share a shape and differ in their dots, and no other line has that shape.
+- **Every table that's accepted has at least one letter.**
 - **The listed mistakes are real, and are all there.** Each has the right kind and cost, and its letters show just the marks that the level checks. All the other letters match.
 - **They're the cheapest explanation of the answer,** and no mistake on one letter costs more than leaving the letter out.
 - **The score** is the total less the costs of those mistakes, or 0 if they cost more. It's full exactly when the answer matches the model in all that the level shows, and scaling never rounds it up to full.
@@ -97,7 +98,7 @@ A hamza or a madda that makes one of the table's letters is part of that letter,
 The first three are in src/laws.stet, and src/rules.stet defines the terms of marking. The proofs take Unicode's data (which characters are marks, and which pairs combine) from Stet's `unicode` package, and don't check it.
 
 ## What's only tested
-- Reading the lines of a table's text, and refusing a bad table. Generated tables are read back, and the standard one is checked entry by entry (tests/standard.tests).
+- Reading the lines of a table's text, and refusing a bad table. Generated tables are read back, and must mean the same and be refused at the same line with any line ends. The standard one is checked entry by entry (tests/standard.tests).
 - The byte offset at which each letter starts, and so a mistake's offsets.
 - Which of two equally cheap explanations is listed, and the order of students and of equally common confusions.
 - The wording of messages, and the thin wrappers `imla.pack`, `imla.classify` and `Dictation.unknown`.

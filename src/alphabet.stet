@@ -31,6 +31,7 @@ pub type Alphabet {
 }
   claim @roles.near.size == near_chars
   claim first_shape + @shapes.size <= codes.shape_count and @marks.size <= codes.mark_count
+  claim every letters in @shapes { not letters.is_empty() }
 
   // Letters on one line share a shape and differ in their dots, and no other line has that shape.
   claim every line, letters in @shapes {
@@ -64,6 +65,7 @@ pub type TableProblem =
   | too_many_shapes
   | too_many_letters
   | too_many_marks
+  | no_letters
 
 BadTable is Shown {
   fn text(self) -> Text {
@@ -77,6 +79,7 @@ BadTable is Shown {
       :too_many_shapes => "a table has room for {codes.shape_count - first_shape} shapes"
       :too_many_letters => "a shape has room for {codes.dots_count} letters"
       :too_many_marks => "a table has room for {codes.mark_count} marks"
+      :no_letters => "the table has no letters"
     }
 
     "line {@line} of the table: {reason}"
@@ -104,6 +107,8 @@ pub fn Alphabet.parse(text: Str) -> Alphabet fails BadTable {
     }
   }
 
+  if alphabet.shapes.is_empty() { fail BadTable { line: 1, problem: :no_letters } }
+  prove alphabet.role(alphabet.shapes[0][0]) is :letter(_)
   alphabet
 }
 
@@ -120,6 +125,8 @@ fn Alphabet.add_line(edit self, keyword: Str, words: [Str]) fails TableProblem {
 }
 
 fn Alphabet.add_shape(edit self, letters: [Char]) fails TableProblem {
+  proved require not letters.is_empty()
+
   shape = codes.Shape.of(first_shape + @shapes.size) else fail :too_many_shapes
   if letters.size > codes.dots_count { fail :too_many_letters }
   for dots, char in letters { @roles.define(char, :letter(code_of(shape, dots, 0))) }

@@ -114,7 +114,8 @@ test "a table that doesn't fit in 16 bits is refused, and one that just fits isn
   shapes = List.filled_by(31, i => "shape U+{(0x700 + i).hex(4)}")
   marks = List.filled_by(9, i => "mark m{i} {i}")
   expect problem(shapes[..30].join("\n")) is none and problem(shapes.join("\n")) == :too_many_shapes
-  expect problem(marks[..8].join("\n")) is none and problem(marks.join("\n")) == :too_many_marks
+  expect problem("shape ب\n" + marks[..8].join("\n")) is none
+  expect problem(marks.join("\n")) == :too_many_marks
   expect problem("shape 1 2 3 4 5 6 7 8") is none
   expect problem("shape 1 2 3 4 5 6 7 8 9") == :too_many_letters
 }
@@ -122,6 +123,7 @@ test "a table that doesn't fit in 16 bits is refused, and one that just fits isn
 test "a table with no letters is refused at its first line" {
   text = each("", "# mine\n# shape ب\n", "mark fatha U+064E\nspace U+0020")
   expect refusal(text) is some(e) and "{e}" == "line 1 of the table: the table has no letters"
+  expect problem(text) == :no_letters
 }
 
 test "a bad line is reported before the lack of letters" {
