@@ -48,6 +48,8 @@ Start from tables/standard.txt. Write a character as itself, or as a number such
 
 Any other character is kept, compared as itself, and listed in the Marking with its byte offset.
 
+The standard table ignores the invisible characters that usually come with pasted text: U+00AD, U+061C, U+200B to U+200F, U+202A to U+202E, U+2060, U+2066 to U+2069 and U+FEFF. None of them is a space. A table of your own only ignores those that it lists.
+
 ## Levels and marks
 | Field of Level | Default | Meaning |
 |-|-|-|
@@ -85,6 +87,7 @@ These hold for any table that has been read, any level and any texts. They're ab
 - **The order of marks never changes a score.** Retyping a run of marks in another order, or with repeats, in the answer or in the model, gives the same letters and the same score. That includes marks that the table lacks, and `same` characters that stand only for marks.
 - **A hidden difference costs nothing.** Two answers whose letters differ only in dots or marks that the level hides get the same score, whatever else is wrong with them. A level checks just the marks that it names, and is refused just when it names one that the table lacks.
 - **An unknown character is kept and reported.** It's listed with its byte offset, and stays on its letter if the text has any. The one exception is a character that combines with another into a letter of the table, as a hamza does with ا.
+- **Ignored characters between letters never change a score.** Any run of the table's `ignore` characters can go anywhere in the answer or the model, except just before a mark. There it could part a letter from its combining hamza or madda, which is then reported and can cost marks. Which characters the standard table ignores is only tested.
 - **Packing follows the rules** for marks, spaces, `ignore` and `same`, as src/reading.stet states them. Letters on one `shape` line share a shape and differ in their dots, and no other line has that shape.
 - **Every table that's accepted has at least one letter.**
 - **The listed mistakes are real, and are all there.** Each has the right kind and cost, and its letters show just the marks that the level checks. All the other letters match.
@@ -95,7 +98,7 @@ These hold for any table that has been read, any level and any texts. They're ab
 
 A hamza or a madda that makes one of the table's letters is part of that letter, and the first two rules don't treat it as a mark. So أ with a madda differs from آ with a hamza, and ى with a hamza differs from ئ even where dots are hidden. NOTES.md has these cases.
 
-The first three are in src/laws.stet, and src/rules.stet defines the terms of marking. The proofs take Unicode's data (which characters are marks, and which pairs combine) from Stet's `unicode` package, and don't check it.
+The first four are in src/laws.stet, and src/rules.stet defines the terms of marking. The proofs take Unicode's data (which characters are marks, and which pairs combine) from Stet's `unicode` package, and don't check it.
 
 ## What's only tested
 - Reading the lines of a table's text, and refusing a bad table. Generated tables are read back, and must mean the same and be refused at the same line with any line ends. The standard one is checked entry by entry (tests/standard.tests).

@@ -85,6 +85,48 @@ pub proof fn mark_order_never_changes_a_score(
   }
 }
 
+// Characters that are put into a text at one place.
+pub spec data Insertion { before: List<Char>, added: List<Char>, after: List<Char> }
+
+// Whether it makes one text into the other by adding just ignored characters, anywhere but before a
+// mark. There, they could part a letter from its hamza.
+pub spec fn Insertion.pads(self, alphabet: Alphabet, text: Str, into: Str) -> Bool {
+  text.char_list() == @before + @after
+    and into.char_list() == @before + @added + @after
+    and (every char in @added { alphabet.role(char) is :ignored })
+    and (@after.is_empty() or not (is_mark(alphabet, @after[0]) or is_combining(@after[0])))
+}
+
+// Putting characters that the table ignores between the letters of my answer, or of the model,
+// never changes my score.
+pub proof fn ignored_characters_never_change_a_score(
+  alphabet: Alphabet,
+  level: Level,
+  a: Str,
+  b: Str,
+  change: Insertion,
+  other: Str,
+) {
+  require change.pads(alphabet, a, b)
+
+  claim if score(alphabet, level, other, a) returns first
+      and score(alphabet, level, other, b) returns second {
+    first == second
+  }
+
+  claim if score(alphabet, level, a, other) returns first
+      and score(alphabet, level, b, other) returns second {
+    first == second
+  }
+
+  padding_reads_alike(alphabet, change.before, change.added, change.after)
+  if Scheme(level, alphabet) returns scheme
+      and pack(alphabet, a) returns first
+      and pack(alphabet, b) returns second {
+    alike_is_seen_alike(alphabet, level, scheme, first, second)
+  }
+}
+
 // Whether two letters differ only in what a level hides.
 pub spec fn look_alike(alphabet: Alphabet, level: Level, a: Glyph, b: Glyph) -> Bool {
   shape_of(a.code) == shape_of(b.code)

@@ -110,6 +110,54 @@ proof fn retyping_reads_alike(
   reading_goes_on(alphabet, before + b, after)
 }
 
+// Whether two readings differ at most in whether the next mark would be typed on its letter.
+spec fn have_same_letters(a: Reading, b: Reading) -> Bool {
+  a == Reading { ..b, is_on_letter: a.is_on_letter }
+}
+
+proof fn padding_adds_no_letter(alphabet: Alphabet, before: [Char], added: [Char]) {
+  require every char in added { alphabet.role(char) is :ignored }
+
+  claim have_same_letters(read(alphabet, before), read(alphabet, before + added))
+
+  if added.size > 0 {
+    padding_adds_no_letter(alphabet, before, added[..added.size - 1])
+  }
+}
+
+proof fn readings_meet(alphabet: Alphabet, a: Reading, b: Reading, keys: [Char]) {
+  require have_same_letters(a, b)
+  require every key in keys { alphabet.role(key) is :letter(_) | :mark(_) }
+
+  claim have_same_letters(a.after_keys(alphabet, keys), b.after_keys(alphabet, keys))
+  claim are_mark_keys(alphabet, keys)
+    or a.after_keys(alphabet, keys) == b.after_keys(alphabet, keys)
+
+  if keys.size > 0 { readings_meet(alphabet, a, b, keys[..keys.size - 1]) }
+}
+
+proof fn padding_reads_alike(alphabet: Alphabet, before: [Char], added: [Char], after: [Char]) {
+  require every char in added { alphabet.role(char) is :ignored }
+  require after.is_empty() or not (is_mark(alphabet, after[0]) or is_combining(after[0]))
+
+  spec plain = read(alphabet, before + after)
+  spec padded = read(alphabet, before + added + after)
+
+  claim have_same_letters(plain, padded) and (after.is_empty() or plain == padded)
+
+  padding_adds_no_letter(alphabet, before, added)
+  if after.size > 1 {
+    padding_reads_alike(alphabet, before, added, after[..after.size - 1])
+  } else if after.size == 1 and alphabet.role(after[0]) is :alias {
+    readings_meet(
+      alphabet,
+      read(alphabet, before),
+      read(alphabet, before + added),
+      alphabet.keys_of(after[0]),
+    )
+  }
+}
+
 spec fn has_kept(reading: Reading, position: Int, char: Char) -> Bool {
   0 <= position <= reading.earlier.size
     and reading.draft(position).holds(char)
