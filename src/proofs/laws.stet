@@ -103,9 +103,11 @@ proof fn retyping_reads_alike(
   runs_of_marks_swap(alphabet, read(alphabet, before), expanded(alphabet, a), expanded(alphabet, b))
   runs_of_marks_swap(alphabet, read(alphabet, before), expanded(alphabet, b), expanded(alphabet, a))
 
-  // Both texts are read alike up to the end of the marks, and so from there on.
+  // Both texts are read alike up to the end of the marks.
   reading_goes_on(alphabet, before, a)
   reading_goes_on(alphabet, before, b)
+
+  // So they're read alike from there on.
   reading_goes_on(alphabet, before + a, after)
   reading_goes_on(alphabet, before + b, after)
 }
