@@ -1,21 +1,24 @@
 # Notes
 
 ## Open questions
-None.
+- **May an extra word come between the halves of a split word?** If the halves must be neighbors, adding one word can cost two. For وقرأ, the answer و قرأ is one split, but و ثم قرأ would be a mistake of shape and two extra words. That breaks rule 10, so for now it's a split and one extra word. Such a split is listed only where every explanation without one costs more.
 
 ## Rules that must always hold
 1. The order in which I typed the marks on a letter never changes my score.
 2. A difference that my level hides costs me nothing.
 3. A character that's missing from the teacher's table is kept and reported, never silently dropped.
-4. I get full marks only if I made no mistake that my level shows, and each mistake is called what it is: shape, dots or vowels.
+4. I get full marks only if I made no mistake that my level shows, and each mistake is called what it is, such as shape, dots or vowels. By word, spaces and punctuation aren't marked.
 5. I'm charged for the cheapest way to explain my answer, so one slip doesn't spoil the letters after it, and trying a letter never costs more than leaving it out.
 6. My confusions count my own mistakes, all of them, and nobody else's.
 7. Under the standard table, an invisible character that it passes over never changes my score by coming between the letters of my answer or of the model.
 8. A table means the same, and is refused at the same line, whichever line ends it was saved with.
-9. Every table that's accepted has at least one letter.
+9. Every table that's accepted has at least one letter that isn't punctuation.
+10. By word, changing, adding or leaving out one word of my answer never costs me more than one word's worth.
+11. By word too, the order of my marks and whatever my level hides never change my score.
+12. My words to practise are the words that I got wrong, all of them, and nobody else's.
 
 ## Other rules
-- Each letter and space of the model is worth the cost of one letter, so a blank answer scores 0. A caller can scale that to any total.
+- Each letter and space of the model, or by word each word, is worth the cost of one letter, so a blank answer scores 0. A caller can scale that to any total.
 - SPEC.md's "four letters per word" means four 16-bit letters in a 64-bit machine word.
 - A character that's missing from the table is compared as itself, so it's free if both texts have it in the same place. Otherwise it costs a letter, or a vowel if it's a combining mark.
 - The standard table passes over U+00AD, U+200B, U+2060, U+202A to U+202E and U+2066 to U+2069, just as it does the joiners. None of them is a space. They're unknown to a table that lacks them.
@@ -33,11 +36,20 @@ None.
 - A combining hamza or madda that the table lists as a `mark` stays a mark, so a level can hide it, and ا with that mark differs from the one-character أ or آ.
 - A combining mark that's missing from the table is hidden at any level that lists its marks with `only`. It's still reported.
 - A letter of the wrong shape is one mistake, whatever its dots and vowels are.
-- A space before a punctuation mark counts like any other.
-- A model with no letters is refused, and so is a level that names a mark that the table lacks.
-- If two explanations cost the same, either may be listed, but the same letters always get the same one.
+- By letter, a space before a punctuation mark counts like any other.
+- Each character of a `punctuation` line takes one of the table's 30 shapes.
+- Spaces and punctuation part words, and marks on punctuation aren't marked by word. An unknown character, such as a Latin comma, is part of its word.
+- By word, dots and vowels are each charged once for a word, up to one word's worth together. A word that's missing, extra, split or of the wrong shape costs one word. A join costs one word, plus the smaller of what its two words' own dots and vowels would cost.
+- The two words of a split or a join may have punctuation between them. They're spelled with one space.
+- Extra words between the halves of a split are listed after it. The second half is the first later word that has the rest of the shapes.
+- A model with no letters is refused, and so is a level that names a mark that the table lacks. By word, so is a model with no words.
+- By word, of two explanations that cost the same, the one whose mistakes would lose less by letter is listed. That's the whole cost of their letters' mistakes, even where a long word for a short one would lose more than the short one is worth.
+- Otherwise, if two explanations cost the same, either may be listed, but the same letters always get the same one.
 - A scaled score rounds down.
 - A vowel confusion names only the marks that differ, and is the same confusion on any letter. Wrong dots and a wrong vowel on one letter are two confusions.
 - Confusions that are equally common are listed in the order in which they were first made.
+- A marking by word adds the same confusions as marking by letter would, so those include spaces and punctuation.
+- A word to practise is a word of the model that's in a mistake, with its dots, even if the level hides them, and without marks. Markings by letter add none.
+- A student's words are ranked by how often each was wrong, and the class's by how many students got each wrong. Ties are in the order first recorded, for that student or for the whole class.
 - A gradebook tells students apart by the exact text that it's given, and counts a marking each time that it's recorded.
 - Recording a hand-made mistake of vowels that lacks either letter is the caller's error, and may panic.
