@@ -41,6 +41,7 @@ Start from tables/standard.txt. Write a character as itself, or as a number such
 | Line | Meaning |
 |-|-|
 | `shape LETTER…` | Letters that share a base shape and differ in their dots. There's room for 30 shapes, of 8 letters each. |
+| `punctuation CHARACTER…` | Each is read as if it had a `shape` line of its own, so it takes one of the 30, but it's no part of a word. |
 | `mark NAME CHARACTER` | A vowel mark, and the name that levels use for it. There's room for 8. |
 | `space CHARACTER…` | Any run of these is one space. Those at either end of a text don't count. |
 | `ignore CHARACTER…` | These are passed over, like the tatweel. |

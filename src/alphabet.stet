@@ -25,7 +25,9 @@ type Roles {
 pub type Alphabet {
   roles: Roles = Roles {},
   aliases: Map<Char, List<Char>> = Map(),
-  // The letters of each `shape` line, and the `mark` lines, in the table's order.
+  // The shapes that are punctuation.
+  punctuation: Set<Int> = Set(),
+  // The letters of each shape, and the `mark` lines, in the table's order.
   internal readonly shapes: List<List<Char>> = [],
   internal readonly marks: List<Mark> = [],
 }
@@ -70,7 +72,7 @@ pub type TableProblem =
 BadTable is Shown {
   fn text(self) -> Text {
     reason: Text = match @problem {
-      :unknown_keyword(word) => "\"{word}\" isn't shape, mark, space, ignore or same"
+      :unknown_keyword(word) => "\"{word}\" isn't shape, punctuation, mark, space, ignore or same"
       :incomplete => "the line has the wrong number of words"
       :not_one_character(word) => "\"{word}\" isn't one character, or a number such as U+0628"
       :listed_twice(char) => "{number_of(char)} is already in the table"
@@ -90,9 +92,11 @@ BadTable is Shown {
 pub fn number_of(char: Char) -> Text { "U+{Int(char).hex(4).upper_ascii()}" }
 
 pub fn Alphabet.parse(text: Str) -> Alphabet fails BadTable {
-  // Every table that's accepted has at least one letter.
+  // Every table that's accepted has at least one letter that isn't punctuation.
   claim if succeeds {
-    any char: Char { result.role(char) is :letter(_) }
+    any char: Char {
+      result.role(char) is :letter(code) and not result.parts_words(codes.shape_of(code))
+    }
   }
 
   var alphabet = Alphabet {}
@@ -107,19 +111,23 @@ pub fn Alphabet.parse(text: Str) -> Alphabet fails BadTable {
     }
   }
 
-  if alphabet.shapes.is_empty() { fail BadTable { line: 1, problem: :no_letters } }
-  prove alphabet.role(alphabet.shapes[0][0]) is :letter(_)
-  alphabet
+  for line in 0..alphabet.shapes.size {
+    prove alphabet.role(alphabet.shapes[line][0]) is :letter(_)
+    if not alphabet.parts_words(first_shape + line) { return alphabet }
+  }
+
+  fail BadTable { line: 1, problem: :no_letters }
 }
 
 fn Alphabet.add_line(edit self, keyword: Str, words: [Str]) fails TableProblem {
   match (keyword, words.size) {
     ("shape", 1..) => @add_shape(parse_chars(words))
+    ("punctuation", 1..) => for char in parse_chars(words) { @add_punctuation(char) }
     ("mark", 2) => @add_mark(words[0], parse_char(words[1]))
     ("space", 1..) => for char in parse_chars(words) { @roles.define(char, :space) }
     ("ignore", 1..) => for char in parse_chars(words) { @roles.define(char, :ignored) }
     ("same", 2..) => @add_alias(parse_char(words[0]), parse_chars(words[1..]))
-    ("shape" | "mark" | "space" | "ignore" | "same", _) => fail :incomplete
+    ("shape" | "punctuation" | "mark" | "space" | "ignore" | "same", _) => fail :incomplete
     else => fail :unknown_keyword(keyword)
   }
 }
@@ -131,6 +139,12 @@ fn Alphabet.add_shape(edit self, letters: [Char]) fails TableProblem {
   if letters.size > codes.dots_count { fail :too_many_letters }
   for dots, char in letters { @roles.define(char, :letter(code_of(shape, dots, 0))) }
   @shapes.push(copy letters)
+}
+
+fn Alphabet.add_punctuation(edit self, char: Char) fails TableProblem {
+  shape = first_shape + @shapes.size
+  @add_shape([char])
+  @punctuation.add(shape)
 }
 
 fn Alphabet.add_mark(edit self, name: Str, char: Char) fails TableProblem {
@@ -182,6 +196,11 @@ fn numbered_char(word: Str) -> Char? {
 }
 
 internal inline fn Alphabet.role(self, char: Char) -> Role { @roles.get(char) }
+
+// Whether a shape is that of a space or of punctuation.
+internal fn Alphabet.parts_words(self, shape: Int) -> Bool {
+  shape == space_shape or @punctuation.has(shape)
+}
 
 // What typing a character comes to.
 internal spec fn Alphabet.keys_of(self, char: Char) -> [Char] {

@@ -97,6 +97,8 @@ fn problem(text: Str) -> TableProblem? { refusal(text)?.problem }
 test problem {
   "letter ب"                    => :unknown_keyword("letter")
   "shape"                       => :incomplete
+  "punctuation"                 => :incomplete
+  "punctuation .."              => :not_one_character("..")
   "mark fatha"                  => :incomplete
   "mark fatha a b"              => :incomplete
   "same ب"                      => :incomplete
@@ -124,6 +126,29 @@ test "a table with no letters is refused at its first line" {
   text = each("", "# mine\n# shape ب\n", "mark fatha U+064E\nspace U+0020")
   expect refusal(text) is some(e) and "{e}" == "line 1 of the table: the table has no letters"
   expect problem(text) == :no_letters
+}
+
+test "each sign of punctuation is read as a shape line of its own, but parts words" {
+  alphabet = Alphabet.parse("punctuation . U+0021\nshape ب ت\nsame , .")
+  as_shapes = Alphabet.parse("shape .\nshape !\nshape ب ت\nsame , .")
+  expect alphabet == Alphabet { ..as_shapes, punctuation: Set.of([2, 3]) }
+  expect [unknown_shape, space_shape, 2, 3, 4].map(shape => alphabet.parts_words(shape))
+    == [false, true, true, true, false]
+}
+
+test "the standard table's punctuation is its six signs" {
+  alphabet = standard()
+  expect alphabet.punctuation.map(shape => alphabet.shapes[shape - first_shape]).join([])
+    == ".،؛:؟!".char_list()
+}
+
+test "punctuation isn't enough for a table, can't be listed twice, and needs room" {
+  expect refusal("punctuation . !") == BadTable { line: 1, problem: :no_letters }
+  expect refusal("shape ب .\npunctuation .") == BadTable { line: 2, problem: :listed_twice('.') }
+
+  shapes = List.filled_by(29, i => "shape U+{(0x700 + i).hex(4)}").join("\n")
+  expect problem("{shapes}\npunctuation .") is none
+  expect problem("{shapes}\npunctuation . !") == :too_many_shapes
 }
 
 test "a bad line is reported before the lack of letters" {
@@ -173,7 +198,7 @@ fn reason(found: TableProblem) -> Text {
 }
 
 test reason {
-  :unknown_keyword("dot")  => "\"dot\" isn't shape, mark, space, ignore or same"
+  :unknown_keyword("dot")  => "\"dot\" isn't shape, punctuation, mark, space, ignore or same"
   :incomplete              => "the line has the wrong number of words"
   :not_one_character("ab") => "\"ab\" isn't one character, or a number such as U+0628"
   :name_used_twice("a")    => "there's already a mark called \"a\""

@@ -20,13 +20,8 @@ shape و ؤ
 shape ى ي ئ
 shape ء
 
-# Punctuation.
-shape .
-shape ،
-shape ؛
-shape :
-shape ؟
-shape !
+# Each of these has a shape of its own, but is no part of a word.
+punctuation . ، ؛ : ؟ !
 
 # The vowel marks, with the names that a level calls them by.
 mark shadda   U+0651
