@@ -12,6 +12,7 @@ import ./src/gradebook
 import ./src/levels
 import ./src/marking
 import ./src/packing
+import ./src/word_marking
 
 // A table for Modern Standard Arabic, to use as it is or to start your own from.
 pub const standard_table: Str = embed "tables/standard.txt"
@@ -35,6 +36,13 @@ pub type Mistake = marking.Mistake
 pub type Kind = codes.Kind
 pub type Letter = marking.Letter
 pub type Unknown = packing.Unknown
+
+// Marking an answer by the word.
+pub type WordDictation = word_marking.WordDictation
+pub type NoWords = word_marking.NoWords
+pub type WordMarking = word_marking.WordMarking
+pub type WordMistake = word_marking.WordMistake
+pub type WordKind = word_marking.WordKind
 
 // Each student's totals and confusions.
 pub type Gradebook = gradebook.Gradebook

@@ -41,7 +41,11 @@ pub fn Marking.scaled_to(self, total: u32) -> Int {
   claim 0 <= result <= total
   claim if total > 0 { (result == total) == (@score == @out_of) }
 
-  Int(i128(@score) * i128(total) / i128(@out_of))
+  scaled(@score, @out_of, total)
+}
+
+internal fn scaled(score: Int, out_of: Int, total: u32) -> Int {
+  Int(i128(score) * i128(total) / i128(out_of))
 }
 
 // There would be nothing to mark an answer out of.
@@ -56,7 +60,7 @@ pub type Dictation {
   internal readonly alphabet: Alphabet,
   internal readonly scheme: Scheme,
   internal readonly model: Packed,
-  model_size: Size,
+  internal readonly model_size: Size,
 }
 
 pub fn Dictation.new(take alphabet: Alphabet, model_text: Str, level: Level = Level {}) -> Dictation
@@ -167,7 +171,7 @@ fn Dictation.describe(self, found: Edit, answer: Packed, answer_size: Size) -> M
   }
 }
 
-fn Dictation.letter(self, packed: Packed, position: Size) -> Letter {
+internal fn Dictation.letter(self, packed: Packed, position: Size) -> Letter {
   claim @shows(result, packed, position)
 
   code = packed.codes[position]

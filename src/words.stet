@@ -61,6 +61,9 @@ fn kind_over(letters: Comparison, from: Point, size: Size) -> Kind? {
   found
 }
 
+// One word's worth.
+pub fn WordComparison.gap(self) -> Int { @letters.scheme.letter_cost }
+
 // What a word is charged for a kind of mistake, or for none.
 pub fn WordComparison.cost(self, kind: Kind?) -> Int {
   if kind is some(mistake) { @letters.scheme.cost(mistake) } else { 0 }
@@ -70,7 +73,7 @@ pub fn WordComparison.cost(self, kind: Kind?) -> Int {
 // the model's. It's asked of most pairs of words, and they're short, so it fills in the plain grid,
 // which is far quicker for them than starting a search.
 pub fn WordComparison.letter_loss(self, expected: [Word], written: [Word]) -> Int {
-  gap = Int(@letters.scheme.letter_cost)
+  gap = @gap()
   columns = positions(written)
   var row = List.filled_by(columns.size + 1, count => count * gap)
   for model in positions(expected) {

@@ -1,0 +1,108 @@
+// Finds the cheapest way to explain an answer by word.
+//
+// It fills in the usual edit-distance grid, from the end of both texts. The search for letters
+// won't do here, since it can't choose among explanations that cost the same.
+
+import ./comparing { Point }
+import ./words { WordComparison }
+
+// `paired` is one word written for another, whether it's right or wrong.
+pub type Move = paired | missing | extra
+
+// A part of an explanation. Its points count words.
+pub data Step { move: Move, from: Point, to: Point, cost: Int }
+
+// What it takes to explain the rest of both texts from some point.
+data Price {
+  cost: Int = 0,
+  // How much less the mistakes would lose by letter than if every word were missing or extra.
+  saving: Int = 0,
+}
+
+// For one word of the model, the best move at each word of the answer, and the price from there on.
+data Row { moves: List<Move> = [], prices: List<Price> = [] }
+
+// Returns steps that lead through both texts, including those for the words that are right.
+pub fn align_words(words: WordComparison) -> List<Step> {
+  rows = best_moves(words)
+  var steps = List<Step>(), at = Point { model: 0, answer: 0 }
+  while at != words.end() {
+    move = rows[at.model].moves[at.answer]
+    step = step_at(words, at, move) else panic("a move is only chosen where it can be made")
+    steps.push(step)
+    at = step.to
+  }
+
+  steps
+}
+
+fn step_at(words: WordComparison, from: Point, move: Move) -> Step? {
+  has_model = from.model < words.model.size
+  has_answer = from.answer < words.answer.size
+  gap = words.gap()
+  (model, answer, cost) = match move {
+    :paired if has_model and has_answer => (1, 1, words.cost(words.kind_at(from)))
+    :missing if has_model => (1, 0, gap)
+    :extra if has_answer => (0, 1, gap)
+    else => return none
+  }
+
+  Step { move, from, to: Point { model: from.model + model, answer: from.answer + answer }, cost }
+}
+
+fn best_moves(words: WordComparison) -> List<Row> {
+  end = words.end()
+  var rows = List.filled(end.model + 1, Row {})
+  for model in reverse 0..end.model + 1 {
+    rows[model].moves = List.filled(end.answer + 1, Move.paired)
+    rows[model].prices = List.filled(end.answer + 1, Price {})
+    for answer in reverse 0..end.answer + 1 {
+      best = best_choice(words, Point { model, answer }, rows) else continue
+      rows[model].moves[answer] = best.step.move
+      rows[model].prices[answer] = best.price
+    }
+
+    // No later step reaches that row, so the grid keeps just a byte for each pair of words.
+    if model + 1 <= end.model { rows[model + 1].prices = [] }
+  }
+
+  rows
+}
+
+// A step, and the price of the best explanation that starts with it.
+data Choice { step: Step, price: Price }
+
+// Returns none at the end of both texts.
+fn best_choice(words: WordComparison, at: Point, rows: [Row]) -> Choice? {
+  var best: Choice? = none
+  for move in Move.all {
+    step = step_at(words, at, move) else continue
+    rest = rows[step.to.model].prices[step.to.answer]
+    price = Price { cost: step.cost + rest.cost, saving: saving_of(words, step) + rest.saving }
+    choice = Choice { step, price }
+    if best is some(rival) and not choice.beats(rival, words.end()) { continue }
+    best = choice
+  }
+
+  best
+}
+
+fn Choice.beats(self, rival: Choice, end: Point) -> Bool {
+  if @price.cost != rival.price.cost { return @price.cost < rival.price.cost }
+  if @price.saving != rival.price.saving { return @price.saving > rival.price.saving }
+
+  // As for letters, a match comes first, and then a step that evens up what's left of the texts.
+  (@step.cost > 0, surplus(@step.to, end)) < (rival.step.cost > 0, surplus(rival.step.to, end))
+}
+
+fn surplus(at: Point, end: Point) -> Int {
+  ((end.model - at.model) - (end.answer - at.answer)).abs()
+}
+
+fn saving_of(words: WordComparison, step: Step) -> Int {
+  if step.move is :missing | :extra { return 0 }
+  expected = words.model[step.from.model..step.to.model]
+  written = words.answer[step.from.answer..step.to.answer]
+  letters = expected.sum(word => word.size) + written.sum(word => word.size)
+  letters * words.gap() - words.letter_loss(expected, written)
+}

@@ -1,0 +1,142 @@
+// Marks answers against a model text by the word.
+
+import ./alphabet { Alphabet }
+import ./codes { Kind }
+import ./comparing { Comparison, Point }
+import ./levels { Level, NoSuchMark }
+import ./marking { Dictation, EmptyModel, Marking }
+import ./packing { Packed, Unknown, pack }
+import ./word_aligning { Step, align_words }
+import ./words { Word, WordComparison, find_words }
+
+pub type WordKind = shape | dots | vowels | dots_and_vowels | missing | extra
+
+pub data WordMistake {
+  kind: WordKind,
+  cost: Int,
+  // As the table spells them, with just the marks that the level checks. One is empty if its text
+  // lacks the word.
+  expected: Text,
+  written: Text,
+  // The byte at which the mistake starts in each text. In one that lacks it, that of the next word,
+  // or else the text's size.
+  model_offset: Size,
+  answer_offset: Size,
+}
+
+pub data WordMarking {
+  score: Int,
+  // What a blank answer loses: the cost of a letter for every word of the model.
+  out_of: Int,
+  // In the order of the text.
+  mistakes: List<WordMistake>,
+  unknown_in_model: List<Unknown>,
+  unknown_in_answer: List<Unknown>,
+} where 0 <= score <= out_of and out_of > 0
+
+// Returns the score out of another total, rounded down, as Marking.scaled_to does.
+pub fn WordMarking.scaled_to(self, total: u32) -> Int { marking.scaled(@score, @out_of, total) }
+
+// The model is blank, or all punctuation, so there would be nothing to mark an answer out of.
+pub data NoWords {}
+
+NoWords is Shown {
+  fn text(self) -> Text { "the model text has no words" }
+}
+
+// A model text at one level, to be marked by word.
+pub type WordDictation { internal readonly letters: Dictation, words: List<Word> }
+
+pub fn WordDictation.new(
+  take alphabet: Alphabet,
+  model_text: Str,
+  level: Level = Level {},
+) -> WordDictation fails NoWords | NoSuchMark {
+  letters = Dictation(alphabet, model_text, level) catch EmptyModel(_) { fail NoWords {} }
+  model_words = find_words(letters.alphabet, letters.model)
+  if model_words.is_empty() { fail NoWords {} }
+  WordDictation { letters, words: model_words }
+}
+
+// Returns the model's characters that are missing from the table, as Dictation.unknown does.
+pub fn WordDictation.unknown(self) -> [Unknown] { @letters.unknown() }
+
+// A text that's been packed and parted into words, and its size in bytes.
+data Side { packed: read Packed, words: [Word], size: Size }
+
+fn Side.offset(self, word: Size) -> Size {
+  if @words.get(word) is some(found) { @packed.offsets[found.start] } else { @size }
+}
+
+pub fn WordDictation.mark(self, answer_text: Str) -> WordMarking {
+  packed = pack(@letters.alphabet, answer_text)
+  answer_words = find_words(@letters.alphabet, packed)
+  model = Side { packed: @letters.model, words: @words, size: @letters.model_size }
+  answer = Side { packed, words: answer_words, size: answer_text.size }
+  comparison =
+    WordComparison(Comparison(@letters.model, packed, @letters.scheme), @words, answer_words)
+
+  var mistakes = List<WordMistake>()
+  for step in align_words(comparison) {
+    kind = kind_of(comparison, step) else continue
+    mistakes.push(@describe(kind, step, model, answer))
+  }
+
+  out_of = @words.size * @letters.scheme.letter_cost
+  WordMarking {
+    score: max(out_of - mistakes.sum(mistake => mistake.cost), 0),
+    out_of,
+    mistakes,
+    unknown_in_model: @letters.model.unknown,
+    unknown_in_answer: packed.unknown,
+  }
+}
+
+// Returns none for a word that's right.
+fn kind_of(comparison: WordComparison, step: Step) -> WordKind? {
+  match step.move {
+    :paired => word_kind(try comparison.kind_at(step.from))
+    :missing => :missing
+    :extra => :extra
+  }
+}
+
+table word_kind(kind: Kind) -> WordKind {
+  :shape           => :shape
+  :dots            => :dots
+  :vowels          => :vowels
+  :dots_and_vowels => :dots_and_vowels
+  :missing         => :missing
+  :extra           => :extra
+}
+
+fn WordDictation.describe(
+  self,
+  kind: WordKind,
+  step: Step,
+  model: Side,
+  answer: Side,
+) -> WordMistake {
+  WordMistake {
+    kind,
+    cost: step.cost,
+    expected: @spelling(model.packed, model.words[step.from.model..step.to.model]),
+    written: @spelling(answer.packed, answer.words[step.from.answer..step.to.answer]),
+    model_offset: model.offset(step.from.model),
+    answer_offset: answer.offset(step.from.answer),
+  }
+}
+
+fn WordDictation.spelling(self, packed: Packed, spelled: [Word]) -> Text {
+  var text = ""
+  for i, word in spelled {
+    if i > 0 { text.push(' ') }
+    for at in word.start..word.end() {
+      letter = @letters.letter(packed, at)
+      text.push_char(letter.base)
+      for mark in letter.marks { text.push_char(mark) }
+    }
+  }
+
+  text
+}

@@ -1,0 +1,103 @@
+// Marking by word, on cases that were worked by hand.
+
+import imla { Alphabet, Dictation, Level, Unknown, WordDictation, WordKind, WordMarking }
+
+const alphabet = Alphabet.parse(imla.standard_table) catch e { panic("{e}") }
+const no_vowels = Level { vowels: :only([]) }
+
+fn mark(model: Str, answer: Str, level: Level = Level {}) -> WordMarking {
+  WordDictation(alphabet, model, level).mark(answer)
+}
+
+fn total(marked: WordMarking) -> (Int, Int) { (marked.score, marked.out_of) }
+
+fn total_by_letter(model: Str, answer: Str) -> (Int, Int) {
+  marked = Dictation(alphabet, model).mark(answer)
+  (marked.score, marked.out_of)
+}
+
+// Each mistake's kind and cost, and its bytes in the model and in the answer.
+fn located(marked: WordMarking) -> List<(WordKind, Int, Int, Int)> {
+  marked.mistakes.map(m => (m.kind, m.cost, m.model_offset, m.answer_offset))
+}
+
+fn spellings(marked: WordMarking) -> List<(Text, Text)> {
+  marked.mistakes.map(m => (m.expected, m.written))
+}
+
+test "a sentence with ten of its eleven words misspelt gets 7 of 20" {
+  model = "ذهب الطالب إلى المدرسة صباحا، وقرأ كتابا جديدا عن تاريخ الأردن."
+  answer = "دهب الطلب الى المدرسه صباحن، وقرا كتابن جديدن عن تاريج الاردن."
+  marked = mark(model, answer)
+  expect total(marked) == (16, 44) and marked.scaled_to(20) == 7
+  expect marked.mistakes.map(m => m.kind)
+    == [:dots, :shape, :dots, :dots, :shape, :dots, :shape, :shape, :dots, :dots]
+  expect located(marked)[4] == (:shape, 4, 42, 40) and spellings(marked)[4] == ("صباحا", "صباحن")
+  expect total_by_letter(model, answer) == (224, 252)
+}
+
+test "dots and vowels are each charged once for a word, unless the level hides them" {
+  model = "مَدْرَسَةٌ كَبِيرَةٌ"
+  answer = "مدرسه كبيرة"
+  marked = mark(model, answer)
+  expect total(marked) == (4, 8)
+  expect located(marked) == [(:dots_and_vowels, 3, 0, 0), (:vowels, 1, 21, 11)]
+  expect spellings(marked) == [("مَدْرَسَةٌ", "مدرسه"), ("كَبِيرَةٌ", "كبيرة")]
+
+  gentler = mark(model, answer, no_vowels)
+  expect gentler.score == 6 and spellings(gentler) == [("مدرسة", "مدرسه")]
+  expect mark(model, answer, Level { ..no_vowels, checks_dots: false }).score == 8
+  expect mark(model, answer, Level { dots_cost: 3, vowel_cost: 3 }).mistakes[0].cost == 4
+}
+
+test "a misspelt word is paired with the word that it's most like" {
+  marked = mark("ذهب الطالب إلى المدرسة", "الطلب إلى المدرسة اليوم")
+  expect total(marked) == (4, 16)
+  expect located(marked) == [(:missing, 4, 0, 0), (:shape, 4, 7, 0), (:extra, 4, 41, 33)]
+  expect spellings(marked) == [("ذهب", ""), ("الطالب", "الطلب"), ("", "اليوم")]
+  expect spellings(mark("الطالب ذهب", "الطلب")) == [("الطالب", "الطلب"), ("ذهب", "")]
+}
+
+test "a tie that's left goes the way that it does for letters" {
+  (model, answer) = each(("بب", "ب"), ("ب", "بب"), ("بد", "ك"), ("ب", "كم"), ("بد", "دب"))
+  spaced = [model, answer].map(text => text.chars.map(char => "{char}").join(" "))
+  by_letter = Dictation(alphabet, model).mark(answer).mistakes
+
+  // A letter has two bytes, and with its space it has three.
+  expect mark(spaced[0], spaced[1]).mistakes
+      .map(m => (m.kind.name, m.model_offset.ceil_div(3), m.answer_offset.ceil_div(3)))
+    == by_letter.map(m => (m.kind.name, m.model_offset / 2, m.answer_offset / 2))
+}
+
+const yes_no: Str = "نعم\u{60c} لا."
+
+test "spaces and punctuation aren't marked, and nor are marks on punctuation" {
+  expect total(mark(yes_no, "نعم \u{60c}لا")) == (8, 8)
+  expect total_by_letter(yes_no, "نعم \u{60c}لا") == (20, 32)
+
+  marked = mark(yes_no, "!\u{64e}نعم؟\u{670}لا")
+  expect total(marked) == (8, 8)
+  expect marked.unknown_in_answer == [Unknown { char: '\u{670}', offset: 11 }]
+}
+
+test "a comma that the table lacks is part of its word, and is reported" {
+  marked = mark(yes_no, "نعم, لا.")
+  expect total(marked) == (4, 8) and located(marked) == [(:shape, 4, 0, 0)]
+  expect spellings(marked) == [("نعم", "نعم,")]
+  expect marked.unknown_in_answer == [Unknown { char: ',', offset: 6 }]
+
+  extended = Alphabet.parse("{imla.standard_table}\nsame U+002C U+060C")
+  accepted = WordDictation(extended, yes_no).mark("نعم, لا.")
+  expect total(accepted) == (8, 8) and accepted.unknown_in_answer == []
+}
+
+test "a model needs a word, and a level needs the table's marks" {
+  expect WordDictation(alphabet, each("...", "", " \u{64e}")) fails imla.NoWords {}
+  expect "{imla.NoWords {}}" == "the model text has no words"
+  expect total_by_letter("...", "...") == (12, 12)
+  expect WordDictation(alphabet, "ب", Level { vowels: :only(["x"]) }) fails imla.NoSuchMark { .. }
+}
+
+test "an answer with no words scores 0, and no answer scores less" {
+  expect total(mark("في البيت", each("", "؟!", "the quick brown fox"))) == (0, 8)
+}
