@@ -7,7 +7,7 @@ import ./comparing { Point }
 import ./words { WordComparison }
 
 // `paired` is one word written for another, whether it's right or wrong.
-pub type Move = paired | missing | extra
+pub type Move = paired | missing | extra | split | joined
 
 // A part of an explanation. Its points count words.
 pub data Step { move: Move, from: Point, to: Point, cost: Int }
@@ -44,6 +44,8 @@ fn step_at(words: WordComparison, from: Point, move: Move) -> Step? {
     :paired if has_model and has_answer => (1, 1, words.cost(words.kind_at(from)))
     :missing if has_model => (1, 0, gap)
     :extra if has_answer => (0, 1, gap)
+    :split if has_model and has_answer and words.is_split(from) => (1, 2, gap)
+    :joined if has_model and has_answer => (2, 1, try words.join_cost(from))
     else => return none
   }
 
@@ -63,7 +65,7 @@ fn best_moves(words: WordComparison) -> List<Row> {
     }
 
     // No later step reaches that row, so the grid keeps just a byte for each pair of words.
-    if model + 1 <= end.model { rows[model + 1].prices = [] }
+    if model + 2 <= end.model { rows[model + 2].prices = [] }
   }
 
   rows

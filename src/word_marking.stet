@@ -9,13 +9,13 @@ import ./packing { Packed, Unknown, pack }
 import ./word_aligning { Step, align_words }
 import ./words { Word, WordComparison, find_words }
 
-pub type WordKind = shape | dots | vowels | dots_and_vowels | missing | extra
+pub type WordKind = shape | dots | vowels | dots_and_vowels | missing | extra | split | joined
 
 pub data WordMistake {
   kind: WordKind,
   cost: Int,
-  // As the table spells them, with just the marks that the level checks. One is empty if its text
-  // lacks the word.
+  // As the table spells them, with just the marks that the level checks. Two words have one space
+  // between them, and a text that lacks the word has nothing.
   expected: Text,
   written: Text,
   // The byte at which the mistake starts in each text. In one that lacks it, that of the next word,
@@ -98,6 +98,8 @@ fn kind_of(comparison: WordComparison, step: Step) -> WordKind? {
     :paired => word_kind(try comparison.kind_at(step.from))
     :missing => :missing
     :extra => :extra
+    :split => :split
+    :joined => :joined
   }
 }
 

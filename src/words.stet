@@ -49,6 +49,34 @@ pub fn WordComparison.kind_at(self, at: Point) -> Kind? {
   kind_over(@letters, Point { model: expected.start, answer: written.start }, expected.size)
 }
 
+// Whether the model's next word has the shapes of the answer's next two.
+pub fn WordComparison.is_split(self, at: Point) -> Bool {
+  whole = @model[at.model]
+  first = @answer[at.answer]
+  second = @answer.get(at.answer + 1) else return false
+  whole.size == first.size + second.size
+    and kind_over(@letters, Point { model: whole.start, answer: first.start }, first.size) != :shape
+    and kind_over(
+      @letters,
+      Point { model: whole.start + first.size, answer: second.start },
+      second.size,
+    ) != :shape
+}
+
+// If the answer's next word has the shapes of the model's next two, returns what that join costs.
+pub fn WordComparison.join_cost(self, at: Point) -> Int? {
+  first = @model[at.model]
+  second = try @model.get(at.model + 1)
+  whole = @answer[at.answer]
+  if whole.size != first.size + second.size { return none }
+
+  middle = whole.start + first.size
+  in_first = kind_over(@letters, Point { model: first.start, answer: whole.start }, first.size)
+  in_second = kind_over(@letters, Point { model: second.start, answer: middle }, second.size)
+  if in_first == :shape or in_second == :shape { return none }
+  @gap() + min(@cost(in_first), @cost(in_second))
+}
+
 // Returns the one mistake that covers all of those in a run of letters, if there are any.
 fn kind_over(letters: Comparison, from: Point, size: Size) -> Kind? {
   var found: Kind? = none

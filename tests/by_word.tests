@@ -69,6 +69,29 @@ test "a tie that's left goes the way that it does for letters" {
     == by_letter.map(m => (m.kind.name, m.model_offset / 2, m.answer_offset / 2))
 }
 
+test "a split and a join each cost one word" {
+  marked = mark("وقرأ إن شاء الله", "و قرا إنشاء الله")
+  expect total(marked) == (8, 16)
+  expect located(marked) == [(:split, 4, 0, 0), (:joined, 4, 9, 10)]
+  expect spellings(marked) == [("وقرأ", "و قرا"), ("إن شاء", "إنشاء")]
+}
+
+test "a join also costs the smaller of its two words' own mistakes" {
+  marked = mark("مَا زَالَ هنا", "مارال هنا")
+  expect total(marked) == (7, 12) and located(marked) == [(:joined, 5, 0, 0)]
+  expect mark("مَا زَالَ هنا", "مارال هنا", no_vowels).score == 8
+}
+
+test "the two words of a split or a join may have punctuation between them" {
+  expect spellings(mark("وقرأ", "و، قرأ")) == [("وقرأ", "و قرأ")]
+  expect spellings(mark("نعم، لا", "نعملا")) == [("نعم لا", "نعملا")]
+}
+
+test "words that don't have the shapes between them aren't a split or a join" {
+  expect mark("وقرأ", each("و قرد", "د قرأ")).mistakes.map(m => m.kind) == [:extra, :shape]
+  expect mark("ما زال", each("مازاد", "لازال")).mistakes.map(m => m.kind) == [:missing, :shape]
+}
+
 const yes_no: Str = "نعم\u{60c} لا."
 
 test "spaces and punctuation aren't marked, and nor are marks on punctuation" {
