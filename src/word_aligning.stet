@@ -4,20 +4,40 @@
 // won't do here, since it can't choose among explanations that cost the same.
 
 import ./comparing { Point }
-import ./words { WordComparison }
+import ./words { Word, WordComparison }
 
 // `paired` is one word written for another, whether it's right or wrong.
 pub type Move = paired | missing | extra | split | joined
 
-// A part of an explanation. Its points count words.
+// A part of an explanation. Its points count words, and its cost leaves out any extra words in it.
 pub data Step { move: Move, from: Point, to: Point, cost: Int }
+
+// Returns how many extra words come between the halves of a split. If none could, adding one there
+// would cost two words' worth: its own, and that of a half that was left over.
+pub fn Step.extras(self) -> Int {
+  if @move == :split { @to.answer - @from.answer - 2 } else { 0 }
+}
+
+// Returns the model's words in a step.
+pub fn Step.expected(self, model: [Word]) -> [Word] { model[@from.model..@to.model] }
+
+// Returns the answer's words in a step, without any extra ones between the halves of a split.
+pub fn Step.written(self, answer: [Word]) -> List<Word> {
+  if @move == :split { return [answer[@from.answer], answer[@to.answer - 1]] }
+  copy answer[@from.answer..@to.answer]
+}
 
 // What it takes to explain the rest of both texts from some point.
 data Price {
   cost: Int = 0,
+  // The splits that have extra words in them, which are only for when nothing else is as cheap.
+  wide_splits: Int = 0,
   // How much less the mistakes would lose by letter than if every word were missing or extra.
   saving: Int = 0,
 }
+
+// The lowest is best.
+fn Price.rank(self) -> (Int, Int, Int) { (@cost, @wide_splits, -@saving) }
 
 // For one word of the model, the best move at each word of the answer, and the price from there on.
 data Row { moves: List<Move> = [], prices: List<Price> = [] }
@@ -28,7 +48,9 @@ pub fn align_words(words: WordComparison) -> List<Step> {
   var steps = List<Step>(), at = Point { model: 0, answer: 0 }
   while at != words.end() {
     move = rows[at.model].moves[at.answer]
-    step = step_at(words, at, move) else panic("a move is only chosen where it can be made")
+    second_half = if move == :split { words.second_halves(at.model)[at.answer] } else { none }
+    step =
+      step_at(words, at, move, second_half) else panic("a move is only chosen where it can be made")
     steps.push(step)
     at = step.to
   }
@@ -36,7 +58,7 @@ pub fn align_words(words: WordComparison) -> List<Step> {
   steps
 }
 
-fn step_at(words: WordComparison, from: Point, move: Move) -> Step? {
+fn step_at(words: WordComparison, from: Point, move: Move, second_half: Size?) -> Step? {
   has_model = from.model < words.model.size
   has_answer = from.answer < words.answer.size
   gap = words.gap()
@@ -44,7 +66,7 @@ fn step_at(words: WordComparison, from: Point, move: Move) -> Step? {
     :paired if has_model and has_answer => (1, 1, words.cost(words.kind_at(from)))
     :missing if has_model => (1, 0, gap)
     :extra if has_answer => (0, 1, gap)
-    :split if has_model and has_answer and words.is_split(from) => (1, 2, gap)
+    :split => (1, (try second_half) + 1 - from.answer, gap)
     :joined if has_model and has_answer => (2, 1, try words.join_cost(from))
     else => return none
   }
@@ -58,8 +80,10 @@ fn best_moves(words: WordComparison) -> List<Row> {
   for model in reverse 0..end.model + 1 {
     rows[model].moves = List.filled(end.answer + 1, Move.paired)
     rows[model].prices = List.filled(end.answer + 1, Price {})
+    halves: List<Size?> = if model < end.model { words.second_halves(model) } else { [] }
     for answer in reverse 0..end.answer + 1 {
-      best = best_choice(words, Point { model, answer }, rows) else continue
+      second_half = if answer < halves.size { halves[answer] } else { none }
+      best = best_choice(words, Point { model, answer }, second_half, rows) else continue
       rows[model].moves[answer] = best.step.move
       rows[model].prices[answer] = best.price
     }
@@ -75,12 +99,17 @@ fn best_moves(words: WordComparison) -> List<Row> {
 data Choice { step: Step, price: Price }
 
 // Returns none at the end of both texts.
-fn best_choice(words: WordComparison, at: Point, rows: [Row]) -> Choice? {
+fn best_choice(words: WordComparison, at: Point, second_half: Size?, rows: [Row]) -> Choice? {
   var best: Choice? = none
   for move in Move.all {
-    step = step_at(words, at, move) else continue
+    step = step_at(words, at, move, second_half) else continue
     rest = rows[step.to.model].prices[step.to.answer]
-    price = Price { cost: step.cost + rest.cost, saving: saving_of(words, step) + rest.saving }
+    price = Price {
+      cost: step.cost + step.extras() * words.gap() + rest.cost,
+      wide_splits: Int(step.extras() > 0) + rest.wide_splits,
+      saving: saving_of(words, step) + rest.saving,
+    }
+
     choice = Choice { step, price }
     if best is some(rival) and not choice.beats(rival, words.end()) { continue }
     best = choice
@@ -90,8 +119,7 @@ fn best_choice(words: WordComparison, at: Point, rows: [Row]) -> Choice? {
 }
 
 fn Choice.beats(self, rival: Choice, end: Point) -> Bool {
-  if @price.cost != rival.price.cost { return @price.cost < rival.price.cost }
-  if @price.saving != rival.price.saving { return @price.saving > rival.price.saving }
+  if @price != rival.price { return @price.rank() < rival.price.rank() }
 
   // As for letters, a match comes first, and then a step that evens up what's left of the texts.
   (@step.cost > 0, surplus(@step.to, end)) < (rival.step.cost > 0, surplus(rival.step.to, end))
@@ -103,8 +131,8 @@ fn surplus(at: Point, end: Point) -> Int {
 
 fn saving_of(words: WordComparison, step: Step) -> Int {
   if step.move is :missing | :extra { return 0 }
-  expected = words.model[step.from.model..step.to.model]
-  written = words.answer[step.from.answer..step.to.answer]
+  expected = step.expected(words.model)
+  written = step.written(words.answer)
   letters = expected.sum(word => word.size) + written.sum(word => word.size)
   letters * words.gap() - words.letter_loss(expected, written)
 }

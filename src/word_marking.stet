@@ -80,6 +80,12 @@ pub fn WordDictation.mark(self, answer_text: Str) -> WordMarking {
   for step in align_words(comparison) {
     kind = kind_of(comparison, step) else continue
     mistakes.push(@describe(kind, step, model, answer))
+    for passed in 0..step.extras() {
+      from = Point { model: step.to.model, answer: step.from.answer + 1 + passed }
+      to = Point { ..from, answer: from.answer + 1 }
+      extra = Step { move: :extra, from, to, cost: comparison.gap() }
+      mistakes.push(@describe(:extra, extra, model, answer))
+    }
   }
 
   out_of = @words.size * @letters.scheme.letter_cost
@@ -122,8 +128,8 @@ fn WordDictation.describe(
   WordMistake {
     kind,
     cost: step.cost,
-    expected: @spelling(model.packed, model.words[step.from.model..step.to.model]),
-    written: @spelling(answer.packed, answer.words[step.from.answer..step.to.answer]),
+    expected: @spelling(model.packed, step.expected(model.words)),
+    written: @spelling(answer.packed, step.written(answer.words)),
     model_offset: model.offset(step.from.model),
     answer_offset: answer.offset(step.from.answer),
   }

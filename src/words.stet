@@ -49,18 +49,27 @@ pub fn WordComparison.kind_at(self, at: Point) -> Kind? {
   kind_over(@letters, Point { model: expected.start, answer: written.start }, expected.size)
 }
 
-// Whether the model's next word has the shapes of the answer's next two.
-pub fn WordComparison.is_split(self, at: Point) -> Bool {
-  whole = @model[at.model]
-  first = @answer[at.answer]
-  second = @answer.get(at.answer + 1) else return false
-  whole.size == first.size + second.size
-    and kind_over(@letters, Point { model: whole.start, answer: first.start }, first.size) != :shape
-    and kind_over(
-      @letters,
-      Point { model: whole.start + first.size, answer: second.start },
-      second.size,
-    ) != :shape
+// For each word of the answer, returns the first later one that together with it has the shapes of
+// a word of the model, if there is one.
+pub fn WordComparison.second_halves(self, model: Size) -> List<Size?> {
+  whole = @model[model]
+  var halves = List<Size?>.filled(@answer.size, none)
+
+  // For each size, the nearest later word of that size that ends as the whole does.
+  var endings = List<Size?>.filled(whole.size, none)
+  for at, half in reverse @answer {
+    if half.size >= whole.size { continue }
+    rest = whole.size - half.size
+    if @has_shapes_at(whole.start, half) { halves[at] = endings[rest] }
+    if @has_shapes_at(whole.start + rest, half) { endings[half.size] = at }
+  }
+
+  halves
+}
+
+// Whether a word of the answer has the shapes of the model's letters from a position on.
+fn WordComparison.has_shapes_at(self, model: Size, written: Word) -> Bool {
+  kind_over(@letters, Point { model, answer: written.start }, written.size) != :shape
 }
 
 // If the answer's next word has the shapes of the model's next two, returns what that join costs.

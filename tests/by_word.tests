@@ -1,6 +1,7 @@
 // Marking by word, on cases that were worked by hand.
 
 import imla { Alphabet, Dictation, Level, Unknown, WordDictation, WordKind, WordMarking }
+import random
 
 const alphabet = Alphabet.parse(imla.standard_table) catch e { panic("{e}") }
 const no_vowels = Level { vowels: :only([]) }
@@ -123,4 +124,44 @@ test "a model needs a word, and a level needs the table's marks" {
 
 test "an answer with no words scores 0, and no answer scores less" {
   expect total(mark("في البيت", each("", "؟!", "the quick brown fox"))) == (0, 8)
+}
+
+test "an extra word between the halves of a split costs one word, and no more" {
+  expect total(mark("وقرأ كتابا جديدا عنا", "و قرأ كتابا جديدا عنا")) == (12, 16)
+
+  marked = mark("وقرأ كتابا جديدا عنا", "و ثم قرأ كتابا جديدا عنا")
+  expect total(marked) == (8, 16) and located(marked) == [(:split, 4, 0, 0), (:extra, 4, 9, 3)]
+  expect spellings(marked) == [("وقرأ", "و قرأ"), ("", "ثم")]
+}
+
+test "a split has no extra word in it if another explanation costs as little" {
+  // A split, an extra word and a missing one would cost the same, and lose less by letter.
+  expect spellings(mark("المدرسة في", "المد ثم رسة"))
+    == [("المدرسة", "المد"), ("", "ثم"), ("في", "رسة")]
+}
+
+test "changing, adding or leaving out one word never costs more than one word's worth" (seed: u64) {
+  var rng = random.new(seed)
+
+  // Many of these split or join into others.
+  pool = ["ب", "ت", "د", "بد", "تَد", "دب", "بدب", "بذد"]
+  model = List.filled_by(1 + rng.below(4), _ => pool[rng.below(pool.size)])
+  answer = List.filled_by(rng.below(5), _ => pool[rng.below(pool.size)])
+  level = Level { letter_cost: u8(1 + rng.below(5)), dots_cost: u8(1 + rng.below(5)) }
+  dictation = WordDictation(alphabet, model.join(" "), level)
+  most = lost(dictation, answer) + level.letter_cost
+  for at in 0..=answer.size {
+    before = answer[..at]
+    after = answer[min(at + 1, answer.size)..]
+    expect lost(dictation, before + after) <= most
+    for word in pool {
+      expect lost(dictation, before + [word] + after) <= most
+      expect lost(dictation, before + [word] + answer[at..]) <= most
+    }
+  }
+}
+
+// Unlike the score, this doesn't stop at 0.
+fn lost(dictation: WordDictation, answer: [Str]) -> Int {
+  dictation.mark(answer.join(" ")).mistakes.sum(mistake => mistake.cost)
 }
