@@ -59,7 +59,7 @@ fn any_of(chars: [Char], edit rng: random.Rng) -> Char { chars[rng.below(chars.s
 
 pub fn any_dotting(row: Str, edit rng: random.Rng) -> Char { any_of(row.char_list(), edit rng) }
 
-fn any_letter(edit rng: random.Rng, is_all_known: Bool) -> Written {
+pub fn any_letter(edit rng: random.Rng, is_all_known: Bool) -> Written {
   if rng.below(6) == 0 { return Written { base: ' ' } }
   unknown_count = if is_all_known { 2 } else { 0 }
   var chosen = Set<Char>()
@@ -73,7 +73,7 @@ fn any_letter(edit rng: random.Rng, is_all_known: Bool) -> Written {
   Written { base: any_dotting(row, edit rng), marks: chosen }
 }
 
-fn any_level(edit rng: random.Rng) -> Level {
+pub fn any_level(edit rng: random.Rng) -> Level {
   var names = List<Text>()
   for (name, _) in marks[..8] {
     if rng.below(2) == 0 { names.push(name) }

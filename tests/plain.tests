@@ -5,9 +5,9 @@ import imla { Confusion, Dictation, Gradebook, Kind, Letter, Level, Marking, Mis
 import random
 import ./cases { Case, Typed, Written, alphabet, any_case, any_dotting, marks, shapes, typed }
 
-fn shape_of(base: Char) -> Int? { shapes.find_where(row => row.char_list().has(base)) }
+pub fn shape_of(base: Char) -> Int? { shapes.find_where(row => row.char_list().has(base)) }
 
-fn is_checked(mark: Char, level: Level) -> Bool {
+pub fn is_checked(mark: Char, level: Level) -> Bool {
   :only(names) = level.vowels else return true
   marks.any(((name, char)) => char == mark and names.has(name))
 }
@@ -26,7 +26,7 @@ fn plain_cost(expected: Written, written: Written, level: Level) -> Int {
 }
 
 // The list of marks has the table's in its own order, and then the others by their numbers.
-fn shown(letter: Written, level: Level) -> Letter {
+pub fn shown(letter: Written, level: Level) -> Letter {
   chars = marks.map(mark => mark.1)
   Letter {
     base: letter.base,
@@ -34,7 +34,7 @@ fn shown(letter: Written, level: Level) -> Letter {
   }
 }
 
-fn plain_kind(expected: Written, written: Written, level: Level) -> Kind? {
+pub fn plain_kind(expected: Written, written: Written, level: Level) -> Kind? {
   if shape_of(expected.base) != shape_of(written.base) { return :shape }
   has_wrong_dots = level.checks_dots and expected.base != written.base
   if shown(expected, level).marks != shown(written, level).marks {
@@ -44,7 +44,7 @@ fn plain_kind(expected: Written, written: Written, level: Level) -> Kind? {
   if has_wrong_dots { :dots } else { none }
 }
 
-fn plain_penalty(model: [Written], answer: [Written], level: Level) -> Int {
+pub fn plain_penalty(model: [Written], answer: [Written], level: Level) -> Int {
   gap = Int(level.letter_cost)
   var above = List.filled_by(answer.size + 1, count => count * gap)
   for expected in model {

@@ -1,0 +1,185 @@
+// Checks marking by word against a plain marker that lists every best explanation. It's given the
+// words that a text is typed from, and shares no code with the package.
+
+import imla { Level, WordDictation, WordKind, WordMarking, WordMistake }
+import random
+import ./cases { Typed, Written, alphabet, any_dotting, marks, shapes }
+import ./plain { is_checked, plain_kind, plain_penalty, shape_of, shown }
+import ./word_cases { Word, WordCase, any_word_case, typed_words }
+
+fn has_shapes(expected: [Written], written: [Written]) -> Bool {
+  expected.map(letter => shape_of(letter.base)) == written.map(letter => shape_of(letter.base))
+}
+
+// The kind and the cost of writing one word for another.
+fn judged(expected: [Written], written: [Written], level: Level) -> (WordKind?, Int) {
+  if not has_shapes(expected, written) { return (:shape, level.letter_cost) }
+  kinds = List.filled_by(expected.size, i => plain_kind(expected[i], written[i], level))
+  has_dots = kinds.any(kind => kind is some(:dots | :dots_and_vowels))
+  has_vowels = kinds.any(kind => kind is some(:vowels | :dots_and_vowels))
+  kind: WordKind? = match (has_dots, has_vowels) {
+    (true, true) => :dots_and_vowels
+    (true, false) => :dots
+    (false, true) => :vowels
+    (false, false) => none
+  }
+
+  cost = Int(has_dots) * level.dots_cost + Int(has_vowels) * level.vowel_cost
+  (kind, min(cost, Int(level.letter_cost)))
+}
+
+// A mistake, its words, and how many words of each text come before it.
+data Slip { kind: WordKind, cost: Int, expected: List<Word>, written: List<Word>, at: (Int, Int) }
+
+data Explanation { slips: List<Slip> = [], wide_splits: Int = 0 }
+
+// Returns each way to start explaining the texts from two words on, and where it leads.
+fn openings(case: WordCase, i: Int, j: Int) -> List<(Explanation, Int, Int)> {
+  WordCase { model, answer, level } = case
+  gap = Int(level.letter_cost)
+  slip = Slip { kind: :shape, cost: gap, expected: [], written: [], at: (i, j) }
+  var found = List<(Explanation, Int, Int)>()
+  if i < model.size {
+    found.push(
+      (Explanation { slips: [Slip { ..slip, kind: :missing, expected: [model[i]] }] }, i + 1, j)
+    )
+  }
+
+  if j < answer.size {
+    found.push(
+      (Explanation { slips: [Slip { ..slip, kind: :extra, written: [answer[j]] }] }, i, j + 1)
+    )
+  }
+
+  if i == model.size or j == answer.size { return found }
+  both = Slip { ..slip, expected: [model[i]], written: [answer[j]] }
+  (kind, cost) = judged(model[i], answer[j], level)
+  paired: List<Slip> = if kind is some(wrong) { [Slip { ..both, kind: wrong, cost }] } else { [] }
+  found.push((Explanation { slips: paired }, i + 1, j + 1))
+
+  if i + 1 < model.size and has_shapes(model[i] + model[i + 1], answer[j]) {
+    first = judged(model[i], answer[j][..model[i].size], level).1
+    second = judged(model[i + 1], answer[j][model[i].size..], level).1
+    joined = Slip {
+      ..both,
+      kind: :joined,
+      cost: gap + min(first, second),
+      expected: model[i..i + 2],
+    }
+
+    found.push((Explanation { slips: [joined] }, i + 2, j + 1))
+  }
+
+  later = answer[j + 1..]
+  if later.find_where(word => has_shapes(model[i], answer[j] + word)) is some(passed) {
+    var slips: List<Slip> = [Slip { ..both, kind: :split, written: [answer[j], later[passed]] }]
+    for k, word in later[..passed] {
+      slips.push(Slip { ..slip, kind: :extra, written: [word], at: (i + 1, j + 1 + k) })
+    }
+
+    found.push((Explanation { slips, wide_splits: Int(passed > 0) }, i + 1, j + passed + 2))
+  }
+
+  found
+}
+
+// Returns all of the explanations that tie for the best.
+fn best_explanations(case: WordCase) -> List<Explanation> {
+  var best = Map<(Int, Int), List<Explanation>>()
+  for i in reverse 0..case.model.size + 1 {
+    for j in reverse 0..case.answer.size + 1 {
+      var all = List<Explanation>()
+      for (opening, model, answer) in openings(case, i, j) {
+        for rest in best.get((model, answer)) else panic("it's later in the texts") {
+          all.push(Explanation {
+            slips: opening.slips + rest.slips,
+            wide_splits: opening.wide_splits + rest.wide_splits,
+          })
+        }
+      }
+
+      if all.is_empty() { all.push(Explanation {}) }
+      lowest = all.map(one => rank(one, case.level)).min()
+      best[(i, j)] = all.filter(one => rank(one, case.level) == lowest)
+    }
+  }
+
+  best.get((0, 0)) else panic("it was just found")
+}
+
+fn rank(explanation: Explanation, level: Level) -> (Int, Int, Int) {
+  space: Word = [Written { base: ' ' }]
+  loss = explanation.slips.sum(slip => {
+    plain_penalty(slip.expected.join(space), slip.written.join(space), level)
+  })
+
+  (explanation.slips.sum(slip => slip.cost), explanation.wide_splits, loss)
+}
+
+fn spelled(words: [Word], level: Level) -> Text {
+  words
+    .map(word => {
+      word
+        .flat_map(letter => [letter.base] + shown(letter, level).marks)
+        .map(char => "{char}")
+        .join("")
+    })
+    .join(" ")
+}
+
+fn listed(slip: Slip, model: Typed, answer: Typed, level: Level) -> WordMistake {
+  WordMistake {
+    kind: slip.kind,
+    cost: slip.cost,
+    expected: spelled(slip.expected, level),
+    written: spelled(slip.written, level),
+    model_offset: model.offsets.get(slip.at.0) else model.text.size,
+    answer_offset: answer.offsets.get(slip.at.1) else answer.text.size,
+  }
+}
+
+test "a marking by word lists one of the plain marker's best explanations" (seed: u64) {
+  var rng = random.new(seed)
+  case = any_word_case(edit rng)
+  model = typed_words(case.model, edit rng)
+  answer = typed_words(case.answer, edit rng)
+  dictation = WordDictation(alphabet, model.text, case.level)
+  marking = dictation.mark(answer.text)
+  best = best_explanations(case)
+  expect best
+    .map(one => one.slips.map(slip => listed(slip, model, answer, case.level)))
+    .has(marking.mistakes)
+  expect marking.out_of == case.model.size * case.level.letter_cost
+  expect marking.score == max(marking.out_of - rank(best[0], case.level).0, 0)
+  expect dictation.unknown() == model.unknown and marking.unknown_in_model == model.unknown
+  expect marking.unknown_in_answer == answer.unknown
+}
+
+fn mark(case: WordCase, edit rng: random.Rng) -> WordMarking {
+  model = typed_words(case.model, edit rng)
+  WordDictation(alphabet, model.text, case.level).mark(typed_words(case.answer, edit rng).text)
+}
+
+fn verdict(marking: WordMarking) -> (Int, List<(WordKind, Int, Text)>) {
+  (marking.score, marking.mistakes.map(mistake => (mistake.kind, mistake.cost, mistake.expected)))
+}
+
+test "the order of marks, punctuation and what the level hides change no score and no mistake" (
+  seed: u64,
+) {
+  var rng = random.new(seed)
+  var case = any_word_case(edit rng)
+  before = mark(case, edit rng)
+  for edit word in case.answer {
+    for edit letter in word {
+      shape = shape_of(letter.base) else continue
+      if not case.level.checks_dots { letter.base = any_dotting(shapes[shape], edit rng) }
+      letter.marks.retain(char => is_checked(char, case.level))
+      for (_, char) in marks {
+        if not is_checked(char, case.level) and rng.below(2) == 0 { letter.marks.add(char) }
+      }
+    }
+  }
+
+  expect verdict(mark(case, edit rng)) == verdict(before)
+}
