@@ -44,11 +44,12 @@ pub type WordMarking = word_marking.WordMarking
 pub type WordMistake = word_marking.WordMistake
 pub type WordKind = word_marking.WordKind
 
-// Each student's totals and confusions.
+// Each student's totals, confusions and words to practise.
 pub type Gradebook = gradebook.Gradebook
 pub type Report = gradebook.Report
 pub type Tally = gradebook.Tally
 pub type Confusion = gradebook.Confusion
+pub type WordTally = gradebook.WordTally
 
 // The packed form, for a caller that compares letters itself.
 pub type Code = codes.Code

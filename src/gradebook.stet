@@ -1,9 +1,10 @@
-// Adds up each student's marks and confusions, over any number of dictations.
+// Adds up each student's marks, confusions and words to practise, over any number of dictations.
 
 import unicode
 import ./alphabet { number_of }
 import ./codes { Kind }
 import ./marking { Letter, Marking, Mistake }
+import ./word_marking { WordMarking }
 
 // What was written for what. For `vowels`, those are the marks that only one side has, whichever
 // letter they were on. Otherwise they're bare letters. Either may be empty. The kind is never
@@ -18,12 +19,18 @@ Confusion is Shown {
 
 pub data Tally { confusion: Confusion, count: Int }
 
+// A word to practise, with its dots and without its marks. In a student's report, the count is how
+// often it was wrong. In the class's, it's how many students got it wrong.
+pub data WordTally { word: Text, count: Int }
+
 pub data Report {
   dictations: Int,
   score: Int,
   out_of: Int,
   // The commonest first. Of two that tie, the one that was made first.
   confusions: List<Tally>,
+  // The words to practise, ranked in the same way. Markings by letter add none.
+  words: List<WordTally> = [],
 }
 
 type Account {
@@ -31,10 +38,15 @@ type Account {
   score: Int = 0,
   out_of: Int = 0,
   counts: Map<Confusion, Int> = Map(),
+  words: Map<Text, Int> = Map(),
 }
 
 // A student is any text that the caller chooses, such as a roll number. It's compared byte by byte.
-pub type Gradebook { accounts: Map<Text, Account> }
+pub type Gradebook {
+  accounts: Map<Text, Account>,
+  // The words that anyone has got wrong, in the order in which they were first recorded.
+  words: Set<Text> = Set(),
+}
 
 pub fn Gradebook.new() -> Gradebook { Gradebook { accounts: Map() } }
 
@@ -85,6 +97,16 @@ pub fn Gradebook.record(edit self, student: Str, marking: Marking) {
   @accounts.get_or_insert(student, Account {}).add(marking)
 }
 
+// Adds the totals by word, the confusions by letter, and each word of the model that's in a
+// mistake.
+pub fn Gradebook.record_by_word(edit self, student: Str, marking: WordMarking) {
+  wrong = marking.mistakes.flat_map(mistake => mistake.to_practise)
+  edit account = @accounts.get_or_insert(student, Account {})
+  account.add(Marking { ..marking.by_letter, score: marking.score, out_of: marking.out_of })
+  for word in wrong { account.words.increment(word) }
+  @words.extend(wrong)
+}
+
 // Returns the students, in the order in which they were first recorded.
 pub fn Gradebook.students(self) -> List<Text> { @accounts.keys() }
 
@@ -116,8 +138,19 @@ pub fn Gradebook.report(self, student: Str) -> Report? {
     score: account.score,
     out_of: account.out_of,
     confusions,
+    words: ranked(account.words.map((word, count) => WordTally { word, count })),
   }
 }
+
+// Returns every student's words to practise, with how many different students got each wrong. The
+// highest count is first, and of two that tie, the one that was recorded first.
+pub fn Gradebook.class_report(self) -> List<WordTally> {
+  ranked(@words.map(word => {
+    WordTally { word, count: @accounts.count((_, account) => account.words.has(word)) }
+  }))
+}
+
+fn ranked(tallies: [WordTally]) -> List<WordTally> { tallies.sorted_by(tally => -tally.count) }
 
 fn Account.add(edit self, marking: Marking) {
   claim @follows(old self, marking)

@@ -18,6 +18,8 @@ pub data WordMistake {
   // between them, and a text that lacks the word has nothing.
   expected: Text,
   written: Text,
+  // The model's words in it, with their dots and without their marks.
+  to_practise: List<Text>,
   // The byte at which the mistake starts in each text. In one that lacks it, that of the next word,
   // or else the text's size.
   model_offset: Size,
@@ -32,6 +34,8 @@ pub data WordMarking {
   mistakes: List<WordMistake>,
   unknown_in_model: List<Unknown>,
   unknown_in_answer: List<Unknown>,
+  // The same answer marked by letter, from which a gradebook takes its confusions.
+  by_letter: Marking,
 } where 0 <= score <= out_of and out_of > 0
 
 // Returns the score out of another total, rounded down, as Marking.scaled_to does.
@@ -95,6 +99,7 @@ pub fn WordDictation.mark(self, answer_text: Str) -> WordMarking {
     mistakes,
     unknown_in_model: @letters.model.unknown,
     unknown_in_answer: packed.unknown,
+    by_letter: @letters.mark(answer_text),
   }
 }
 
@@ -130,6 +135,7 @@ fn WordDictation.describe(
     cost: step.cost,
     expected: @spelling(model.packed, step.expected(model.words)),
     written: @spelling(answer.packed, step.written(answer.words)),
+    to_practise: step.expected(model.words).map(word => @bare_spelling(word)),
     model_offset: model.offset(step.from.model),
     answer_offset: answer.offset(step.from.answer),
   }
@@ -146,5 +152,11 @@ fn WordDictation.spelling(self, packed: Packed, spelled: [Word]) -> Text {
     }
   }
 
+  text
+}
+
+fn WordDictation.bare_spelling(self, word: Word) -> Text {
+  var text = ""
+  for at in word.start..word.end() { text.push_char(@letters.letter(@letters.model, at).base) }
   text
 }

@@ -1,7 +1,9 @@
 // Checks marking by word against a plain marker that lists every best explanation. It's given the
 // words that a text is typed from, and shares no code with the package.
 
-import imla { Level, WordDictation, WordKind, WordMarking, WordMistake }
+import imla {
+  Dictation, Gradebook, Level, WordDictation, WordKind, WordMarking, WordMistake, WordTally,
+}
 import random
 import ./cases { Typed, Written, alphabet, any_dotting, marks, shapes }
 import ./plain { is_checked, plain_kind, plain_penalty, shape_of, shown }
@@ -133,6 +135,7 @@ fn listed(slip: Slip, model: Typed, answer: Typed, level: Level) -> WordMistake 
     cost: slip.cost,
     expected: spelled(slip.expected, level),
     written: spelled(slip.written, level),
+    to_practise: slip.expected.map(word => word.map(letter => "{letter.base}").join("")),
     model_offset: model.offsets.get(slip.at.0) else model.text.size,
     answer_offset: answer.offsets.get(slip.at.1) else answer.text.size,
   }
@@ -182,4 +185,58 @@ test "the order of marks, punctuation and what the level hides change no score a
   }
 
   expect verdict(mark(case, edit rng)) == verdict(before)
+}
+
+// Counts each word, and lists the commonest first, and those that tie as they first came.
+fn plain_tallies(wrong: [Text]) -> List<WordTally> {
+  var tallies = List<WordTally>()
+  for count in reverse 1..wrong.size + 1 {
+    for word in wrong {
+      if wrong.count(other => other == word) == count {
+        tallies.push_unique(WordTally { word, count })
+      }
+    }
+  }
+
+  tallies
+}
+
+test "the reports are a plain count of each student's own words" (seed: u64) {
+  var rng = random.new(seed), book = Gradebook(), by_letter = Gradebook()
+  var totals = List<(Text, Int, Int)>(), wrong = List<(Text, Text)>()
+  cases = List.filled_by(3, _ => any_word_case(edit rng))
+  for _ in 0..8 {
+    student: Text = ["Lina", "lina", "Omar"][rng.below(3)]
+    case = cases[rng.below(cases.size)]
+    model = typed_words(case.model, edit rng).text
+    answer = typed_words(case.answer, edit rng).text
+    letters = Dictation(alphabet, model, case.level).mark(answer)
+    by_letter.record(student, letters)
+    if rng.below(4) == 0 {
+      book.record(student, letters)
+      totals.push((student, letters.score, letters.out_of))
+      continue
+    }
+
+    marking = WordDictation(alphabet, model, case.level).mark(answer)
+    book.record_by_word(student, marking)
+    totals.push((student, marking.score, marking.out_of))
+    for word in marking.mistakes.flat_map(mistake => mistake.to_practise) {
+      wrong.push((student, word))
+    }
+  }
+
+  expect book.students() == by_letter.students()
+  for student in book.students() {
+    own = totals.filter(total => total.0 == student)
+    expect book.report(student) == imla.Report {
+      dictations: own.size,
+      score: own.sum(total => total.1),
+      out_of: own.sum(total => total.2),
+      confusions: by_letter.report(student)?.confusions else panic("the student is in both books"),
+      words: plain_tallies(wrong.filter(one => one.0 == student).map(one => one.1)),
+    }
+  }
+
+  expect book.class_report() == plain_tallies(Set.of(wrong).map(one => one.1))
 }

@@ -1,0 +1,66 @@
+// The words to practise, on cases that were worked by hand.
+
+import imla { Alphabet, Dictation, Gradebook, Level, Report, WordDictation, WordTally }
+
+const alphabet = Alphabet.parse(imla.standard_table) catch e { panic("{e}") }
+
+fn report(book: Gradebook, student: Str) -> Report {
+  book.report(student) else panic("{student} was recorded")
+}
+
+fn counts(words: [WordTally]) -> List<(Text, Int)> { words.map(tally => (tally.word, tally.count)) }
+
+fn report_after(model: Str, answer: Str, level: Level = Level {}) -> Report {
+  var book = Gradebook()
+  book.record_by_word("Lina", WordDictation(alphabet, model, level).mark(answer))
+  report(book, "Lina")
+}
+
+test "a split word is to be practised, and so are both words of a join" {
+  expect counts(report_after("وقرأ إن شاء الله", "و قرا إنشاء الله").words)
+    == [("وقرأ", 1), ("إن", 1), ("شاء", 1)]
+}
+
+test "a word is spelled as the table spells it, with its dots and without its marks" {
+  model = "لأَن \u{fef7}نْ لا\u{654}\u{670}ن"
+  level = each(Level {}, Level { checks_dots: false, vowels: :only([]) })
+  expect counts(report_after(model, "", level).words) == [("لأن", 3)]
+}
+
+test "punctuation makes confusions, but no words to practise" {
+  recorded = report_after("نعم، لا", "نعم لا")
+  expect recorded.score == 8 and recorded.words == []
+  expect recorded.confusions.map(tally => "{tally.confusion}")
+    == ["missing: expected ،, wrote nothing"]
+}
+
+test "a student's words are counted by mistakes, and the class's by students" {
+  model = "هذا بيت وهذا باب هذا"
+  dictation = WordDictation(alphabet, model)
+  var book = Gradebook()
+  expect book.class_report() == []
+  for (student, answer, score) in [
+    ("Lina", "هاذا بيت وهذا باب هاذا", 12),
+    ("Omar", "هذا بنت وهذا ناب هذا", 14),
+    ("Sara", "هذا بيت وهذا تاب هذا جدا", 14),
+  ] {
+    marking = dictation.mark(answer)
+    expect marking.score == score and marking.out_of == 20
+    book.record_by_word(student, marking)
+  }
+
+  by_letter = Dictation(alphabet, model).mark("هذا بنت وهذا ناب هذا")
+  expect by_letter.score == 74 and by_letter.out_of == 80
+  book.record("Omar", by_letter)
+
+  lina = report(book, "Lina")
+  expect counts(lina.words) == [("هذا", 2)]
+  expect lina.confusions.map(tally => "{tally.count} {tally.confusion}")
+    == ["2 extra: expected nothing, wrote ا"]
+
+  omar = report(book, "Omar")
+  expect (omar.dictations, omar.score, omar.out_of) == (2, 88, 100)
+  expect counts(omar.words) == [("بيت", 1), ("باب", 1)]
+  expect counts(report(book, "Sara").words) == [("باب", 1)]
+  expect counts(book.class_report()) == [("باب", 2), ("هذا", 1), ("بيت", 1)]
+}
