@@ -1,6 +1,6 @@
 // Times the marking of answers, from an ordinary dictation up to texts that no class would write.
 
-import imla { Alphabet, Dictation, Gradebook, Level }
+import imla { Alphabet, Dictation, Gradebook, Level, WordDictation }
 import random
 
 const letters: List<Char> = "ابتثجحخدذرزسشصضطظعغفقكلمنهوي".char_list()
@@ -45,6 +45,20 @@ fn time(title: Str, model: Str, answers: [Text]) {
   Console.print("{title}: {each_time} an answer, with {mistakes / answers.size} mistakes")
 }
 
+fn time_by_word(title: Str, model: Str, answers: [Text]) {
+  dictation = WordDictation(Alphabet.parse(imla.standard_table), model, Level {})
+  var book = Gradebook(), mistakes = 0
+  start = Clock.monotonic()
+  for answer in answers {
+    marking = dictation.mark(answer)
+    mistakes += marking.mistakes.size
+    book.record_by_word("student", marking)
+  }
+
+  each_time = (Clock.monotonic() - start) / answers.size
+  Console.print("{title}: {each_time} an answer, with {mistakes / answers.size} mistakes")
+}
+
 fn main() {
   var rng = random.new(1)
   page = any_pieces(1000, edit rng)
@@ -68,6 +82,11 @@ fn main() {
   book = any_pieces(100_000, edit rng)
   time("100,000 letters, 3% wrong", book.join(""), [with_slips(book, 33, edit rng)])
   time("10,000 letters, unrelated", book[..10_000].join(""), [book[10_000..20_000].join("")])
+
+  time_by_word("200 words, all right", model, List.filled(50, model))
+  time_by_word("200 words, 3% of letters wrong", model, [with_slips(page, 33, edit rng)])
+  time_by_word("200 words, unrelated", model, [book[..1000].join("")])
+  time_by_word("2,000 words, unrelated", book[..10_000].join(""), [book[10_000..20_000].join("")])
 }
 
 fn vowels_removed(text: Str) -> Text {

@@ -1,13 +1,19 @@
 // Marks texts that are too large for the unoptimized tests, and whose scores are known by counting.
 
-import imla { Alphabet, Dictation, Level }
+import imla { Alphabet, Dictation, Level, WordDictation }
 
-// It has 20 letters and spaces.
+// It has 20 letters and spaces, and 4 words.
 const sentence: Str = "ذَهَبَ عُمَرُ إِلَى الْمَدْرَسَةِ "
 
 fn check(title: Str, model: Str, answer: Str, expected_penalty: Int) {
   marking = Dictation(Alphabet.parse(imla.standard_table), model, Level {}).mark(answer)
   penalty = marking.mistakes.sum(mistake => Int(mistake.cost))
+  if penalty != expected_penalty { panic("{title}: lost {penalty}, and not {expected_penalty}") }
+}
+
+fn check_by_word(title: Str, model: Str, answer: Str, expected_penalty: Int) {
+  marking = WordDictation(Alphabet.parse(imla.standard_table), model, Level {}).mark(answer)
+  penalty = marking.mistakes.sum(mistake => mistake.cost)
   if penalty != expected_penalty { panic("{title}: lost {penalty}, and not {expected_penalty}") }
 }
 
@@ -19,4 +25,13 @@ fn main() {
   check("half of them written", page.repeat(20), page.repeat(10), 10_000 * 4)
   check("the wrong file", page, "x".repeat(20_000), 20_000 * 4)
   check("a heap of marks", "ب", "ب" + "\u{670}\u{6e2}".repeat(200_000), 1)
+
+  start = Clock.monotonic()
+  check_by_word("200 unrelated words", page, "كَتَبَتْ لِينَا دَرْسَهَا هُنَا ".repeat(50), 200 * 4)
+  if Clock.monotonic() - start > 1s { panic("200 unrelated words took over a second") }
+
+  check_by_word("2,000 words", page.repeat(10), page_with_slip.repeat(10), 10 * 2)
+  check_by_word("every word split", "بيت ".repeat(500), "بي ت ".repeat(500), 500 * 4)
+  check_by_word("every pair joined", "إن شاء ".repeat(500), "إنشاء ".repeat(500), 500 * 4)
+  check_by_word("one long word", page, "x".repeat(20_000), 200 * 4)
 }

@@ -1,6 +1,7 @@
-// Checks that the memory for marking grows only with the lengths of the texts, at any costs.
+// Checks that the memory for marking grows only with the lengths of the texts, at any costs. By
+// word there's also a byte for each pair of words, which is far less at these sizes.
 
-import imla { Alphabet, Dictation, Level }
+import imla { Alphabet, Dictation, Level, WordDictation }
 import tasks
 
 const bytes_per_letter = 2000
@@ -20,8 +21,12 @@ fn fits(model: Str, answer: Str, level: Level) -> Bool {
   alphabet = Alphabet.parse(imla.standard_table)
   letters = imla.pack(alphabet, model).codes.size + imla.pack(alphabet, answer).codes.size
   dictation = Dictation(alphabet, model, level)
+  by_word = WordDictation(alphabet, model, level)
   limits = tasks.Limits { memory: letters * bytes_per_letter }
-  _ = tasks.isolated(limits: limits, () => dictation.mark(answer).score) catch tasks.StopReport(_) {
+  {
+    _ = tasks.isolated(limits: limits, () => dictation.mark(answer).score)
+    _ = tasks.isolated(limits: limits, () => by_word.mark(answer).score)
+  } catch tasks.StopReport(_) {
     return false
   }
 
