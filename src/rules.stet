@@ -1,14 +1,14 @@
 // The rules of marking, in the terms that the claims use. A program doesn't call any of this.
 
 import ./aligning { Edit }
-import ./codes { Kind, dots_of, shape_of, vowels_of }
+import ./codes { Kind, Shape, dots_of, shape_of, vowels_of }
 import ./comparing { Point }
 import ./levels { Scheme }
 import ./packing { Packed }
 
 // A letter as one level sees it. Whatever the level hides is left out.
 pub spec data Seen {
-  shape: Int,
+  shape: Shape,
   dots: Int,
   vowels: u8,
   unknown_base: Char?,

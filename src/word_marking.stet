@@ -2,7 +2,7 @@
 
 import ./alphabet { Alphabet }
 import ./codes { Kind }
-import ./comparing { Comparison, Point }
+import ./comparing { Point }
 import ./levels { Level, NoSuchMark }
 import ./marking { Dictation, EmptyModel, Marking }
 import ./packing { Packed, Unknown, pack }
@@ -49,7 +49,7 @@ NoWords is Shown {
 }
 
 // A model text at one level, to be marked by word.
-pub type WordDictation { internal readonly letters: Dictation, words: List<Word> }
+pub type WordDictation { internal readonly letters: Dictation }
 
 pub fn WordDictation.new(
   take alphabet: Alphabet,
@@ -57,9 +57,8 @@ pub fn WordDictation.new(
   level: Level = Level {},
 ) -> WordDictation fails NoWords | NoSuchMark {
   letters = Dictation(alphabet, model_text, level) catch EmptyModel(_) { fail NoWords {} }
-  model_words = find_words(letters.alphabet, letters.model)
-  if model_words.is_empty() { fail NoWords {} }
-  WordDictation { letters, words: model_words }
+  if find_words(letters.alphabet, letters.model, letters.scheme).is_empty() { fail NoWords {} }
+  WordDictation { letters }
 }
 
 // Returns the model's characters that are missing from the table, as Dictation.unknown does.
@@ -74,11 +73,9 @@ fn Side.offset(self, word: Size) -> Size {
 
 pub fn WordDictation.mark(self, answer_text: Str) -> WordMarking {
   packed = pack(@letters.alphabet, answer_text)
-  answer_words = find_words(@letters.alphabet, packed)
-  model = Side { packed: @letters.model, words: @words, size: @letters.model_size }
-  answer = Side { packed, words: answer_words, size: answer_text.size }
-  comparison =
-    WordComparison(Comparison(@letters.model, packed, @letters.scheme), @words, answer_words)
+  comparison = WordComparison(@letters.alphabet, @letters.model, packed, @letters.scheme)
+  model = Side { packed: @letters.model, words: comparison.model, size: @letters.model_size }
+  answer = Side { packed, words: comparison.answer, size: answer_text.size }
 
   var mistakes = List<WordMistake>()
   for step in align_words(comparison) {
@@ -92,7 +89,7 @@ pub fn WordDictation.mark(self, answer_text: Str) -> WordMarking {
     }
   }
 
-  out_of = @words.size * @letters.scheme.letter_cost
+  out_of = model.words.size * comparison.gap()
   WordMarking {
     score: max(out_of - mistakes.sum(mistake => mistake.cost), 0),
     out_of,

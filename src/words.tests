@@ -7,7 +7,9 @@ import ./samples { dagger_alef, damma, fatha, standard }
 const standard_alphabet = standard()
 
 fn words_in(text: Str) -> List<(Int, Int)> {
-  find_words(standard_alphabet, pack(standard_alphabet, text)).map(word => (word.start, word.size))
+  scheme = Scheme(Level {}, standard_alphabet)
+  find_words(standard_alphabet, pack(standard_alphabet, text), scheme)
+    .map(word => (word.start, word.size))
 }
 
 test "spaces and punctuation part words, and nothing else does" {
@@ -21,14 +23,7 @@ test "spaces and punctuation part words, and nothing else does" {
 fn ask<T: Owned>(model: Str, answer: Str, level: Level, question: fn(WordComparison) -> T) -> T {
   expected = pack(standard_alphabet, model)
   written = pack(standard_alphabet, answer)
-  letters = Comparison(expected, written, Scheme(level, standard_alphabet))
-  question(
-    WordComparison(
-      letters,
-      find_words(standard_alphabet, expected),
-      find_words(standard_alphabet, written),
-    )
-  )
+  question(WordComparison(standard_alphabet, expected, written, Scheme(level, standard_alphabet)))
 }
 
 fn kind_of(model: Str, answer: Str) -> Kind? {

@@ -1,0 +1,105 @@
+// The rules of marking by word, in the terms that the claims use. A program doesn't call any of
+// this.
+
+import ./alphabet { Alphabet }
+import ./codes { Kind }
+import ./levels { Scheme }
+import ./packing { Packed }
+import ./rules { Place, Seen, seen }
+
+// Whether the last of some letters is part of a word.
+pub spec fn ends_in_word(alphabet: Alphabet, letters: [Seen]) -> Bool {
+  letters.last() is some(last) and not alphabet.parts_words(last.shape)
+}
+
+// The runs of letters between spaces and punctuation.
+pub spec fn words_of(alphabet: Alphabet, letters: [Seen]) -> [List<Seen>] {
+  claim every word in result { not word.is_empty() }
+  claim result.is_empty() == every letter in letters { alphabet.parts_words(letter.shape) }
+
+  last = letters.last() else return []
+  before = letters[..letters.size - 1]
+  earlier = words_of(alphabet, before)
+  if not ends_in_word(alphabet, letters) { return earlier }
+  if not ends_in_word(alphabet, before) { return earlier + [[last]] }
+  earlier[..earlier.size - 1] + [earlier[earlier.size - 1] + [last]]
+}
+
+pub spec fn have_same_shapes(a: [Seen], b: [Seen]) -> Bool {
+  a.size == b.size and every at in 0..a.size {
+    a[at].shape == b[at].shape and a[at].unknown_base == b[at].unknown_base
+  }
+}
+
+// What a teacher calls it when one word is written for another.
+pub spec fn kind_between_words(expected: [Seen], written: [Seen]) -> Kind? {
+  opaque
+
+  claim (result is none) == (expected == written)
+  claim (result is some(:shape)) == not have_same_shapes(expected, written)
+  claim result is not some(:missing | :extra)
+
+  if not have_same_shapes(expected, written) { return :shape }
+  wrong_dots = any at in 0..expected.size { expected[at].dots != written[at].dots }
+  wrong_vowels = any at in 0..expected.size {
+    expected[at].vowels != written[at].vowels
+      or expected[at].unknown_marks != written[at].unknown_marks
+  }
+
+  if wrong_vowels {
+    return if wrong_dots { :dots_and_vowels } else { :vowels }
+  }
+
+  if wrong_dots { :dots } else { none }
+}
+
+// Whether two words together have the shapes of a third.
+pub spec fn make_up(first: [Seen], second: [Seen], whole: [Seen]) -> Bool {
+  opaque
+
+  whole.size == first.size + second.size
+    and have_same_shapes(whole[..first.size], first)
+    and have_same_shapes(whole[first.size..], second)
+}
+
+// The words of a model and of an answer, as one level sees them. A Place in them counts words.
+pub spec data WordTexts { model: List<List<Seen>>, answer: List<List<Seen>>, scheme: Scheme }
+
+pub spec fn word_texts_of(
+  alphabet: Alphabet,
+  model: Packed,
+  answer: Packed,
+  scheme: Scheme,
+) -> WordTexts {
+  WordTexts {
+    model: words_of(alphabet, seen(model, scheme)),
+    answer: words_of(alphabet, seen(answer, scheme)),
+    scheme,
+  }
+}
+
+// One word's worth.
+pub spec fn WordTexts.gap(self) -> Int { @scheme.letter_cost }
+
+// What it costs to write one word for another.
+pub spec fn change_cost(scheme: Scheme, expected: [Seen], written: [Seen]) -> Int {
+  opaque
+
+  claim 0 <= result <= scheme.letter_cost
+  claim (result == 0) == (expected == written)
+
+  if kind_between_words(expected, written) is some(kind) { scheme.cost(kind) } else { 0 }
+}
+
+// What it costs to write two words as one, if that has their shapes.
+pub spec fn join_cost(scheme: Scheme, first: [Seen], second: [Seen], whole: [Seen]) -> Int? {
+  opaque
+
+  claim if result is some(cost) { cost >= scheme.letter_cost }
+
+  if whole.size != first.size + second.size or not make_up(first, second, whole) { return none }
+  scheme.letter_cost + min(
+    change_cost(scheme, first, whole[..first.size]),
+    change_cost(scheme, second, whole[first.size..]),
+  )
+}
