@@ -103,3 +103,63 @@ pub spec fn join_cost(scheme: Scheme, first: [Seen], second: [Seen], whole: [See
     change_cost(scheme, second, whole[first.size..]),
   )
 }
+
+pub spec fn WordTexts.end(self) -> Place { Place { model: @model.size, answer: @answer.size } }
+
+pub spec fn WordTexts.have(self, at: Place) -> Bool {
+  0 <= at.model <= @model.size and 0 <= at.answer <= @answer.size
+}
+
+// What one step of an explanation costs, if a step can lead from one place to the other.
+pub spec fn WordTexts.step_cost(self, from: Place, to: Place) -> Int? {
+  if not @have(from) or not @have(to) { return none }
+  expected = to.model - from.model
+  written = to.answer - from.answer
+  if (expected == 1 and written == 0) or (expected == 0 and written == 1) { return @gap() }
+  if expected < 1 or written < 1 { return none }
+
+  first = @answer[from.answer]
+  if expected == 1 and written == 1 { return change_cost(@scheme, @model[from.model], first) }
+  if expected == 2 and written == 1 {
+    return join_cost(@scheme, @model[from.model], @model[from.model + 1], first)
+  }
+
+  // A split costs one word, and so does each extra word between its halves.
+  if expected == 1 and make_up(first, @answer[to.answer - 1], @model[from.model]) {
+    return (written - 1) * @gap()
+  }
+
+  none
+}
+
+// Every place that a step might lead to.
+pub spec fn WordTexts.places_after(self, from: Place) -> [Place] {
+  [from.moved(0, 1), from.moved(2, 1)]
+    + range_list(from.answer, @answer.size + 1)
+      .map(answer => Place { model: from.model + 1, answer })
+}
+
+pub spec fn WordTexts.words_left(self, from: Place) -> Int {
+  max(@model.size - from.model, 0) + max(@answer.size - from.answer, 0)
+}
+
+// The cost of the cheapest way to explain the rest of both texts, found by trying every step.
+pub spec fn WordTexts.least_cost(self, from: Place) -> Int {
+  opaque
+
+  decreases (@words_left(from), 1, 0)
+  claim result >= 0
+
+  @least_by_way_of(from, @places_after(from)) else 0
+}
+
+pub spec fn WordTexts.least_by_way_of(self, from: Place, places: [Place]) -> Int? {
+  decreases (@words_left(from), 0, places.size)
+  claim (result else 0) >= 0
+
+  to = try places.last()
+  others = @least_by_way_of(from, places[..places.size - 1])
+  cost = @step_cost(from, to) else return others
+  total = cost + @least_cost(to)
+  min(total, others else total)
+}
