@@ -3,10 +3,13 @@
 import ./alphabet { Alphabet }
 import ./codes { Kind }
 import ./comparing { Point }
-import ./levels { Level, NoSuchMark }
+import ./levels { Level, NoSuchMark, Scheme }
 import ./marking { Dictation, EmptyModel, Marking }
 import ./packing { Packed, Unknown, pack }
-import ./word_aligning { Step, align_words }
+import ./proofs/word_distance { only_a_match_is_free }
+import ./rules { origin, seen }
+import ./word_aligning { Step, align_words, lead_to }
+import ./word_rules { WordTexts, kind_between_words, word_texts_of, words_of }
 import ./words { Word, WordComparison, find_words }
 
 pub type WordKind = shape | dots | vowels | dots_and_vowels | missing | extra | split | joined
@@ -39,7 +42,13 @@ pub data WordMarking {
 } where 0 <= score <= out_of and out_of > 0
 
 // Returns the score out of another total, rounded down, as Marking.scaled_to does.
-pub fn WordMarking.scaled_to(self, total: u32) -> Int { marking.scaled(@score, @out_of, total) }
+pub fn WordMarking.scaled_to(self, total: u32) -> Int {
+  claim result == @score * total / @out_of
+  claim 0 <= result <= total
+  claim if total > 0 { (result == total) == (@score == @out_of) }
+
+  marking.scaled(@score, @out_of, total)
+}
 
 // The model is blank, or all punctuation, so there would be nothing to mark an answer out of.
 pub data NoWords {}
@@ -56,6 +65,19 @@ pub fn WordDictation.new(
   model_text: Str,
   level: Level = Level {},
 ) -> WordDictation fails NoWords | NoSuchMark {
+  spec table = old alphabet
+
+  // Any model with a word is accepted, at any level that marking by letter accepts.
+  claim succeeds
+    == (Scheme(level, table) returns scheme
+      and not words_of(table, seen(pack(table, model_text), scheme)).is_empty())
+  claim if succeeds {
+    identical(result.letters.alphabet, table)
+      and result.letters.scheme == Scheme(level, table)
+      and identical(result.letters.model, pack(table, model_text))
+      and result.letters.model_size == model_text.size
+  }
+
   letters = Dictation(alphabet, model_text, level) catch EmptyModel(_) { fail NoWords {} }
   if find_words(letters.alphabet, letters.model, letters.scheme).is_empty() { fail NoWords {} }
   WordDictation { letters }
@@ -72,22 +94,53 @@ fn Side.offset(self, word: Size) -> Size {
 }
 
 pub fn WordDictation.mark(self, answer_text: Str) -> WordMarking {
+  spec texts = word_texts_of(
+    @letters.alphabet,
+    @letters.model,
+    pack(@letters.alphabet, answer_text),
+    @letters.scheme,
+  )
+  spec names =
+    find_words(@letters.alphabet, @letters.model, @letters.scheme).map(word => @name_of(word))
+
+  // The mistakes are those of one explanation, all of them, and each has its own words to practise.
+  claim any steps: List<Step> {
+    lead_to(texts, steps, texts.end())
+      and result.mistakes.map(mistake => gist(mistake))
+        == steps.flat_map(step => gists_in(step, texts, names))
+  }
+
+  // I'm charged for the cheapest way to explain my answer.
+  claim result.mistakes.sum(mistake => mistake.cost) == texts.least_cost(origin())
+
+  // I get full marks just when my words are the model's, apart from what the level hides.
+  claim (result.score == result.out_of) == (texts.model == texts.answer)
+  claim (result.score == result.out_of) == result.mistakes.is_empty()
+
+  claim result.out_of == texts.model.size * texts.gap()
+  claim result.score == max(result.out_of - texts.least_cost(origin()), 0)
+  claim result.unknown_in_model == @letters.model.unknown
+  claim result.unknown_in_answer == pack(@letters.alphabet, answer_text).unknown
+  claim result.by_letter == @letters.mark(answer_text)
+
   packed = pack(@letters.alphabet, answer_text)
   comparison = WordComparison(@letters.alphabet, @letters.model, packed, @letters.scheme)
   model = Side { packed: @letters.model, words: comparison.model, size: @letters.model_size }
   answer = Side { packed, words: comparison.answer, size: answer_text.size }
 
+  steps = align_words(comparison)
   var mistakes = List<WordMistake>()
-  for step in align_words(comparison) {
-    kind = kind_of(comparison, step) else continue
-    mistakes.push(@describe(kind, step, model, answer))
-    for passed in 0..step.extras() {
-      from = Point { model: step.to.model, answer: step.from.answer + 1 + passed }
-      to = Point { ..from, answer: from.answer + 1 }
-      extra = Step { move: :extra, from, to, cost: comparison.gap() }
-      mistakes.push(@describe(:extra, extra, model, answer))
-    }
+  for done, step in steps {
+    invariant mistakes.map(mistake => gist(mistake))
+      == steps[..done].flat_map(earlier => gists_in(earlier, texts, names))
+    invariant mistakes.sum(mistake => mistake.cost)
+      == steps[..done].sum(earlier => earlier.full_cost(texts))
+    invariant every mistake in mistakes { mistake.cost > 0 }
+
+    mistakes.extend(@mistakes_in(step, comparison, model, answer))
   }
+
+  proof only_a_match_is_free(texts, origin())
 
   out_of = model.words.size * comparison.gap()
   WordMarking {
@@ -98,6 +151,82 @@ pub fn WordDictation.mark(self, answer_text: Str) -> WordMarking {
     unknown_in_answer: packed.unknown,
     by_letter: @letters.mark(answer_text),
   }
+}
+
+// A mistake, without its offsets and the spellings that it shows.
+spec data Gist { kind: WordKind, cost: Int, to_practise: List<List<Char>> }
+
+spec fn gist(mistake: WordMistake) -> Gist {
+  Gist {
+    kind: mistake.kind,
+    cost: mistake.cost,
+    to_practise: mistake.to_practise.map(word => word.char_list()),
+  }
+}
+
+// What the rules list for a step, given a name for each word of the model.
+spec fn gists_in(step: Step, texts: WordTexts, names: [List<Char>]) -> [Gist] {
+  opaque
+
+  if not step.fits(texts) or names.size != texts.model.size { return [] }
+  found: WordKind? = match step.move {
+    :paired => kind_between_words(texts.model[step.from.model], texts.answer[step.from.answer])
+      .map(kind => word_kind(kind))
+    :missing => :missing
+    :extra => :extra
+    :split => :split
+    :joined => :joined
+  }
+
+  kind = found else return []
+  [Gist { kind, cost: step.cost, to_practise: names[step.from.model..step.to.model] }]
+    + range_list(0, step.extras())
+      .map(_ => Gist { kind: :extra, cost: texts.gap(), to_practise: [] })
+}
+
+// The letters of one of the model's words, with their dots and without their marks.
+spec fn WordDictation.name_of(self, word: Word) -> [Char] {
+  range_list(word.start, word.start + word.size).filter_map(at => {
+    @letters.model.unknown_base(at) else @letters.alphabet.base(try @letters.model.codes.get(at))
+  })
+}
+
+fn WordDictation.mistakes_in(
+  self,
+  step: Step,
+  comparison: WordComparison,
+  model: Side,
+  answer: Side,
+) -> List<WordMistake> {
+  proved require step.fits(comparison.texts) and model.words == comparison.model
+
+  claim result.map(mistake => gist(mistake))
+    == gists_in(step, comparison.texts, model.words.map(word => @name_of(word)))
+  claim result.sum(mistake => mistake.cost) == step.full_cost(comparison.texts)
+  claim every mistake in result { mistake.cost > 0 }
+
+  kind = kind_of(comparison, step) else return []
+  var mistakes: List<WordMistake> = [@describe(kind, step, model, answer)]
+  for passed in 0..step.extras() {
+    invariant mistakes.size == passed + 1
+    invariant mistakes.sum(mistake => mistake.cost) == step.cost + passed * comparison.texts.gap()
+    invariant gist(mistakes[0]) == Gist {
+      kind,
+      cost: step.cost,
+      to_practise: model.words[step.from.model..step.to.model].map(word => @name_of(word)),
+    }
+
+    invariant every at in 1..mistakes.size {
+      gist(mistakes[at]) == Gist { kind: :extra, cost: comparison.texts.gap(), to_practise: [] }
+    }
+
+    from = Point { model: step.to.model, answer: step.from.answer + 1 + passed }
+    to = Point { ..from, answer: from.answer + 1 }
+    extra = Step { move: :extra, from, to, cost: comparison.gap() }
+    mistakes.push(@describe(:extra, extra, model, answer))
+  }
+
+  mistakes
 }
 
 // Returns none for a word that's right.
@@ -127,6 +256,12 @@ fn WordDictation.describe(
   model: Side,
   answer: Side,
 ) -> WordMistake {
+  claim gist(result) == Gist {
+    kind,
+    cost: step.cost,
+    to_practise: model.words[step.from.model..step.to.model].map(word => @name_of(word)),
+  }
+
   WordMistake {
     kind,
     cost: step.cost,
@@ -153,6 +288,8 @@ fn WordDictation.spelling(self, packed: Packed, spelled: [Word]) -> Text {
 }
 
 fn WordDictation.bare_spelling(self, word: Word) -> Text {
+  claim result.char_list() == @name_of(word)
+
   var text = ""
   for at in word.start..word.end() { text.push_char(@letters.letter(@letters.model, at).base) }
   text

@@ -25,14 +25,30 @@ pub spec fn spell(runs: [Word], letters: [Seen], spelled: [List<Seen>]) -> Bool 
   }
 }
 
+spec fn cover(runs: [Word], at: Int) -> Bool {
+  any run in runs { run.start <= at < run.start + run.size }
+}
+
 pub fn find_words(alphabet: Alphabet, packed: Packed, scheme: Scheme) -> List<Word> {
   spec letters = seen(packed, scheme)
 
   claim spell(result, letters, words_of(alphabet, letters))
 
+  // They're in order, and hold just the letters that aren't spaces or punctuation.
+  claim every at in 1..result.size {
+    result[at - 1].start + result[at - 1].size < result[at].start
+  }
+
+  claim every at, letter in letters { cover(result, at) == not alphabet.parts_words(letter.shape) }
+
   var words = List<Word>()
   for at, code in packed.codes {
     invariant spell(words, letters, words_of(alphabet, letters[..at]))
+    invariant every i in 1..words.size { words[i - 1].start + words[i - 1].size < words[i].start }
+    invariant every i in 0..at {
+      cover(words, i) == not alphabet.parts_words(letters[i].shape)
+    }
+
     invariant every word in words { word.start + word.size <= at }
     invariant ends_in_word(alphabet, letters[..at])
       == (words.last() is some(word) and word.start + word.size == at)
@@ -66,6 +82,7 @@ pub fn WordComparison.new(
   scheme: Scheme,
 ) -> WordComparison {
   claim result.texts == word_texts_of(alphabet, model, answer, scheme)
+  claim result.model == find_words(alphabet, model, scheme)
 
   WordComparison {
     letters: Comparison(model, answer, scheme),

@@ -70,3 +70,19 @@ pub proof fn extras_can_be_passed(texts: WordTexts, from: Place, count: Int) {
     extras_can_be_passed(texts, from.moved(0, 1), count - 1)
   }
 }
+
+// An answer costs nothing just when it has the model's words.
+pub proof fn only_a_match_is_free(texts: WordTexts, from: Place) {
+  require texts.have(from)
+  decreases texts.words_left(from)
+
+  claim (texts.least_cost(from) == 0) == (texts.model[from.model..] == texts.answer[from.answer..])
+
+  nothing_left_is_free(texts)
+  to = best_step(texts, from)
+  prove from == texts.end() or texts.least_cost(from) > 0 or to == from.moved(1, 1)
+  if texts.have(from.moved(1, 1)) {
+    no_step_is_cheaper(texts, from, from.moved(1, 1))
+    only_a_match_is_free(texts, from.moved(1, 1))
+  }
+}
