@@ -1,6 +1,6 @@
 // SPEC.md's rules, proved of whole texts. A program doesn't call any of this.
 
-part proofs/laws
+part word_laws, proofs/laws
 
 import ./alphabet { Alphabet }
 import ./codes { dots_of, has_bit, shape_of, vowels_of }
@@ -11,7 +11,10 @@ import ./reading {
   Glyph, Outsider, Reading, byte_count, is_combining, is_rising, outsiders, read, reported,
   with_char,
 }
-import ./rules { seen, seen_at }
+import ./proofs/word_distance { one_change_costs_at_most_one }
+import ./rules { origin, seen, seen_at }
+import ./word_marking { WordDictation }
+import ./word_rules { WordChange, word_texts_of, words_of }
 
 // What a caller does to mark an answer.
 fn score(alphabet: Alphabet, level: Level, model: Str, answer: Str) -> Int {

@@ -7,7 +7,7 @@ part proofs/word_aligning
 
 import ./comparing { Point }
 import ./proofs/word_distance {
-  best_step, extras_can_be_passed, is_best_step, no_step_is_cheaper, nothing_left_is_free,
+  best_step, words_can_be_passed, is_best_step, no_step_is_cheaper, nothing_left_is_free,
 }
 import ./rules { Place, origin, place }
 import ./word_rules { WordTexts, make_up }

@@ -5,7 +5,7 @@ import ./alphabet { Alphabet }
 import ./codes { Kind }
 import ./levels { Scheme }
 import ./packing { Packed }
-import ./rules { Place, Seen, seen }
+import ./rules { Place, Seen, origin, seen }
 
 // Whether the last of some letters is part of a word.
 pub spec fn ends_in_word(alphabet: Alphabet, letters: [Seen]) -> Bool {
@@ -162,4 +162,22 @@ pub spec fn WordTexts.least_by_way_of(self, from: Place, places: [Place]) -> Int
   cost = @step_cost(from, to) else return others
   total = cost + @least_cost(to)
   min(total, others else total)
+}
+
+pub spec fn WordTexts.score(self) -> Int {
+  opaque
+
+  max(@model.size * @gap() - @least_cost(origin()), 0)
+}
+
+// One word is changed, added or left out, at some position in a text.
+pub spec data WordChange { at: Int, removed: Int, added: Int }
+
+pub spec fn WordChange.turns(self, text: [List<Seen>], into: [List<Seen>]) -> Bool {
+  0 <= @removed <= 1
+    and 0 <= @added <= 1
+    and 0 <= @at <= text.size - @removed
+    and into.size == text.size - @removed + @added
+    and text[..@at] == into[..@at]
+    and text[@at + @removed..] == into[@at + @added..]
 }

@@ -95,6 +95,6 @@ proof fn some_move_is_best(texts: WordTexts, at: Place) {
   if at != texts.end() and to.answer >= at.answer + 2 {
     nearest = target(texts, at, :split)
     no_step_is_cheaper(texts, at, nearest)
-    extras_can_be_passed(texts, nearest, to.answer - nearest.answer)
+    words_can_be_passed(texts, nearest, to)
   }
 }

@@ -1,0 +1,139 @@
+// The rules of marking by word, proved of whole texts. A program doesn't call any of this.
+
+part of laws
+
+// What a caller does to mark an answer by word.
+fn word_score(alphabet: Alphabet, level: Level, model: Str, answer: Str) -> Int {
+  claim if succeeds {
+    Scheme(level, alphabet) returns _
+      and pack(alphabet, model) returns _
+      and pack(alphabet, answer) returns _
+  }
+
+  claim if succeeds {
+    result
+      == word_texts_of(
+        alphabet,
+        pack(alphabet, model),
+        pack(alphabet, answer),
+        Scheme(level, alphabet),
+      ).score()
+  }
+
+  WordDictation(alphabet, model, level).mark(answer).score
+}
+
+// Changing, adding or leaving out one word of my answer never costs me more than one word's worth.
+pub proof fn one_word_costs_at_most_one(
+  alphabet: Alphabet,
+  level: Level,
+  model: Str,
+  a: Str,
+  b: Str,
+  change: WordChange,
+) {
+  claim if Scheme(level, alphabet) returns scheme
+      and change.turns(
+        words_of(alphabet, seen(pack(alphabet, a), scheme)),
+        words_of(alphabet, seen(pack(alphabet, b), scheme)),
+      )
+      and word_score(alphabet, level, model, a) returns first
+      and word_score(alphabet, level, model, b) returns second {
+    second >= first - level.letter_cost
+  }
+
+  if Scheme(level, alphabet) returns scheme
+      and pack(alphabet, model) returns expected
+      and pack(alphabet, a) returns first
+      and pack(alphabet, b) returns second {
+    before = word_texts_of(alphabet, expected, first, scheme)
+    after = word_texts_of(alphabet, expected, second, scheme)
+    if change.turns(before.answer, after.answer) {
+      one_change_costs_at_most_one(before, after, change, origin())
+    }
+  }
+}
+
+// By word too, the order of the marks in my answer, or in the model, never changes my score.
+pub proof fn mark_order_never_changes_a_word_score(
+  alphabet: Alphabet,
+  level: Level,
+  a: Str,
+  b: Str,
+  change: Retyping,
+  other: Str,
+) {
+  require change.turns(alphabet, a, b)
+
+  claim if word_score(alphabet, level, other, a) returns first
+      and word_score(alphabet, level, other, b) returns second {
+    first == second
+  }
+
+  claim if word_score(alphabet, level, a, other) returns first
+      and word_score(alphabet, level, b, other) returns second {
+    first == second
+  }
+
+  retyping_reads_alike(alphabet, change.before, change.marks, change.retyped, change.after)
+  if Scheme(level, alphabet) returns scheme
+      and pack(alphabet, a) returns first
+      and pack(alphabet, b) returns second {
+    alike_is_seen_alike(alphabet, level, scheme, first, second)
+  }
+}
+
+// Nor do characters that the table ignores, between the letters of either.
+pub proof fn ignored_characters_never_change_a_word_score(
+  alphabet: Alphabet,
+  level: Level,
+  a: Str,
+  b: Str,
+  change: Insertion,
+  other: Str,
+) {
+  require change.pads(alphabet, a, b)
+
+  claim if word_score(alphabet, level, other, a) returns first
+      and word_score(alphabet, level, other, b) returns second {
+    first == second
+  }
+
+  claim if word_score(alphabet, level, a, other) returns first
+      and word_score(alphabet, level, b, other) returns second {
+    first == second
+  }
+
+  padding_reads_alike(alphabet, change.before, change.added, change.after)
+  if Scheme(level, alphabet) returns scheme
+      and pack(alphabet, a) returns first
+      and pack(alphabet, b) returns second {
+    alike_is_seen_alike(alphabet, level, scheme, first, second)
+  }
+}
+
+// Nor does a difference that my level hides.
+pub proof fn hidden_differences_are_free_by_word(
+  alphabet: Alphabet,
+  level: Level,
+  model: Str,
+  a: Str,
+  b: Str,
+) {
+  spec letters = read(alphabet, a.char_list()).glyphs(alphabet)
+  spec others = read(alphabet, b.char_list()).glyphs(alphabet)
+
+  require letters.size == others.size
+  require every at in 0..letters.size { look_alike(alphabet, level, letters[at], others[at]) }
+
+  claim if word_score(alphabet, level, model, a) returns first
+      and word_score(alphabet, level, model, b) returns second {
+    first == second
+  }
+
+  if Scheme(level, alphabet) returns scheme
+      and pack(alphabet, a) returns first
+      and pack(alphabet, b) returns second {
+    alike_is_seen_alike(alphabet, level, scheme, first, second)
+  }
+}
