@@ -47,6 +47,12 @@ pub type Gradebook {
   // The words that anyone has got wrong, in the order in which they were first recorded.
   words: Set<Text> = Set(),
 }
+  claim every _, account in @accounts {
+    every word, _ in account.words { @words.has(word) }
+  }
+  claim every word in @words {
+    any _, account in @accounts { account.words.has(word) }
+  }
 
 pub fn Gradebook.new() -> Gradebook { Gradebook { accounts: Map() } }
 
@@ -84,6 +90,11 @@ spec fn Account.follows(self, before: Account, marking: Marking) -> Bool {
     }
 }
 
+// A student's words to practise, and how often each was wrong.
+spec fn Gradebook.words_of(self, student: Str) -> Map<Text, Int> {
+  (@accounts.get(student) else Account {}).words
+}
+
 pub fn Gradebook.record(edit self, student: Str, marking: Marking) {
   // All of my work is counted, once.
   claim @accounts.get(student) is some(account)
@@ -94,17 +105,58 @@ pub fn Gradebook.record(edit self, student: Str, marking: Marking) {
     other == student or identical(@accounts.get(other), (old @accounts).get(other))
   }
 
+  // It adds no words to practise.
+  claim identical(@words_of(student), (old self).words_of(student))
+
   @accounts.get_or_insert(student, Account {}).add(marking)
 }
 
 // Adds the totals by word, the confusions by letter, and each word of the model that's in a
 // mistake.
 pub fn Gradebook.record_by_word(edit self, student: Str, marking: WordMarking) {
+  spec totals = Marking { ..marking.by_letter, score: marking.score, out_of: marking.out_of }
+
+  claim @accounts.get(student) is some(account)
+    and account.follows((old @accounts).get(student) else Account {}, totals)
+
+  // My words to practise are the words that I got wrong, all of them.
+  claim is_counted(
+    @words_of(student),
+    (old self).words_of(student),
+    marking.mistakes.flat_map(mistake => mistake.to_practise),
+  )
+
+  // And they're nobody else's.
+  claim every other: Text {
+    other == student or identical(@accounts.get(other), (old @accounts).get(other))
+  }
+
   wrong = marking.mistakes.flat_map(mistake => mistake.to_practise)
   edit account = @accounts.get_or_insert(student, Account {})
   account.add(Marking { ..marking.by_letter, score: marking.score, out_of: marking.out_of })
-  for word in wrong { account.words.increment(word) }
+  count_each(edit account.words, wrong)
   @words.extend(wrong)
+}
+
+fn count_each(edit counts: Map<Text, Int>, wrong: [Text]) {
+  claim is_counted(counts, old counts, wrong)
+
+  for done, word in wrong {
+    invariant is_counted(counts, old counts, wrong[..done])
+
+    counts.increment(word)
+  }
+}
+
+// Whether some counts are earlier ones, with each of some words counted once more.
+spec fn is_counted(counts: Map<Text, Int>, before: Map<Text, Int>, wrong: [Text]) -> Bool {
+  every word: Text {
+    if wrong.has(word) {
+      counts.get(word) == min((before.get(word) else 0) + wrong.count_of(word), Int.max_value())
+    } else {
+      counts.get(word) == before.get(word)
+    }
+  }
 }
 
 // Returns the students, in the order in which they were first recorded.
@@ -130,6 +182,13 @@ pub fn Gradebook.report(self, student: Str) -> Report? {
     }
   }
 
+  // Likewise, it has each of their words once, with its count, and no other word.
+  claim if result is some(report) {
+    is_ranking(report.words, @words_of(student)
+      .entry_list()
+      .map(entry => WordTally { word: entry.key, count: entry.value }))
+  }
+
   account = try @accounts.get(student)
   var confusions = account.counts.map((confusion, count) => Tally { confusion, count })
   confusions.sort_by(tally => -tally.count)
@@ -145,15 +204,28 @@ pub fn Gradebook.report(self, student: Str) -> Report? {
 // Returns every student's words to practise, with how many different students got each wrong. The
 // highest count is first, and of two that tie, the one that was recorded first.
 pub fn Gradebook.class_report(self) -> List<WordTally> {
-  ranked(@words.map(word => {
-    WordTally { word, count: @accounts.count((_, account) => account.words.has(word)) }
-  }))
+  claim is_ranking(result, @words.keys()
+    .map(word => WordTally { word, count: @students_with(word) }))
+
+  ranked(@words.map(word => WordTally { word, count: @students_with(word) }))
+}
+
+fn Gradebook.students_with(self, word: Str) -> Int {
+  claim result == @accounts.values().count(account => account.words.has(word))
+
+  @accounts.count((_, account) => account.words.has(word))
+}
+
+// Whether a list has just some tallies, with the highest count first.
+spec fn is_ranking(listed: [WordTally], tallies: [WordTally]) -> Bool {
+  is_permutation(listed, tallies)
+    and every at in 1..listed.size { listed[at - 1].count >= listed[at].count }
 }
 
 fn ranked(tallies: [WordTally]) -> List<WordTally> { tallies.sorted_by(tally => -tally.count) }
 
 fn Account.add(edit self, marking: Marking) {
-  claim @follows(old self, marking)
+  claim @follows(old self, marking) and identical(@words, old @words)
 
   @dictations += 1
   @score += marking.score
