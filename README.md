@@ -1,6 +1,6 @@
 # imla
 
-A Stet package that marks Arabic dictation (إملاء). It packs each letter's base shape, dots and vowel marks into 16 bits, aligns an answer with the model text, and says what kind each mistake is. A level decides which differences count, and what they cost.
+A Stet package that marks Arabic dictation (إملاء). It packs each letter's base shape, dots and vowel marks into 16 bits, aligns an answer with the model text, and says what kind each mistake is. A level decides which differences count, and what they cost. It marks by letter, or by word.
 
 Add it with `stet add PATH_TO_THIS_FOLDER school/imla`, and then:
 
@@ -35,8 +35,63 @@ unknown in the answer: U+06CC at byte 15
 
 Lina's keyboard typed a Persian yeh, which the table doesn't have. To accept it, add the line `same U+06CC U+064A`. demo/main.stet marks a small class at two levels.
 
+## Marking by word
+Use a `WordDictation` in place of a `Dictation`, at any level:
+
+```stet
+import school/imla { Alphabet, Gradebook, Level, WordDictation }
+
+fn main() {
+  dictation = WordDictation(Alphabet.parse(imla.standard_table), "وقرأ إن شاء الله", Level {})
+  var book = Gradebook()
+  for (student, answer) in [("Lina", "و قرا إنشاء الله"), ("Omar", "وقرا إن شاء الاه")] {
+    marking = dictation.mark(answer)
+    Console.print("{student}: {marking.score} of {marking.out_of}, or {marking.scaled_to(20)} of 20")
+    for slip in marking.mistakes {
+      Console.print("  {slip.kind.name} costs {slip.cost}: {slip.written} for {slip.expected}")
+    }
+
+    book.record_by_word(student, marking)
+  }
+
+  if book.report("Omar") is some(report) {
+    for tally in report.words { Console.print("Omar should practise {tally.word}") }
+  }
+
+  for tally in book.class_report().first_items(2) {
+    Console.print("{tally.count} of the class got {tally.word} wrong")
+  }
+}
+```
+```text
+Lina: 8 of 16, or 10 of 20
+  split costs 4: و قرا for وقرأ
+  joined costs 4: إنشاء for إن شاء
+Omar: 10 of 16, or 12 of 20
+  dots costs 2: وقرا for وقرأ
+  shape costs 4: الاه for الله
+Omar should practise وقرأ
+Omar should practise الله
+2 of the class got وقرأ wrong
+1 of the class got إن wrong
+```
+
+Spaces and punctuation part words, and aren't marked. A model with no words is refused with `NoWords`. Each word of the model is worth `letter_cost`, and the score is that total less the cheapest explanation of the answer, and never below 0.
+
+| Kind | Meaning | Costs |
+|-|-|-|
+| `dots`, `vowels`, `dots_and_vowels` | The word's letters have the right shapes. | `dots_cost` once and `vowel_cost` once, up to one word |
+| `shape` | The letters differ in shape or in number. | One word |
+| `missing`, `extra` | A word is left out, or added. | One word |
+| `split` | One word is written as two, which together have its shapes. Any word between them is `extra`. | One word |
+| `joined` | Two words are written as one, which has their shapes. | One word, plus the smaller of what each word's own dots and vowels would cost |
+
+Each mistake has both spellings, with just the marks that the level checks, and the byte at which it starts in each text. Of equally cheap explanations, the one whose mistakes would lose least by letter is listed. NOTES.md has an open question about words between the halves of a split.
+
+`record_by_word` adds the marking's totals, the same confusions as marking by letter would, and each word of the model that's in a mistake, with its dots and without its marks. `report.words` says how often a student got each word wrong, and `class_report` says how many students did. Both put the highest count first, and ties in the order first recorded.
+
 ## The teacher's table
-Start from tables/standard.txt. Write a character as itself, or as a number such as `U+0628`. A line ends at LF, CR or CR LF, and these may be mixed. A line that starts with `#` is a comment, but later in a line `#` is an ordinary character. A bad table is refused, with its line number. One with no `shape` line is refused at line 1 with the problem `:no_letters`, unless it has a bad line to report.
+Start from tables/standard.txt. Write a character as itself, or as a number such as `U+0628`. A line ends at LF, CR or CR LF, and these may be mixed. A line that starts with `#` is a comment, but later in a line `#` is an ordinary character. A bad table is refused, with its line number. One with no `shape` line, even if it has punctuation, is refused at line 1 with the problem `:no_letters`, unless it has a bad line to report.
 
 | Line | Meaning |
 |-|-|
@@ -60,7 +115,7 @@ The standard table ignores the invisible characters that usually come with paste
 | `checks_dots` | `true` | `false` hides the dots. |
 | `vowels` | `:all` | `:only(["shadda"])` hides every other mark, and `:only([])` hides them all. |
 
-Costs are from 1 to 255. A dictation is out of `letter_cost` for each letter and space of the model. The score is that, less the cheapest set of mistakes that explains the answer, and is never below 0. Each of `marking.mistakes` has its kind, its cost, both letters, and where they are in both texts.
+Costs are from 1 to 255. By letter, a dictation is out of `letter_cost` for each letter and space of the model. The score is that, less the cheapest set of mistakes that explains the answer, and is never below 0. Each of `marking.mistakes` has its kind, its cost, both letters, and where they are in both texts.
 
 To work with the codes yourself, use `imla.pack` and `imla.classify`, with the masks `shape_bits` (the top 5), `dots_bits` (the next 3) and `vowel_bits` (the low 8). A code doesn't hold what's missing from the table, so two unknown letters look alike until you compare their `overflows` too.
 
@@ -69,7 +124,7 @@ To work with the codes yourself, use `imla.pack` and `imla.classify`, with the m
 - A mark belongs to the letter that it's typed after. So كتاباً (the fathatan after the alef) differs from كتابًا (before it), and a mark after the one-character ﻻ goes on the alef, even if it was meant for the lam.
 
 ## Speed
-Matching stretches are compared four letters to a 64-bit word, so the time depends mostly on how many mistakes there are. bench/main.stet gave these on one core of a cloud server. Build it with `stet build bench/main.stet`.
+By letter, matching stretches are compared four letters to a 64-bit word, so the time depends mostly on how many mistakes there are. bench/main.stet gave these on one core of a cloud server. Build it with `stet build bench/main.stet`.
 
 | A model of 1,000 letters, and an answer that | Takes |
 |-|-:|
@@ -80,17 +135,21 @@ Matching stretches are compared four letters to a 64-bit word, so the time depen
 | is an unrelated text | 30 ms |
 | is 100 KB of Latin letters | 4 s |
 
-At worst, the time grows with the product of the two lengths. Memory is about 1 KB for each letter of the two texts when the answer is that bad, at any costs. The package sets no limit on the lengths, so a server should limit the size of an answer.
+At worst, the time grows with the product of the two lengths. Memory is about 1 KB for each letter of the two texts when the answer is that bad, at any costs.
+
+By word, the time always grows with the product of the two lengths. A dictation of 200 words takes 8 ms if it's right, and 30 ms against an unrelated text of that size. Two unrelated texts of 9,000 words take 45 s. It needs a byte more memory for each pair of a model's word and an answer's.
+
+The package sets no limit on the lengths, so a server should limit the size of an answer.
 
 ## What's proved
-These hold for any table that has been read, any level and any texts. They're about calls that return.
+These hold for any table that has been read, any level and any texts. They're about calls that return. In this first list, scores and mistakes are by letter.
 
 - **The order of marks never changes a score.** Retyping a run of marks in another order, or with repeats, in the answer or in the model, gives the same letters and the same score. That includes marks that the table lacks, and `same` characters that stand only for marks.
 - **A hidden difference costs nothing.** Two answers whose letters differ only in dots or marks that the level hides get the same score, whatever else is wrong with them. A level checks just the marks that it names, and is refused just when it names one that the table lacks.
 - **An unknown character is kept and reported.** It's listed with its byte offset, and stays on its letter if the text has any. The one exception is a character that combines with another into a letter of the table, as a hamza does with ا.
 - **Ignored characters between letters never change a score.** Any run of the table's `ignore` characters can go anywhere in the answer or the model, except just before a mark. There it could part a letter from its combining hamza or madda, which is then reported and can cost marks. Which characters the standard table ignores is only tested.
 - **Packing follows the rules** for marks, spaces, `ignore` and `same`, as src/reading.stet states them. Letters on one `shape` line share a shape and differ in their dots, and no other line has that shape.
-- **Every table that's accepted has at least one letter.**
+- **Every table that's accepted has at least one letter** that isn't punctuation.
 - **The listed mistakes are real, and are all there.** Each has the right kind and cost, and its letters show just the marks that the level checks. All the other letters match.
 - **They're the cheapest explanation of the answer,** and no mistake on one letter costs more than leaving the letter out.
 - **The score** is the total less the costs of those mistakes, or 0 if they cost more. It's full exactly when the answer matches the model in all that the level shows, and scaling never rounds it up to full.
@@ -101,15 +160,28 @@ A hamza or a madda that makes one of the table's letters is part of that letter,
 
 The first four are in src/laws.stet, and src/rules.stet defines the terms of marking. The proofs take Unicode's data (which characters are marks, and which pairs combine) from Stet's `unicode` package, and don't check it.
 
+By word:
+
+- **Changing, adding or leaving out one word of an answer never costs more than one word's worth.**
+- **The order of marks, hidden differences and ignored characters never change a score,** in just the cases above.
+- **The listed mistakes are real, and are all there.** Each has the right kind and cost, and all the other words match. The words are the runs of letters between spaces and punctuation.
+- **They're the cheapest explanation of the answer.** The score is the total less their costs, or 0 if they cost more. It's full exactly when the answer has the model's words, in all that the level shows, and scaling never rounds it up to full. The unknown characters are those that marking by letter reports.
+- **A model is refused just when it has no words,** or its level names a mark that the table lacks.
+- **A student's words to practise are the model's words in their mistakes, all of them, and nobody else's.** Recording a marking by word counts each of them, adds its totals and the confusions of marking by letter, and changes no other student's record. A marking by letter adds no words.
+- **The reports list those words once each, the highest count first.** A student's has how often each was wrong. The class's has just the words that some student got wrong, with how many did.
+
+The first two are in src/word_laws.stet, and src/word_rules.stet defines the terms.
+
 ## What's only tested
-- Reading the lines of a table's text, and refusing a bad table. Generated tables are read back, and must mean the same and be refused at the same line with any line ends. The standard one is checked entry by entry (tests/standard.tests).
+- Reading the lines of a table's text, and refusing a bad table. That includes which characters are punctuation. Generated tables are read back, and must mean the same and be refused at the same line with any line ends. The standard one is checked entry by entry (tests/standard.tests).
 - The byte offset at which each letter starts, and so a mistake's offsets.
-- Which of two equally cheap explanations is listed, and the order of students and of equally common confusions.
-- The wording of messages, and the thin wrappers `imla.pack`, `imla.classify` and `Dictation.unknown`.
-- That marking finishes, and doesn't panic. test/large.stet tries a million letters.
+- Which of two equally cheap explanations is listed, and the order of students and of equally common confusions and words. By word, that choice can decide which words are to be practised.
+- The spellings `expected` and `written` in a mistake by word.
+- The wording of messages, and the thin wrappers `imla.pack`, `imla.classify`, `Dictation.unknown` and `WordDictation.unknown`.
+- That marking finishes, and doesn't panic. test/large.stet tries a million letters, and 2,000 words by word. It also checks that 200 unrelated words take under a second.
 - How much memory marking takes (test/memory.stet).
 - That a hamza or a madda only combines with its letter where Unicode would combine them.
 
-The proofs would share a mistake in src/reading.stet or src/rules.stet. So whole markings and reports are also compared with those of a plain marker that uses neither (tests/plain.tests), on generated texts and levels.
+The proofs would share a mistake in src/reading.stet, src/rules.stet or src/word_rules.stet. So whole markings and reports are also compared with those of plain markers that use none of them (tests/plain.tests and tests/plain_words.tests), on generated texts and levels.
 
 Outside src/codes.stet, indexes and sums that the compiler can't prove safe are checked at run time.
