@@ -169,9 +169,15 @@ spec fn gists_in(step: Step, texts: WordTexts, names: [List<Char>]) -> [Gist] {
   opaque
 
   if not step.fits(texts) or names.size != texts.model.size { return [] }
+  at = step.from
   found: WordKind? = match step.move {
-    :paired => kind_between_words(texts.model[step.from.model], texts.answer[step.from.answer])
-      .map(kind => word_kind(kind))
+    :paired => match kind_between_words(texts.model[at.model], texts.answer[at.answer]) {
+      none => none
+      some(:dots) => :dots
+      some(:vowels) => :vowels
+      some(:dots_and_vowels) => :dots_and_vowels
+      else => :shape
+    }
     :missing => :missing
     :extra => :extra
     :split => :split
@@ -179,7 +185,7 @@ spec fn gists_in(step: Step, texts: WordTexts, names: [List<Char>]) -> [Gist] {
   }
 
   kind = found else return []
-  [Gist { kind, cost: step.cost, to_practise: names[step.from.model..step.to.model] }]
+  [Gist { kind, cost: step.cost, to_practise: names[at.model..step.to.model] }]
     + range_list(0, step.extras())
       .map(_ => Gist { kind: :extra, cost: texts.gap(), to_practise: [] })
 }
