@@ -138,8 +138,10 @@ fn best_moves(words: WordComparison) -> List<Row> {
   end = words.end()
   var rows = List.filled(end.model + 1, Row {})
   for model in reverse 0..end.model + 1 {
-    invariant rows.size == end.model + 1
+    // Every row that's done keeps its moves.
     invariant every later in model..rows.size { rows[later].is_solved(texts, later, 0) }
+
+    // Just the last two keep their prices, since a join reaches two rows on.
     invariant every later in model..min(model + 2, rows.size) {
       rows[later].is_priced(texts, later, 0)
     }
@@ -148,12 +150,6 @@ fn best_moves(words: WordComparison) -> List<Row> {
     rows[model].prices = List.filled(end.answer + 1, Price {})
     halves: List<Size?> = if model < end.model { words.second_halves(model) } else { [] }
     for answer in reverse 0..end.answer + 1 {
-      invariant rows.size == end.model + 1
-      invariant every later in model + 1..rows.size { rows[later].is_solved(texts, later, 0) }
-      invariant every later in model + 1..min(model + 3, rows.size) {
-        rows[later].is_priced(texts, later, 0)
-      }
-
       invariant rows[model].is_solved(texts, model, answer)
         and rows[model].is_priced(texts, model, answer)
       invariant every left in 0..answer { rows[model].prices[left].cost == 0 }

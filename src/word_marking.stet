@@ -216,12 +216,6 @@ fn WordDictation.mistakes_in(
   for passed in 0..step.extras() {
     invariant mistakes.size == passed + 1
     invariant mistakes.sum(mistake => mistake.cost) == step.cost + passed * comparison.texts.gap()
-    invariant gist(mistakes[0]) == Gist {
-      kind,
-      cost: step.cost,
-      to_practise: model.words[step.from.model..step.to.model].map(word => @name_of(word)),
-    }
-
     invariant every at in 1..mistakes.size {
       gist(mistakes[at]) == Gist { kind: :extra, cost: comparison.texts.gap(), to_practise: [] }
     }

@@ -44,11 +44,6 @@ pub fn find_words(alphabet: Alphabet, packed: Packed, scheme: Scheme) -> List<Wo
   var words = List<Word>()
   for at, code in packed.codes {
     invariant spell(words, letters, words_of(alphabet, letters[..at]))
-    invariant every i in 1..words.size { words[i - 1].start + words[i - 1].size < words[i].start }
-    invariant every i in 0..at {
-      cover(words, i) == not alphabet.parts_words(letters[i].shape)
-    }
-
     invariant every word in words { word.start + word.size <= at }
     invariant ends_in_word(alphabet, letters[..at])
       == (words.last() is some(word) and word.start + word.size == at)
@@ -119,8 +114,6 @@ pub fn WordComparison.second_halves(self, model: Size) -> List<Size?> {
   // For each size, the nearest later word of that size that ends as the whole does.
   var endings = List<Size?>.filled(whole.size, none)
   for at, half in reverse @answer {
-    invariant halves.size == @answer.size and endings.size == whole.size
-    invariant every first in 0..at { halves[first] is none }
     invariant every first in at..@answer.size {
       is_second_half(@texts, model, first, halves[first])
     }

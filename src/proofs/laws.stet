@@ -109,7 +109,7 @@ proof fn retyping_reads_alike(
 
   // So they're read alike from there on.
   reading_goes_on(alphabet, before + a, after)
-  reading_goes_on(alphabet, before + b, after)
+  reading_goes_on(alphabet, before + b, after)  // The same step, for the other text.
 }
 
 // Whether two readings differ at most in whether the next mark would be typed on its letter.

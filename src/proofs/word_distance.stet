@@ -15,7 +15,6 @@ pub proof fn no_step_is_cheaper(texts: WordTexts, from: Place, to: Place) {
 
   if texts.step_cost(from, to) is not none {
     prove to.model != from.model + 1 or texts.places_after(from)[2 + to.answer - from.answer] == to
-    prove texts.places_after(from).has(to)
     every_place_is_tried(texts, from, texts.places_after(from))
   }
 }
@@ -53,11 +52,7 @@ pub spec fn best_step(texts: WordTexts, from: Place) -> Place {
   texts.places_after(from).first_where(to => is_best_step(texts, from, to)) else from
 }
 
-pub proof fn nothing_left_is_free(texts: WordTexts) {
-  claim texts.least_cost(texts.end()) == 0
-
-  every_place_is_tried(texts, texts.end(), texts.places_after(texts.end()))
-}
+pub proof fn nothing_left_is_free(texts: WordTexts) { claim texts.least_cost(texts.end()) == 0 }
 
 // Any words can be explained as wrong, missing or extra, for one word's worth each.
 pub proof fn words_can_be_passed(texts: WordTexts, from: Place, to: Place) {
@@ -107,10 +102,8 @@ proof fn the_rest_costs_no_more(a: WordTexts, b: WordTexts, change: WordChange, 
 
   claim b.least_cost(from.moved(0, shift)) <= a.least_cost(from)
 
-  nothing_left_is_free(b)
   if from != a.end() {
     to = best_step(a, from)
-    prove b.step_cost(from.moved(0, shift), to.moved(0, shift)) == a.step_cost(from, to)
     no_step_is_cheaper(b, from.moved(0, shift), to.moved(0, shift))
     the_rest_costs_no_more(a, b, change, to)
   }
@@ -137,7 +130,10 @@ pub proof fn one_change_costs_at_most_one(
     words_can_be_passed(b, from, from.moved(0, change.added))
     the_rest_costs_no_more(a, b, change, from)
   } else if to.answer <= change.at {
+    // A step before the change is a step for both answers.
     prove b.step_cost(from, to) == a.step_cost(from, to)
+
+    // So it's one way for the second to start.
     no_step_is_cheaper(b, from, to)
     one_change_costs_at_most_one(a, b, change, to)
   } else if from.answer < change.at and to.answer > change.at + change.removed {
