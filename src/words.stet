@@ -91,6 +91,8 @@ pub fn WordComparison.end(self) -> Point { Point { model: @model.size, answer: @
 
 // Returns the mistake in writing the answer's next word for the model's, if it is one.
 pub fn WordComparison.kind_at(self, at: Point) -> Kind? {
+  require at.model < @model.size, at.answer < @answer.size
+
   claim result == kind_between_words(@texts.model[at.model], @texts.answer[at.answer])
 
   expected = @model[at.model]
@@ -102,6 +104,8 @@ pub fn WordComparison.kind_at(self, at: Point) -> Kind? {
 // For each word of the answer, returns the first later one that together with it has the shapes of
 // a word of the model, if there is one.
 pub fn WordComparison.second_halves(self, model: Size) -> List<Size?> {
+  require model < @model.size
+
   claim result.size == @answer.size
   claim every at, found in result { is_second_half(@texts, model, at, found) }
 
@@ -176,6 +180,8 @@ fn WordComparison.has_shapes_at(self, model: Size, written: Word) -> Bool {
 
 // If the answer's next word has the shapes of the model's next two, returns what that join costs.
 pub fn WordComparison.join_cost(self, at: Point) -> Int? {
+  require at.model < @model.size, at.answer < @answer.size
+
   claim result
     == if @texts.model.get(at.model + 1) is some(next) {
       word_rules.join_cost(@texts.scheme, @texts.model[at.model], next, @texts.answer[at.answer])
