@@ -1,7 +1,8 @@
 # Notes
 
 ## Open questions
-- **May an extra word come between the halves of a split word?** If the halves must be neighbors, adding one word can cost two. For وقرأ, the answer و قرأ is one split, but و ثم قرأ would be a mistake of shape and two extra words. That breaks rule 10, so for now it's a split and one extra word. Such a split is listed only where every explanation without one costs more.
+- **Where dots are hidden, should a fathatan also move from a last أ or ي?** The ticket names only ا and ى. But then, for the model هدىً, the answer هديً would lose two vowels just for its hidden dots. That breaks rules 2 and 11, so for now, at such a level, it moves from any last letter that has the shape of ا or ى.
+- **Should a slip just after the last alef cost the fathatan too?** A Latin comma is unknown to the standard table, so it's part of its word, and a fathatan on the alef before it doesn't move. By letter, typing that comma for ، then costs a letter and two vowels, while leaving ، out costs just a letter. For now that stands, since the ticket says where a word ends, and charges a stray space in the same way. Rule 5 is read as being about the letters once the fathatan has moved. `punctuation ,` in the table avoids this case.
 
 ## Rules that must always hold
 1. The order in which I typed the marks on a letter never changes my score.
@@ -16,6 +17,8 @@
 10. By word, changing, adding or leaving out one word of my answer never costs me more than one word's worth.
 11. By word too, the order of my marks and whatever my level hides never change my score.
 12. My words to practise are the words that I got wrong, all of them, and nobody else's.
+13. At a level that accepts the fathatan on either side of a last alef, which of the two places I chose never changes my score, and nor does which my teacher chose.
+14. Leaving the fathatan out is still a mistake, at a level that checks it.
 
 ## Other rules
 - Each letter and space of the model, or by word each word, is worth the cost of one letter, so a blank answer scores 0. A caller can scale that to any total.
@@ -23,7 +26,10 @@
 - A character that's missing from the table is compared as itself, so it's free if both texts have it in the same place. Otherwise it costs a letter, or a vowel if it's a combining mark.
 - The standard table passes over U+00AD, U+200B, U+2060, U+202A to U+202E and U+2066 to U+2069, just as it does the joiners. None of them is a space. They're unknown to a table that lacks them.
 - The table decides whether a hamza or a madda counts as dots. The standard one puts ا أ إ آ on one shape, so mixing them up is a mistake of dots.
-- A mark belongs to the letter that it's typed after. So كتاباً for كتابًا is two vowel mistakes, and a mark after the one-character ﻻ goes on the alef.
+- A mark belongs to the letter that it's typed after. So by default كتاباً for كتابًا is two vowel mistakes, and a mark after the one-character ﻻ goes on the alef.
+- With a level's `accepts_either_fathatan`, where a word of two or more letters ends in ا or ى, a fathatan on that last letter counts on the letter before, in both texts, by letter and by word. One on both letters counts once, and no other mark moves. Mistakes and confusions show it where it counts, and bytes refer to the texts as typed.
+- A fathatan only moves if the table lists U+064B as a mark, by any name, and that ا or ى as a letter. Otherwise the level is still accepted.
+- A fathatan moves after the text is read into letters. So a `same` character counts as what it stands for, ا with a combining hamza is أ, and an unknown character counts as a letter of its word. `imla.pack` has no level, and moves nothing.
 - A mark that's typed twice on a letter counts once. Two different vowels on one letter are both kept.
 - A mark that's typed after a space goes on the letter before it, and one at the very start goes on the first letter. A text with only marks is blank.
 - A letter and a combining mark that the table lacks, such as a hamza or a madda, are read as the table's letter that Unicode makes of them, if only other marks come between them. Neither is then reported as unknown. If two marks could do that, the one with the lower number does.
@@ -41,7 +47,7 @@
 - Spaces and punctuation part words, and marks on punctuation aren't marked by word. An unknown character, such as a Latin comma, is part of its word.
 - By word, dots and vowels are each charged once for a word, up to one word's worth together. A word that's missing, extra, split or of the wrong shape costs one word. A join costs one word, plus the smaller of what its two words' own dots and vowels would cost.
 - The two words of a split or a join may have punctuation between them. They're spelled with one space.
-- Extra words between the halves of a split are listed after it. The second half is the first later word that has the rest of the shapes.
+- Extra words may come between the halves of a split, and are listed after it. Such a split is listed only where every explanation without one costs more. The second half is the first later word that has the rest of the shapes.
 - A model with no letters is refused, and so is a level that names a mark that the table lacks. By word, so is a model with no words.
 - By word, of two explanations that cost the same, the one whose mistakes would lose less by letter is listed. That's the whole cost of their letters' mistakes, even where a long word for a short one would lose more than the short one is worth.
 - Otherwise, if two explanations cost the same, either may be listed, but the same letters always get the same one.

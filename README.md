@@ -86,7 +86,7 @@ Spaces and punctuation part words, and aren't marked. A model with no words is r
 | `split` | One word is written as two, which together have its shapes. Any word between them is `extra`. | One word |
 | `joined` | Two words are written as one, which has their shapes. | One word, plus the smaller of what each word's own dots and vowels would cost |
 
-Each mistake has both spellings, with just the marks that the level checks, and the byte at which it starts in each text. Of equally cheap explanations, the one whose mistakes would lose least by letter is listed. NOTES.md has an open question about words between the halves of a split.
+Each mistake has both spellings, with just the marks that the level checks, and the byte at which it starts in each text. Of equally cheap explanations, the one whose mistakes would lose least by letter is listed.
 
 `record_by_word` adds the marking's totals, the same confusions as marking by letter would, and each word of the model that's in a mistake, with its dots and without its marks. `report.words` says how often a student got each word wrong, and `class_report` says how many students did. Both put the highest count first, and ties in the order first recorded.
 
