@@ -17,6 +17,8 @@ pub data Level {
   vowel_cost: Cost = 1,
   checks_dots: Bool = true,
   vowels: Vowels = :all,
+  // Whether a fathatan on the ا or ى that ends a word counts as if it were on the letter before.
+  accepts_either_fathatan: Bool = false,
 }
 
 pub data NoSuchMark { name: Text }
@@ -31,6 +33,7 @@ NoSuchMark is Shown {
 pub data Scheme {
   mask: u16,
   checks_unknown_marks: Bool,
+  accepts_either_fathatan: Bool,
   letter_cost: Cost,
   dots_cost: Cost,
   vowel_cost: Cost,
@@ -71,6 +74,7 @@ pub fn Scheme.new(level: Level, alphabet: Alphabet) -> Scheme fails NoSuchMark {
     result.mask & shape_bits == shape_bits
       and result.mask & dots_bits == (if level.checks_dots { dots_bits } else { 0 })
       and result.checks_unknown_marks == (level.vowels is :all)
+      and result.accepts_either_fathatan == level.accepts_either_fathatan
       and result.letter_cost == level.letter_cost
       and result.dots_cost == level.dots_cost
       and result.vowel_cost == level.vowel_cost
@@ -79,6 +83,7 @@ pub fn Scheme.new(level: Level, alphabet: Alphabet) -> Scheme fails NoSuchMark {
   Scheme {
     mask: mask_of(level.checks_dots, checked_marks(level.vowels, alphabet)),
     checks_unknown_marks: level.vowels is :all,
+    accepts_either_fathatan: level.accepts_either_fathatan,
     letter_cost: level.letter_cost,
     dots_cost: level.dots_cost,
     vowel_cost: level.vowel_cost,

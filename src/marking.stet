@@ -4,6 +4,7 @@ import ./aligning { Edit, align }
 import ./alphabet { Alphabet }
 import ./codes { Kind }
 import ./comparing { Comparison }
+import ./fathatan { pack_for }
 import ./levels { Cost, Level, NoSuchMark, Scheme }
 import ./packing { Overflow, Packed, Unknown, pack }
 import ./rules { origin, seen_at, texts_of }
@@ -73,12 +74,12 @@ pub fn Dictation.new(take alphabet: Alphabet, model_text: Str, level: Level = Le
   claim if succeeds {
     identical(result.alphabet, table)
       and result.scheme == Scheme(level, table)
-      and identical(result.model, pack(table, model_text))
+      and identical(result.model, pack_for(table, result.scheme, model_text))
       and result.model_size == model_text.size
   }
 
   scheme = Scheme(level, alphabet)
-  model = pack(alphabet, model_text)
+  model = pack_for(alphabet, scheme, model_text)
   if model.codes.is_empty() { fail EmptyModel {} }
   Dictation { alphabet, scheme, model, model_size: model_text.size }
 }
@@ -88,7 +89,7 @@ pub fn Dictation.new(take alphabet: Alphabet, model_text: Str, level: Level = Le
 pub fn Dictation.unknown(self) -> [Unknown] { @model.unknown }
 
 pub fn Dictation.mark(self, answer_text: Str) -> Marking {
-  spec packed = pack(@alphabet, answer_text)
+  spec packed = pack_for(@alphabet, @scheme, answer_text)
   spec texts = texts_of(@model, packed, @scheme)
 
   // Each mistake that's listed is one that the level shows, and all the other letters match.
@@ -111,7 +112,7 @@ pub fn Dictation.mark(self, answer_text: Str) -> Marking {
   claim result.score == max(result.out_of - result.mistakes.sum(mistake => mistake.cost), 0)
   claim (result.score == result.out_of) == result.mistakes.is_empty()
 
-  answer = pack(@alphabet, answer_text)
+  answer = pack_for(@alphabet, @scheme, answer_text)
   edits = align(Comparison(@model, answer, @scheme))
   mistakes = edits.map(each_edit => @describe(each_edit, answer, answer_text.size))
   out_of = @model.codes.size * @scheme.letter_cost

@@ -3,6 +3,7 @@
 import ./alphabet { Alphabet }
 import ./codes { Kind }
 import ./comparing { Point }
+import ./fathatan { pack_for }
 import ./levels { Level, NoSuchMark, Scheme }
 import ./marking { Dictation, EmptyModel, Marking }
 import ./packing { Packed, Unknown, pack }
@@ -74,7 +75,7 @@ pub fn WordDictation.new(
   claim if succeeds {
     identical(result.letters.alphabet, table)
       and result.letters.scheme == Scheme(level, table)
-      and identical(result.letters.model, pack(table, model_text))
+      and identical(result.letters.model, pack_for(table, result.letters.scheme, model_text))
       and result.letters.model_size == model_text.size
   }
 
@@ -97,7 +98,7 @@ pub fn WordDictation.mark(self, answer_text: Str) -> WordMarking {
   spec texts = word_texts_of(
     @letters.alphabet,
     @letters.model,
-    pack(@letters.alphabet, answer_text),
+    pack_for(@letters.alphabet, @letters.scheme, answer_text),
     @letters.scheme,
   )
   spec names =
@@ -123,7 +124,7 @@ pub fn WordDictation.mark(self, answer_text: Str) -> WordMarking {
   claim result.unknown_in_answer == pack(@letters.alphabet, answer_text).unknown
   claim result.by_letter == @letters.mark(answer_text)
 
-  packed = pack(@letters.alphabet, answer_text)
+  packed = pack_for(@letters.alphabet, @letters.scheme, answer_text)
   comparison = WordComparison(@letters.alphabet, @letters.model, packed, @letters.scheme)
   model = Side { packed: @letters.model, words: comparison.model, size: @letters.model_size }
   answer = Side { packed, words: comparison.answer, size: answer_text.size }
