@@ -4,7 +4,7 @@ import imla { Alphabet, Level, Unknown }
 import random
 
 // Each row is a shape. The last two aren't in the table.
-pub const shapes: List<Text> = ["بتث", "دذ", "اأ", "ل", "x", "😀"]
+pub const shapes: List<Text> = ["بتث", "دذ", "اأ", "ىي", "ل", "x", "😀"]
 
 // The last two aren't in the table either.
 pub const marks: List<(Text, Char)> = [
@@ -20,6 +20,7 @@ pub const marks: List<(Text, Char)> = [
   ("", '\u{6e2}'),
 ]
 
+pub const fathatan: Char = '\u{64b}'
 const hamza: Char = '\u{654}'
 const unknown: List<Char> = ['x', '😀', '\u{670}', '\u{6e2}']
 const spaces: List<Char> = " \t\n\u{a0}".char_list()
@@ -69,6 +70,12 @@ pub fn any_letter(edit rng: random.Rng, is_all_known: Bool) -> Written {
     chosen.add(marks[rng.below(variety)].1)
   }
 
+  // So is a fathatan on the letters that it might move from.
+  if rng.below(5) == 0 {
+    chosen.add(fathatan)
+    return Written { base: any_dotting("اأىي", edit rng), marks: chosen }
+  }
+
   row = shapes[rng.below(shapes.size - unknown_count)]
   Written { base: any_dotting(row, edit rng), marks: chosen }
 }
@@ -86,6 +93,7 @@ pub fn any_level(edit rng: random.Rng) -> Level {
     vowel_cost: u8(1 + rng.below(3)),
     checks_dots: rng.below(3) > 0,
     vowels: if rng.below(2) == 0 { :all } else { :only(names) },
+    accepts_either_fathatan: rng.below(2) == 0,
   }
 }
 

@@ -3,13 +3,45 @@
 
 import imla { Confusion, Dictation, Gradebook, Kind, Letter, Level, Marking, Mistake, Tally }
 import random
-import ./cases { Case, Typed, Written, alphabet, any_case, any_dotting, marks, shapes, typed }
+import ./cases {
+  Case, Typed, Written, alphabet, any_case, any_dotting, fathatan, marks, shapes, typed,
+}
 
 pub fn shape_of(base: Char) -> Int? { shapes.find_where(row => row.char_list().has(base)) }
 
 pub fn is_checked(mark: Char, level: Level) -> Bool {
   :only(names) = level.vowels else return true
   marks.any(((name, char)) => char == mark and names.has(name))
+}
+
+// Returns a word with its fathatan on the letter where it counts.
+pub fn counted_word(take word: List<Written>, level: Level) -> List<Written> {
+  if not level.accepts_either_fathatan or word.size < 2 { return word }
+  last = word.size - 1
+  alefs = if level.checks_dots { "اى" } else { "اأىي" }
+  if alefs.char_list().has(word[last].base) and word[last].marks.has(fathatan) {
+    word[last].marks.retain(char => char != fathatan)
+    word[last - 1].marks.add(fathatan)
+  }
+
+  word
+}
+
+fn counted_text(letters: [Written], level: Level) -> List<Written> {
+  space: List<Written> = [Written { base: ' ' }]
+  letters
+    .split_where(letter => letter.base == ' ')
+    .map(word => counted_word(word, level))
+    .join(space)
+}
+
+// Returns the letters that are marked, for those that are typed.
+fn counted(case: Case) -> Case {
+  Case {
+    ..case,
+    model: counted_text(case.model, case.level),
+    answer: counted_text(case.answer, case.level),
+  }
 }
 
 fn plain_cost(expected: Written, written: Written, level: Level) -> Int {
@@ -74,7 +106,7 @@ test "the score is the plain marker's" (seed: u64) {
   var rng = random.new(seed)
   case = any_case(edit rng)
   marking = mark(case, edit rng)
-  penalty = plain_penalty(case.model, case.answer, case.level)
+  penalty = plain_penalty(counted(case).model, counted(case).answer, case.level)
   expect marking.mistakes.sum(mistake => Int(mistake.cost)) == penalty
   expect marking.out_of == plain_penalty(case.model, [], case.level)
   expect marking.score == max(marking.out_of - penalty, 0)
@@ -108,8 +140,9 @@ fn plain_mistake(kind: Kind, case: Case, texts: (Typed, Typed), at: (Int, Int)) 
 
 test "each mistake is real and rightly described, and the letters between them match" (seed: u64) {
   var rng = random.new(seed)
-  case = any_case(edit rng)
-  texts = (typed(case.model, edit rng), typed(case.answer, edit rng))
+  as_typed = any_case(edit rng)
+  texts = (typed(as_typed.model, edit rng), typed(as_typed.answer, edit rng))
+  case = counted(as_typed)
   var model = 0, answer = 0
   for mistake in Dictation(alphabet, texts.0.text, case.level).mark(texts.1.text).mistakes {
     while plain_mistake(mistake.kind, case, texts, (model, answer)) != mistake {

@@ -5,8 +5,8 @@ import imla {
   Dictation, Gradebook, Level, WordDictation, WordKind, WordMarking, WordMistake, WordTally,
 }
 import random
-import ./cases { Typed, Written, alphabet, any_dotting, marks, shapes }
-import ./plain { is_checked, plain_kind, plain_penalty, shape_of, shown }
+import ./cases { Typed, Written, alphabet, any_dotting, fathatan, marks, shapes }
+import ./plain { counted_word, is_checked, plain_kind, plain_penalty, shape_of, shown }
 import ./word_cases { Word, WordCase, any_word_case, typed_words }
 
 fn has_shapes(expected: [Written], written: [Written]) -> Bool {
@@ -148,7 +148,12 @@ test "a marking by word lists one of the plain marker's best explanations" (seed
   answer = typed_words(case.answer, edit rng)
   dictation = WordDictation(alphabet, model.text, case.level)
   marking = dictation.mark(answer.text)
-  best = best_explanations(case)
+  best = best_explanations(WordCase {
+    ..case,
+    model: case.model.map(word => counted_word(word, case.level)),
+    answer: case.answer.map(word => counted_word(word, case.level)),
+  })
+
   expect best
     .map(one => one.slips.map(slip => listed(slip, model, answer, case.level)))
     .has(marking.mistakes)
@@ -184,6 +189,28 @@ test "the order of marks, punctuation and what the level hides change no score a
     }
   }
 
+  expect verdict(mark(case, edit rng)) == verdict(before)
+}
+
+// Wherever a word has a fathatan on or before its last alef, puts it on either letter, or on both.
+fn place_fathatans(edit words: List<Word>, edit rng: random.Rng) {
+  for edit word in words {
+    if word.size < 2 or word[word.size - 1].base is not 'ا' | 'ى' { continue }
+    if not word.last_items(2).any(letter => letter.marks.has(fathatan)) { continue }
+    for edit letter in word[word.size - 2..] { letter.marks.retain(char => char != fathatan) }
+    for _ in 0..2 { word[word.size - 1 - rng.below(2)].marks.add(fathatan) }
+  }
+}
+
+test "where either place is accepted, the fathatan's place changes no score and no mistake" (
+  seed: u64,
+) {
+  var rng = random.new(seed)
+  var case = any_word_case(edit rng)
+  case.level.accepts_either_fathatan = true
+  before = mark(case, edit rng)
+  place_fathatans(edit case.model, edit rng)
+  place_fathatans(edit case.answer, edit rng)
   expect verdict(mark(case, edit rng)) == verdict(before)
 }
 
