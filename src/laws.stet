@@ -4,6 +4,7 @@ part word_laws, proofs/laws
 
 import ./alphabet { Alphabet }
 import ./codes { dots_of, has_bit, shape_of, vowels_of }
+import ./fathatan { pack_for }
 import ./levels { Level, Scheme }
 import ./marking { Dictation }
 import ./packing { Packed, pack }
@@ -11,6 +12,7 @@ import ./reading {
   Glyph, Outsider, Reading, byte_count, is_combining, is_rising, outsiders, read, reported,
   with_char,
 }
+import ./proofs/fathatan as moving { words_are_counted_apart }
 import ./proofs/word_distance { one_change_costs_at_most_one }
 import ./rules { origin, seen, seen_at }
 import ./word_marking { WordDictation }

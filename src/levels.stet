@@ -37,7 +37,7 @@ pub data Scheme {
   letter_cost: Cost,
   dots_cost: Cost,
   vowel_cost: Cost,
-}
+} where mask & shape_bits == shape_bits
 
 internal spec fn Vowels.checks(self, mark_name: Str) -> Bool {
   :only(names) = self else return true

@@ -5,17 +5,17 @@ part of laws
 // What a caller does to mark an answer by word.
 fn word_score(alphabet: Alphabet, level: Level, model: Str, answer: Str) -> Int {
   claim if succeeds {
-    Scheme(level, alphabet) returns _
-      and pack(alphabet, model) returns _
-      and pack(alphabet, answer) returns _
+    Scheme(level, alphabet) returns scheme
+      and pack_for(alphabet, scheme, model) returns _
+      and pack_for(alphabet, scheme, answer) returns _
   }
 
   claim if succeeds {
     result
       == word_texts_of(
         alphabet,
-        pack(alphabet, model),
-        pack(alphabet, answer),
+        pack_for(alphabet, Scheme(level, alphabet), model),
+        pack_for(alphabet, Scheme(level, alphabet), answer),
         Scheme(level, alphabet),
       ).score()
   }
@@ -43,9 +43,11 @@ pub proof fn one_word_costs_at_most_one(
   }
 
   if Scheme(level, alphabet) returns scheme
-      and pack(alphabet, model) returns expected
-      and pack(alphabet, a) returns first
-      and pack(alphabet, b) returns second {
+      and pack_for(alphabet, scheme, model) returns expected
+      and pack_for(alphabet, scheme, a) returns first
+      and pack_for(alphabet, scheme, b) returns second {
+    words_are_counted_apart(alphabet, scheme, seen(pack(alphabet, a), scheme))
+    words_are_counted_apart(alphabet, scheme, seen(pack(alphabet, b), scheme))
     before = word_texts_of(alphabet, expected, first, scheme)
     after = word_texts_of(alphabet, expected, second, scheme)
     if change.turns(before.answer, after.answer) {
