@@ -1,10 +1,11 @@
 // SPEC.md's rules, proved of whole texts. A program doesn't call any of this.
 
-part word_laws, proofs/laws
+part word_laws, fathatan_laws, proofs/laws
 
 import ./alphabet { Alphabet }
 import ./codes { dots_of, has_bit, shape_of, vowels_of }
 import ./fathatan { pack_for }
+import ./fathatan_rules { counted, counted_at, fathatan_bit, has_last_alef_at, moved_from }
 import ./levels { Level, Scheme }
 import ./marking { Dictation }
 import ./packing { Packed, pack }
@@ -14,7 +15,7 @@ import ./reading {
 }
 import ./proofs/fathatan as moving { words_are_counted_apart }
 import ./proofs/word_distance { one_change_costs_at_most_one }
-import ./rules { origin, seen, seen_at }
+import ./rules { Seen, origin, seen, seen_at }
 import ./word_marking { WordDictation }
 import ./word_rules { WordChange, word_texts_of, words_of }
 

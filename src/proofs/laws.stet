@@ -252,3 +252,92 @@ proof fn masked_alike(a: u16, b: u16, mask: u16) {
 
   claim a & mask == b & mask
 }
+
+// Whether some letters are what a level sees of some glyphs.
+spec fn are_seen(scheme: Scheme, glyphs: [Glyph], letters: [Seen]) -> Bool {
+  letters.size == glyphs.size and every at, glyph in glyphs {
+    letters[at] == Seen {
+      shape: shape_of(glyph.code & scheme.mask),
+      dots: dots_of(glyph.code & scheme.mask),
+      vowels: vowels_of(glyph.code & scheme.mask),
+      unknown_base: glyph.base,
+      unknown_marks: if scheme.checks_unknown_marks { glyph.marks } else { [] },
+    }
+  }
+}
+
+proof fn places_count_alike(
+  alphabet: Alphabet,
+  scheme: Scheme,
+  a: [Glyph],
+  b: [Glyph],
+  first: [Seen],
+  second: [Seen],
+) {
+  require scheme.accepts_either_fathatan, differ_in_place(alphabet, a, b)
+  require are_seen(scheme, a, first), are_seen(scheme, b, second)
+
+  claim counted(alphabet, scheme, first) == counted(alphabet, scheme, second)
+
+  // The texts have the same letters, so their words end in the same alefs.
+  prove every at in 0..a.size {
+    first[at].shape == shape_of(a[at].code)
+      and second[at].shape == first[at].shape
+      and second[at].dots == first[at].dots
+  }
+
+  prove every at in 0..a.size + 1 {
+    has_last_alef_at(alphabet, scheme, first, at) == has_last_alef_at(alphabet, scheme, second, at)
+  }
+
+  prove every at in 0..a.size + 1 {
+    if ends_in_alef(alphabet, a, at) { has_last_alef_at(alphabet, scheme, first, at) }
+  }
+
+  prove every at in 0..a.size {
+    counted_at(alphabet, scheme, first, at) == counted_at(alphabet, scheme, second, at)
+  } by {
+    bit = fathatan_bit(alphabet)
+    if ends_in_alef(alphabet, a, at) {
+      prove moved_from(alphabet, scheme, first, at + 1) == 0
+        and moved_from(alphabet, scheme, second, at + 1) == 0
+      pairs_count_alike(a[at - 1].code, a[at].code, b[at - 1].code, b[at].code, scheme.mask, bit)
+    } else if ends_in_alef(alphabet, a, at + 1) {
+      prove moved_from(alphabet, scheme, first, at) == 0
+        and moved_from(alphabet, scheme, second, at) == 0
+      pairs_count_alike(a[at].code, a[at + 1].code, b[at].code, b[at + 1].code, scheme.mask, bit)
+    } else {
+      prove first[at] == second[at]
+      prove moved_from(alphabet, scheme, first, at + 1)
+        == moved_from(alphabet, scheme, second, at + 1)
+    }
+  }
+}
+
+// The codes are those of a word's last two letters, in each of two texts.
+proof fn pairs_count_alike(a: u16, a_alef: u16, b: u16, b_alef: u16, mask: u16, bit: u8) {
+  require a | u16(bit) == b | u16(bit), a_alef | u16(bit) == b_alef | u16(bit)
+  require (a | a_alef) & u16(bit) == (b | b_alef) & u16(bit)
+
+  spec from_a = vowels_of(a_alef & mask) & bit
+  spec from_b = vowels_of(b_alef & mask) & bit
+
+  claim vowels_of(a & mask) | from_a == vowels_of(b & mask) | from_b
+  claim vowels_of(a_alef & mask) & ~from_a == vowels_of(b_alef & mask) & ~from_b
+}
+
+proof fn fathatan_stays_near(alphabet: Alphabet, scheme: Scheme, a: [Seen], b: [Seen], at: Int) {
+  claim if has_fathatan(alphabet, a, at)
+      and counted(alphabet, scheme, a) == counted(alphabet, scheme, b) {
+    has_fathatan(alphabet, b, at - 1)
+      or has_fathatan(alphabet, b, at)
+      or has_fathatan(alphabet, b, at + 1)
+  }
+
+  if has_fathatan(alphabet, a, at)
+      and counted(alphabet, scheme, a) == counted(alphabet, scheme, b) {
+    place = if moved_from(alphabet, scheme, a, at) != 0 { at - 1 } else { at }
+    prove counted_at(alphabet, scheme, a, place) == counted_at(alphabet, scheme, b, place)
+    prove counted_at(alphabet, scheme, a, place).vowels & fathatan_bit(alphabet) != 0
+  }
+}

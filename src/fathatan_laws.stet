@@ -1,0 +1,166 @@
+// The rules for the fathatan, proved of whole texts. A program doesn't call any of this.
+
+part of laws
+
+// Whether a letter has the shape and the dots of one of the table's.
+pub spec fn is_letter(alphabet: Alphabet, glyph: Glyph, char: Char) -> Bool {
+  alphabet.role(char) is :letter(code)
+    and shape_of(glyph.code) == shape_of(code)
+    and dots_of(glyph.code) == dots_of(code)
+}
+
+// Whether a word of two or more letters ends at a position, in ا or ى.
+pub spec fn ends_in_alef(alphabet: Alphabet, letters: [Glyph], at: Int) -> Bool {
+  1 <= at < letters.size
+    and (is_letter(alphabet, letters[at], 'ا') or is_letter(alphabet, letters[at], 'ى'))
+    and not alphabet.parts_words(shape_of(letters[at - 1].code))
+    and not alphabet.parts_words(shape_of(letters[at].code))
+    and (at + 1 == letters.size or alphabet.parts_words(shape_of(letters[at + 1].code)))
+}
+
+// Whether two texts differ only in which of the two places have the fathatan, in any of their
+// words.
+pub spec fn differ_in_place(alphabet: Alphabet, a: [Glyph], b: [Glyph]) -> Bool {
+  bit = u16(fathatan_bit(alphabet))
+  a.size == b.size and every at in 0..a.size {
+    a[at].base == b[at].base
+      and a[at].marks == b[at].marks
+      and a[at].code | bit == b[at].code | bit
+      and if ends_in_alef(alphabet, a, at) {
+        (a[at - 1].code | a[at].code) & bit == (b[at - 1].code | b[at].code) & bit
+      } else {
+        ends_in_alef(alphabet, a, at + 1) or a[at].code == b[at].code
+      }
+  }
+}
+
+// With the setting on, which of the two places I chose for the fathatan never changes my score, and
+// nor does which my teacher chose.
+pub proof fn fathatan_place_never_changes_a_score(
+  alphabet: Alphabet,
+  level: Level,
+  a: Str,
+  b: Str,
+  other: Str,
+) {
+  require level.accepts_either_fathatan
+  require differ_in_place(
+    alphabet,
+    read(alphabet, a.char_list()).glyphs(alphabet),
+    read(alphabet, b.char_list()).glyphs(alphabet),
+  )
+
+  claim if score(alphabet, level, other, a) returns first
+      and score(alphabet, level, other, b) returns second {
+    first == second
+  }
+
+  claim if score(alphabet, level, a, other) returns first
+      and score(alphabet, level, b, other) returns second {
+    first == second
+  }
+
+  claim if word_score(alphabet, level, other, a) returns first
+      and word_score(alphabet, level, other, b) returns second {
+    first == second
+  }
+
+  claim if word_score(alphabet, level, a, other) returns first
+      and word_score(alphabet, level, b, other) returns second {
+    first == second
+  }
+
+  if Scheme(level, alphabet) returns scheme
+      and pack(alphabet, a) returns first
+      and pack(alphabet, b) returns second {
+    places_count_alike(
+      alphabet,
+      scheme,
+      read(alphabet, a.char_list()).glyphs(alphabet),
+      read(alphabet, b.char_list()).glyphs(alphabet),
+      seen(first, scheme),
+      seen(second, scheme),
+    )
+  }
+}
+
+fn gets_full_marks(alphabet: Alphabet, level: Level, model: Str, answer: Str) -> Bool {
+  claim if succeeds and Scheme(level, alphabet) returns scheme {
+    result
+      == (counted(alphabet, scheme, seen(pack(alphabet, model), scheme))
+        == counted(alphabet, scheme, seen(pack(alphabet, answer), scheme)))
+  }
+
+  marked = Dictation(alphabet, model, level).mark(answer)
+  marked.score == marked.out_of
+}
+
+fn gets_full_marks_by_word(alphabet: Alphabet, level: Level, model: Str, answer: Str) -> Bool {
+  claim if succeeds and Scheme(level, alphabet) returns scheme {
+    result
+      == (words_of(alphabet, counted(alphabet, scheme, seen(pack(alphabet, model), scheme)))
+        == words_of(alphabet, counted(alphabet, scheme, seen(pack(alphabet, answer), scheme))))
+  }
+
+  marked = WordDictation(alphabet, model, level).mark(answer)
+  marked.score == marked.out_of
+}
+
+// Whether there's a letter at a position, with a fathatan that the level checks.
+pub spec fn has_fathatan(alphabet: Alphabet, letters: [Seen], at: Int) -> Bool {
+  0 <= at < letters.size and letters[at].vowels & fathatan_bit(alphabet) != 0
+}
+
+// If the model has a fathatan that my level checks, and I typed none on that letter or beside it, I
+// don't get full marks.
+pub proof fn a_missing_fathatan_is_a_mistake(
+  alphabet: Alphabet,
+  level: Level,
+  model: Str,
+  answer: Str,
+  at: Int,
+) {
+  claim if Scheme(level, alphabet) returns scheme
+      and has_fathatan(alphabet, seen(pack(alphabet, model), scheme), at)
+      and not has_fathatan(alphabet, seen(pack(alphabet, answer), scheme), at - 1)
+      and not has_fathatan(alphabet, seen(pack(alphabet, answer), scheme), at)
+      and not has_fathatan(alphabet, seen(pack(alphabet, answer), scheme), at + 1)
+      and gets_full_marks(alphabet, level, model, answer) returns is_full {
+    not is_full
+  }
+
+  if Scheme(level, alphabet) returns scheme
+      and pack(alphabet, model) returns expected
+      and pack(alphabet, answer) returns written {
+    fathatan_stays_near(alphabet, scheme, seen(expected, scheme), seen(written, scheme), at)
+  }
+}
+
+// Nor do I by word, if I typed none in that word.
+pub proof fn a_missing_fathatan_is_a_mistake_by_word(
+  alphabet: Alphabet,
+  level: Level,
+  model: Str,
+  answer: Str,
+  word: Int,
+  at: Int,
+) {
+  claim if Scheme(level, alphabet) returns scheme
+      and words_of(alphabet, seen(pack(alphabet, model), scheme)).get(word) is some(expected)
+      and words_of(alphabet, seen(pack(alphabet, answer), scheme)).get(word) is some(written)
+      and has_fathatan(alphabet, expected, at)
+      and (every i in 0..written.size { not has_fathatan(alphabet, written, i) })
+      and gets_full_marks_by_word(alphabet, level, model, answer) returns is_full {
+    not is_full
+  }
+
+  if Scheme(level, alphabet) returns scheme
+      and pack(alphabet, model) returns first
+      and pack(alphabet, answer) returns second
+      and words_of(alphabet, seen(first, scheme)).get(word) is some(expected)
+      and words_of(alphabet, seen(second, scheme)).get(word) is some(written) {
+    words_are_counted_apart(alphabet, scheme, seen(first, scheme))
+    words_are_counted_apart(alphabet, scheme, seen(second, scheme))
+    fathatan_stays_near(alphabet, scheme, expected, written, at)
+  }
+}
