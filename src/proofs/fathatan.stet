@@ -2,7 +2,7 @@
 
 import ../alphabet { Alphabet }
 import ../codes { Code, dots_of, shape_bits, shape_of, vowels_of }
-import ../fathatan_rules { counted, counted_at, moved_from }
+import ../fathatan_rules { counted, moved_from }
 import ../levels { Scheme }
 import ../packing { Packed }
 import ../rules { Seen, seen }
@@ -106,14 +106,6 @@ proof fn parts_are_counted_apart(alphabet: Alphabet, scheme: Scheme, a: [Seen], 
 
   claim counted(alphabet, scheme, a + b)
     == counted(alphabet, scheme, a) + counted(alphabet, scheme, b)
-
-  prove every at in 0..a.size + 1 {
-    moved_from(alphabet, scheme, a + b, at) == moved_from(alphabet, scheme, a, at)
-  }
-
-  prove every at in a.size..a.size + b.size + 1 {
-    moved_from(alphabet, scheme, a + b, at) == moved_from(alphabet, scheme, b, at - a.size)
-  }
 }
 
 proof fn one_more_word(alphabet: Alphabet, before: [Seen], word: [Seen]) {
