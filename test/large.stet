@@ -5,14 +5,20 @@ import imla { Alphabet, Dictation, Level, WordDictation }
 // It has 20 letters and spaces, and 4 words.
 const sentence: Str = "ذَهَبَ عُمَرُ إِلَى الْمَدْرَسَةِ "
 
-fn check(title: Str, model: Str, answer: Str, expected_penalty: Int) {
-  marking = Dictation(Alphabet.parse(imla.standard_table), model, Level {}).mark(answer)
+fn check(title: Str, model: Str, answer: Str, expected_penalty: Int, level: Level = Level {}) {
+  marking = Dictation(Alphabet.parse(imla.standard_table), model, level).mark(answer)
   penalty = marking.mistakes.sum(mistake => Int(mistake.cost))
   if penalty != expected_penalty { panic("{title}: lost {penalty}, and not {expected_penalty}") }
 }
 
-fn check_by_word(title: Str, model: Str, answer: Str, expected_penalty: Int) {
-  marking = WordDictation(Alphabet.parse(imla.standard_table), model, Level {}).mark(answer)
+fn check_by_word(
+  title: Str,
+  model: Str,
+  answer: Str,
+  expected_penalty: Int,
+  level: Level = Level {},
+) {
+  marking = WordDictation(Alphabet.parse(imla.standard_table), model, level).mark(answer)
   penalty = marking.mistakes.sum(mistake => mistake.cost)
   if penalty != expected_penalty { panic("{title}: lost {penalty}, and not {expected_penalty}") }
 }
@@ -34,4 +40,10 @@ fn main() {
   check_by_word("every word split", "بيت ".repeat(500), "بي ت ".repeat(500), 500 * 4)
   check_by_word("every pair joined", "إن شاء ".repeat(500), "إنشاء ".repeat(500), 500 * 4)
   check_by_word("one long word", page, "x".repeat(20_000), 200 * 4)
+
+  either = Level { accepts_either_fathatan: true }
+  before_alef = "كتاب\u{64b}ا هد\u{64b}ى "
+  on_alef = "كتابا\u{64b} هدى\u{64b} "
+  check("200,000 fathatans", before_alef.repeat(100_000), on_alef.repeat(100_000), 0, either)
+  check_by_word("2,000 fathatans", on_alef.repeat(1000), before_alef.repeat(1000), 0, either)
 }
