@@ -114,14 +114,44 @@ The standard table ignores the invisible characters that usually come with paste
 | `vowel_cost` | 1 | The shape is right, and one or more of its marks aren't. |
 | `checks_dots` | `true` | `false` hides the dots. |
 | `vowels` | `:all` | `:only(["shadda"])` hides every other mark, and `:only([])` hides them all. |
+| `accepts_either_fathatan` | `false` | `true` accepts the fathatan on either side of a word's last alef. |
 
 Costs are from 1 to 255. By letter, a dictation is out of `letter_cost` for each letter and space of the model. The score is that, less the cheapest set of mistakes that explains the answer, and is never below 0. Each of `marking.mistakes` has its kind, its cost, both letters, and where they are in both texts.
 
 To work with the codes yourself, use `imla.pack` and `imla.classify`, with the masks `shape_bits` (the top 5), `dots_bits` (the next 3) and `vowel_bits` (the low 8). A code doesn't hold what's missing from the table, so two unknown letters look alike until you compare their `overflows` too.
 
+## The fathatan on either side of the alef
+Books print both كتابًا, with the fathatan before the alef, and كتاباً, with it on the alef. To accept both:
+
+```stet
+import school/imla { Alphabet, Dictation, Level }
+
+fn main() {
+  alphabet = Alphabet.parse(imla.standard_table)
+  for level in [Level {}, Level { accepts_either_fathatan: true }] {
+    marking = Dictation(alphabet, "كتابًا", level).mark("كتاباً")
+    Console.print("{marking.score} of {marking.out_of}")
+  }
+}
+```
+```text
+18 of 20
+20 of 20
+```
+
+Where a word of two or more letters ends in ا or ى, a fathatan on that last letter then counts as if it had been typed on the letter before. That holds in the model and in the answer, by letter and by word.
+
+- A fathatan on both letters counts once. Other marks stay where they were typed, and so does a fathatan elsewhere.
+- Mistakes and confusions show the fathatan on the letter where it counts. Bytes still refer to the texts as they were typed.
+- The table must list U+064B as a mark, by any name, and that last letter as a letter. Otherwise nothing moves, and the level is still accepted.
+- A word ends at a space, at the table's punctuation or at the end of the text. An unknown character, such as a Latin comma, doesn't end one.
+- A level that hides dots can't tell ا from أ, or ى from ي. So there the fathatan moves from any last letter with the shape of ا or ى, and hidden dots still cost nothing.
+
+NOTES.md has open questions about the last two.
+
 ## Two limits that nothing warns of
 - A combining hamza or madda that the table lists as a `mark` stays a mark, so ا with that mark differs from the one-character أ or آ. To make them alike, take أ off its `shape` line and add `same أ ا U+0654` below the `mark` line, and likewise `same آ ا U+0653`.
-- A mark belongs to the letter that it's typed after. So كتاباً (the fathatan after the alef) differs from كتابًا (before it), and a mark after the one-character ﻻ goes on the alef, even if it was meant for the lam.
+- A mark belongs to the letter that it's typed after. So كتاباً (the fathatan after the alef) differs from كتابًا (before it), and a mark after the one-character ﻻ goes on the alef, even if it was meant for the lam. `accepts_either_fathatan` lifts this just for a fathatan at the end of a word.
 
 ## Speed
 By letter, matching stretches are compared four letters to a 64-bit word, so the time depends mostly on how many mistakes there are. bench/main.stet gave these on one core of a cloud server. Build it with `stet build bench/main.stet`.
@@ -172,6 +202,14 @@ By word:
 
 The first two are in src/word_laws.stet, and src/word_rules.stet defines the terms.
 
+For the fathatan, by letter and by word:
+
+- **It moves just as described above, and nothing else does.** With `accepts_either_fathatan` off, nothing moves. With it on, what both lists say of mistakes, matching and the cheapest explanation is about the letters once it has moved.
+- **With the setting on, its place never changes a score.** Two answers, or two models, whose letters differ only in whether a fathatan is on a word's last ا or ى, on the letter before or on both, give the same score.
+- **Leaving it out is still a mistake.** If a letter of the model has a fathatan that the level checks, an answer with none at that position or beside it doesn't get full marks by letter. One with none in that word doesn't get them by word.
+
+The first is claimed in src/fathatan.stet, the others are in src/fathatan_laws.stet, and src/fathatan_rules.stet defines the terms.
+
 ## What's only tested
 - Reading the lines of a table's text, and refusing a bad table. That includes which characters are punctuation. Generated tables are read back, and must mean the same and be refused at the same line with any line ends. The standard one is checked entry by entry (tests/standard.tests).
 - The byte offset at which each letter starts, and so a mistake's offsets.
@@ -182,6 +220,6 @@ The first two are in src/word_laws.stet, and src/word_rules.stet defines the ter
 - How much memory marking takes (test/memory.stet).
 - That a hamza or a madda only combines with its letter where Unicode would combine them.
 
-The proofs would share a mistake in src/reading.stet, src/rules.stet or src/word_rules.stet. So whole markings and reports are also compared with those of plain markers that use none of them (tests/plain.tests and tests/plain_words.tests), on generated texts and levels.
+The proofs would share a mistake in src/reading.stet, src/rules.stet, src/word_rules.stet or src/fathatan_rules.stet. So whole markings and reports are also compared with those of plain markers that use none of them (tests/plain.tests and tests/plain_words.tests), on generated texts and levels.
 
 Outside src/codes.stet, indexes and sums that the compiler can't prove safe are checked at run time.
