@@ -172,7 +172,11 @@ By word, the time always grows with the product of the two lengths. A dictation 
 The package sets no limit on the lengths, so a server should limit the size of an answer.
 
 ## What's proved
-These hold for any table that has been read, any level and any texts. They're about calls that return. In this first list, scores and mistakes are by letter.
+These hold for any table that has been read, any level and any texts. That marking finishes without a panic is only tested.
+
+With `accepts_either_fathatan` on, mistakes and costs are those of the letters once the fathatan has moved. A slip at the end of a word can make it move in just one of the texts, and then costs vowels too. So خطاً for خطأً loses two vowels as well as the dots, and typing a wrong character can cost more than leaving it out.
+
+By letter:
 
 - **The order of marks never changes a score.** Retyping a run of marks in another order, or with repeats, in the answer or in the model, gives the same letters and the same score. That includes marks that the table lacks, and `same` characters that stand only for marks.
 - **A hidden difference costs nothing.** Two answers whose letters differ only in dots or marks that the level hides get the same score, whatever else is wrong with them. A level checks just the marks that it names, and is refused just when it names one that the table lacks.
@@ -184,7 +188,7 @@ These hold for any table that has been read, any level and any texts. They're ab
 - **They're the cheapest explanation of the answer,** and no mistake on one letter costs more than leaving the letter out.
 - **The score** is the total less the costs of those mistakes, or 0 if they cost more. It's full exactly when the answer matches the model in all that the level shows, and scaling never rounds it up to full.
 - **Recording a marking** adds its totals and each of its confusions once to that student's record, and changes no other. A report has the record's totals and every one of its confusions with its count, the commonest first.
-- A code's shape, dots and vowels never spill into each other. The XOR and the mask give the same kind of mistake as looking at each field would, and comparing four codes at a time stops exactly at the first that differs.
+- **A code's shape, dots and vowels never spill into each other.** The XOR and the mask give the same kind of mistake as looking at each field would, and comparing four codes at a time stops exactly at the first that differs.
 
 A hamza or a madda that makes one of the table's letters is part of that letter, and the first two rules don't treat it as a mark. So أ with a madda differs from آ with a hamza, and ى with a hamza differs from ئ even where dots are hidden. NOTES.md has these cases.
 
@@ -192,8 +196,8 @@ The first four are in src/laws.stet, and src/rules.stet defines the terms of mar
 
 By word:
 
-- **Changing, adding or leaving out one word of an answer never costs more than one word's worth.**
-- **The order of marks, hidden differences and ignored characters never change a score,** in just the cases above.
+- **Changing, adding or leaving out one word of an answer never costs more than one word's worth,** as long as the other words keep their marks. A mark that's typed just after the space between two words goes on the first of them. So that slip can cost up to two words, and put both among the words to practise (see REVIEWS.md).
+- **The order of marks, hidden differences and ignored characters never change a score,** with the same exceptions as by letter.
 - **The listed mistakes are real, and are all there.** Each has the right kind and cost, and all the other words match. The words are the runs of letters between spaces and punctuation.
 - **They're the cheapest explanation of the answer.** The score is the total less their costs, or 0 if they cost more. It's full exactly when the answer has the model's words, in all that the level shows, and scaling never rounds it up to full. The unknown characters are those that marking by letter reports.
 - **A model is refused just when it has no words,** or its level names a mark that the table lacks.
@@ -204,9 +208,9 @@ The first two are in src/word_laws.stet, and src/word_rules.stet defines the ter
 
 For the fathatan, by letter and by word:
 
-- **It moves just as described above, and nothing else does.** With `accepts_either_fathatan` off, nothing moves. With it on, what both lists say of mistakes, matching and the cheapest explanation is about the letters once it has moved.
-- **With the setting on, its place never changes a score.** Two answers, or two models, whose letters differ only in whether a fathatan is on a word's last ا or ى, on the letter before or on both, give the same score.
-- **Leaving it out is still a mistake.** If a letter of the model has a fathatan that the level checks, an answer with none at that position or beside it doesn't get full marks by letter. One with none in that word doesn't get them by word.
+- **It moves just as described above, and nothing else does.** With `accepts_either_fathatan` off, nothing moves.
+- **With the setting on, its place never changes a score.** In the answer or in the model, it can be on a word's last ا or ى, on the letter before or on both. An alef isn't last if an unknown character follows it, and the standard table lacks brackets and quotation marks. So «كتاباً» for «كتابًا» still loses two vowels.
+- **Leaving it out is still a mistake.** Say that the model has a fathatan that the level checks. For full marks by letter, the answer needs one on that letter or beside it. For full marks by word, it needs one in that word.
 
 The first is claimed in src/fathatan.stet, the others are in src/fathatan_laws.stet, and src/fathatan_rules.stet defines the terms.
 
