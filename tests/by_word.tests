@@ -115,6 +115,36 @@ test "a comma that the table lacks is part of its word, and is reported" {
   expect total(accepted) == (8, 8) and accepted.unknown_in_answer == []
 }
 
+test "quotation marks are no part of their word, and all kinds of them are alike" {
+  model = "قال: \u{ab}نعم\u{bb}"
+  marked = mark(model, "قال نعم")
+  expect total(marked) == (8, 8) and total_by_letter(model, "قال نعم") == (28, 40)
+  expect marked.unknown_in_model == [] and marked.unknown_in_answer == []
+
+  straight = "قال: \"نعم\""
+  expect total(mark(model, straight)) == (8, 8) and total_by_letter(model, straight) == (40, 40)
+  expect mark(model, straight).unknown_in_answer == []
+}
+
+test "a Latin comma and question mark stand for the Arabic ones" {
+  model = "نعم\u{60c} لا\u{61f}"
+  marked = mark(model, "نعم, لا?")
+  expect total(marked) == (8, 8) and total_by_letter(model, "نعم, لا?") == (32, 32)
+  expect marked.unknown_in_model == [] and marked.unknown_in_answer == []
+}
+
+test "a narrow no-break space is a space" {
+  expect total(mark("ذهب عمر", "ذهب\u{202f}عمر")) == (8, 8)
+  expect total_by_letter("ذهب عمر", "ذهب\u{202f}عمر") == (28, 28)
+}
+
+test "square brackets are still part of their word, and are reported" {
+  marked = mark("[نعم]", "نعم")
+  expect total(marked) == (0, 4)
+  expect marked.unknown_in_model
+    == [Unknown { char: '[', offset: 0 }, Unknown { char: ']', offset: 7 }]
+}
+
 test "a model needs a word, and a level needs the table's marks" {
   expect WordDictation(alphabet, each("...", "", " \u{64e}")) fails imla.NoWords {}
   expect "{imla.NoWords {}}" == "the model text has no words"

@@ -42,6 +42,10 @@ test "it moves from an alef maqsura too, and counts once if it's on both letters
   expect by_letter("هد{an}ى", each("هدى{an}", "هد{an}ى{an}")) == (12, 12)
 }
 
+test "either place is right before a round bracket" {
+  expect by_letter("(شكر{an}ا)", "(شكرا{an})") == (24, 24)
+}
+
 test "it moves to the lam of a one-character lam and alef" {
   expect by_letter("مثل{an}ا", "مث\u{fefb}{an}") == (16, 16)
 }
