@@ -136,10 +136,10 @@ test "each sign of punctuation is read as a shape line of its own, but parts wor
     == [false, true, true, true, false]
 }
 
-test "the standard table's punctuation is its six signs" {
+test "the standard table's punctuation is its ten signs" {
   alphabet = standard()
   expect alphabet.punctuation.map(shape => alphabet.shapes[shape - first_shape]).join([])
-    == ".،؛:؟!".char_list()
+    == ".،؛:؟!\"()-".char_list()
 }
 
 test "punctuation isn't enough for a table, can't be listed twice, and needs room" {

@@ -1,6 +1,6 @@
 // Checks tables/standard.txt, entry by entry, against what a teacher would say about Arabic.
 
-import imla { Alphabet, Dictation, Kind, Level }
+import imla { Alphabet, Dictation, Kind, Level, WordDictation }
 import random
 import unicode
 import ./cases { Typed, any_case, ignored, typed }
@@ -33,7 +33,19 @@ const undotted: Map<Char, Char> = Map.of_pairs([
   ('ئ', 'ى'),
 ])
 
-const letters: List<Char> = "ءآأؤإئابةتثجحخدذرزسشصضطظعغفقكلمنهوىيٱ.،؛:؟!".char_list()
+const punctuation: List<Char> = ".،؛:؟!\"()-".char_list()
+const letters: List<Char> = "ءآأؤإئابةتثجحخدذرزسشصضطظعغفقكلمنهوىيٱ".char_list() + punctuation
+
+// Other ways to type some of the punctuation, and the sign that each is read as.
+const variants: List<(Char, Char)> = [
+  ('\u{ab}', '"'),
+  ('\u{bb}', '"'),
+  ('\u{201c}', '"'),
+  ('\u{201d}', '"'),
+  (',', '\u{60c}'),
+  (';', '\u{61b}'),
+  ('?', '\u{61f}'),
+]
 
 // In Unicode's order, which isn't the table's.
 const marks: List<(Text, Char)> = [
@@ -47,7 +59,7 @@ const marks: List<(Text, Char)> = [
   ("sukun", '\u{652}'),
 ]
 
-const spaces: List<Char> = " \t\n\r\u{a0}".char_list()
+const spaces: List<Char> = " \t\n\r\u{a0}\u{202f}".char_list()
 const ligatures: List<Char> = "\u{fef5}\u{fef7}\u{fef9}\u{fefb}".char_list()
 
 fn kinds(model: Str, answer: Str, level: Level = Level {}) -> List<Kind> {
@@ -115,8 +127,43 @@ test "each ligature stands for the letters that Unicode says it does" {
   for ligature in ligatures { expect kinds(unicode.nfkc("{ligature}"), "{ligature}") == [] }
 }
 
+test "each other way to type a sign is read as that sign" {
+  for (variant, sign) in variants { expect kinds("{sign}", "{variant}") == [] }
+}
+
+// Puts a run of any signs and spaces between some words, and perhaps at either end.
+fn with_signs(words: [Str], edit rng: random.Rng) -> Text {
+  signs = punctuation + variants.map(variant => variant.0) + spaces
+  var text = ""
+  for at in 0..=words.size {
+    fewest = Int(0 < at < words.size)
+    for _ in 0..fewest + rng.below(3) { text.push_char(signs[rng.below(signs.size)]) }
+    if at < words.size { text.add(words[at]) }
+  }
+
+  text
+}
+
+test "right words get full marks by word, whatever ordinary signs touch them" (seed: u64) {
+  var rng = random.new(seed)
+  model = with_signs(["قال", "شكر\u{64b}ا", "هدى\u{64b}"], edit rng)
+  answer = with_signs(["قال", "شكرا\u{64b}", "هد\u{64b}ى"], edit rng)
+  marking = WordDictation(alphabet, model, Level { accepts_either_fathatan: true }).mark(answer)
+  expect marking.score == 12 and marking.out_of == 12
+  expect marking.unknown_in_model == [] and marking.unknown_in_answer == []
+}
+
+test "there's room for three more signs" {
+  expect Alphabet.parse("{imla.standard_table}\npunctuation [ ] /") returns _
+  expect Alphabet.parse("{imla.standard_table}\npunctuation [ ] / *") fails imla.BadTable {
+    problem: :too_many_shapes,
+    ..,
+  }
+}
+
 test "the table has those characters, and no others" {
-  listed = letters + marks.map(mark => mark.1) + spaces + ignored + ligatures
+  aliases = ligatures + variants.map(variant => variant.0)
+  listed = letters + marks.map(mark => mark.1) + spaces + ignored + aliases
   var known = List<Char>()
   for number in 0..u32(0x10000) {
     char = Char.of(number) else continue
