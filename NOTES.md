@@ -2,7 +2,6 @@
 
 ## Open questions
 - **Where dots are hidden, should a fathatan also move from a last أ or ي?** The ticket names only ا and ى. But then, for the model هدىً, the answer هديً would lose two vowels just for its hidden dots. That breaks rules 2 and 11, so for now, at such a level, it moves from any last letter that has the shape of ا or ى.
-- **Should a slip just after the last alef cost the fathatan too?** A Latin comma is unknown to the standard table, so it's part of its word, and a fathatan on the alef before it doesn't move. By letter, typing that comma for ، then costs a letter and two vowels, while leaving ، out costs just a letter. For now that stands, since the ticket says where a word ends, and charges a stray space in the same way. Rule 5 is read as being about the letters once the fathatan has moved. `punctuation ,` in the table avoids this case.
 
 ## Rules that must always hold
 1. The order in which I typed the marks on a letter never changes my score.
@@ -44,7 +43,7 @@
 - A letter of the wrong shape is one mistake, whatever its dots and vowels are.
 - By letter, a space before a punctuation mark counts like any other.
 - Each character of a `punctuation` line takes one of the table's 30 shapes.
-- Spaces and punctuation part words, and marks on punctuation aren't marked by word. An unknown character, such as a Latin comma, is part of its word.
+- Spaces and punctuation part words, and marks on punctuation aren't marked by word. An unknown character, such as a square bracket, is part of its word.
 - By word, dots and vowels are each charged once for a word, up to one word's worth together. A word that's missing, extra, split or of the wrong shape costs one word. A join costs one word, plus the smaller of what its two words' own dots and vowels would cost.
 - The two words of a split or a join may have punctuation between them. They're spelled with one space.
 - Extra words may come between the halves of a split, and are listed after it. Such a split is listed only where every explanation without one costs more. The second half is the first later word that has the rest of the shapes.

@@ -104,6 +104,10 @@ Start from tables/standard.txt. Write a character as itself, or as a number such
 
 Any other character is kept, compared as itself, and listed in the Marking with its byte offset.
 
+The standard table's punctuation is `.`, `،`, `؛`, `:`, `؟`, `!`, `"`, `(`, `)` and `-`. The quotation marks U+00AB, U+00BB, U+201C and U+201D each stand for `"`, and the Latin comma, semicolon and question mark stand for the Arabic ones. U+00A0 and U+202F, the no-break spaces, are spaces.
+
+Any other sign, such as a square bracket or a long dash, is unknown and is part of its word. So by word, نعم for [نعم] gets 0 of 4. The table uses 27 of its 30 shapes, which leaves room for three more signs of punctuation. A `same` line takes no room, so `same [ (` and `same ] )` cost none of it.
+
 The standard table ignores the invisible characters that usually come with pasted text: U+00AD, U+061C, U+200B to U+200F, U+202A to U+202E, U+2060, U+2066 to U+2069 and U+FEFF. None of them is a space. A table of your own only ignores those that it lists.
 
 ## Levels and marks
@@ -144,10 +148,10 @@ Where a word of two or more letters ends in ا or ى, a fathatan on that last le
 - A fathatan on both letters counts once. Other marks stay where they were typed, and so does a fathatan elsewhere.
 - Mistakes and confusions show the fathatan on the letter where it counts. Bytes still refer to the texts as they were typed.
 - The table must list U+064B as a mark, by any name, and that last letter as a letter. Otherwise nothing moves, and the level is still accepted.
-- A word ends at a space, at the table's punctuation or at the end of the text. An unknown character, such as a Latin comma, doesn't end one.
+- A word ends at a space, at the table's punctuation or at the end of the text. An unknown character, such as a square bracket, doesn't end one.
 - A level that hides dots can't tell ا from أ, or ى from ي. So there the fathatan moves from any last letter with the shape of ا or ى, and hidden dots still cost nothing.
 
-NOTES.md has open questions about the last two.
+NOTES.md has an open question about the last of these.
 
 ## Two limits that nothing warns of
 - A combining hamza or madda that the table lists as a `mark` stays a mark, so ا with that mark differs from the one-character أ or آ. To make them alike, take أ off its `shape` line and add `same أ ا U+0654` below the `mark` line, and likewise `same آ ا U+0653`.
@@ -209,7 +213,7 @@ The first two are in src/word_laws.stet, and src/word_rules.stet defines the ter
 For the fathatan, by letter and by word:
 
 - **It moves just as described above, and nothing else does.** With `accepts_either_fathatan` off, nothing moves.
-- **With the setting on, its place never changes a score.** In the answer or in the model, it can be on a word's last ا or ى, on the letter before or on both. An alef isn't last if an unknown character follows it, and the standard table lacks brackets and quotation marks. So «كتاباً» for «كتابًا» still loses two vowels.
+- **With the setting on, its place never changes a score.** In the answer or in the model, it can be on a word's last ا or ى, on the letter before or on both. An alef isn't last if an unknown character follows it, such as a square bracket.
 - **Leaving it out is still a mistake.** Say that the model has a fathatan that the level checks. For full marks by letter, the answer needs one on that letter or beside it. For full marks by word, it needs one in that word.
 
 The first is claimed in src/fathatan.stet, the others are in src/fathatan_laws.stet, and src/fathatan_rules.stet defines the terms.

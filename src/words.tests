@@ -15,7 +15,7 @@ fn words_in(text: Str) -> List<(Int, Int)> {
 test "spaces and punctuation part words, and nothing else does" {
   expect words_in("في البيت") == [(0, 2), (3, 5)]
   expect words_in("! نعم،لا ...") == [(2, 3), (6, 2)]
-  expect words_in("نعم, 7 ذهب\u{200b}ت") == [(0, 4), (5, 1), (7, 4)]
+  expect words_in("نعم/ 7 ذهب\u{200b}ت") == [(0, 4), (5, 1), (7, 4)]
   expect words_in(each("", "...", ".{fatha} ؟{dagger_alef}")) == []
 }
 

@@ -21,7 +21,7 @@ shape ى ي ئ
 shape ء
 
 # Each of these has a shape of its own, but is no part of a word.
-punctuation . ، ؛ : ؟ !
+punctuation . ، ؛ : ؟ ! " ( ) -
 
 # The vowel marks, with the names that a level calls them by.
 mark shadda   U+0651
@@ -33,8 +33,8 @@ mark fathatan U+064B
 mark dammatan U+064C
 mark kasratan U+064D
 
-# Any run of these is one space between words: space, tab, line ends and the no-break space.
-space U+0020 U+0009 U+000A U+000D U+00A0
+# Any run of these is one space between words: space, tab, line ends and the no-break spaces.
+space U+0020 U+0009 U+000A U+000D U+00A0 U+202F
 
 # These are passed over: the tatweel, the direction marks, the joiners and the byte-order mark.
 ignore U+0640 U+200E U+200F U+061C U+200C U+200D U+FEFF
@@ -49,3 +49,14 @@ same U+FEFB U+0644 U+0627
 same U+FEF7 U+0644 U+0623
 same U+FEF9 U+0644 U+0625
 same U+FEF5 U+0644 U+0622
+
+# Angled and curly quotation marks stand for the straight one.
+same U+00AB "
+same U+00BB "
+same U+201C "
+same U+201D "
+
+# The Latin comma, semicolon and question mark stand for the Arabic ones.
+same , U+060C
+same ; U+061B
+same ? U+061F

@@ -104,14 +104,14 @@ test "spaces and punctuation aren't marked, and nor are marks on punctuation" {
   expect marked.unknown_in_answer == [Unknown { char: '\u{670}', offset: 11 }]
 }
 
-test "a comma that the table lacks is part of its word, and is reported" {
-  marked = mark(yes_no, "نعم, لا.")
+test "a sign that the table lacks is part of its word, and is reported" {
+  marked = mark(yes_no, "نعم/ لا.")
   expect total(marked) == (4, 8) and located(marked) == [(:shape, 4, 0, 0)]
-  expect spellings(marked) == [("نعم", "نعم,")]
-  expect marked.unknown_in_answer == [Unknown { char: ',', offset: 6 }]
+  expect spellings(marked) == [("نعم", "نعم/")]
+  expect marked.unknown_in_answer == [Unknown { char: '/', offset: 6 }]
 
-  extended = Alphabet.parse("{imla.standard_table}\nsame U+002C U+060C")
-  accepted = WordDictation(extended, yes_no).mark("نعم, لا.")
+  extended = Alphabet.parse("{imla.standard_table}\nsame U+002F U+060C")
+  accepted = WordDictation(extended, yes_no).mark("نعم/ لا.")
   expect total(accepted) == (8, 8) and accepted.unknown_in_answer == []
 }
 

@@ -119,7 +119,7 @@ test "it moves by one letter, even if that's another alef" {
 
 test "an unknown character is a letter of its word, and an ignored one isn't" {
   expect by_letter("پ{an}ا", "پا{an}") == (8, 8)
-  expect by_letter("ب{an}ا,", "با{an},") == (10, 12)
+  expect by_letter("ب{an}ا]", "با{an}]") == (10, 12)
   expect by_letter("ب{an}ا", "ب\u{640}ا\u{200b}{an}\u{200f}") == (8, 8)
   expect by_letter("ب{an}اب", "با{an}\u{200b}ب") == (10, 12)
 }
