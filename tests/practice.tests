@@ -21,6 +21,15 @@ test "a split word is to be practised, and so are both words of a join" {
     == [("وقرأ", 1), ("إن", 1), ("شاء", 1)]
 }
 
+test "a right word between a missing one and an extra one isn't to be practised" {
+  (model, answer) = ("جلس الولد في الحديقة", "جلس في تلك الحديقة")
+  marked = WordDictation(alphabet, model).mark(answer)
+  expect marked.score == 8 and marked.out_of == 16
+  expect marked.mistakes.map(m => (m.kind, m.expected, m.written, m.model_offset, m.answer_offset))
+    == [(:missing, "الولد", "", 7, 7), (:extra, "", "تلك", 23, 12)]
+  expect counts(report_after(model, answer).words) == [("الولد", 1)]
+}
+
 test "a word is spelled as the table spells it, with its dots and without its marks" {
   model = "لأَن \u{fef7}نْ لا\u{654}\u{670}ن"
   level = each(Level {}, Level { checks_dots: false, vowels: :only([]) })
