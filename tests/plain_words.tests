@@ -109,13 +109,14 @@ fn best_explanations(case: WordCase) -> List<Explanation> {
   best.get((0, 0)) else panic("it was just found")
 }
 
-fn rank(explanation: Explanation, level: Level) -> (Int, Int, Int) {
+fn rank(explanation: Explanation, level: Level) -> (Int, Int, Int, Int) {
   space: Word = [Written { base: ' ' }]
   loss = explanation.slips.sum(slip => {
     plain_penalty(slip.expected.join(space), slip.written.join(space), level)
   })
 
-  (explanation.slips.sum(slip => slip.cost), explanation.wide_splits, loss)
+  blamed = explanation.slips.sum(slip => slip.expected.size)
+  (explanation.slips.sum(slip => slip.cost), explanation.wide_splits, blamed, loss)
 }
 
 fn spelled(words: [Word], level: Level) -> Text {

@@ -1,6 +1,7 @@
 // The words to practise, on cases that were worked by hand.
 
 import imla { Alphabet, Dictation, Gradebook, Level, Report, WordDictation, WordTally }
+import random
 
 const alphabet = Alphabet.parse(imla.standard_table) catch e { panic("{e}") }
 
@@ -28,6 +29,21 @@ test "a right word between a missing one and an extra one isn't to be practised"
   expect marked.mistakes.map(m => (m.kind, m.expected, m.written, m.model_offset, m.answer_offset))
     == [(:missing, "الولد", "", 7, 7), (:extra, "", "تلك", 23, 12)]
   expect counts(report_after(model, answer).words) == [("الولد", 1)]
+}
+
+test "if I leave out one word and add another anywhere, I practise just the one that I left out" (
+  seed: u64,
+) {
+  var rng = random.new(seed)
+
+  // No two have the same shapes, or join into a third.
+  var words: List<Text> = ["جلس", "الولد", "في", "الحديقة", "تلك", "مع", "صديقه", "الصغير"]
+  rng.shuffle(edit words)
+  model = words[..2 + rng.below(6)]
+  var answer = copy model
+  left_out = answer.remove(rng.below(answer.size))
+  answer.insert(rng.below(answer.size + 1), words[7])
+  expect counts(report_after(model.join(" "), answer.join(" ")).words) == [(left_out, 1)]
 }
 
 test "a word is spelled as the table spells it, with its dots and without its marks" {
