@@ -48,7 +48,7 @@
 - The two words of a split or a join may have punctuation between them. They're spelled with one space.
 - Extra words may come between the halves of a split, and are listed after it. Such a split is listed only where every explanation without one costs more. The second half is the first later word that has the rest of the shapes.
 - A model with no letters is refused, and so is a level that names a mark that the table lacks. By word, so is a model with no words.
-- By word, of two explanations that cost the same, the one whose mistakes would lose less by letter is listed. That's the whole cost of their letters' mistakes, even where a long word for a short one would lose more than the short one is worth.
+- By word, of two explanations that cost the same, the one with fewer splits that have words between their halves is listed. Next comes the one with fewer of the model's words in its mistakes, where a join has two, and only then the one whose mistakes would lose less by letter. That's the whole cost of their letters' mistakes, even where a long word for a short one would lose more than the short one is worth.
 - Otherwise, if two explanations cost the same, either may be listed, but the same letters always get the same one.
 - A scaled score rounds down.
 - A vowel confusion names only the marks that differ, and is the same confusion on any letter. Wrong dots and a wrong vowel on one letter are two confusions.

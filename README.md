@@ -86,9 +86,14 @@ Spaces and punctuation part words, and aren't marked. A model with no words is r
 | `split` | One word is written as two, which together have its shapes. Any word between them is `extra`. | One word |
 | `joined` | Two words are written as one, which has their shapes. | One word, plus the smaller of what each word's own dots and vowels would cost |
 
-Each mistake has both spellings, with just the marks that the level checks, and the byte at which it starts in each text. Of equally cheap explanations, the one whose mistakes would lose least by letter is listed.
+Each mistake has both spellings, with just the marks that the level checks, and the byte at which it starts in each text. Of equally cheap explanations, one with the fewest of the model's words in its mistakes is listed, and of those, the one whose mistakes would lose least by letter. But a split with words between its halves is always the last resort.
 
 `record_by_word` adds the marking's totals, the same confusions as marking by letter would, and each word of the model that's in a mistake, with its dots and without its marks. `report.words` says how often a student got each word wrong, and `class_report` says how many students did. Both put the highest count first, and ties in the order first recorded.
+
+Marking by word has two limits:
+
+- A word that's written in three parts, or in two with other shapes, isn't a split, and can cost more than one word. So ذهب ل المدرسة اليوم for ذهب للمدرسة اليوم gets 4 of 12, while leaving the word out gets 8.
+- With dots hidden, when one of two neighbouring words with the same shapes is left out, either may be listed. So تم الدرس for ثم تم الدرس may list تم to practise.
 
 ## The teacher's table
 Start from tables/standard.txt. Write a character as itself, or as a number such as `U+0628`. A line ends at LF, CR or CR LF, and these may be mixed. A line that starts with `#` is a comment, but later in a line `#` is an ordinary character. A bad table is refused, with its line number. One with no `shape` line, even if it has punctuation, is refused at line 1 with the problem `:no_letters`, unless it has a bad line to report.

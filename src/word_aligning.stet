@@ -25,6 +25,11 @@ pub fn Step.extras(self) -> Int {
   if @move == :split { @to.answer - @from.answer - 2 } else { 0 }
 }
 
+// Returns how many of the model's words a step finds fault with.
+fn Step.wrong_words(self) -> Int {
+  if @cost > 0 { @to.model - @from.model } else { 0 }
+}
+
 // Returns the model's words in a step.
 pub fn Step.expected(self, model: [Word]) -> [Word] { model[@from.model..@to.model] }
 
@@ -65,12 +70,14 @@ data Price {
   cost: Int = 0,
   // The splits that have extra words in them, which are only for when nothing else is as cheap.
   wide_splits: Int = 0,
+  // The model's words that are in its mistakes, and so would be listed to practise.
+  wrong_words: Int = 0,
   // How much less the mistakes would lose by letter than if every word were missing or extra.
   saving: Int = 0,
 }
 
 // The lowest is best.
-fn Price.rank(self) -> (Int, Int, Int) { (@cost, @wide_splits, -@saving) }
+fn Price.rank(self) -> (Int, Int, Int, Int) { (@cost, @wide_splits, @wrong_words, -@saving) }
 
 // For one word of the model, the best move at each word of the answer, and the price from there on.
 data Row { moves: List<Move> = [], prices: List<Price> = [] }
@@ -209,6 +216,7 @@ fn best_choice(words: WordComparison, at: Point, second_half: Size?, rows: [Row]
     price = Price {
       cost: step.cost + step.extras() * words.gap() + rest.cost,
       wide_splits: Int(step.extras() > 0) + rest.wide_splits,
+      wrong_words: step.wrong_words() + rest.wrong_words,
       saving: saving_of(words, step) + rest.saving,
     }
 

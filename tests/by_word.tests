@@ -60,7 +60,7 @@ test "a misspelt word is paired with the word that it's most like" {
 }
 
 test "a tie that's left goes the way that it does for letters" {
-  (model, answer) = each(("بب", "ب"), ("ب", "بب"), ("بد", "ك"), ("ب", "كم"), ("بد", "دب"))
+  (model, answer) = each(("بب", "ب"), ("ب", "بب"), ("بد", "ك"), ("ب", "كم"), ("بد", "كم"))
   spaced = [model, answer].map(text => text.chars.map(char => "{char}").join(" "))
   by_letter = Dictation(alphabet, model).mark(answer).mistakes
 
@@ -68,6 +68,10 @@ test "a tie that's left goes the way that it does for letters" {
   expect mark(spaced[0], spaced[1]).mistakes
       .map(m => (m.kind.name, m.model_offset.ceil_div(3), m.answer_offset.ceil_div(3)))
     == by_letter.map(m => (m.kind.name, m.model_offset / 2, m.answer_offset / 2))
+}
+
+test "of two words that are swapped, just one is faulted" {
+  expect spellings(mark("ب د", "د ب")) == [("ب", ""), ("", "ب")]
 }
 
 test "a split and a join each cost one word" {
@@ -168,6 +172,21 @@ test "a split has no extra word in it if another explanation costs as little" {
   // A split, an extra word and a missing one would cost the same, and lose less by letter.
   expect spellings(mark("المدرسة في", "المد ثم رسة"))
     == [("المدرسة", "المد"), ("", "ثم"), ("في", "رسة")]
+}
+
+test "a split with an extra word in it is the last resort, even if it would blame fewer words" {
+  // A missing word, a right one, and كم split around an extra word would cost the same.
+  expect spellings(mark("ل كل كم", "كل ك ل م")) == [("ل", "كل"), ("كل", "ك ل"), ("كم", "م")]
+}
+
+test "with dots hidden, a word that's left out can't be told from a neighbor with its shapes" {
+  marked = mark("ثم تم الدرس", "تم الدرس", Level { checks_dots: false })
+  expect total(marked) == (8, 12) and spellings(marked) == [("تم", "")]
+}
+
+test "a word in three parts, or in two with other shapes, can cost more than one word" {
+  expect total(mark("ذهب للمدرسة اليوم", "ذهب ل المدرسة اليوم")) == (4, 12)
+  expect total(mark("كتب وبالقلم الولد درسه", "كتب و ب القلم الولد درسه")) == (4, 16)
 }
 
 test "changing, adding or leaving out one word never costs more than one word's worth" (seed: u64) {
