@@ -149,6 +149,41 @@ test "square brackets are still part of their word, and are reported" {
     == [Unknown { char: '[', offset: 0 }, Unknown { char: ']', offset: 7 }]
 }
 
+const went: Str = "ذ\u{64e}ه\u{64e}ب\u{64e}"
+const omar: Str = "ع\u{64f}م\u{64e}ر\u{64f}"
+
+test "a mark after a space doesn't cost the word before" {
+  model = "{went} {omar}"
+  answer = "{went} \u{64f}م\u{64e}ر\u{64f}"
+  marked = mark(model, answer, each(Level {}, Level { vowel_cost: 4 }))
+  expect total(marked) == (4, 8) and located(marked) == [(:shape, 4, 13, 15)]
+  expect marked.mistakes[0].to_practise == ["عمر"]
+  expect total_by_letter(model, answer) == (23, 28) and marked.by_letter.mistakes.size == 2
+}
+
+test "a mark at the very start doesn't cost the word after" {
+  marked = mark("{went} {omar}", "\u{64e} {omar}")
+  expect total(marked) == (4, 8) and located(marked) == [(:missing, 4, 0, 3)]
+}
+
+test "an unknown mark after a space is free, and is still reported" {
+  plain = "{went} {omar}"
+  with_mark = "{went} \u{670}{omar}"
+  reported: List<Unknown> = [Unknown { char: '\u{670}', offset: 13 }]
+  expect total(mark(plain, with_mark)) == (8, 8) and total(mark(with_mark, plain)) == (8, 8)
+  expect mark(plain, with_mark).unknown_in_answer == reported
+  expect mark(with_mark, plain).unknown_in_model == reported
+}
+
+test "a hamza after a space doesn't part the word before from its own hamza" {
+  expect total(mark("قرأ عمر", "قرا\u{654} \u{654}عمر")) == (8, 8)
+}
+
+test "a mark after a space doesn't stand in for one that the word before lacks" {
+  expect spellings(mark("ب\u{64e} د", each("ب \u{64e}د", "\u{64e}ب د"))) == [("ب\u{64e}", "ب")]
+  expect spellings(mark("ب \u{64e}", "ب\u{64e}")) == [("ب", "ب\u{64e}")]
+}
+
 test "a model needs a word, and a level needs the table's marks" {
   expect WordDictation(alphabet, each("...", "", " \u{64e}")) fails imla.NoWords {}
   expect "{imla.NoWords {}}" == "the model text has no words"
