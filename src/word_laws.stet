@@ -56,6 +56,48 @@ pub proof fn one_word_costs_at_most_one(
   }
 }
 
+// Two ways to type a text. They differ in the letters and marks of one word, which has a space or
+// an end of the text on each side. Either spelling may be empty, or be nothing but marks.
+pub spec data Respelling {
+  before: List<Char>,
+  word: List<Char>,
+  retyped: List<Char>,
+  after: List<Char>,
+}
+
+pub spec fn Respelling.turns(self, alphabet: Alphabet, text: Str, into: Str) -> Bool {
+  text.char_list() == @before + @word + @after
+    and into.char_list() == @before + @retyped + @after
+    and (@before.is_empty() or alphabet.role(@before[@before.size - 1]) is :space)
+    and (@after.is_empty() or alphabet.role(@after[0]) is :space)
+    and is_unbroken(alphabet, @word)
+    and is_unbroken(alphabet, @retyped)
+}
+
+// Whether some characters, read by themselves, have no space or punctuation among their letters.
+pub spec fn is_unbroken(alphabet: Alphabet, chars: [Char]) -> Bool {
+  every glyph in read(alphabet, chars).glyphs(alphabet) {
+    not alphabet.parts_words(shape_of(glyph.code))
+  }
+}
+
+// Whatever letters and marks I type for one word, it never costs me more than one word's worth.
+pub proof fn one_typed_word_costs_at_most_one(
+  alphabet: Alphabet,
+  level: Level,
+  model: Str,
+  a: Str,
+  b: Str,
+  change: Respelling,
+) {
+  require change.turns(alphabet, a, b)
+
+  claim if word_score(alphabet, level, model, a) returns first
+      and word_score(alphabet, level, model, b) returns second {
+    second >= first - level.letter_cost
+  }
+}
+
 // By word too, the order of the marks in my answer, or in the model, never changes my score.
 pub proof fn mark_order_never_changes_a_word_score(
   alphabet: Alphabet,

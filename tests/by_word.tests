@@ -245,6 +245,20 @@ test "changing, adding or leaving out one word never costs more than one word's 
   }
 }
 
+test "whatever letters and marks I type for one word, no other word is faulted" (seed: u64) {
+  var rng = random.new(seed)
+  keys = "اوx\u{640}\u{200f}\u{64b}\u{64e}\u{651}\u{654}\u{670}".char_list()
+  words: List<Text> = ["قرا\u{654}", went, "شكرا", "ف\u{650}ي"]
+  var answer = copy words
+  at = rng.below(words.size)
+  answer[at] = List.filled_by(rng.below(5), _ => "{keys[rng.below(keys.size)]}").join("")
+  between = [" ", "،", ") ", " \u{ab}"][rng.below(4)]
+  level = Level { vowel_cost: 4, accepts_either_fathatan: rng.below(2) == 0 }
+  marked = mark(words.join(" "), answer.join(between), level)
+  expect total(marked) == (12, 16)
+  expect marked.mistakes.flat_map(m => m.to_practise) == [["قرأ", "ذهب", "شكرا", "في"][at]]
+}
+
 // Unlike the score, this doesn't stop at 0.
 fn lost(dictation: WordDictation, answer: [Str]) -> Int {
   dictation.mark(answer.join(" ")).mistakes.sum(mistake => mistake.cost)
