@@ -13,7 +13,7 @@
 7. Under the standard table, an invisible character that it passes over never changes my score by coming between the letters of my answer or of the model.
 8. A table means the same, and is refused at the same line, whichever line ends it was saved with.
 9. Every table that's accepted has at least one letter that isn't punctuation.
-10. By word, changing, adding or leaving out one word of my answer never costs me more than one word's worth.
+10. By word, changing, adding or leaving out one word of my answer never costs me more than one word's worth, whatever letters and marks I type for it.
 11. By word too, the order of my marks and whatever my level hides never change my score.
 12. My words to practise are the words that I got wrong, all of them, and nobody else's.
 13. At a level that accepts the fathatan on either side of a last alef, which of the two places I chose never changes my score, and nor does which my teacher chose.
@@ -30,7 +30,7 @@
 - A fathatan only moves if the table lists U+064B as a mark, by any name, and that ا or ى as a letter. Otherwise the level is still accepted.
 - A fathatan moves after the text is read into letters. So a `same` character counts as what it stands for, ا with a combining hamza is أ, and an unknown character counts as a letter of its word. `imla.pack` has no level, and moves nothing.
 - A mark that's typed twice on a letter counts once. Two different vowels on one letter are both kept.
-- A mark that's typed after a space goes on the letter before it, and one at the very start goes on the first letter. A text with only marks is blank.
+- By letter, a mark that's typed after a space goes on the letter before it, and one at the very start goes on the first letter. A text with only marks is blank.
 - A letter and a combining mark that the table lacks, such as a hamza or a madda, are read as the table's letter that Unicode makes of them, if only other marks come between them. Neither is then reported as unknown. If two marks could do that, the one with the lower number does.
 - A hamza that makes none of the table's letters, as on ى, is an unknown mark. So is one that's typed on a tatweel, after a space, after an invisible character that's passed over, or before the first letter, even if it's also typed on its letter.
 - In the Quran's شيـٔا, the hamza on the tatweel is an unknown mark on the ي. It's reported, and the usual spelling شيئا has an extra letter against it.
@@ -43,7 +43,9 @@
 - A letter of the wrong shape is one mistake, whatever its dots and vowels are.
 - By letter, a space before a punctuation mark counts like any other.
 - Each character of a `punctuation` line takes one of the table's 30 shapes.
-- Spaces and punctuation part words, and marks on punctuation aren't marked by word. An unknown character, such as a square bracket, is part of its word.
+- Spaces and punctuation part words. An unknown character, such as a square bracket, is part of its word.
+- By word, in both texts, a mark with no letter of its own word before it isn't marked, or shown in a spelling. That covers one on punctuation, after a space or at the very start. A hamza there doesn't stop a word's own hamza from combining with its letter.
+- A marking by word reports the same unknown characters as marking by letter would, including marks that it doesn't mark.
 - By word, dots and vowels are each charged once for a word, up to one word's worth together. A word that's missing, extra, split or of the wrong shape costs one word. A join costs one word, plus the smaller of what its two words' own dots and vowels would cost.
 - The two words of a split or a join may have punctuation between them. They're spelled with one space.
 - Extra words may come between the halves of a split, and are listed after it. Such a split is listed only where every explanation without one costs more. The second half is the first later word that has the rest of the shapes.

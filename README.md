@@ -76,7 +76,7 @@ Omar should practise الله
 1 of the class got إن wrong
 ```
 
-Spaces and punctuation part words, and aren't marked. A model with no words is refused with `NoWords`. Each word of the model is worth `letter_cost`, and the score is that total less the cheapest explanation of the answer, and never below 0.
+Spaces and punctuation part words, and aren't marked. Nor is a mark with no letter of its own word before it, in either text: one on punctuation, after a space or at the very start. An unknown one is still reported. A model with no words is refused with `NoWords`. Each word of the model is worth `letter_cost`, and the score is that total less the cheapest explanation of the answer, and never below 0.
 
 | Kind | Meaning | Costs |
 |-|-|-|

@@ -5,22 +5,22 @@ import ./alphabet { Alphabet }
 import ./codes { Code, difference, dots_of, shape_of, vowel_bits, vowels_of }
 import ./fathatan_rules { counted, counted_at, fathatan_bit, has_last_alef_at, moved_from }
 import ./levels { Scheme }
-import ./packing { Packed, pack }
+import ./packing { Packed, Unit, pack }
 import ./proofs/fathatan as moving { are_moved_up_to, moves_are_seen }
 import ./rules { seen, seen_at }
 
 const fathatan: Char = '\u{64b}'
 
 // Packs a text with each mark on the letter where a level counts it.
-pub fn pack_for(alphabet: Alphabet, scheme: Scheme, text: Str) -> Packed {
-  spec typed = pack(alphabet, text)
+pub fn pack_for(alphabet: Alphabet, scheme: Scheme, text: Str, unit: Unit = :letter) -> Packed {
+  spec typed = pack(alphabet, text, unit)
 
   claim seen(result, scheme) == counted(alphabet, scheme, seen(typed, scheme))
   claim result.codes.size == typed.codes.size
   claim result.offsets == typed.offsets and result.unknown == typed.unknown
   claim scheme.accepts_either_fathatan or identical(result, typed)
 
-  var packed = pack(alphabet, text)
+  var packed = pack(alphabet, text, unit)
   if scheme.accepts_either_fathatan and alphabet.role(fathatan) is :mark(bit) {
     move_fathatans(alphabet, scheme, bit, edit packed)
   }

@@ -39,48 +39,44 @@ pub spec fn differ_in_place(alphabet: Alphabet, a: [Glyph], b: [Glyph]) -> Bool 
 pub proof fn fathatan_place_never_changes_a_score(
   alphabet: Alphabet,
   level: Level,
+  unit: Unit,
   a: Str,
   b: Str,
   other: Str,
 ) {
-  require level.accepts_either_fathatan
-  require differ_in_place(
-    alphabet,
-    read(alphabet, a.char_list()).glyphs(alphabet),
-    read(alphabet, b.char_list()).glyphs(alphabet),
-  )
+  spec letters = read(alphabet, a.char_list(), unit).glyphs(alphabet)
+  spec others = read(alphabet, b.char_list(), unit).glyphs(alphabet)
 
-  claim if score(alphabet, level, other, a) returns first
+  require level.accepts_either_fathatan and differ_in_place(alphabet, letters, others)
+
+  claim if unit is :letter
+      and score(alphabet, level, other, a) returns first
       and score(alphabet, level, other, b) returns second {
     first == second
   }
 
-  claim if score(alphabet, level, a, other) returns first
+  claim if unit is :letter
+      and score(alphabet, level, a, other) returns first
       and score(alphabet, level, b, other) returns second {
     first == second
   }
 
-  claim if word_score(alphabet, level, other, a) returns first
+  claim if unit is :word
+      and word_score(alphabet, level, other, a) returns first
       and word_score(alphabet, level, other, b) returns second {
     first == second
   }
 
-  claim if word_score(alphabet, level, a, other) returns first
+  claim if unit is :word
+      and word_score(alphabet, level, a, other) returns first
       and word_score(alphabet, level, b, other) returns second {
     first == second
   }
 
   if Scheme(level, alphabet) returns scheme
-      and pack(alphabet, a) returns first
-      and pack(alphabet, b) returns second {
-    places_count_alike(
-      alphabet,
-      scheme,
-      read(alphabet, a.char_list()).glyphs(alphabet),
-      read(alphabet, b.char_list()).glyphs(alphabet),
-      seen(first, scheme),
-      seen(second, scheme),
-    )
+      and pack(alphabet, a, unit) returns first
+      and pack(alphabet, b, unit) returns second {
+    places_count_alike(alphabet, scheme, letters, others, seen(first, scheme), seen(second, scheme))
   }
 }
 
@@ -98,8 +94,11 @@ fn gets_full_marks(alphabet: Alphabet, level: Level, model: Str, answer: Str) ->
 fn gets_full_marks_by_word(alphabet: Alphabet, level: Level, model: Str, answer: Str) -> Bool {
   claim if succeeds and Scheme(level, alphabet) returns scheme {
     result
-      == (words_of(alphabet, counted(alphabet, scheme, seen(pack(alphabet, model), scheme)))
-        == words_of(alphabet, counted(alphabet, scheme, seen(pack(alphabet, answer), scheme))))
+      == (words_of(alphabet, counted(alphabet, scheme, seen(pack(alphabet, model, :word), scheme)))
+        == words_of(
+          alphabet,
+          counted(alphabet, scheme, seen(pack(alphabet, answer, :word), scheme)),
+        ))
   }
 
   marked = WordDictation(alphabet, model, level).mark(answer)
@@ -146,8 +145,8 @@ pub proof fn a_missing_fathatan_is_a_mistake_by_word(
   at: Int,
 ) {
   claim if Scheme(level, alphabet) returns scheme
-      and words_of(alphabet, seen(pack(alphabet, model), scheme)).get(word) is some(expected)
-      and words_of(alphabet, seen(pack(alphabet, answer), scheme)).get(word) is some(written)
+      and words_of(alphabet, seen(pack(alphabet, model, :word), scheme)).get(word) is some(expected)
+      and words_of(alphabet, seen(pack(alphabet, answer, :word), scheme)).get(word) is some(written)
       and has_fathatan(alphabet, expected, at)
       and (every i in 0..written.size { not has_fathatan(alphabet, written, i) })
       and gets_full_marks_by_word(alphabet, level, model, answer) returns is_full {
@@ -155,8 +154,8 @@ pub proof fn a_missing_fathatan_is_a_mistake_by_word(
   }
 
   if Scheme(level, alphabet) returns scheme
-      and pack(alphabet, model) returns first
-      and pack(alphabet, answer) returns second
+      and pack(alphabet, model, :word) returns first
+      and pack(alphabet, answer, :word) returns second
       and words_of(alphabet, seen(first, scheme)).get(word) is some(expected)
       and words_of(alphabet, seen(second, scheme)).get(word) is some(written) {
     words_are_counted_apart(alphabet, scheme, seen(first, scheme))

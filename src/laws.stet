@@ -8,10 +8,10 @@ import ./fathatan { pack_for }
 import ./fathatan_rules { counted, counted_at, fathatan_bit, has_last_alef_at, moved_from }
 import ./levels { Level, Scheme }
 import ./marking { Dictation }
-import ./packing { Packed, pack }
+import ./packing { Packed, Unit, pack }
 import ./reading {
-  Glyph, Outsider, Reading, byte_count, is_combining, is_rising, outsiders, read, reported,
-  with_char,
+  Glyph, Outsider, Reading, byte_count, is_combining, is_mark_key, is_rising, outsiders, read,
+  reported, with_char,
 }
 import ./proofs/fathatan as moving { words_are_counted_apart }
 import ./proofs/word_distance { one_change_costs_at_most_one }
@@ -27,10 +27,6 @@ fn score(alphabet: Alphabet, level: Level, model: Str, answer: Str) -> Int {
 // One of the table's marks, a combining mark that it lacks, or an alias for some marks.
 pub spec fn is_mark(alphabet: Alphabet, char: Char) -> Bool {
   every key in alphabet.keys_of(char) { is_mark_key(alphabet, key) }
-}
-
-pub spec fn is_mark_key(alphabet: Alphabet, key: Char) -> Bool {
-  alphabet.role(key) is :mark(_) or (alphabet.role(key) is :unknown and is_combining(key))
 }
 
 // Two ways to type a text. They differ in one run of marks, which may be in any order, and in which
@@ -58,7 +54,7 @@ pub proof fn mark_order_leaves_no_trace(alphabet: Alphabet, a: Str, b: Str, chan
       and every at in 0..first.codes.size { first.glyph(at) == second.glyph(at) }
   }
 
-  retyping_reads_alike(alphabet, change.before, change.marks, change.retyped, change.after)
+  retyping_reads_alike(alphabet, :letter, change.before, change.marks, change.retyped, change.after)
 }
 
 // The order in which I typed the marks on a letter never changes my score, and nor does the order
@@ -83,7 +79,7 @@ pub proof fn mark_order_never_changes_a_score(
     first == second
   }
 
-  retyping_reads_alike(alphabet, change.before, change.marks, change.retyped, change.after)
+  retyping_reads_alike(alphabet, :letter, change.before, change.marks, change.retyped, change.after)
   if Scheme(level, alphabet) returns scheme
       and pack(alphabet, a) returns first
       and pack(alphabet, b) returns second {
@@ -125,7 +121,7 @@ pub proof fn ignored_characters_never_change_a_score(
     first == second
   }
 
-  padding_reads_alike(alphabet, change.before, change.added, change.after)
+  padding_reads_alike(alphabet, :letter, change.before, change.added, change.after)
   if Scheme(level, alphabet) returns scheme
       and pack(alphabet, a) returns first
       and pack(alphabet, b) returns second {
@@ -153,8 +149,8 @@ pub proof fn hidden_differences_are_free(
   a: Str,
   b: Str,
 ) {
-  spec letters = read(alphabet, a.char_list()).glyphs(alphabet)
-  spec others = read(alphabet, b.char_list()).glyphs(alphabet)
+  spec letters = read(alphabet, a.char_list(), :letter).glyphs(alphabet)
+  spec others = read(alphabet, b.char_list(), :letter).glyphs(alphabet)
 
   require letters.size == others.size
   require every at in 0..letters.size { look_alike(alphabet, level, letters[at], others[at]) }
@@ -188,8 +184,8 @@ pub proof fn unknown_is_kept_and_reported(alphabet: Alphabet, text: Str, at: Int
 
   spec char = chars[at]
   spec offset = byte_count(chars[..at])
-  spec position = read(alphabet, chars[..at + 1]).earlier.size
-  spec draft = read(alphabet, chars).draft(position)
+  spec position = read(alphabet, chars[..at + 1], :letter).earlier.size
+  spec draft = read(alphabet, chars, :letter).draft(position)
 
   claim if pack(alphabet, text) returns packed and not helps_spell(alphabet, draft, char) {
     packed.reports().has((char, offset))
@@ -198,6 +194,6 @@ pub proof fn unknown_is_kept_and_reported(alphabet: Alphabet, text: Str, at: Int
 
   outsider_is_listed(alphabet, chars, at)
   composing_keeps_the_rest(alphabet, draft, char)
-  glyphs = read(alphabet, chars).glyphs(alphabet)
+  glyphs = read(alphabet, chars, :letter).glyphs(alphabet)
   held_is_reported(glyphs, outsiders(alphabet, chars), Outsider { char, offset, position })
 }

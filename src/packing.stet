@@ -10,6 +10,11 @@ import ./reading {
   with_char,
 }
 
+// What a text is to be marked by. That decides what becomes of a mark at the very start, or after a
+// space. By letter, it goes on the first letter, or on the one before the space. By word, that
+// would charge a word for what was typed outside it, so it's left out, even from `unknown`.
+pub type Unit = letter | word
+
 // A character that's missing from the table, and its byte offset in the text.
 pub data Unknown { char: Char, offset: Size }
 
@@ -64,6 +69,7 @@ internal fn Packed.move_mark_back(edit self, from: Size, bit: u8) {
 data Stray { position: Size, char: Char, offset: Size, is_mark: Bool, is_loose: Bool }
 
 type Packer {
+  unit: Unit,
   packed: Packed = Packed {},
   strays: List<Stray> = [],
   // A space isn't packed until a letter follows it, so it never takes a mark or ends the text.
@@ -74,33 +80,38 @@ type Packer {
   is_on_letter: Bool = false,
   // What the rules make of the same characters.
   alphabet: ProofOnly<Alphabet>,
-  reading: ProofOnly<Reading> = proof_only(Reading {}),
+  reading: ProofOnly<Reading>,
 }
 
-pub fn pack(alphabet: Alphabet, text: Str) -> Packed {
-  spec glyphs = read(alphabet, text.char_list()).glyphs(alphabet)
+pub fn pack(alphabet: Alphabet, text: Str, unit: Unit = :letter) -> Packed {
+  spec glyphs = read(alphabet, text.char_list(), unit).glyphs(alphabet)
 
   // The letters and the unknown characters are just those that reading.stet gives.
   claim result.spells(glyphs)
-  claim result.reports() == reported(glyphs, outsiders(alphabet, text.char_list()))
+  claim unit is :word or result.reports() == reported(glyphs, outsiders(alphabet, text.char_list()))
 
-  var packer = Packer { alphabet: proof_only(alphabet) }
+  var packer = Packer {
+    unit,
+    alphabet: proof_only(alphabet),
+    reading: proof_only(Reading { unit }),
+  }
+
   packer.packed.codes.reserve(text.size / 2)
   packer.packed.offsets.reserve(text.size / 2)
   var offset: Size = 0
   spec var done = List<Char>()
   for char in text.chars {
     invariant done + _rest.char_list() == text.char_list() and offset == byte_count(done)
-    invariant packer.follows(alphabet, read(alphabet, done))
-    invariant packer.outsiders() == outsiders(alphabet, done)
+    invariant packer.follows(alphabet, read(alphabet, done, unit))
+    invariant unit is :word or packer.outsiders() == outsiders(alphabet, done)
 
     role = alphabet.role(char)
     if role is :alias {
       for at, part in alphabet.meaning(char) {
         spec keys = alphabet.keys_of(char)[..at]
 
-        invariant packer.follows(alphabet, read(alphabet, done).after_keys(alphabet, keys))
-        invariant packer.outsiders() == outsiders(alphabet, done)
+        invariant packer.follows(alphabet, read(alphabet, done, unit).after_keys(alphabet, keys))
+        invariant unit is :word or packer.outsiders() == outsiders(alphabet, done)
 
         packer.add(part, alphabet.role(part), offset)
       }
@@ -121,13 +132,14 @@ inline fn Packer.add(edit self, char: Char, role: Role, offset: Size) {
   claim @follows(old @alphabet, (old @reading).after_key(old @alphabet, char))
   claim @outsiders()
     == (old self).outsiders()
-      + if role is :unknown {
+      + if role is :unknown and not (old @reading).leaves_out(old @alphabet, char) {
         [Outsider { char, offset, position: @reading.earlier.size }]
       } else {
         []
       }
 
   @reading = proof_only(@reading.after_key(@alphabet, char))
+  if @unit == :word and @is_between_words() and is_any_mark(char, role) { return }
   match role {
     :letter(code) => @add_letter(code, offset)
     :mark(bit) => if edit @packed.codes.last() is some(code) {
@@ -143,6 +155,12 @@ inline fn Packer.add(edit self, char: Char, role: Role, offset: Size) {
     :unknown => @add_stray(char, offset)
     :alias => panic("an alias is expanded before it's added")
   }
+}
+
+fn Packer.is_between_words(self) -> Bool { @packed.codes.is_empty() or @space_offset is not none }
+
+fn is_any_mark(char: Char, role: Role) -> Bool {
+  role is :mark(_) or (role is :unknown and is_unicode_mark(char))
 }
 
 inline fn Packer.add_letter(edit self, code: Code, offset: Size) {

@@ -4,6 +4,7 @@
 import unicode
 import ./alphabet { Alphabet, space_shape }
 import ./codes { Code, code_of, vowel_bits }
+import ./packing { Unit }
 
 // A written letter: its code, and those of its parts that are missing from the table.
 pub spec data Glyph {
@@ -16,6 +17,7 @@ pub spec data Glyph {
 
 // What has been read so far. Until there's a letter, `last` just collects marks.
 pub spec data Reading {
+  unit: Unit = :letter,
   earlier: List<Glyph> = [],
   last: Glyph = Glyph {},
   has_letter: Bool = false,
@@ -55,7 +57,7 @@ pub spec fn Reading.is_tidy(self) -> Bool {
 pub spec fn Reading.after_letter(self, code: Code, base: Char?) -> Reading {
   if not @has_letter {
     first = Glyph { ..@last, code: code | @last.code, base }
-    return Reading { last: first, has_letter: true, is_on_letter: true }
+    return Reading { unit: @unit, last: first, has_letter: true, is_on_letter: true }
   }
 
   space: List<Glyph> = if @is_after_space {
@@ -65,6 +67,7 @@ pub spec fn Reading.after_letter(self, code: Code, base: Char?) -> Reading {
   }
 
   Reading {
+    unit: @unit,
     earlier: @earlier + [@last] + space,
     last: Glyph { code, base },
     has_letter: true,
@@ -72,9 +75,20 @@ pub spec fn Reading.after_letter(self, code: Code, base: Char?) -> Reading {
   }
 }
 
+pub spec fn is_mark_key(alphabet: Alphabet, key: Char) -> Bool {
+  alphabet.role(key) is :mark(_) or (alphabet.role(key) is :unknown and is_combining(key))
+}
+
+// By word, a mark is left out at the very start, and after a space.
+pub spec fn Reading.leaves_out(self, alphabet: Alphabet, key: Char) -> Bool {
+  @unit is :word and (not @has_letter or @is_after_space) and is_mark_key(alphabet, key)
+}
+
 // A key is a character that was typed, or one of those that an alias stands for.
 pub spec fn Reading.after_key(self, alphabet: Alphabet, key: Char) -> Reading {
   opaque
+
+  if @leaves_out(alphabet, key) { return self }
   match alphabet.role(key) {
     :letter(code) => @after_letter(code, none)
     :mark(bit) => Reading { ..self, last: Glyph { ..@last, code: @last.code | u16(bit) } }
@@ -91,16 +105,17 @@ pub spec fn Reading.after_key(self, alphabet: Alphabet, key: Char) -> Reading {
 
 pub spec fn Reading.after_keys(self, alphabet: Alphabet, keys: [Char]) -> Reading {
   claim if @is_tidy() { result.is_tidy() }
+  claim result.unit == @unit
 
   key = keys.last() else return self
   @after_keys(alphabet, keys[..keys.size - 1]).after_key(alphabet, key)
 }
 
-pub spec fn read(alphabet: Alphabet, chars: [Char]) -> Reading {
-  claim result.is_tidy()
+pub spec fn read(alphabet: Alphabet, chars: [Char], unit: Unit) -> Reading {
+  claim result.is_tidy() and result.unit == unit
 
-  char = chars.last() else return Reading {}
-  read(alphabet, chars[..chars.size - 1]).after_keys(alphabet, alphabet.keys_of(char))
+  char = chars.last() else return Reading { unit }
+  read(alphabet, chars[..chars.size - 1], unit).after_keys(alphabet, alphabet.keys_of(char))
 }
 
 // A character that's missing from the table, and the position of the letter that it's part of.
@@ -112,7 +127,7 @@ pub spec fn outsiders(alphabet: Alphabet, chars: [Char]) -> [Outsider] {
   char = chars.last() else return []
   before = chars[..chars.size - 1]
   if alphabet.role(char) is not :unknown { return outsiders(alphabet, before) }
-  position = read(alphabet, chars).earlier.size
+  position = read(alphabet, chars, :letter).earlier.size
   outsiders(alphabet, before) + [Outsider { char, offset: byte_count(before), position }]
 }
 

@@ -6,16 +6,16 @@ part of laws
 fn word_score(alphabet: Alphabet, level: Level, model: Str, answer: Str) -> Int {
   claim if succeeds {
     Scheme(level, alphabet) returns scheme
-      and pack_for(alphabet, scheme, model) returns _
-      and pack_for(alphabet, scheme, answer) returns _
+      and pack_for(alphabet, scheme, model, :word) returns _
+      and pack_for(alphabet, scheme, answer, :word) returns _
   }
 
   claim if succeeds {
     result
       == word_texts_of(
         alphabet,
-        pack_for(alphabet, Scheme(level, alphabet), model),
-        pack_for(alphabet, Scheme(level, alphabet), answer),
+        pack_for(alphabet, Scheme(level, alphabet), model, :word),
+        pack_for(alphabet, Scheme(level, alphabet), answer, :word),
         Scheme(level, alphabet),
       ).score()
   }
@@ -34,8 +34,8 @@ pub proof fn one_word_costs_at_most_one(
 ) {
   claim if Scheme(level, alphabet) returns scheme
       and change.turns(
-        words_of(alphabet, seen(pack(alphabet, a), scheme)),
-        words_of(alphabet, seen(pack(alphabet, b), scheme)),
+        words_of(alphabet, seen(pack(alphabet, a, :word), scheme)),
+        words_of(alphabet, seen(pack(alphabet, b, :word), scheme)),
       )
       and word_score(alphabet, level, model, a) returns first
       and word_score(alphabet, level, model, b) returns second {
@@ -43,11 +43,11 @@ pub proof fn one_word_costs_at_most_one(
   }
 
   if Scheme(level, alphabet) returns scheme
-      and pack_for(alphabet, scheme, model) returns expected
-      and pack_for(alphabet, scheme, a) returns first
-      and pack_for(alphabet, scheme, b) returns second {
-    words_are_counted_apart(alphabet, scheme, seen(pack(alphabet, a), scheme))
-    words_are_counted_apart(alphabet, scheme, seen(pack(alphabet, b), scheme))
+      and pack_for(alphabet, scheme, model, :word) returns expected
+      and pack_for(alphabet, scheme, a, :word) returns first
+      and pack_for(alphabet, scheme, b, :word) returns second {
+    words_are_counted_apart(alphabet, scheme, seen(pack(alphabet, a, :word), scheme))
+    words_are_counted_apart(alphabet, scheme, seen(pack(alphabet, b, :word), scheme))
     before = word_texts_of(alphabet, expected, first, scheme)
     after = word_texts_of(alphabet, expected, second, scheme)
     if change.turns(before.answer, after.answer) {
@@ -76,7 +76,7 @@ pub spec fn Respelling.turns(self, alphabet: Alphabet, text: Str, into: Str) -> 
 
 // Whether some characters, read by themselves, have no space or punctuation among their letters.
 pub spec fn is_unbroken(alphabet: Alphabet, chars: [Char]) -> Bool {
-  every glyph in read(alphabet, chars).glyphs(alphabet) {
+  every glyph in read(alphabet, chars, :word).glyphs(alphabet) {
     not alphabet.parts_words(shape_of(glyph.code))
   }
 }
@@ -119,10 +119,10 @@ pub proof fn mark_order_never_changes_a_word_score(
     first == second
   }
 
-  retyping_reads_alike(alphabet, change.before, change.marks, change.retyped, change.after)
+  retyping_reads_alike(alphabet, :word, change.before, change.marks, change.retyped, change.after)
   if Scheme(level, alphabet) returns scheme
-      and pack(alphabet, a) returns first
-      and pack(alphabet, b) returns second {
+      and pack(alphabet, a, :word) returns first
+      and pack(alphabet, b, :word) returns second {
     alike_is_seen_alike(alphabet, level, scheme, first, second)
   }
 }
@@ -148,10 +148,10 @@ pub proof fn ignored_characters_never_change_a_word_score(
     first == second
   }
 
-  padding_reads_alike(alphabet, change.before, change.added, change.after)
+  padding_reads_alike(alphabet, :word, change.before, change.added, change.after)
   if Scheme(level, alphabet) returns scheme
-      and pack(alphabet, a) returns first
-      and pack(alphabet, b) returns second {
+      and pack(alphabet, a, :word) returns first
+      and pack(alphabet, b, :word) returns second {
     alike_is_seen_alike(alphabet, level, scheme, first, second)
   }
 }
@@ -164,8 +164,8 @@ pub proof fn hidden_differences_are_free_by_word(
   a: Str,
   b: Str,
 ) {
-  spec letters = read(alphabet, a.char_list()).glyphs(alphabet)
-  spec others = read(alphabet, b.char_list()).glyphs(alphabet)
+  spec letters = read(alphabet, a.char_list(), :word).glyphs(alphabet)
+  spec others = read(alphabet, b.char_list(), :word).glyphs(alphabet)
 
   require letters.size == others.size
   require every at in 0..letters.size { look_alike(alphabet, level, letters[at], others[at]) }
@@ -176,8 +176,8 @@ pub proof fn hidden_differences_are_free_by_word(
   }
 
   if Scheme(level, alphabet) returns scheme
-      and pack(alphabet, a) returns first
-      and pack(alphabet, b) returns second {
+      and pack(alphabet, a, :word) returns first
+      and pack(alphabet, b, :word) returns second {
     alike_is_seen_alike(alphabet, level, scheme, first, second)
   }
 }

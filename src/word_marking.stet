@@ -59,7 +59,11 @@ NoWords is Shown {
 }
 
 // A model text at one level, to be marked by word.
-pub type WordDictation { internal readonly letters: Dictation }
+pub type WordDictation {
+  internal readonly letters: Dictation,
+  // Unlike the model in `letters`, it's packed by word.
+  internal readonly model: Packed,
+}
 
 pub fn WordDictation.new(
   take alphabet: Alphabet,
@@ -71,17 +75,19 @@ pub fn WordDictation.new(
   // Any model with a word is accepted, at any level that marking by letter accepts.
   claim succeeds
     == (Scheme(level, table) returns scheme
-      and not words_of(table, seen(pack(table, model_text), scheme)).is_empty())
+      and not words_of(table, seen(pack(table, model_text, :word), scheme)).is_empty())
   claim if succeeds {
     identical(result.letters.alphabet, table)
       and result.letters.scheme == Scheme(level, table)
       and identical(result.letters.model, pack_for(table, result.letters.scheme, model_text))
+      and identical(result.model, pack_for(table, result.letters.scheme, model_text, :word))
       and result.letters.model_size == model_text.size
   }
 
   letters = Dictation(alphabet, model_text, level) catch EmptyModel(_) { fail NoWords {} }
-  if find_words(letters.alphabet, letters.model, letters.scheme).is_empty() { fail NoWords {} }
-  WordDictation { letters }
+  model = pack_for(letters.alphabet, letters.scheme, model_text, :word)
+  if find_words(letters.alphabet, model, letters.scheme).is_empty() { fail NoWords {} }
+  WordDictation { letters, model }
 }
 
 // Returns the model's characters that are missing from the table, as Dictation.unknown does.
@@ -97,12 +103,11 @@ fn Side.offset(self, word: Size) -> Size {
 pub fn WordDictation.mark(self, answer_text: Str) -> WordMarking {
   spec texts = word_texts_of(
     @letters.alphabet,
-    @letters.model,
-    pack_for(@letters.alphabet, @letters.scheme, answer_text),
+    @model,
+    pack_for(@letters.alphabet, @letters.scheme, answer_text, :word),
     @letters.scheme,
   )
-  spec names =
-    find_words(@letters.alphabet, @letters.model, @letters.scheme).map(word => @name_of(word))
+  spec names = find_words(@letters.alphabet, @model, @letters.scheme).map(word => @name_of(word))
 
   // The mistakes are those of one explanation, all of them, and each has its own words to practise.
   claim any steps: List<Step> {
@@ -124,9 +129,9 @@ pub fn WordDictation.mark(self, answer_text: Str) -> WordMarking {
   claim result.unknown_in_answer == pack(@letters.alphabet, answer_text).unknown
   claim result.by_letter == @letters.mark(answer_text)
 
-  packed = pack_for(@letters.alphabet, @letters.scheme, answer_text)
-  comparison = WordComparison(@letters.alphabet, @letters.model, packed, @letters.scheme)
-  model = Side { packed: @letters.model, words: comparison.model, size: @letters.model_size }
+  packed = pack_for(@letters.alphabet, @letters.scheme, answer_text, :word)
+  comparison = WordComparison(@letters.alphabet, @model, packed, @letters.scheme)
+  model = Side { packed: @model, words: comparison.model, size: @letters.model_size }
   answer = Side { packed, words: comparison.answer, size: answer_text.size }
 
   steps = align_words(comparison)
@@ -143,14 +148,15 @@ pub fn WordDictation.mark(self, answer_text: Str) -> WordMarking {
 
   proof only_a_match_is_free(texts, origin())
 
+  by_letter = @letters.mark(answer_text)
   out_of = model.words.size * comparison.gap()
   WordMarking {
     score: max(out_of - mistakes.sum(mistake => mistake.cost), 0),
     out_of,
     mistakes,
-    unknown_in_model: @letters.model.unknown,
-    unknown_in_answer: packed.unknown,
-    by_letter: @letters.mark(answer_text),
+    unknown_in_model: by_letter.unknown_in_model,
+    unknown_in_answer: by_letter.unknown_in_answer,
+    by_letter,
   }
 }
 
@@ -194,7 +200,7 @@ spec fn gists_in(step: Step, texts: WordTexts, names: [List<Char>]) -> [Gist] {
 // The letters of one of the model's words, with their dots and without their marks.
 spec fn WordDictation.name_of(self, word: Word) -> [Char] {
   range_list(word.start, word.start + word.size).filter_map(at => {
-    @letters.model.unknown_base(at) else @letters.alphabet.base(try @letters.model.codes.get(at))
+    @model.unknown_base(at) else @letters.alphabet.base(try @model.codes.get(at))
   })
 }
 
@@ -292,6 +298,6 @@ fn WordDictation.bare_spelling(self, word: Word) -> Text {
   claim result.char_list() == @name_of(word)
 
   var text = ""
-  for at in word.start..word.end() { text.push_char(@letters.letter(@letters.model, at).base) }
+  for at in word.start..word.end() { text.push_char(@letters.letter(@model, at).base) }
   text
 }

@@ -137,8 +137,8 @@ pub data Typed { text: Text = "", offsets: List<Int> = [], unknown: List<Unknown
 
 fn is_mark(key: Char) -> Bool { marks.any(mark => mark.1 == key) }
 
-pub fn typed(letters: [Written], edit rng: random.Rng) -> Typed {
-  keys = keys_for(letters, edit rng)
+pub fn typed(letters: [Written], edit rng: random.Rng, is_by_word: Bool = false) -> Typed {
+  keys = keys_for(letters, is_by_word, edit rng)
   var out = Typed {}, at = 0
   while at < keys.size {
     is_before_hamza = keys[at..].first_where(key => not is_mark(key)) == hamza
@@ -166,29 +166,40 @@ pub fn typed(letters: [Written], edit rng: random.Rng) -> Typed {
   out
 }
 
-// Types each letter's marks in a random order, some of them twice, and some among the spaces that
-// follow. The first letter's may come before it. Half the time, a hamza is typed as a mark, with
-// only other marks between it and its alef.
-fn keys_for(letters: [Written], edit rng: random.Rng) -> List<Char> {
+// Types each letter's marks in a random order, and some of them twice. By letter, some come among
+// the spaces that follow, and the first letter's may come before it. By word, any marks at all may
+// come in those places. Half the time, a hamza is typed as a mark, with only other marks between it
+// and its alef.
+fn keys_for(letters: [Written], is_by_word: Bool, edit rng: random.Rng) -> List<Char> {
   var keys = any_spaces(0, edit rng)
+  if is_by_word { add_any_marks(edit keys, 0, edit rng) }
   for at, letter in letters {
     if letter.base == ' ' { continue }
     var base = letter.base, rest = letter.marks.keys()
     if base == 'أ' and rng.below(2) == 0 { base = 'ا' }
     if not rest.is_empty() and rng.below(4) == 0 { rest.push(any_of(rest, edit rng)) }
-    if at == 0 {
+    if at == 0 and not is_by_word {
       rng.shuffle(edit rest)
       keys.append(rest.split_off(rng.below(rest.size + 1)))
       rng.shuffle(edit keys)
     }
 
+    var gap = List<Char>()
     if at == letters.size - 1 {
-      rest.append(any_spaces(0, edit rng))
+      gap = any_spaces(0, edit rng)
     } else if letters[at + 1].base == ' ' {
-      rest.append(any_spaces(1, edit rng))
+      gap = any_spaces(1, edit rng)
     }
 
-    rng.shuffle(edit rest)
+    if is_by_word {
+      rng.shuffle(edit rest)
+      if not gap.is_empty() { add_any_marks(edit gap, 1, edit rng) }
+      rest.append(gap)
+    } else {
+      rest.append(gap)
+      rng.shuffle(edit rest)
+    }
+
     if base != letter.base {
       run = rest.find_where(key => not is_mark(key)) else rest.size
       rest.insert(rng.below(run + 1), hamza)
@@ -199,6 +210,14 @@ fn keys_for(letters: [Written], edit rng: random.Rng) -> List<Char> {
   }
 
   keys
+}
+
+// Puts up to two marks among some keys, from a position on.
+fn add_any_marks(edit keys: List<Char>, from: Int, edit rng: random.Rng) {
+  for _ in 0..rng.below(3) {
+    at = from + rng.below(keys.size - from + 1)
+    keys.insert(at, marks[rng.below(marks.size)].1)
+  }
 }
 
 fn any_spaces(fewest: Int, edit rng: random.Rng) -> List<Char> {

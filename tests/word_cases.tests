@@ -74,6 +74,6 @@ pub fn typed_words(words: [Word], edit rng: random.Rng) -> Typed {
   }
 
   if rng.below(2) == 0 { letters.push(Written { base: '؟' }) }
-  text = typed(letters, edit rng)
+  text = typed(letters, edit rng, is_by_word: true)
   Typed { ..text, offsets: starts.map(start => text.offsets[start]) }
 }

@@ -21,14 +21,15 @@ proof fn keys_join(alphabet: Alphabet, start: Reading, a: [Char], b: [Char]) {
   if b.size > 0 { keys_join(alphabet, start, a, b[..b.size - 1]) }
 }
 
-proof fn reading_goes_on(alphabet: Alphabet, a: [Char], b: [Char]) {
-  claim read(alphabet, a + b) == read(alphabet, a).after_keys(alphabet, expanded(alphabet, b))
+proof fn reading_goes_on(alphabet: Alphabet, unit: Unit, a: [Char], b: [Char]) {
+  claim read(alphabet, a + b, unit)
+    == read(alphabet, a, unit).after_keys(alphabet, expanded(alphabet, b))
 
   if b.last() is some(char) {
-    reading_goes_on(alphabet, a, b[..b.size - 1])
+    reading_goes_on(alphabet, unit, a, b[..b.size - 1])
     keys_join(
       alphabet,
-      read(alphabet, a),
+      read(alphabet, a, unit),
       expanded(alphabet, b[..b.size - 1]),
       alphabet.keys_of(char),
     )
@@ -90,6 +91,7 @@ proof fn runs_of_marks_swap(alphabet: Alphabet, start: Reading, a: [Char], b: [C
 
 proof fn retyping_reads_alike(
   alphabet: Alphabet,
+  unit: Unit,
   before: [Char],
   a: [Char],
   b: [Char],
@@ -98,18 +100,28 @@ proof fn retyping_reads_alike(
   require every mark in a { is_mark(alphabet, mark) and b.has(mark) }
   require every mark in b { a.has(mark) }
 
-  claim read(alphabet, before + a + after) == read(alphabet, before + b + after)
+  claim read(alphabet, before + a + after, unit) == read(alphabet, before + b + after, unit)
 
-  runs_of_marks_swap(alphabet, read(alphabet, before), expanded(alphabet, a), expanded(alphabet, b))
-  runs_of_marks_swap(alphabet, read(alphabet, before), expanded(alphabet, b), expanded(alphabet, a))
+  runs_of_marks_swap(
+    alphabet,
+    read(alphabet, before, unit),
+    expanded(alphabet, a),
+    expanded(alphabet, b),
+  )
+  runs_of_marks_swap(
+    alphabet,
+    read(alphabet, before, unit),
+    expanded(alphabet, b),
+    expanded(alphabet, a),
+  )
 
   // Both texts are read alike up to the end of the marks.
-  reading_goes_on(alphabet, before, a)
-  reading_goes_on(alphabet, before, b)
+  reading_goes_on(alphabet, unit, before, a)
+  reading_goes_on(alphabet, unit, before, b)
 
   // So they're read alike from there on.
-  reading_goes_on(alphabet, before + a, after)
-  reading_goes_on(alphabet, before + b, after)  // The same step, for the other text.
+  reading_goes_on(alphabet, unit, before + a, after)
+  reading_goes_on(alphabet, unit, before + b, after)  // The same step, for the other text.
 }
 
 // Whether two readings differ at most in whether the next mark would be typed on its letter.
@@ -117,13 +129,13 @@ spec fn have_same_letters(a: Reading, b: Reading) -> Bool {
   a == Reading { ..b, is_on_letter: a.is_on_letter }
 }
 
-proof fn padding_adds_no_letter(alphabet: Alphabet, before: [Char], added: [Char]) {
+proof fn padding_adds_no_letter(alphabet: Alphabet, unit: Unit, before: [Char], added: [Char]) {
   require every char in added { alphabet.role(char) is :ignored }
 
-  claim have_same_letters(read(alphabet, before), read(alphabet, before + added))
+  claim have_same_letters(read(alphabet, before, unit), read(alphabet, before + added, unit))
 
   if added.size > 0 {
-    padding_adds_no_letter(alphabet, before, added[..added.size - 1])
+    padding_adds_no_letter(alphabet, unit, before, added[..added.size - 1])
   }
 }
 
@@ -138,23 +150,29 @@ proof fn readings_meet(alphabet: Alphabet, a: Reading, b: Reading, keys: [Char])
   if keys.size > 0 { readings_meet(alphabet, a, b, keys[..keys.size - 1]) }
 }
 
-proof fn padding_reads_alike(alphabet: Alphabet, before: [Char], added: [Char], after: [Char]) {
+proof fn padding_reads_alike(
+  alphabet: Alphabet,
+  unit: Unit,
+  before: [Char],
+  added: [Char],
+  after: [Char],
+) {
   require every char in added { alphabet.role(char) is :ignored }
   require after.is_empty() or not (is_mark(alphabet, after[0]) or is_combining(after[0]))
 
-  spec plain = read(alphabet, before + after)
-  spec padded = read(alphabet, before + added + after)
+  spec plain = read(alphabet, before + after, unit)
+  spec padded = read(alphabet, before + added + after, unit)
 
   claim have_same_letters(plain, padded) and (after.is_empty() or plain == padded)
 
-  padding_adds_no_letter(alphabet, before, added)
+  padding_adds_no_letter(alphabet, unit, before, added)
   if after.size > 1 {
-    padding_reads_alike(alphabet, before, added, after[..after.size - 1])
+    padding_reads_alike(alphabet, unit, before, added, after[..after.size - 1])
   } else if after.size == 1 and alphabet.role(after[0]) is :alias {
     readings_meet(
       alphabet,
-      read(alphabet, before),
-      read(alphabet, before + added),
+      read(alphabet, before, unit),
+      read(alphabet, before + added, unit),
       alphabet.keys_of(after[0]),
     )
   }
@@ -185,18 +203,18 @@ proof fn keys_drop_nothing(
 proof fn outsider_is_listed(alphabet: Alphabet, chars: [Char], at: Int) {
   require 0 <= at < chars.size and alphabet.role(chars[at]) is :unknown
 
-  spec position = read(alphabet, chars[..at + 1]).earlier.size
+  spec position = read(alphabet, chars[..at + 1], :letter).earlier.size
 
   claim outsiders(alphabet, chars)
     .has(Outsider { char: chars[at], offset: byte_count(chars[..at]), position })
-  claim has_kept(read(alphabet, chars), position, chars[at])
+  claim has_kept(read(alphabet, chars, :letter), position, chars[at])
 
   before = chars[..chars.size - 1]
   if at < before.size {
     outsider_is_listed(alphabet, before, at)
     keys_drop_nothing(
       alphabet,
-      read(alphabet, before),
+      read(alphabet, before, :letter),
       alphabet.keys_of(chars[before.size]),
       position,
       chars[at],

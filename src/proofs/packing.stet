@@ -29,6 +29,7 @@ spec fn Packer.stands_for(self, reading: Reading) -> Bool {
     and (reading.has_letter or (size == 0 and reading.last.base is none))
     and reading.is_after_space == (@space_offset is not none)
     and (reading.has_letter or not reading.is_after_space)
+    and reading.unit == @unit
     and reading.is_on_letter == @is_on_letter
     and reading.last == @glyph(size)
     and (every at in 0..size { reading.earlier[at] == @glyph(at) })
