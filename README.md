@@ -205,7 +205,7 @@ The first four are in src/laws.stet, and src/rules.stet defines the terms of mar
 
 By word:
 
-- **Changing, adding or leaving out one word of an answer never costs more than one word's worth,** as long as the other words keep their marks. A mark that's typed just after the space between two words goes on the first of them. So that slip can cost up to two words, and put both among the words to practise (see REVIEWS.md).
+- **Changing, adding or leaving out one word of an answer never costs more than one word's worth.** For a word with a space or an end of the text on each side, that's proved of whatever letters and marks are typed for it, even marks alone. For one that touches punctuation, it's proved as long as the other words are read as before, and that they are is only tested.
 - **The order of marks, hidden differences and ignored characters never change a score,** with the same exceptions as by letter.
 - **The listed mistakes are real, and are all there.** Each has the right kind and cost, and all the other words match. The words are the runs of letters between spaces and punctuation.
 - **They're the cheapest explanation of the answer.** The score is the total less their costs, or 0 if they cost more. It's full exactly when the answer has the model's words, in all that the level shows, and scaling never rounds it up to full. The unknown characters are those that marking by letter reports.

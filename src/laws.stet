@@ -1,9 +1,9 @@
 // SPEC.md's rules, proved of whole texts. A program doesn't call any of this.
 
-part word_laws, fathatan_laws, proofs/laws
+part word_laws, fathatan_laws, proofs/laws, proofs/spaces
 
-import ./alphabet { Alphabet }
-import ./codes { dots_of, has_bit, shape_of, vowels_of }
+import ./alphabet { Alphabet, space_shape }
+import ./codes { code_of, dots_of, has_bit, shape_of, vowels_of }
 import ./fathatan { pack_for }
 import ./fathatan_rules { counted, counted_at, fathatan_bit, has_last_alef_at, moved_from }
 import ./levels { Level, Scheme }

@@ -79,6 +79,10 @@ pub spec fn is_mark_key(alphabet: Alphabet, key: Char) -> Bool {
   alphabet.role(key) is :mark(_) or (alphabet.role(key) is :unknown and is_combining(key))
 }
 
+pub spec fn is_letter_key(alphabet: Alphabet, key: Char) -> Bool {
+  alphabet.role(key) is :letter(_) or (alphabet.role(key) is :unknown and not is_combining(key))
+}
+
 // By word, a mark is left out at the very start, and after a space.
 pub spec fn Reading.leaves_out(self, alphabet: Alphabet, key: Char) -> Bool {
   @unit is :word and (not @has_letter or @is_after_space) and is_mark_key(alphabet, key)
@@ -106,6 +110,7 @@ pub spec fn Reading.after_key(self, alphabet: Alphabet, key: Char) -> Reading {
 pub spec fn Reading.after_keys(self, alphabet: Alphabet, keys: [Char]) -> Reading {
   claim if @is_tidy() { result.is_tidy() }
   claim result.unit == @unit
+  claim result.has_letter == (@has_letter or any key in keys { is_letter_key(alphabet, key) })
 
   key = keys.last() else return self
   @after_keys(alphabet, keys[..keys.size - 1]).after_key(alphabet, key)
@@ -113,6 +118,9 @@ pub spec fn Reading.after_keys(self, alphabet: Alphabet, keys: [Char]) -> Readin
 
 pub spec fn read(alphabet: Alphabet, chars: [Char], unit: Unit) -> Reading {
   claim result.is_tidy() and result.unit == unit
+  claim result.has_letter == any char in chars {
+    any key in alphabet.keys_of(char) { is_letter_key(alphabet, key) }
+  }
 
   char = chars.last() else return Reading { unit }
   read(alphabet, chars[..chars.size - 1], unit).after_keys(alphabet, alphabet.keys_of(char))

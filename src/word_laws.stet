@@ -96,6 +96,15 @@ pub proof fn one_typed_word_costs_at_most_one(
       and word_score(alphabet, level, model, b) returns second {
     second >= first - level.letter_cost
   }
+
+  if Scheme(level, alphabet) returns scheme
+      and pack(alphabet, a, :word) returns first
+      and pack(alphabet, b, :word) returns second {
+    packed_words_are_read(alphabet, scheme, a.char_list(), first)
+    packed_words_are_read(alphabet, scheme, b.char_list(), second)
+    respelling_changes_one_word(alphabet, scheme, a, b, change)
+    one_word_costs_at_most_one(alphabet, level, model, a, b, change.in_words(alphabet, scheme))
+  }
 }
 
 // By word too, the order of the marks in my answer, or in the model, never changes my score.

@@ -84,9 +84,10 @@ pub fn WordDictation.new(
       and result.letters.model_size == model_text.size
   }
 
+  scheme = Scheme(level, alphabet)
+  model = pack_for(alphabet, scheme, model_text, :word)
+  if find_words(alphabet, model, scheme).is_empty() { fail NoWords {} }
   letters = Dictation(alphabet, model_text, level) catch EmptyModel(_) { fail NoWords {} }
-  model = pack_for(letters.alphabet, letters.scheme, model_text, :word)
-  if find_words(letters.alphabet, model, letters.scheme).is_empty() { fail NoWords {} }
   WordDictation { letters, model }
 }
 

@@ -108,7 +108,7 @@ proof fn parts_are_counted_apart(alphabet: Alphabet, scheme: Scheme, a: [Seen], 
     == counted(alphabet, scheme, a) + counted(alphabet, scheme, b)
 }
 
-proof fn one_more_word(alphabet: Alphabet, before: [Seen], word: [Seen]) {
+pub proof fn one_more_word(alphabet: Alphabet, before: [Seen], word: [Seen]) {
   require not ends_in_word(alphabet, before), word.size > 0
   require every letter in word { not alphabet.parts_words(letter.shape) }
 

@@ -273,15 +273,8 @@ proof fn masked_alike(a: u16, b: u16, mask: u16) {
 
 // Whether some letters are what a level sees of some glyphs.
 spec fn are_seen(scheme: Scheme, glyphs: [Glyph], letters: [Seen]) -> Bool {
-  letters.size == glyphs.size and every at, glyph in glyphs {
-    letters[at] == Seen {
-      shape: shape_of(glyph.code & scheme.mask),
-      dots: dots_of(glyph.code & scheme.mask),
-      vowels: vowels_of(glyph.code & scheme.mask),
-      unknown_base: glyph.base,
-      unknown_marks: if scheme.checks_unknown_marks { glyph.marks } else { [] },
-    }
-  }
+  letters.size == glyphs.size
+    and every at, glyph in glyphs { letters[at] == seen_glyph(scheme, glyph) }
 }
 
 proof fn places_count_alike(

@@ -1,0 +1,209 @@
+// Lemmas that show that, by word, nothing reaches across a space.
+
+part of laws
+
+spec fn seen_glyph(scheme: Scheme, glyph: Glyph) -> Seen {
+  Seen {
+    shape: shape_of(glyph.code & scheme.mask),
+    dots: dots_of(glyph.code & scheme.mask),
+    vowels: vowels_of(glyph.code & scheme.mask),
+    unknown_base: glyph.base,
+    unknown_marks: if scheme.checks_unknown_marks { glyph.marks } else { [] },
+  }
+}
+
+// What a level sees of some characters that are read by word.
+spec fn letters_in(alphabet: Alphabet, scheme: Scheme, chars: [Char]) -> [Seen] {
+  read(alphabet, chars, :word).glyphs(alphabet).map(glyph => seen_glyph(scheme, glyph))
+}
+
+spec fn words_in(alphabet: Alphabet, scheme: Scheme, chars: [Char]) -> [List<Seen>] {
+  opaque
+
+  words_of(alphabet, letters_in(alphabet, scheme, chars))
+}
+
+proof fn packed_words_are_read(alphabet: Alphabet, scheme: Scheme, chars: [Char], packed: Packed) {
+  require packed.spells(read(alphabet, chars, :word).glyphs(alphabet))
+
+  claim words_of(alphabet, seen(packed, scheme)) == words_in(alphabet, scheme, chars)
+
+  prove seen(packed, scheme) == letters_in(alphabet, scheme, chars)
+}
+
+spec fn space_glyph() -> Glyph { Glyph { code: code_of(space_shape, 0, 0) } }
+
+// The reading of two texts with a space between them, given that of each by itself.
+spec fn spaced(first: Reading, second: Reading) -> Reading {
+  if not first.has_letter { return second }
+  if not second.has_letter {
+    return Reading { ..first, is_after_space: true, is_on_letter: false }
+  }
+
+  Reading { ..second, earlier: first.earlier + [first.last, space_glyph()] + second.earlier }
+}
+
+proof fn nothing_comes_before_a_letter(alphabet: Alphabet, keys: [Char]) {
+  spec reading = Reading { unit: :word }.after_keys(alphabet, keys)
+
+  claim reading.has_letter or reading == Reading { unit: :word }
+
+  if keys.size > 0 {
+    nothing_comes_before_a_letter(alphabet, keys[..keys.size - 1])
+  }
+}
+
+proof fn a_key_stays_past_a_space(alphabet: Alphabet, first: Reading, second: Reading, key: Char) {
+  require first.unit is :word and second.unit is :word
+  require second.has_letter or second == Reading { unit: :word }
+
+  claim spaced(first, second).after_key(alphabet, key)
+    == spaced(first, second.after_key(alphabet, key))
+}
+
+proof fn keys_stay_past_a_space(alphabet: Alphabet, first: Reading, keys: [Char]) {
+  require first.unit is :word
+
+  spec start = Reading { unit: :word }
+
+  claim spaced(first, start).after_keys(alphabet, keys)
+    == spaced(first, start.after_keys(alphabet, keys))
+
+  if keys.last() is some(key) {
+    done = keys[..keys.size - 1]
+    keys_stay_past_a_space(alphabet, first, done)
+    nothing_comes_before_a_letter(alphabet, done)
+    a_key_stays_past_a_space(alphabet, first, start.after_keys(alphabet, done), key)
+  }
+}
+
+proof fn a_space_parts_readings(alphabet: Alphabet, a: [Char], space: Char, b: [Char]) {
+  require alphabet.role(space) is :space
+
+  spec first = read(alphabet, a, :word)
+
+  claim read(alphabet, a + [space] + b, :word) == spaced(first, read(alphabet, b, :word))
+
+  reading_goes_on(alphabet, :word, [], a)
+  nothing_comes_before_a_letter(alphabet, expanded(alphabet, a))
+  prove read(alphabet, a + [space], :word) == first.after_key(alphabet, space)
+  prove read(alphabet, a + [space], :word) == spaced(first, Reading { unit: :word })
+  reading_goes_on(alphabet, :word, a + [space], b)
+  reading_goes_on(alphabet, :word, [], b)
+  keys_stay_past_a_space(alphabet, first, expanded(alphabet, b))
+}
+
+proof fn a_space_parts_glyphs(alphabet: Alphabet, first: Reading, second: Reading) {
+  claim spaced(first, second).glyphs(alphabet)
+    == if first.has_letter and second.has_letter {
+      first.glyphs(alphabet) + [space_glyph()] + second.glyphs(alphabet)
+    } else {
+      first.glyphs(alphabet) + second.glyphs(alphabet)
+    }
+
+  prove space_glyph().composed(alphabet) == space_glyph()
+}
+
+proof fn words_are_parted(alphabet: Alphabet, a: [Seen], space: Seen, b: [Seen]) {
+  require alphabet.parts_words(space.shape)
+
+  claim words_of(alphabet, a + [space] + b) == words_of(alphabet, a) + words_of(alphabet, b)
+
+  if b.size > 0 { words_are_parted(alphabet, a, space, b[..b.size - 1]) }
+}
+
+// The words of a text are those before any of its spaces, and those after, each read by themselves.
+proof fn a_space_parts_words(
+  alphabet: Alphabet,
+  scheme: Scheme,
+  a: [Char],
+  space: Char,
+  b: [Char],
+) {
+  require alphabet.role(space) is :space
+
+  claim words_in(alphabet, scheme, a + [space] + b)
+    == words_in(alphabet, scheme, a) + words_in(alphabet, scheme, b)
+
+  a_space_parts_readings(alphabet, a, space, b)
+  a_space_parts_glyphs(alphabet, read(alphabet, a, :word), read(alphabet, b, :word))
+  first = letters_in(alphabet, scheme, a)
+  second = letters_in(alphabet, scheme, b)
+  between = seen_glyph(scheme, space_glyph())
+  whole = letters_in(alphabet, scheme, a + [space] + b)
+  if first.is_empty() {
+    prove whole == second
+  } else if second.is_empty() {
+    prove whole == first
+  } else {
+    prove whole == first + [between] + second
+    words_are_parted(alphabet, first, between, second)
+  }
+}
+
+// So a word that has a space or an end of the text on each side is read by itself.
+proof fn a_word_is_read_alone(
+  alphabet: Alphabet,
+  scheme: Scheme,
+  before: [Char],
+  word: [Char],
+  after: [Char],
+) {
+  require before.is_empty() or alphabet.role(before[before.size - 1]) is :space
+  require after.is_empty() or alphabet.role(after[0]) is :space
+
+  spec earlier = words_in(alphabet, scheme, before[..max(before.size - 1, 0)])
+  spec later = words_in(alphabet, scheme, after[min(after.size, 1)..])
+
+  claim words_in(alphabet, scheme, before + word + after)
+    == earlier + words_in(alphabet, scheme, word) + later
+
+  prove words_in(alphabet, scheme, []).is_empty()
+  prove words_in(alphabet, scheme, before + word) == earlier + words_in(alphabet, scheme, word) by {
+    if before.last() is some(space) {
+      prove before + word == before[..before.size - 1] + [space] + word
+      a_space_parts_words(alphabet, scheme, before[..before.size - 1], space, word)
+    }
+  }
+
+  if after.first() is some(space) {
+    prove before + word + after == before + word + [space] + after[1..]
+    a_space_parts_words(alphabet, scheme, before + word, space, after[1..])
+  }
+}
+
+proof fn unbroken_is_one_word(alphabet: Alphabet, scheme: Scheme, chars: [Char]) {
+  require is_unbroken(alphabet, chars)
+
+  claim words_in(alphabet, scheme, chars).size <= 1
+
+  letters = letters_in(alphabet, scheme, chars)
+  if letters.size > 0 { moving.one_more_word(alphabet, [], letters) }
+}
+
+// Returns the change to a text's words that comes of typing one of them in another way.
+spec fn Respelling.in_words(self, alphabet: Alphabet, scheme: Scheme) -> WordChange {
+  WordChange {
+    at: words_in(alphabet, scheme, @before[..max(@before.size - 1, 0)]).size,
+    removed: words_in(alphabet, scheme, @word).size,
+    added: words_in(alphabet, scheme, @retyped).size,
+  }
+}
+
+proof fn respelling_changes_one_word(
+  alphabet: Alphabet,
+  scheme: Scheme,
+  a: Str,
+  b: Str,
+  change: Respelling,
+) {
+  require change.turns(alphabet, a, b)
+
+  claim change.in_words(alphabet, scheme)
+    .turns(words_in(alphabet, scheme, a.char_list()), words_in(alphabet, scheme, b.char_list()))
+
+  a_word_is_read_alone(alphabet, scheme, change.before, change.word, change.after)
+  a_word_is_read_alone(alphabet, scheme, change.before, change.retyped, change.after)
+  unbroken_is_one_word(alphabet, scheme, change.word)
+  unbroken_is_one_word(alphabet, scheme, change.retyped)
+}
