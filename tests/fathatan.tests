@@ -27,6 +27,10 @@ fn by_word(model: Str, answer: Str, level: Level = either) -> (Int, Int) {
   (marked.score, marked.out_of)
 }
 
+fn spellings(model: Str, answer: Str, level: Level = either) -> List<(Text, Text)> {
+  WordDictation(alphabet, model, level).mark(answer).mistakes.map(m => (m.expected, m.written))
+}
+
 fn kinds(marked: Marking) -> List<Kind> { marked.mistakes.map(mistake => mistake.kind) }
 
 test "either place is right in either text, but only with the setting on" {
@@ -65,7 +69,7 @@ test "leaving it out is a mistake on the letter where it counts" {
     == [Tally { confusion: Confusion { kind: :vowels, expected: an, written: "" }, count: 2 }]
 
   expect by_word(model, answer) == (6, 8)
-  expect WordDictation(alphabet, model, either).mark(answer).mistakes[0].expected == "شكر{an}ا"
+  expect spellings(model, answer)[0] == ("شكرا{an}", "شكرا")
 
   only_shadda = Level { ..either, vowels: :only(["shadda"]) }
   expect by_letter(model, answer, only_shadda) == (40, 40)
@@ -84,10 +88,47 @@ test "it stays on another last letter, and on an alef that doesn't end its word"
 }
 
 test "it stays on an alef that's a word by itself" {
-  answer = "كتاب" + each(" ", "،") + "ا{an}"
-  expect by_letter("كتاب{an}ا", answer) == (14, 20)
-  expect kinds(mark("كتاب{an}ا", answer)) == [:vowels, :extra, :vowels]
+  expect by_letter("ب{an}، ا", "ب، ا{an}") == (14, 16)
+  expect by_letter("ب{an} ا", "ب ا{an}") == (10, 12)
+  expect by_letter("ب،{an}ا", "ب،ا{an}") == (10, 12)
   expect by_letter("ا{an}", "ا") == (3, 4)
+}
+
+test "a stray space or sign before the alef doesn't cost the fathatan too" {
+  answer = "كتاب" + each(" ", "،") + "ا{an}"
+  expect by_letter("كتاب{an}ا", answer) == (16, 20) and kinds(mark("كتاب{an}ا", answer)) == [:extra]
+}
+
+test "nor does a missing space after it" {
+  model = "شكرا{an} جزيلا{an}"
+  answer = each("شكرا{an}جزيلا{an}", "شكر{an}اجزيلا{an}")
+  expect by_letter(model, answer) == (36, 40) and kinds(mark(model, answer)) == [:missing]
+}
+
+test "nor do wrong dots on the last letter" {
+  (model, answer) = each(
+    ("خطأ{an}", "خطا{an}"),
+    ("خطأ{an}", "خط{an}ا"),
+    ("هدى{an}", "هدي{an}"),
+    ("هد{an}ى", "هدي{an}"),
+  )
+
+  expect by_letter(model, answer) == (10, 12) and kinds(mark(model, answer)) == [:dots]
+  expect by_word(model, answer) == (2, 4) and spellings(model, answer) == [(model, answer)]
+  expect mark(model, answer).mistakes[0].written?.marks == ['\u{64b}']
+}
+
+test "where neither reading excuses a slip at a word's end, it still costs vowels" {
+  expect by_letter("شيئ{an}ا", "شيئ{an}") == (12, 16)
+  expect by_letter("شيئ{an}ا", "شيئ{an}", Level { ..either, checks_dots: false }) == (11, 16)
+
+  // Each word needs a different reading, and one applies throughout.
+  expect by_letter("خطأ{an} شيئ{an}ا", "خطا{an} شيئ{an}") == (25, 32)
+}
+
+test "by word, the teacher's word is spelled as it was typed, even where dots are hidden" {
+  model = each("خطأ{an}", "خط{an}أ", "خط{an}أ{an}")
+  expect spellings(model, "خطأ", Level { ..either, checks_dots: false }) == [(model, "خطأ")]
 }
 
 fn mark_with(table: Str, model: Str, answer: Str) -> Marking {
