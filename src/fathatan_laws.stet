@@ -110,6 +110,45 @@ pub spec fn has_fathatan(alphabet: Alphabet, letters: [Seen], at: Int) -> Bool {
   0 <= at < letters.size and letters[at].vowels & fathatan_bit(alphabet) != 0
 }
 
+// Whether no word has a fathatan on its last alef, or else none has one on the letter before.
+pub spec fn avoids(alphabet: Alphabet, scheme: Scheme, letters: [Seen], the_alef: Bool) -> Bool {
+  every at in 0..letters.size {
+    if has_last_alef_at(alphabet, scheme, letters, at) {
+      not has_fathatan(alphabet, letters, if the_alef { at } else { at - 1 })
+    }
+  }
+}
+
+// If my teacher and I keep to the same one of the two places, accepting either never lowers my
+// score, whatever slips I make.
+pub proof fn accepting_either_never_lowers_a_score(
+  alphabet: Alphabet,
+  level: Level,
+  model: Str,
+  answer: Str,
+  the_alef: Bool,
+) {
+  require level.accepts_either_fathatan
+
+  spec strict = Level { ..level, accepts_either_fathatan: false }
+
+  claim if Scheme(level, alphabet) returns scheme
+      and avoids(alphabet, scheme, seen(pack(alphabet, model), scheme), the_alef)
+      and avoids(alphabet, scheme, seen(pack(alphabet, answer), scheme), the_alef)
+      and score(alphabet, strict, model, answer) returns without
+      and score(alphabet, level, model, answer) returns accepted {
+    accepted >= without
+  }
+
+  claim if Scheme(level, alphabet) returns scheme
+      and avoids(alphabet, scheme, seen(pack(alphabet, model, :word), scheme), the_alef)
+      and avoids(alphabet, scheme, seen(pack(alphabet, answer, :word), scheme), the_alef)
+      and word_score(alphabet, strict, model, answer) returns without
+      and word_score(alphabet, level, model, answer) returns accepted {
+    accepted >= without
+  }
+}
+
 // If the model has a fathatan that my level checks, and I typed none on that letter or beside it, I
 // don't get full marks.
 pub proof fn a_missing_fathatan_is_a_mistake(

@@ -14,34 +14,39 @@ pub fn is_checked(mark: Char, level: Level) -> Bool {
   marks.any(((name, char)) => char == mark and names.has(name))
 }
 
-// Returns a word with its fathatan on the letter where it counts.
-pub fn counted_word(take word: List<Written>, level: Level) -> List<Written> {
+// Returns a word with its fathatan on the letter where it counts, in the first reading or the
+// second.
+pub fn counted_word(take word: List<Written>, level: Level, is_second: Bool) -> List<Written> {
   if not level.accepts_either_fathatan or word.size < 2 { return word }
   last = word.size - 1
+  (from, to) = if is_second { (last - 1, last) } else { (last, last - 1) }
   alefs = if level.checks_dots { "اى" } else { "اأىي" }
-  if alefs.char_list().has(word[last].base) and word[last].marks.has(fathatan) {
-    word[last].marks.retain(char => char != fathatan)
-    word[last - 1].marks.add(fathatan)
+  if alefs.char_list().has(word[last].base) and word[from].marks.has(fathatan) {
+    word[from].marks.retain(char => char != fathatan)
+    word[to].marks.add(fathatan)
   }
 
   word
 }
 
-fn counted_text(letters: [Written], level: Level) -> List<Written> {
+fn counted_text(letters: [Written], level: Level, is_second: Bool) -> List<Written> {
   space: List<Written> = [Written { base: ' ' }]
   letters
     .split_where(letter => letter.base == ' ')
-    .map(word => counted_word(word, level))
+    .map(word => counted_word(word, level, is_second))
     .join(space)
 }
 
 // Returns the letters that are marked, for those that are typed.
 fn counted(case: Case) -> Case {
-  Case {
+  readings = [false, true].map(is_second => Case {
     ..case,
-    model: counted_text(case.model, case.level),
-    answer: counted_text(case.answer, case.level),
-  }
+    model: counted_text(case.model, case.level, is_second),
+    answer: counted_text(case.answer, case.level, is_second),
+  })
+
+  penalties = readings.map(reading => plain_penalty(reading.model, reading.answer, case.level))
+  readings[Int(penalties[1] < penalties[0])]
 }
 
 fn plain_cost(expected: Written, written: Written, level: Level) -> Int {
@@ -106,7 +111,8 @@ test "the score is the plain marker's" (seed: u64) {
   var rng = random.new(seed)
   case = any_case(edit rng)
   marking = mark(case, edit rng)
-  penalty = plain_penalty(counted(case).model, counted(case).answer, case.level)
+  reading = counted(case)
+  penalty = plain_penalty(reading.model, reading.answer, case.level)
   expect marking.mistakes.sum(mistake => Int(mistake.cost)) == penalty
   expect marking.out_of == plain_penalty(case.model, [], case.level)
   expect marking.score == max(marking.out_of - penalty, 0)

@@ -30,8 +30,8 @@ fn judged(expected: [Written], written: [Written], level: Level) -> (WordKind?, 
   (kind, min(cost, Int(level.letter_cost)))
 }
 
-// A mistake, its words, and how many words of each text come before it.
-data Slip { kind: WordKind, cost: Int, expected: List<Word>, written: List<Word>, at: (Int, Int) }
+// A mistake, the positions of its words, and how many words of each text come before it.
+data Slip { kind: WordKind, cost: Int, expected: List<Int>, written: List<Int>, at: (Int, Int) }
 
 data Explanation { slips: List<Slip> = [], wide_splits: Int = 0 }
 
@@ -42,19 +42,15 @@ fn openings(case: WordCase, i: Int, j: Int) -> List<(Explanation, Int, Int)> {
   slip = Slip { kind: :shape, cost: gap, expected: [], written: [], at: (i, j) }
   var found = List<(Explanation, Int, Int)>()
   if i < model.size {
-    found.push(
-      (Explanation { slips: [Slip { ..slip, kind: :missing, expected: [model[i]] }] }, i + 1, j)
-    )
+    found.push((Explanation { slips: [Slip { ..slip, kind: :missing, expected: [i] }] }, i + 1, j))
   }
 
   if j < answer.size {
-    found.push(
-      (Explanation { slips: [Slip { ..slip, kind: :extra, written: [answer[j]] }] }, i, j + 1)
-    )
+    found.push((Explanation { slips: [Slip { ..slip, kind: :extra, written: [j] }] }, i, j + 1))
   }
 
   if i == model.size or j == answer.size { return found }
-  both = Slip { ..slip, expected: [model[i]], written: [answer[j]] }
+  both = Slip { ..slip, expected: [i], written: [j] }
   (kind, cost) = judged(model[i], answer[j], level)
   paired: List<Slip> = if kind is some(wrong) { [Slip { ..both, kind: wrong, cost }] } else { [] }
   found.push((Explanation { slips: paired }, i + 1, j + 1))
@@ -62,21 +58,16 @@ fn openings(case: WordCase, i: Int, j: Int) -> List<(Explanation, Int, Int)> {
   if i + 1 < model.size and has_shapes(model[i] + model[i + 1], answer[j]) {
     first = judged(model[i], answer[j][..model[i].size], level).1
     second = judged(model[i + 1], answer[j][model[i].size..], level).1
-    joined = Slip {
-      ..both,
-      kind: :joined,
-      cost: gap + min(first, second),
-      expected: model[i..i + 2],
-    }
+    joined = Slip { ..both, kind: :joined, cost: gap + min(first, second), expected: [i, i + 1] }
 
     found.push((Explanation { slips: [joined] }, i + 2, j + 1))
   }
 
   later = answer[j + 1..]
   if later.find_where(word => has_shapes(model[i], answer[j] + word)) is some(passed) {
-    var slips: List<Slip> = [Slip { ..both, kind: :split, written: [answer[j], later[passed]] }]
-    for k, word in later[..passed] {
-      slips.push(Slip { ..slip, kind: :extra, written: [word], at: (i + 1, j + 1 + k) })
+    var slips: List<Slip> = [Slip { ..both, kind: :split, written: [j, j + 1 + passed] }]
+    for k in j + 1..j + 1 + passed {
+      slips.push(Slip { ..slip, kind: :extra, written: [k], at: (i + 1, k) })
     }
 
     found.push((Explanation { slips, wide_splits: Int(passed > 0) }, i + 1, j + passed + 2))
@@ -101,18 +92,21 @@ fn best_explanations(case: WordCase) -> List<Explanation> {
       }
 
       if all.is_empty() { all.push(Explanation {}) }
-      lowest = all.map(one => rank(one, case.level)).min()
-      best[(i, j)] = all.filter(one => rank(one, case.level) == lowest)
+      lowest = all.map(one => rank(one, case)).min()
+      best[(i, j)] = all.filter(one => rank(one, case) == lowest)
     }
   }
 
   best.get((0, 0)) else panic("it was just found")
 }
 
-fn rank(explanation: Explanation, level: Level) -> (Int, Int, Int, Int) {
+fn picked(words: [Word], positions: [Int]) -> List<Word> { positions.map(at => words[at]) }
+
+fn rank(explanation: Explanation, case: WordCase) -> (Int, Int, Int, Int) {
   space: Word = [Written { base: ' ' }]
   loss = explanation.slips.sum(slip => {
-    plain_penalty(slip.expected.join(space), slip.written.join(space), level)
+    expected = picked(case.model, slip.expected).join(space)
+    plain_penalty(expected, picked(case.answer, slip.written).join(space), case.level)
   })
 
   blamed = explanation.slips.sum(slip => slip.expected.size)
@@ -130,16 +124,30 @@ fn spelled(words: [Word], level: Level) -> Text {
     .join(" ")
 }
 
-fn listed(slip: Slip, model: Typed, answer: Typed, level: Level) -> WordMistake {
+// The words are spelled as they were typed.
+fn listed(slip: Slip, case: WordCase, model: Typed, answer: Typed) -> WordMistake {
+  expected = picked(case.model, slip.expected)
   WordMistake {
     kind: slip.kind,
     cost: slip.cost,
-    expected: spelled(slip.expected, level),
-    written: spelled(slip.written, level),
-    to_practise: slip.expected.map(word => word.map(letter => "{letter.base}").join("")),
+    expected: spelled(expected, case.level),
+    written: spelled(picked(case.answer, slip.written), case.level),
+    to_practise: expected.map(word => word.map(letter => "{letter.base}").join("")),
     model_offset: model.offsets.get(slip.at.0) else model.text.size,
     answer_offset: answer.offsets.get(slip.at.1) else answer.text.size,
   }
+}
+
+// Returns the words that are marked, for those that are typed.
+fn counted(case: WordCase) -> WordCase {
+  readings = [false, true].map(is_second => WordCase {
+    ..case,
+    model: case.model.map(word => counted_word(word, case.level, is_second)),
+    answer: case.answer.map(word => counted_word(word, case.level, is_second)),
+  })
+
+  costs = readings.map(reading => best_explanations(reading)[0].slips.sum(slip => slip.cost))
+  readings[Int(costs[1] < costs[0])]
 }
 
 test "a marking by word lists one of the plain marker's best explanations" (seed: u64) {
@@ -149,17 +157,12 @@ test "a marking by word lists one of the plain marker's best explanations" (seed
   answer = typed_words(case.answer, edit rng)
   dictation = WordDictation(alphabet, model.text, case.level)
   marking = dictation.mark(answer.text)
-  best = best_explanations(WordCase {
-    ..case,
-    model: case.model.map(word => counted_word(word, case.level)),
-    answer: case.answer.map(word => counted_word(word, case.level)),
-  })
-
+  best = best_explanations(counted(case))
   expect best
-    .map(one => one.slips.map(slip => listed(slip, model, answer, case.level)))
+    .map(one => one.slips.map(slip => listed(slip, case, model, answer)))
     .has(marking.mistakes)
   expect marking.out_of == case.model.size * case.level.letter_cost
-  expect marking.score == max(marking.out_of - rank(best[0], case.level).0, 0)
+  expect marking.score == max(marking.out_of - best[0].slips.sum(slip => slip.cost), 0)
   expect dictation.unknown() == model.unknown and marking.unknown_in_model == model.unknown
   expect marking.unknown_in_answer == answer.unknown
 }
@@ -212,7 +215,14 @@ test "where either place is accepted, the fathatan's place changes no score and 
   before = mark(case, edit rng)
   place_fathatans(edit case.model, edit rng)
   place_fathatans(edit case.answer, edit rng)
-  expect verdict(mark(case, edit rng)) == verdict(before)
+
+  // The spellings show it where it was typed.
+  verdicts = [before, mark(case, edit rng)].map(marking => {
+    (score, mistakes) = verdict(marking)
+    (score, mistakes.map(((kind, cost, word)) => (kind, cost, word.replace("{fathatan}", ""))))
+  })
+
+  expect verdicts[0] == verdicts[1]
 }
 
 // Counts each word, and lists the commonest first, and those that tie as they first came.
