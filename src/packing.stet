@@ -139,9 +139,9 @@ inline fn Packer.add(edit self, char: Char, role: Role, offset: Size) {
       }
 
   @reading = proof_only(@reading.after_key(@alphabet, char))
-  if @unit == :word and @is_between_words() and is_any_mark(char, role) { return }
   match role {
     :letter(code) => @add_letter(code, offset)
+    :mark(_) if @leaves_marks_out() => {}
     :mark(bit) => if edit @packed.codes.last() is some(code) {
       code |= u16(bit)
     } else {
@@ -152,15 +152,14 @@ inline fn Packer.add(edit self, char: Char, role: Role, offset: Size) {
       @is_on_letter = false
     }
     :ignored => if not is_unicode_mark(char) { @is_on_letter = false }
+    :unknown if @leaves_marks_out() and is_unicode_mark(char) => {}
     :unknown => @add_stray(char, offset)
     :alias => panic("an alias is expanded before it's added")
   }
 }
 
-fn Packer.is_between_words(self) -> Bool { @packed.codes.is_empty() or @space_offset is not none }
-
-fn is_any_mark(char: Char, role: Role) -> Bool {
-  role is :mark(_) or (role is :unknown and is_unicode_mark(char))
+inline fn Packer.leaves_marks_out(self) -> Bool {
+  @unit == :word and (@packed.codes.is_empty() or @space_offset is not none)
 }
 
 inline fn Packer.add_letter(edit self, code: Code, offset: Size) {
