@@ -1,7 +1,7 @@
 # Notes
 
 ## Open questions
-- **Where dots are hidden, should a fathatan also move from a last أ or ي?** The ticket names only ا and ى. But then, for the model هدىً, the answer هديً would lose two vowels just for its hidden dots. That breaks rules 2 and 11, so for now, at such a level, it moves from any last letter that has the shape of ا or ى.
+None.
 
 ## Rules that must always hold
 1. The order in which I typed the marks on a letter never changes my score.
@@ -26,7 +26,10 @@
 - The standard table passes over U+00AD, U+200B, U+2060, U+202A to U+202E and U+2066 to U+2069, just as it does the joiners. None of them is a space. They're unknown to a table that lacks them.
 - The table decides whether a hamza or a madda counts as dots. The standard one puts ا أ إ آ on one shape, so mixing them up is a mistake of dots.
 - A mark belongs to the letter that it's typed after. So by default كتاباً for كتابًا is two vowel mistakes, and a mark after the one-character ﻻ goes on the alef.
-- With a level's `accepts_either_fathatan`, where a word of two or more letters ends in ا or ى, a fathatan on that last letter counts on the letter before, in both texts, by letter and by word. One on both letters counts once, and no other mark moves. Mistakes and confusions show it where it counts, and bytes refer to the texts as typed.
+- With a level's `accepts_either_fathatan`, where a word of two or more letters ends in ا or ى, an answer gets the cheaper of two readings. In the first, a fathatan on that last letter counts on the letter before. In the second, one on the letter before counts on the last. One reading applies throughout both texts. A fathatan on both letters counts once, and no other mark moves.
+- The readings are compared by what their mistakes cost, even where both would score 0. A tie goes to the first, even if by word the second would fault fewer words. Marking by letter and by word each choose their own, and the confusions follow the one by letter.
+- Where dots are hidden, any last letter with the shape of ا or ى counts as the alef.
+- Where neither reading excuses a slip at a word's end, it may still cost vowels. Rule 5 is about the letters once the fathatan has moved.
 - A fathatan only moves if the table lists U+064B as a mark, by any name, and that ا or ى as a letter. Otherwise the level is still accepted.
 - A fathatan moves after the text is read into letters. So a `same` character counts as what it stands for, ا with a combining hamza is أ, and an unknown character counts as a letter of its word. `imla.pack` has no level, and moves nothing.
 - A mark that's typed twice on a letter counts once. Two different vowels on one letter are both kept.

@@ -148,15 +148,20 @@ fn main() {
 20 of 20
 ```
 
-Where a word of two or more letters ends in ا or ى, a fathatan on that last letter then counts as if it had been typed on the letter before. That holds in the model and in the answer, by letter and by word.
+Where a word of two or more letters ends in ا or ى, there are then two readings:
+
+1. A fathatan on that last letter counts on the letter before.
+2. A fathatan on the letter before counts on that last letter.
+
+An answer gets the cheaper reading, and a tie goes to the first. One reading applies throughout both the model and the answer, and marking by letter and by word each choose their own. So خطاً for خطأً loses just its dots, as it does with the setting off.
 
 - A fathatan on both letters counts once. Other marks stay where they were typed, and so does a fathatan elsewhere.
-- Mistakes and confusions show the fathatan on the letter where it counts. Bytes still refer to the texts as they were typed.
+- Mistakes by letter and confusions show the fathatan where it counts in their reading. By word, both spellings show it where it was typed. Bytes always refer to the texts as they were typed.
 - The table must list U+064B as a mark, by any name, and that last letter as a letter. Otherwise nothing moves, and the level is still accepted.
 - A word ends at a space, at the table's punctuation or at the end of the text. An unknown character, such as a square bracket, doesn't end one.
-- A level that hides dots can't tell ا from أ, or ى from ي. So there the fathatan moves from any last letter with the shape of ا or ى, and hidden dots still cost nothing.
+- A level that hides dots can't tell ا from أ, or ى from ي. So there any last letter with the shape of ا or ى counts as the alef, and hidden dots still cost nothing.
 
-NOTES.md has an open question about the last of these.
+**Where neither reading excuses a slip at a word's end, it may still cost vowels.** With dots hidden, شيئً for شيئًا gets 11 of 16, though it only lacks its alef and gets 12 with dots checked. The same can happen when two slips in one answer would each need a different reading.
 
 ## Two limits that nothing warns of
 - A combining hamza or madda that the table lists as a `mark` stays a mark, so ا with that mark differs from the one-character أ or آ. To make them alike, take أ off its `shape` line and add `same أ ا U+0654` below the `mark` line, and likewise `same آ ا U+0653`.
@@ -178,12 +183,14 @@ At worst, the time grows with the product of the two lengths. Memory is about 1 
 
 By word, the time always grows with the product of the two lengths. A dictation of 200 words takes 8 ms if it's right, and 30 ms against an unrelated text of that size. Two unrelated texts of 9,000 words take 45 s. It needs a byte more memory for each pair of a model's word and an answer's.
 
+With `accepts_either_fathatan` on, marking takes about twice as long, by letter and by word.
+
 The package sets no limit on the lengths, so a server should limit the size of an answer.
 
 ## What's proved
 These hold for any table that has been read, any level and any texts. That marking finishes without a panic is only tested.
 
-With `accepts_either_fathatan` on, mistakes and costs are those of the letters once the fathatan has moved. A slip at the end of a word can make it move in just one of the texts, and then costs vowels too. So خطاً for خطأً loses two vowels as well as the dots, and typing a wrong character can cost more than leaving it out.
+With `accepts_either_fathatan` on, mistakes and costs are those of the letters once the fathatan has moved, in the cheaper reading. A slip at the end of a word can make it move in just one of the texts, so where neither reading excuses that, typing a wrong character can cost more than leaving it out.
 
 By letter:
 
@@ -217,7 +224,7 @@ The first two are in src/word_laws.stet, and src/word_rules.stet defines the ter
 
 For the fathatan, by letter and by word:
 
-- **It moves just as described above, and nothing else does.** With `accepts_either_fathatan` off, nothing moves.
+- **It moves just as described above, and nothing else does.** An answer gets the cheaper reading, or the first if they tie. With `accepts_either_fathatan` off, nothing moves.
 - **With the setting on, its place never changes a score.** In the answer or in the model, it can be on a word's last ا or ى, on the letter before or on both. An alef isn't last if an unknown character follows it, such as a square bracket.
 - **Leaving it out is still a mistake.** Say that the model has a fathatan that the level checks. For full marks by letter, the answer needs one on that letter or beside it. For full marks by word, it needs one in that word.
 

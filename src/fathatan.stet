@@ -1,56 +1,65 @@
-// Lets a level accept the fathatan on either side of a word's last alef, by moving it to the letter
-// before in both texts.
+// Lets a level accept the fathatan on either side of a word's last alef, by moving it to the same
+// side in both texts.
+//
+// A slip at the end of a word can leave just one of the texts with a last alef, so that moving the
+// fathatan parts two that were typed alike. That's why an answer is marked with each side in turn.
 
 import ./alphabet { Alphabet }
 import ./codes { Code, difference, dots_of, shape_of, vowel_bits, vowels_of }
-import ./fathatan_rules { counted, counted_at, fathatan_bit, has_last_alef_at, moved_from }
+import ./fathatan_rules { counted, counted_at, fathatan_bit, has_last_alef_at }
 import ./levels { Scheme }
-import ./packing { Packed, Unit, pack }
+import ./packing { Packed }
 import ./proofs/fathatan as moving { are_moved_up_to, moves_are_seen }
 import ./rules { seen, seen_at }
 
 const fathatan: Char = '\u{64b}'
 
-// Packs a text with each mark on the letter where a level counts it.
-pub fn pack_for(alphabet: Alphabet, scheme: Scheme, text: Str, unit: Unit = :letter) -> Packed {
-  spec typed = pack(alphabet, text, unit)
+// Where a fathatan at the end of a word counts, in one reading of the texts.
+pub type Seat = before_alef | on_alef
 
-  claim seen(result, scheme) == counted(alphabet, scheme, seen(typed, scheme))
-  claim result.codes.size == typed.codes.size
-  claim result.offsets == typed.offsets and result.unknown == typed.unknown
-  claim scheme.accepts_either_fathatan or identical(result, typed)
+// Returns a text with each such fathatan on the letter where it counts.
+pub fn seated(alphabet: Alphabet, scheme: Scheme, seat: Seat, typed: Packed) -> Packed {
+  proved require scheme.accepts_either_fathatan
 
-  var packed = pack(alphabet, text, unit)
-  if scheme.accepts_either_fathatan and alphabet.role(fathatan) is :mark(bit) {
-    move_fathatans(alphabet, scheme, bit, edit packed)
+  claim seen(result, scheme) == counted(alphabet, scheme, seat, seen(typed, scheme))
+  claim result.offsets == typed.offsets and result.codes.size == typed.codes.size
+  claim every at, code in typed.codes { alphabet.base(result.codes[at]) == alphabet.base(code) }
+
+  var packed = copy typed
+  if alphabet.role(fathatan) is :mark(bit) {
+    move_fathatans(alphabet, scheme, seat, bit, edit packed)
   }
 
   packed
 }
 
-fn move_fathatans(alphabet: Alphabet, scheme: Scheme, bit: u8, edit packed: Packed) {
+fn move_fathatans(alphabet: Alphabet, scheme: Scheme, seat: Seat, bit: u8, edit packed: Packed) {
   spec typed = seen(old packed, scheme)
   proved require scheme.accepts_either_fathatan and bit == fathatan_bit(alphabet)
 
-  claim seen(packed, scheme) == counted(alphabet, scheme, typed)
+  claim seen(packed, scheme) == counted(alphabet, scheme, seat, typed)
+  claim packed.codes.size == typed.size and every at, code in old packed.codes {
+    shape_of(packed.codes[at]) == shape_of(code) and dots_of(packed.codes[at]) == dots_of(code)
+  }
 
   for at in 1..packed.codes.size {
-    invariant are_moved_up_to(alphabet, scheme, old packed, packed.codes, at)
+    invariant are_moved_up_to(alphabet, scheme, seat, old packed, packed.codes, at)
 
-    proof moves_are_seen(alphabet, scheme, old packed, packed.codes, at)
+    proof moves_are_seen(alphabet, scheme, seat, old packed, packed.codes, at)
     prove is_last_alef(alphabet, scheme, packed.codes, at)
       == has_last_alef_at(alphabet, scheme, typed, at)
 
-    found = vowels_of(packed.codes[at] & scheme.mask) & bit
-    prove found == typed[at].vowels & bit
+    (from, to) = if seat == :before_alef { (at, at - 1) } else { (at - 1, at) }
+    found = vowels_of(packed.codes[from] & scheme.mask) & bit
+    prove if has_last_alef_at(alphabet, scheme, typed, at) { found == typed[from].vowels & bit }
     if found != 0 and is_last_alef(alphabet, scheme, packed.codes, at) {
-      packed.move_mark_back(at, found)
+      packed.move_mark(from, to, found)
     }
   }
 
-  proof moves_are_seen(alphabet, scheme, old packed, packed.codes, typed.size)
+  proof moves_are_seen(alphabet, scheme, seat, old packed, packed.codes, typed.size)
   prove every at in 0..typed.size {
-    seen_at(packed, scheme, at) == counted_at(alphabet, scheme, typed, at)
+    seen_at(packed, scheme, at) == counted_at(alphabet, scheme, seat, typed, at)
   }
 }
 

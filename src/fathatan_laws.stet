@@ -76,15 +76,32 @@ pub proof fn fathatan_place_never_changes_a_score(
   if Scheme(level, alphabet) returns scheme
       and pack(alphabet, a, unit) returns first
       and pack(alphabet, b, unit) returns second {
-    places_count_alike(alphabet, scheme, letters, others, seen(first, scheme), seen(second, scheme))
+    places_count_alike(
+      alphabet,
+      scheme,
+      :before_alef,
+      letters,
+      others,
+      seen(first, scheme),
+      seen(second, scheme),
+    )
+    places_count_alike(
+      alphabet,
+      scheme,
+      :on_alef,
+      letters,
+      others,
+      seen(first, scheme),
+      seen(second, scheme),
+    )
   }
 }
 
 fn gets_full_marks(alphabet: Alphabet, level: Level, model: Str, answer: Str) -> Bool {
   claim if succeeds and Scheme(level, alphabet) returns scheme {
-    result
-      == (counted(alphabet, scheme, seen(pack(alphabet, model), scheme))
-        == counted(alphabet, scheme, seen(pack(alphabet, answer), scheme)))
+    texts =
+      cheaper_reading(alphabet, texts_of(pack(alphabet, model), pack(alphabet, answer), scheme))
+    result == (texts.model == texts.answer)
   }
 
   marked = Dictation(alphabet, model, level).mark(answer)
@@ -93,12 +110,9 @@ fn gets_full_marks(alphabet: Alphabet, level: Level, model: Str, answer: Str) ->
 
 fn gets_full_marks_by_word(alphabet: Alphabet, level: Level, model: Str, answer: Str) -> Bool {
   claim if succeeds and Scheme(level, alphabet) returns scheme {
-    result
-      == (words_of(alphabet, counted(alphabet, scheme, seen(pack(alphabet, model, :word), scheme)))
-        == words_of(
-          alphabet,
-          counted(alphabet, scheme, seen(pack(alphabet, answer, :word), scheme)),
-        ))
+    typed = texts_of(pack(alphabet, model, :word), pack(alphabet, answer, :word), scheme)
+    texts = cheaper_word_reading(alphabet, typed)
+    result == (texts.model == texts.answer)
   }
 
   marked = WordDictation(alphabet, model, level).mark(answer)
@@ -170,7 +184,22 @@ pub proof fn a_missing_fathatan_is_a_mistake(
   if Scheme(level, alphabet) returns scheme
       and pack(alphabet, model) returns expected
       and pack(alphabet, answer) returns written {
-    fathatan_stays_near(alphabet, scheme, seen(expected, scheme), seen(written, scheme), at)
+    fathatan_stays_near(
+      alphabet,
+      scheme,
+      :before_alef,
+      seen(expected, scheme),
+      seen(written, scheme),
+      at,
+    )
+    fathatan_stays_near(
+      alphabet,
+      scheme,
+      :on_alef,
+      seen(expected, scheme),
+      seen(written, scheme),
+      at,
+    )
   }
 }
 
@@ -197,8 +226,11 @@ pub proof fn a_missing_fathatan_is_a_mistake_by_word(
       and pack(alphabet, answer, :word) returns second
       and words_of(alphabet, seen(first, scheme)).get(word) is some(expected)
       and words_of(alphabet, seen(second, scheme)).get(word) is some(written) {
-    words_are_counted_apart(alphabet, scheme, seen(first, scheme))
-    words_are_counted_apart(alphabet, scheme, seen(second, scheme))
-    fathatan_stays_near(alphabet, scheme, expected, written, at)
+    words_are_counted_apart(alphabet, scheme, :before_alef, seen(first, scheme))
+    words_are_counted_apart(alphabet, scheme, :on_alef, seen(first, scheme))
+    words_are_counted_apart(alphabet, scheme, :before_alef, seen(second, scheme))
+    words_are_counted_apart(alphabet, scheme, :on_alef, seen(second, scheme))
+    fathatan_stays_near(alphabet, scheme, :before_alef, expected, written, at)
+    fathatan_stays_near(alphabet, scheme, :on_alef, expected, written, at)
   }
 }

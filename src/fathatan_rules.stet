@@ -2,8 +2,10 @@
 
 import ./alphabet { Alphabet }
 import ./codes { dots_of, shape_of }
+import ./fathatan { Seat }
 import ./levels { Scheme }
-import ./rules { Seen }
+import ./rules { Seen, Texts, origin }
+import ./word_rules { WordTexts, words_of }
 
 // It's 0 unless the table lists the fathatan as a mark.
 pub spec fn fathatan_bit(alphabet: Alphabet) -> u8 {
@@ -27,9 +29,26 @@ pub spec fn has_last_alef_at(alphabet: Alphabet, scheme: Scheme, letters: [Seen]
       or is_seen_as(alphabet, scheme, letters[at], '\u{649}'))
 }
 
-// The marks that are typed on a letter, but count on the one before.
-pub spec fn moved_from(alphabet: Alphabet, scheme: Scheme, letters: [Seen], at: Int) -> u8 {
-  if scheme.accepts_either_fathatan and has_last_alef_at(alphabet, scheme, letters, at) {
+// Where a word's last alef has to be, for a fathatan to move from a letter.
+pub spec fn alef_for(seat: Seat, from: Int) -> Int {
+  if seat is :before_alef { from } else { from + 1 }
+}
+
+// The letter from which a fathatan may move to another.
+pub spec fn source_for(seat: Seat, to: Int) -> Int {
+  if seat is :before_alef { to + 1 } else { to - 1 }
+}
+
+// The marks that are typed on a letter, but count on the one beside it.
+pub spec fn moved_from(
+  alphabet: Alphabet,
+  scheme: Scheme,
+  seat: Seat,
+  letters: [Seen],
+  at: Int,
+) -> u8 {
+  if scheme.accepts_either_fathatan
+      and has_last_alef_at(alphabet, scheme, letters, alef_for(seat, at)) {
     letters[at].vowels & fathatan_bit(alphabet)
   } else {
     0
@@ -40,23 +59,68 @@ pub spec fn with_moves(letter: Seen, lost: u8, gained: u8) -> Seen {
   Seen { ..letter, vowels: (letter.vowels & ~lost) | gained }
 }
 
-// The letters that are marked, for those that were typed.
-pub spec fn counted(alphabet: Alphabet, scheme: Scheme, letters: [Seen]) -> [Seen] {
+// The letters that are marked in one reading, for those that were typed.
+pub spec fn counted(alphabet: Alphabet, scheme: Scheme, seat: Seat, letters: [Seen]) -> [Seen] {
   opaque
 
   claim result.size == letters.size
-  claim every at in 0..letters.size { result[at] == counted_at(alphabet, scheme, letters, at) }
+  claim every at in 0..letters.size {
+    result[at] == counted_at(alphabet, scheme, seat, letters, at)
+  }
+
   claim if not scheme.accepts_either_fathatan or fathatan_bit(alphabet) == 0 { result == letters }
 
-  range_list(0, letters.size).map(at => counted_at(alphabet, scheme, letters, at))
+  range_list(0, letters.size).map(at => counted_at(alphabet, scheme, seat, letters, at))
 }
 
-pub spec fn counted_at(alphabet: Alphabet, scheme: Scheme, letters: [Seen], at: Int) -> Seen {
+pub spec fn counted_at(
+  alphabet: Alphabet,
+  scheme: Scheme,
+  seat: Seat,
+  letters: [Seen],
+  at: Int,
+) -> Seen {
   require 0 <= at < letters.size
 
   with_moves(
     letters[at],
-    moved_from(alphabet, scheme, letters, at),
-    moved_from(alphabet, scheme, letters, at + 1),
+    moved_from(alphabet, scheme, seat, letters, at),
+    moved_from(alphabet, scheme, seat, letters, source_for(seat, at)),
   )
+}
+
+// One reading applies throughout both texts.
+pub spec fn reading_of(alphabet: Alphabet, seat: Seat, typed: Texts) -> Texts {
+  Texts {
+    model: counted(alphabet, typed.scheme, seat, typed.model),
+    answer: counted(alphabet, typed.scheme, seat, typed.answer),
+    scheme: typed.scheme,
+  }
+}
+
+pub spec fn word_reading_of(alphabet: Alphabet, seat: Seat, typed: Texts) -> WordTexts {
+  reading = reading_of(alphabet, seat, typed)
+  WordTexts {
+    model: words_of(alphabet, reading.model),
+    answer: words_of(alphabet, reading.answer),
+    scheme: typed.scheme,
+  }
+}
+
+// An answer gets the cheaper of the two readings, and a tie goes to the first. With the setting
+// off, both are just the texts as they were typed.
+pub spec fn cheaper_reading(alphabet: Alphabet, typed: Texts) -> Texts {
+  first = reading_of(alphabet, :before_alef, typed)
+  second = reading_of(alphabet, :on_alef, typed)
+  if second.least_cost(origin(), second.end()) < first.least_cost(origin(), first.end()) {
+    second
+  } else {
+    first
+  }
+}
+
+pub spec fn cheaper_word_reading(alphabet: Alphabet, typed: Texts) -> WordTexts {
+  first = word_reading_of(alphabet, :before_alef, typed)
+  second = word_reading_of(alphabet, :on_alef, typed)
+  if second.least_cost(origin()) < first.least_cost(origin()) { second } else { first }
 }

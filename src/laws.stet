@@ -4,8 +4,11 @@ part word_laws, fathatan_laws, proofs/laws, proofs/spaces
 
 import ./alphabet { Alphabet, space_shape }
 import ./codes { code_of, dots_of, has_bit, shape_of, vowels_of }
-import ./fathatan { pack_for }
-import ./fathatan_rules { counted, counted_at, fathatan_bit, has_last_alef_at, moved_from }
+import ./fathatan { Seat }
+import ./fathatan_rules {
+  cheaper_reading, cheaper_word_reading, counted, counted_at, fathatan_bit, has_last_alef_at,
+  moved_from, source_for, word_reading_of,
+}
 import ./levels { Level, Scheme }
 import ./marking { Dictation }
 import ./packing { Packed, Unit, pack }
@@ -15,9 +18,9 @@ import ./reading {
 }
 import ./proofs/fathatan as moving { words_are_counted_apart }
 import ./proofs/word_distance { one_change_costs_at_most_one }
-import ./rules { Seen, origin, seen, seen_at }
+import ./rules { Seen, Texts, origin, seen, seen_at, texts_of }
 import ./word_marking { WordDictation }
-import ./word_rules { WordChange, word_texts_of, words_of }
+import ./word_rules { WordChange, words_of }
 
 // What a caller does to mark an answer.
 fn score(alphabet: Alphabet, level: Level, model: Str, answer: Str) -> Int {

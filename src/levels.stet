@@ -17,7 +17,7 @@ pub data Level {
   vowel_cost: Cost = 1,
   checks_dots: Bool = true,
   vowels: Vowels = :all,
-  // Whether a fathatan on the ا or ى that ends a word counts as if it were on the letter before.
+  // Whether a fathatan may be on either the ا or ى that ends a word, or the letter before.
   accepts_either_fathatan: Bool = false,
 }
 

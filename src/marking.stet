@@ -4,10 +4,11 @@ import ./aligning { Edit, align }
 import ./alphabet { Alphabet }
 import ./codes { Kind }
 import ./comparing { Comparison }
-import ./fathatan { pack_for }
+import ./fathatan { Seat, seated }
+import ./fathatan_rules { cheaper_reading }
 import ./levels { Cost, Level, NoSuchMark, Scheme }
 import ./packing { Overflow, Packed, Unknown, pack }
-import ./rules { origin, seen_at, texts_of }
+import ./rules { Seen, Texts, origin, seen, texts_of }
 
 // A letter as the table spells it, with just the marks that the level checks. A space is one too.
 pub data Letter { base: Char, marks: List<Char> = [] }
@@ -74,12 +75,12 @@ pub fn Dictation.new(take alphabet: Alphabet, model_text: Str, level: Level = Le
   claim if succeeds {
     identical(result.alphabet, table)
       and result.scheme == Scheme(level, table)
-      and identical(result.model, pack_for(table, result.scheme, model_text))
+      and identical(result.model, pack(table, model_text))
       and result.model_size == model_text.size
   }
 
   scheme = Scheme(level, alphabet)
-  model = pack_for(alphabet, scheme, model_text)
+  model = pack(alphabet, model_text)
   if model.codes.is_empty() { fail EmptyModel {} }
   Dictation { alphabet, scheme, model, model_size: model_text.size }
 }
@@ -89,17 +90,11 @@ pub fn Dictation.new(take alphabet: Alphabet, model_text: Str, level: Level = Le
 pub fn Dictation.unknown(self) -> [Unknown] { @model.unknown }
 
 pub fn Dictation.mark(self, answer_text: Str) -> Marking {
-  spec packed = pack_for(@alphabet, @scheme, answer_text)
-  spec texts = texts_of(@model, packed, @scheme)
+  spec packed = pack(@alphabet, answer_text)
+  spec texts = cheaper_reading(@alphabet, texts_of(@model, packed, @scheme))
 
   // Each mistake that's listed is one that the level shows, and all the other letters match.
-  claim any edits: List<Edit> {
-    texts.explained_by(edits, texts.end())
-      and edits.size == result.mistakes.size
-      and every at, found in edits {
-        @describes(result.mistakes[at], found, packed, answer_text.size)
-      }
-  }
+  claim @lists_all(result.mistakes, texts, packed, answer_text.size)
 
   // I'm charged for the cheapest way to explain my answer.
   claim result.mistakes.sum(mistake => mistake.cost) == texts.least_cost(origin(), texts.end())
@@ -112,16 +107,62 @@ pub fn Dictation.mark(self, answer_text: Str) -> Marking {
   claim result.score == max(result.out_of - result.mistakes.sum(mistake => mistake.cost), 0)
   claim (result.score == result.out_of) == result.mistakes.is_empty()
 
-  answer = pack_for(@alphabet, @scheme, answer_text)
-  edits = align(Comparison(@model, answer, @scheme))
-  mistakes = edits.map(each_edit => @describe(each_edit, answer, answer_text.size))
+  answer = pack(@alphabet, answer_text)
+  mistakes = if @scheme.accepts_either_fathatan {
+    first = @mistakes_when(:before_alef, answer, answer_text.size)
+    second = @mistakes_when(:on_alef, answer, answer_text.size)
+    if total_cost(second) < total_cost(first) { second } else { first }
+  } else {
+    @mistakes_between(@model, answer, answer_text.size)
+  }
+
   out_of = @model.codes.size * @scheme.letter_cost
   Marking {
-    score: max(out_of - mistakes.sum(mistake => Int(mistake.cost)), 0),
+    score: max(out_of - total_cost(mistakes), 0),
     out_of,
     mistakes,
     unknown_in_model: @model.unknown,
     unknown_in_answer: answer.unknown,
+  }
+}
+
+fn total_cost(mistakes: [Mistake]) -> Int { mistakes.sum(mistake => Int(mistake.cost)) }
+
+// Returns the mistakes in one reading of the fathatans.
+fn Dictation.mistakes_when(self, seat: Seat, answer: Packed, answer_size: Size) -> List<Mistake> {
+  proved require @scheme.accepts_either_fathatan
+
+  @mistakes_between(
+    seated(@alphabet, @scheme, seat, @model),
+    seated(@alphabet, @scheme, seat, answer),
+    answer_size,
+  )
+}
+
+fn Dictation.mistakes_between(
+  self,
+  model: Packed,
+  answer: Packed,
+  answer_size: Size,
+) -> List<Mistake> {
+  align(Comparison(model, answer, @scheme))
+    .map(found => @describe(found, model, answer, answer_size))
+}
+
+// Whether some mistakes are those of one explanation of the texts.
+spec fn Dictation.lists_all(
+  self,
+  mistakes: [Mistake],
+  texts: Texts,
+  answer: Packed,
+  answer_size: Int,
+) -> Bool {
+  any edits: List<Edit> {
+    texts.explained_by(edits, texts.end())
+      and edits.size == mistakes.size
+      and every at, found in edits {
+        @describes(mistakes[at], found, texts, @model, answer, answer_size)
+      }
   }
 }
 
@@ -130,6 +171,8 @@ spec fn Dictation.describes(
   self,
   mistake: Mistake,
   found: Edit,
+  texts: Texts,
+  model: Packed,
   answer: Packed,
   answer_size: Int,
 ) -> Bool {
@@ -137,43 +180,49 @@ spec fn Dictation.describes(
   mistake.kind == found.kind
     and mistake.cost == @scheme.cost(found.kind)
     and (if mistake.expected is some(letter) {
-      found.kind is not :extra and @shows(letter, @model, at.model)
+      found.kind is not :extra and @shows(letter, model, texts.model, at.model)
     } else {
       found.kind is :extra
     })
     and (if mistake.written is some(letter) {
-      found.kind is not :missing and @shows(letter, answer, at.answer)
+      found.kind is not :missing and @shows(letter, answer, texts.answer, at.answer)
     } else {
       found.kind is :missing
     })
-    and mistake.model_offset == (@model.offsets.get(at.model) else @model_size)
+    and mistake.model_offset == (model.offsets.get(at.model) else @model_size)
     and mistake.answer_offset == (answer.offsets.get(at.answer) else answer_size)
 }
 
-// Whether a Letter has a packed letter's base, and just those of its marks that the level checks.
-spec fn Dictation.shows(self, letter: Letter, packed: Packed, at: Int) -> Bool {
-  if not (0 <= at < packed.codes.size) { return false }
-  seen = seen_at(packed, @scheme, at)
-  (seen.unknown_base else @alphabet.base(packed.codes[at])) == letter.base
-    and letter.marks == @alphabet.marks_in(seen.vowels, @alphabet.marks.size) + seen.unknown_marks
+// Whether a Letter has a packed letter's base, and just the marks that are counted on it.
+spec fn Dictation.shows(self, letter: Letter, packed: Packed, counted: [Seen], at: Int) -> Bool {
+  if not (0 <= at < min(packed.codes.size, counted.size)) { return false }
+  (counted[at].unknown_base else @alphabet.base(packed.codes[at])) == letter.base
+    and letter.marks
+      == @alphabet.marks_in(counted[at].vowels, @alphabet.marks.size) + counted[at].unknown_marks
 }
 
-fn Dictation.describe(self, found: Edit, answer: Packed, answer_size: Size) -> Mistake {
-  claim @describes(result, found, answer, answer_size)
+fn Dictation.describe(
+  self,
+  found: Edit,
+  model: Packed,
+  answer: Packed,
+  answer_size: Size,
+) -> Mistake {
+  claim @describes(result, found, texts_of(model, answer, @scheme), model, answer, answer_size)
 
   Edit { kind, at } = found
   Mistake {
     kind,
     cost: @scheme.cost(kind),
-    expected: if kind == :extra { none } else { @letter(@model, at.model) },
+    expected: if kind == :extra { none } else { @letter(model, at.model) },
     written: if kind == :missing { none } else { @letter(answer, at.answer) },
-    model_offset: @model.offsets.get(at.model) else @model_size,
+    model_offset: model.offsets.get(at.model) else @model_size,
     answer_offset: answer.offsets.get(at.answer) else answer_size,
   }
 }
 
 internal fn Dictation.letter(self, packed: Packed, position: Size) -> Letter {
-  claim @shows(result, packed, position)
+  claim @shows(result, packed, seen(packed, @scheme), position)
 
   code = packed.codes[position]
   overflow = packed.overflows.get(position) else Overflow {}

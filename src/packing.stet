@@ -58,10 +58,10 @@ internal spec fn Packed.spells(self, glyphs: [Glyph]) -> Bool {
   @codes.size == glyphs.size and every at, glyph in glyphs { @glyph(at) == glyph }
 }
 
-// Takes one of the table's marks off a letter, and puts it on the letter before.
-internal fn Packed.move_mark_back(edit self, from: Size, bit: u8) {
+// Takes one of the table's marks off a letter, and puts it on another.
+internal fn Packed.move_mark(edit self, from: Size, to: Size, bit: u8) {
   @codes[from] &= ~u16(bit)
-  @codes[from - 1] |= u16(bit)
+  @codes[to] |= u16(bit)
 }
 
 // A character that's missing from the table, and the position of the letter that it's part of. A

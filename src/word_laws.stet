@@ -5,19 +5,15 @@ part of laws
 // What a caller does to mark an answer by word.
 fn word_score(alphabet: Alphabet, level: Level, model: Str, answer: Str) -> Int {
   claim if succeeds {
-    Scheme(level, alphabet) returns scheme
-      and pack_for(alphabet, scheme, model, :word) returns _
-      and pack_for(alphabet, scheme, answer, :word) returns _
+    Scheme(level, alphabet) returns _
+      and pack(alphabet, model, :word) returns _
+      and pack(alphabet, answer, :word) returns _
   }
 
   claim if succeeds {
-    result
-      == word_texts_of(
-        alphabet,
-        pack_for(alphabet, Scheme(level, alphabet), model, :word),
-        pack_for(alphabet, Scheme(level, alphabet), answer, :word),
-        Scheme(level, alphabet),
-      ).score()
+    typed =
+      texts_of(pack(alphabet, model, :word), pack(alphabet, answer, :word), Scheme(level, alphabet))
+    result == cheaper_word_reading(alphabet, typed).score()
   }
 
   WordDictation(alphabet, model, level).mark(answer).score
@@ -43,15 +39,14 @@ pub proof fn one_word_costs_at_most_one(
   }
 
   if Scheme(level, alphabet) returns scheme
-      and pack_for(alphabet, scheme, model, :word) returns expected
-      and pack_for(alphabet, scheme, a, :word) returns first
-      and pack_for(alphabet, scheme, b, :word) returns second {
-    words_are_counted_apart(alphabet, scheme, seen(pack(alphabet, a, :word), scheme))
-    words_are_counted_apart(alphabet, scheme, seen(pack(alphabet, b, :word), scheme))
-    before = word_texts_of(alphabet, expected, first, scheme)
-    after = word_texts_of(alphabet, expected, second, scheme)
-    if change.turns(before.answer, after.answer) {
-      one_change_costs_at_most_one(before, after, change, origin())
+      and pack(alphabet, model, :word) returns expected
+      and pack(alphabet, a, :word) returns first
+      and pack(alphabet, b, :word) returns second {
+    before = texts_of(expected, first, scheme)
+    after = texts_of(expected, second, scheme)
+    if change.turns(words_of(alphabet, before.answer), words_of(alphabet, after.answer)) {
+      one_word_in_a_reading(alphabet, :before_alef, before, after, change)
+      one_word_in_a_reading(alphabet, :on_alef, before, after, change)
     }
   }
 }

@@ -3,12 +3,13 @@
 import ./alphabet { Alphabet }
 import ./codes { Kind }
 import ./comparing { Point }
-import ./fathatan { pack_for }
+import ./fathatan { Seat, seated }
+import ./fathatan_rules { cheaper_word_reading }
 import ./levels { Level, NoSuchMark, Scheme }
 import ./marking { Dictation, EmptyModel, Marking }
 import ./packing { Packed, Unknown, pack }
 import ./proofs/word_distance { only_a_match_is_free }
-import ./rules { origin, seen }
+import ./rules { origin, seen, texts_of }
 import ./word_aligning { Step, align_words, lead_to }
 import ./word_rules { WordTexts, kind_between_words, word_texts_of, words_of }
 import ./words { Word, WordComparison, find_words }
@@ -79,13 +80,13 @@ pub fn WordDictation.new(
   claim if succeeds {
     identical(result.letters.alphabet, table)
       and result.letters.scheme == Scheme(level, table)
-      and identical(result.letters.model, pack_for(table, result.letters.scheme, model_text))
-      and identical(result.model, pack_for(table, result.letters.scheme, model_text, :word))
+      and identical(result.letters.model, pack(table, model_text))
+      and identical(result.model, pack(table, model_text, :word))
       and result.letters.model_size == model_text.size
   }
 
   scheme = Scheme(level, alphabet)
-  model = pack_for(alphabet, scheme, model_text, :word)
+  model = pack(alphabet, model_text, :word)
   if find_words(alphabet, model, scheme).is_empty() { fail NoWords {} }
   letters = Dictation(alphabet, model_text, level) catch EmptyModel(_) { fail NoWords {} }
   WordDictation { letters, model }
@@ -102,20 +103,12 @@ fn Side.offset(self, word: Size) -> Size {
 }
 
 pub fn WordDictation.mark(self, answer_text: Str) -> WordMarking {
-  spec texts = word_texts_of(
-    @letters.alphabet,
-    @model,
-    pack_for(@letters.alphabet, @letters.scheme, answer_text, :word),
-    @letters.scheme,
-  )
+  spec typed = texts_of(@model, pack(@letters.alphabet, answer_text, :word), @letters.scheme)
+  spec texts = cheaper_word_reading(@letters.alphabet, typed)
   spec names = find_words(@letters.alphabet, @model, @letters.scheme).map(word => @name_of(word))
 
   // The mistakes are those of one explanation, all of them, and each has its own words to practise.
-  claim any steps: List<Step> {
-    lead_to(texts, steps, texts.end())
-      and result.mistakes.map(mistake => gist(mistake))
-        == steps.flat_map(step => gists_in(step, texts, names))
-  }
+  claim lists_all(result.mistakes, texts, names)
 
   // I'm charged for the cheapest way to explain my answer.
   claim result.mistakes.sum(mistake => mistake.cost) == texts.least_cost(origin())
@@ -130,10 +123,67 @@ pub fn WordDictation.mark(self, answer_text: Str) -> WordMarking {
   claim result.unknown_in_answer == pack(@letters.alphabet, answer_text).unknown
   claim result.by_letter == @letters.mark(answer_text)
 
-  packed = pack_for(@letters.alphabet, @letters.scheme, answer_text, :word)
-  comparison = WordComparison(@letters.alphabet, @model, packed, @letters.scheme)
+  answer = pack(@letters.alphabet, answer_text, :word)
+  mistakes = if @letters.scheme.accepts_either_fathatan {
+    first = @mistakes_when(:before_alef, answer, answer_text.size)
+    second = @mistakes_when(:on_alef, answer, answer_text.size)
+    if total_cost(second) < total_cost(first) { second } else { first }
+  } else {
+    @mistakes_between(@model, answer, answer, answer_text.size)
+  }
+
+  proof only_a_match_is_free(texts, origin())
+
+  by_letter = @letters.mark(answer_text)
+  out_of = find_words(@letters.alphabet, @model, @letters.scheme).size * @letters.scheme.letter_cost
+  WordMarking {
+    score: max(out_of - total_cost(mistakes), 0),
+    out_of,
+    mistakes,
+    unknown_in_model: by_letter.unknown_in_model,
+    unknown_in_answer: by_letter.unknown_in_answer,
+    by_letter,
+  }
+}
+
+fn total_cost(mistakes: [WordMistake]) -> Int { mistakes.sum(mistake => mistake.cost) }
+
+// Returns the mistakes in one reading of the fathatans.
+fn WordDictation.mistakes_when(
+  self,
+  seat: Seat,
+  answer: Packed,
+  answer_size: Size,
+) -> List<WordMistake> {
+  proved require @letters.scheme.accepts_either_fathatan
+
+  @mistakes_between(
+    seated(@letters.alphabet, @letters.scheme, seat, @model),
+    seated(@letters.alphabet, @letters.scheme, seat, answer),
+    answer,
+    answer_size,
+  )
+}
+
+// It compares the texts as they're counted, but spells their words as they were typed.
+fn WordDictation.mistakes_between(
+  self,
+  counted_model: Packed,
+  counted_answer: Packed,
+  typed_answer: Packed,
+  answer_size: Size,
+) -> List<WordMistake> {
+  spec texts = word_texts_of(@letters.alphabet, counted_model, counted_answer, @letters.scheme)
+  spec names =
+    find_words(@letters.alphabet, counted_model, @letters.scheme).map(word => @name_of(word))
+
+  claim lists_all(result, texts, names)
+  claim result.sum(mistake => mistake.cost) == texts.least_cost(origin())
+  claim every mistake in result { mistake.cost > 0 }
+
+  comparison = WordComparison(@letters.alphabet, counted_model, counted_answer, @letters.scheme)
   model = Side { packed: @model, words: comparison.model, size: @letters.model_size }
-  answer = Side { packed, words: comparison.answer, size: answer_text.size }
+  answer = Side { packed: typed_answer, words: comparison.answer, size: answer_size }
 
   steps = align_words(comparison)
   var mistakes = List<WordMistake>()
@@ -147,17 +197,15 @@ pub fn WordDictation.mark(self, answer_text: Str) -> WordMarking {
     mistakes.extend(@mistakes_in(step, comparison, model, answer))
   }
 
-  proof only_a_match_is_free(texts, origin())
+  mistakes
+}
 
-  by_letter = @letters.mark(answer_text)
-  out_of = model.words.size * comparison.gap()
-  WordMarking {
-    score: max(out_of - mistakes.sum(mistake => mistake.cost), 0),
-    out_of,
-    mistakes,
-    unknown_in_model: by_letter.unknown_in_model,
-    unknown_in_answer: by_letter.unknown_in_answer,
-    by_letter,
+// Whether some mistakes are those of one explanation, given a name for each word of the model.
+spec fn lists_all(mistakes: [WordMistake], texts: WordTexts, names: [List<Char>]) -> Bool {
+  any steps: List<Step> {
+    lead_to(texts, steps, texts.end())
+      and mistakes.map(mistake => gist(mistake))
+        == steps.flat_map(step => gists_in(step, texts, names))
   }
 }
 

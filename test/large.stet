@@ -46,4 +46,9 @@ fn main() {
   on_alef = "كتابا\u{64b} هدى\u{64b} "
   check("200,000 fathatans", before_alef.repeat(100_000), on_alef.repeat(100_000), 0, either)
   check_by_word("2,000 fathatans", on_alef.repeat(1000), before_alef.repeat(1000), 0, either)
+
+  // Only the second reading excuses these.
+  (right, wrong) = ("خطأ\u{64b} ", "خطا\u{64b} ")
+  check("1,000 last alefs", (page + right).repeat(1000), (page + wrong).repeat(1000), 2000, either)
+  check_by_word("500 last alefs", right.repeat(500), wrong.repeat(500), 1000, either)
 }

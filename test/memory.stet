@@ -12,6 +12,7 @@ const bare_sentence: Str = "ذهب عمر إلى المدرسة "
 
 const levels: List<Level> = [
   Level {},
+  Level { accepts_either_fathatan: true },
   Level { letter_cost: 1 },
   Level { letter_cost: 100, dots_cost: 50, vowel_cost: 25 },
   Level { letter_cost: 255, dots_cost: 127, vowel_cost: 1 },

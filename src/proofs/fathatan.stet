@@ -2,7 +2,8 @@
 
 import ../alphabet { Alphabet }
 import ../codes { Code, dots_of, shape_bits, shape_of, vowels_of }
-import ../fathatan_rules { counted, moved_from }
+import ../fathatan { Seat }
+import ../fathatan_rules { alef_for, counted, moved_from, source_for }
 import ../levels { Scheme }
 import ../packing { Packed }
 import ../rules { Seen, seen }
@@ -12,14 +13,26 @@ spec fn code_with_moves(code: Code, lost: u8, gained: u8) -> Code {
   (code & ~u16(lost)) | u16(gained)
 }
 
-// What has moved from a letter, once the letters before `done` have been dealt with.
-spec fn moved_so_far(alphabet: Alphabet, scheme: Scheme, typed: Packed, done: Int, at: Int) -> u8 {
-  if at < done { moved_from(alphabet, scheme, seen(typed, scheme), at) } else { 0 }
+// What has moved from a letter, once the alefs before `done` have been dealt with.
+spec fn moved_so_far(
+  alphabet: Alphabet,
+  scheme: Scheme,
+  seat: Seat,
+  typed: Packed,
+  done: Int,
+  at: Int,
+) -> u8 {
+  if alef_for(seat, at) < done {
+    moved_from(alphabet, scheme, seat, seen(typed, scheme), at)
+  } else {
+    0
+  }
 }
 
 pub spec fn are_moved_up_to(
   alphabet: Alphabet,
   scheme: Scheme,
+  seat: Seat,
   typed: Packed,
   now: [Code],
   done: Int,
@@ -27,8 +40,8 @@ pub spec fn are_moved_up_to(
   now.size == typed.codes.size and every at, code in now {
     code == code_with_moves(
       typed.codes[at],
-      moved_so_far(alphabet, scheme, typed, done, at),
-      moved_so_far(alphabet, scheme, typed, done, at + 1),
+      moved_so_far(alphabet, scheme, seat, typed, done, at),
+      moved_so_far(alphabet, scheme, seat, typed, done, source_for(seat, at)),
     )
   }
 }
@@ -37,25 +50,28 @@ pub spec fn are_moved_up_to(
 pub proof fn moves_are_seen(
   alphabet: Alphabet,
   scheme: Scheme,
+  seat: Seat,
   typed: Packed,
   now: [Code],
   done: Int,
 ) {
-  require are_moved_up_to(alphabet, scheme, typed, now, done)
+  require are_moved_up_to(alphabet, scheme, seat, typed, now, done)
 
   claim every at, letter in seen(typed, scheme) {
     shape_of(now[at]) == letter.shape
+      and dots_of(now[at]) == dots_of(typed.codes[at])
+      and shape_of(typed.codes[at]) == letter.shape
       and shape_of(now[at] & scheme.mask) == letter.shape
       and dots_of(now[at] & scheme.mask) == letter.dots
       and vowels_of(now[at] & scheme.mask)
-        == (letter.vowels & ~moved_so_far(alphabet, scheme, typed, done, at))
-          | moved_so_far(alphabet, scheme, typed, done, at + 1)
+        == (letter.vowels & ~moved_so_far(alphabet, scheme, seat, typed, done, at))
+          | moved_so_far(alphabet, scheme, seat, typed, done, source_for(seat, at))
   } by {
     moves_pass_the_mask(
       typed.codes[at],
       scheme.mask,
-      moved_so_far(alphabet, scheme, typed, done, at),
-      moved_so_far(alphabet, scheme, typed, done, at + 1),
+      moved_so_far(alphabet, scheme, seat, typed, done, at),
+      moved_so_far(alphabet, scheme, seat, typed, done, source_for(seat, at)),
     )
   }
 }
@@ -67,14 +83,21 @@ proof fn moves_pass_the_mask(code: Code, mask: u16, lost: u8, gained: u8) {
   spec after = code_with_moves(code, lost, gained) & mask
 
   claim shape_of(code_with_moves(code, lost, gained)) == shape_of(before)
+  claim dots_of(code_with_moves(code, lost, gained)) == dots_of(code)
+    and shape_of(code) == shape_of(before)
   claim shape_of(after) == shape_of(before) and dots_of(after) == dots_of(before)
   claim vowels_of(after) == (vowels_of(before) & ~lost) | gained
 }
 
 // A fathatan never leaves its word, and no other word affects where it counts.
-pub proof fn words_are_counted_apart(alphabet: Alphabet, scheme: Scheme, letters: [Seen]) {
-  claim words_of(alphabet, counted(alphabet, scheme, letters))
-    == words_of(alphabet, letters).map(word => counted(alphabet, scheme, word))
+pub proof fn words_are_counted_apart(
+  alphabet: Alphabet,
+  scheme: Scheme,
+  seat: Seat,
+  letters: [Seen],
+) {
+  claim words_of(alphabet, counted(alphabet, scheme, seat, letters))
+    == words_of(alphabet, letters).map(word => counted(alphabet, scheme, seat, word))
 
   decreases letters.size
 
@@ -83,11 +106,15 @@ pub proof fn words_are_counted_apart(alphabet: Alphabet, scheme: Scheme, letters
     before = letters[..start]
     rest = letters[start..]
     prove letters == before + rest
-    parts_are_counted_apart(alphabet, scheme, before, rest)
-    words_are_counted_apart(alphabet, scheme, before)
+    parts_are_counted_apart(alphabet, scheme, seat, before, rest)
+    words_are_counted_apart(alphabet, scheme, seat, before)
     if ends_in_word(alphabet, letters) {
       one_more_word(alphabet, before, rest)
-      one_more_word(alphabet, counted(alphabet, scheme, before), counted(alphabet, scheme, rest))
+      one_more_word(
+        alphabet,
+        counted(alphabet, scheme, seat, before),
+        counted(alphabet, scheme, seat, rest),
+      )
     }
   }
 }
@@ -101,11 +128,17 @@ spec fn last_word_start(alphabet: Alphabet, letters: [Seen]) -> Int {
   last_word_start(alphabet, letters[..letters.size - 1])
 }
 
-proof fn parts_are_counted_apart(alphabet: Alphabet, scheme: Scheme, a: [Seen], b: [Seen]) {
+proof fn parts_are_counted_apart(
+  alphabet: Alphabet,
+  scheme: Scheme,
+  seat: Seat,
+  a: [Seen],
+  b: [Seen],
+) {
   require b.size > 0, not ends_in_word(alphabet, a) or alphabet.parts_words(b[0].shape)
 
-  claim counted(alphabet, scheme, a + b)
-    == counted(alphabet, scheme, a) + counted(alphabet, scheme, b)
+  claim counted(alphabet, scheme, seat, a + b)
+    == counted(alphabet, scheme, seat, a) + counted(alphabet, scheme, seat, b)
 }
 
 pub proof fn one_more_word(alphabet: Alphabet, before: [Seen], word: [Seen]) {

@@ -280,6 +280,7 @@ spec fn are_seen(scheme: Scheme, glyphs: [Glyph], letters: [Seen]) -> Bool {
 proof fn places_count_alike(
   alphabet: Alphabet,
   scheme: Scheme,
+  seat: Seat,
   a: [Glyph],
   b: [Glyph],
   first: [Seen],
@@ -288,7 +289,7 @@ proof fn places_count_alike(
   require scheme.accepts_either_fathatan, differ_in_place(alphabet, a, b)
   require are_seen(scheme, a, first), are_seen(scheme, b, second)
 
-  claim counted(alphabet, scheme, first) == counted(alphabet, scheme, second)
+  claim counted(alphabet, scheme, seat, first) == counted(alphabet, scheme, seat, second)
 
   // The texts have the same letters, so their words end in the same alefs.
   prove every at in 0..a.size {
@@ -306,21 +307,21 @@ proof fn places_count_alike(
   }
 
   prove every at in 0..a.size {
-    counted_at(alphabet, scheme, first, at) == counted_at(alphabet, scheme, second, at)
+    counted_at(alphabet, scheme, seat, first, at) == counted_at(alphabet, scheme, seat, second, at)
   } by {
     bit = fathatan_bit(alphabet)
     if ends_in_alef(alphabet, a, at) {
-      prove moved_from(alphabet, scheme, first, at + 1) == 0
-        and moved_from(alphabet, scheme, second, at + 1) == 0
+      prove moved_from(alphabet, scheme, seat, first, at + 1) == 0
+        and moved_from(alphabet, scheme, seat, second, at + 1) == 0
       pairs_count_alike(a[at - 1].code, a[at].code, b[at - 1].code, b[at].code, scheme.mask, bit)
     } else if ends_in_alef(alphabet, a, at + 1) {
-      prove moved_from(alphabet, scheme, first, at) == 0
-        and moved_from(alphabet, scheme, second, at) == 0
+      prove moved_from(alphabet, scheme, seat, first, at) == 0
+        and moved_from(alphabet, scheme, seat, second, at) == 0
       pairs_count_alike(a[at].code, a[at + 1].code, b[at].code, b[at + 1].code, scheme.mask, bit)
     } else {
       prove first[at] == second[at]
-      prove moved_from(alphabet, scheme, first, at + 1)
-        == moved_from(alphabet, scheme, second, at + 1)
+      prove moved_from(alphabet, scheme, seat, first, at + 1)
+        == moved_from(alphabet, scheme, seat, second, at + 1)
     }
   }
 }
@@ -337,18 +338,49 @@ proof fn pairs_count_alike(a: u16, a_alef: u16, b: u16, b_alef: u16, mask: u16, 
   claim vowels_of(a_alef & mask) & ~from_a == vowels_of(b_alef & mask) & ~from_b
 }
 
-proof fn fathatan_stays_near(alphabet: Alphabet, scheme: Scheme, a: [Seen], b: [Seen], at: Int) {
+proof fn fathatan_stays_near(
+  alphabet: Alphabet,
+  scheme: Scheme,
+  seat: Seat,
+  a: [Seen],
+  b: [Seen],
+  at: Int,
+) {
   claim if has_fathatan(alphabet, a, at)
-      and counted(alphabet, scheme, a) == counted(alphabet, scheme, b) {
+      and counted(alphabet, scheme, seat, a) == counted(alphabet, scheme, seat, b) {
     has_fathatan(alphabet, b, at - 1)
       or has_fathatan(alphabet, b, at)
       or has_fathatan(alphabet, b, at + 1)
   }
 
   if has_fathatan(alphabet, a, at)
-      and counted(alphabet, scheme, a) == counted(alphabet, scheme, b) {
-    place = if moved_from(alphabet, scheme, a, at) != 0 { at - 1 } else { at }
-    prove counted_at(alphabet, scheme, a, place) == counted_at(alphabet, scheme, b, place)
-    prove counted_at(alphabet, scheme, a, place).vowels & fathatan_bit(alphabet) != 0
+      and counted(alphabet, scheme, seat, a) == counted(alphabet, scheme, seat, b) {
+    place = if moved_from(alphabet, scheme, seat, a, at) != 0 { at - 1 } else { at }
+    prove counted_at(alphabet, scheme, seat, a, place)
+      == counted_at(alphabet, scheme, seat, b, place)
+    prove counted_at(alphabet, scheme, seat, a, place).vowels & fathatan_bit(alphabet) != 0
   }
+}
+
+proof fn one_word_in_a_reading(
+  alphabet: Alphabet,
+  seat: Seat,
+  a: Texts,
+  b: Texts,
+  change: WordChange,
+) {
+  require a.model == b.model and a.scheme == b.scheme
+  require change.turns(words_of(alphabet, a.answer), words_of(alphabet, b.answer))
+
+  spec before = word_reading_of(alphabet, seat, a)
+  spec after = word_reading_of(alphabet, seat, b)
+
+  claim after.least_cost(origin()) <= before.least_cost(origin()) + before.gap()
+  claim before.model.size == words_of(alphabet, a.model).size and after.model == before.model
+
+  words_are_counted_apart(alphabet, a.scheme, seat, a.model)
+  words_are_counted_apart(alphabet, a.scheme, seat, a.answer)
+  words_are_counted_apart(alphabet, a.scheme, seat, b.answer)
+  prove change.turns(before.answer, after.answer)
+  one_change_costs_at_most_one(before, after, change, origin())
 }
