@@ -226,6 +226,7 @@ For the fathatan, by letter and by word:
 
 - **It moves just as described above, and nothing else does.** An answer gets the cheaper reading, or the first if they tie. With `accepts_either_fathatan` off, nothing moves.
 - **With the setting on, its place never changes a score.** In the answer or in the model, it can be on a word's last ا or ى, on the letter before or on both. An alef isn't last if an unknown character follows it, such as a square bracket.
+- **If both texts keep to the same one of the two places, the setting never lowers a score.** That's so if neither has a fathatan on a last alef, or neither has one on the letter before a last alef, whatever slips the answer has.
 - **Leaving it out is still a mistake.** Say that the model has a fathatan that the level checks. For full marks by letter, the answer needs one on that letter or beside it. For full marks by word, it needs one in that word.
 
 The first is claimed in src/fathatan.stet, the others are in src/fathatan_laws.stet, and src/fathatan_rules.stet defines the terms.

@@ -161,6 +161,27 @@ pub proof fn accepting_either_never_lowers_a_score(
       and word_score(alphabet, level, model, answer) returns accepted {
     accepted >= without
   }
+
+  if Scheme(level, alphabet) returns on and Scheme(strict, alphabet) returns off {
+    levels_charge_alike(alphabet, level, on, off)
+    if pack(alphabet, model) returns first and pack(alphabet, answer) returns second {
+      one_reading_is_as_typed(
+        alphabet,
+        texts_of(first, second, on),
+        texts_of(first, second, off),
+        the_alef,
+      )
+    }
+
+    if pack(alphabet, model, :word) returns first and pack(alphabet, answer, :word) returns second {
+      one_reading_is_as_typed(
+        alphabet,
+        texts_of(first, second, on),
+        texts_of(first, second, off),
+        the_alef,
+      )
+    }
+  }
 }
 
 // If the model has a fathatan that my level checks, and I typed none on that letter or beside it, I

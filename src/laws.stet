@@ -17,10 +17,12 @@ import ./reading {
   reported, with_char,
 }
 import ./proofs/fathatan as moving { words_are_counted_apart }
-import ./proofs/word_distance { one_change_costs_at_most_one }
-import ./rules { Seen, Texts, origin, seen, seen_at, texts_of }
+import ./proofs/word_distance {
+  best_step, no_step_is_cheaper, nothing_left_is_free, one_change_costs_at_most_one,
+}
+import ./rules { Place, Seen, Texts, origin, seen, seen_at, texts_of }
 import ./word_marking { WordDictation }
-import ./word_rules { WordChange, words_of }
+import ./word_rules { WordChange, WordTexts, words_of }
 
 // What a caller does to mark an answer.
 fn score(alphabet: Alphabet, level: Level, model: Str, answer: Str) -> Int {

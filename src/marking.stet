@@ -5,7 +5,7 @@ import ./alphabet { Alphabet }
 import ./codes { Kind }
 import ./comparing { Comparison }
 import ./fathatan { Seat, seated }
-import ./fathatan_rules { cheaper_reading }
+import ./fathatan_rules { cheaper_reading, reading_of }
 import ./levels { Cost, Level, NoSuchMark, Scheme }
 import ./packing { Overflow, Packed, Unknown, pack }
 import ./rules { Seen, Texts, origin, seen, texts_of }
@@ -94,7 +94,7 @@ pub fn Dictation.mark(self, answer_text: Str) -> Marking {
   spec texts = cheaper_reading(@alphabet, texts_of(@model, packed, @scheme))
 
   // Each mistake that's listed is one that the level shows, and all the other letters match.
-  claim @lists_all(result.mistakes, texts, packed, answer_text.size)
+  claim @lists_all(result.mistakes, texts, @model, packed, answer_text.size)
 
   // I'm charged for the cheapest way to explain my answer.
   claim result.mistakes.sum(mistake => mistake.cost) == texts.least_cost(origin(), texts.end())
@@ -130,7 +130,10 @@ fn total_cost(mistakes: [Mistake]) -> Int { mistakes.sum(mistake => Int(mistake.
 
 // Returns the mistakes in one reading of the fathatans.
 fn Dictation.mistakes_when(self, seat: Seat, answer: Packed, answer_size: Size) -> List<Mistake> {
+  spec texts = reading_of(@alphabet, seat, texts_of(@model, answer, @scheme))
   proved require @scheme.accepts_either_fathatan
+
+  claim @lists_all(result, texts, @model, answer, answer_size) and are_cheapest(result, texts)
 
   @mistakes_between(
     seated(@alphabet, @scheme, seat, @model),
@@ -145,8 +148,17 @@ fn Dictation.mistakes_between(
   answer: Packed,
   answer_size: Size,
 ) -> List<Mistake> {
-  align(Comparison(model, answer, @scheme))
-    .map(found => @describe(found, model, answer, answer_size))
+  spec texts = texts_of(model, answer, @scheme)
+
+  claim @lists_all(result, texts, model, answer, answer_size) and are_cheapest(result, texts)
+
+  edits = align(Comparison(model, answer, @scheme))
+  edits.map(found => @describe(found, model, answer, answer_size))
+}
+
+spec fn are_cheapest(mistakes: [Mistake], texts: Texts) -> Bool {
+  mistakes.sum(mistake => mistake.cost) == texts.least_cost(origin(), texts.end())
+    and mistakes.is_empty() == (texts.model == texts.answer)
 }
 
 // Whether some mistakes are those of one explanation of the texts.
@@ -154,6 +166,7 @@ spec fn Dictation.lists_all(
   self,
   mistakes: [Mistake],
   texts: Texts,
+  model: Packed,
   answer: Packed,
   answer_size: Int,
 ) -> Bool {
@@ -161,7 +174,7 @@ spec fn Dictation.lists_all(
     texts.explained_by(edits, texts.end())
       and edits.size == mistakes.size
       and every at, found in edits {
-        @describes(mistakes[at], found, texts, @model, answer, answer_size)
+        @describes(mistakes[at], found, texts, model, answer, answer_size)
       }
   }
 }

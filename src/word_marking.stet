@@ -4,7 +4,7 @@ import ./alphabet { Alphabet }
 import ./codes { Kind }
 import ./comparing { Point }
 import ./fathatan { Seat, seated }
-import ./fathatan_rules { cheaper_word_reading }
+import ./fathatan_rules { cheaper_word_reading, word_reading_of }
 import ./levels { Level, NoSuchMark, Scheme }
 import ./marking { Dictation, EmptyModel, Marking }
 import ./packing { Packed, Unknown, pack }
@@ -12,7 +12,7 @@ import ./proofs/word_distance { only_a_match_is_free }
 import ./rules { origin, seen, texts_of }
 import ./word_aligning { Step, align_words, lead_to }
 import ./word_rules { WordTexts, kind_between_words, word_texts_of, words_of }
-import ./words { Word, WordComparison, find_words }
+import ./words { Word, WordComparison, find_words, marks_move_no_word }
 
 pub type WordKind = shape | dots | vowels | dots_and_vowels | missing | extra | split | joined
 
@@ -155,14 +155,17 @@ fn WordDictation.mistakes_when(
   answer: Packed,
   answer_size: Size,
 ) -> List<WordMistake> {
+  spec texts = word_reading_of(@letters.alphabet, seat, texts_of(@model, answer, @letters.scheme))
+  spec names = find_words(@letters.alphabet, @model, @letters.scheme).map(word => @name_of(word))
   proved require @letters.scheme.accepts_either_fathatan
 
-  @mistakes_between(
-    seated(@letters.alphabet, @letters.scheme, seat, @model),
-    seated(@letters.alphabet, @letters.scheme, seat, answer),
-    answer,
-    answer_size,
-  )
+  claim lists_all(result, texts, names) and are_cheapest(result, texts)
+  claim texts.model.size == names.size
+
+  counted_model = seated(@letters.alphabet, @letters.scheme, seat, @model)
+  counted_answer = seated(@letters.alphabet, @letters.scheme, seat, answer)
+  proof marks_move_no_word(@letters.alphabet, @letters.scheme, @model, counted_model)
+  @mistakes_between(counted_model, counted_answer, answer, answer_size)
 }
 
 // It compares the texts as they're counted, but spells their words as they were typed.
@@ -177,9 +180,7 @@ fn WordDictation.mistakes_between(
   spec names =
     find_words(@letters.alphabet, counted_model, @letters.scheme).map(word => @name_of(word))
 
-  claim lists_all(result, texts, names)
-  claim result.sum(mistake => mistake.cost) == texts.least_cost(origin())
-  claim every mistake in result { mistake.cost > 0 }
+  claim lists_all(result, texts, names) and are_cheapest(result, texts)
 
   comparison = WordComparison(@letters.alphabet, counted_model, counted_answer, @letters.scheme)
   model = Side { packed: @model, words: comparison.model, size: @letters.model_size }
@@ -198,6 +199,11 @@ fn WordDictation.mistakes_between(
   }
 
   mistakes
+}
+
+spec fn are_cheapest(mistakes: [WordMistake], texts: WordTexts) -> Bool {
+  mistakes.sum(mistake => mistake.cost) == texts.least_cost(origin())
+    and every mistake in mistakes { mistake.cost > 0 }
 }
 
 // Whether some mistakes are those of one explanation, given a name for each word of the model.

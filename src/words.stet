@@ -29,10 +29,43 @@ spec fn cover(runs: [Word], at: Int) -> Bool {
   any run in runs { run.start <= at < run.start + run.size }
 }
 
+// The start and the size of each word, which only the letters' shapes decide.
+spec fn runs_of(alphabet: Alphabet, shapes: [Int]) -> [(Int, Int)] {
+  shape = shapes.last() else return []
+  at = shapes.size - 1
+  earlier = runs_of(alphabet, shapes[..at])
+  if alphabet.parts_words(shape) { return earlier }
+  if earlier.last() is some((start, size)) and start + size == at {
+    return earlier[..earlier.size - 1] + [(start, size + 1)]
+  }
+
+  earlier + [(at, 1)]
+}
+
+spec fn bounds(words: [Word]) -> [(Int, Int)] {
+  words.map(word => (Int(word.start), Int(word.size)))
+}
+
+spec fn shapes_of(letters: [Seen]) -> [Int] { letters.map(letter => Int(letter.shape)) }
+
+// Texts with the same shapes have their words in the same places.
+pub proof fn marks_move_no_word(alphabet: Alphabet, scheme: Scheme, a: Packed, b: Packed) {
+  require a.codes.size == b.codes.size
+  require every at, letter in seen(a, scheme) { letter.shape == seen(b, scheme)[at].shape }
+
+  claim if find_words(alphabet, a, scheme) returns first
+      and find_words(alphabet, b, scheme) returns second {
+    first == second
+  }
+
+  prove shapes_of(seen(a, scheme)) == shapes_of(seen(b, scheme))
+}
+
 pub fn find_words(alphabet: Alphabet, packed: Packed, scheme: Scheme) -> List<Word> {
   spec letters = seen(packed, scheme)
 
   claim spell(result, letters, words_of(alphabet, letters))
+  claim bounds(result) == runs_of(alphabet, shapes_of(letters))
 
   // They're in order, and hold just the letters that aren't spaces or punctuation.
   claim every at in 1..result.size {
@@ -44,6 +77,7 @@ pub fn find_words(alphabet: Alphabet, packed: Packed, scheme: Scheme) -> List<Wo
   var words = List<Word>()
   for at, code in packed.codes {
     invariant spell(words, letters, words_of(alphabet, letters[..at]))
+    invariant bounds(words) == runs_of(alphabet, shapes_of(letters)[..at])
     invariant every word in words { word.start + word.size <= at }
     invariant ends_in_word(alphabet, letters[..at])
       == (words.last() is some(word) and word.start + word.size == at)

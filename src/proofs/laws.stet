@@ -309,33 +309,61 @@ proof fn places_count_alike(
   prove every at in 0..a.size {
     counted_at(alphabet, scheme, seat, first, at) == counted_at(alphabet, scheme, seat, second, at)
   } by {
-    bit = fathatan_bit(alphabet)
-    if ends_in_alef(alphabet, a, at) {
-      prove moved_from(alphabet, scheme, seat, first, at + 1) == 0
-        and moved_from(alphabet, scheme, seat, second, at + 1) == 0
-      pairs_count_alike(a[at - 1].code, a[at].code, b[at - 1].code, b[at].code, scheme.mask, bit)
-    } else if ends_in_alef(alphabet, a, at + 1) {
-      prove moved_from(alphabet, scheme, seat, first, at) == 0
-        and moved_from(alphabet, scheme, seat, second, at) == 0
-      pairs_count_alike(a[at].code, a[at + 1].code, b[at].code, b[at + 1].code, scheme.mask, bit)
+    if ends_in_alef(alphabet, a, at) or ends_in_alef(alphabet, a, at + 1) {
+      alef = if ends_in_alef(alphabet, a, at) { at } else { at + 1 }
+      from = if seat is :before_alef { alef } else { alef - 1 }
+      to = if seat is :before_alef { alef - 1 } else { alef }
+      pairs_count_alike(
+        a[to].code,
+        a[from].code,
+        b[to].code,
+        b[from].code,
+        scheme.mask,
+        fathatan_bit(alphabet),
+      )
+      a_pair_is_counted(alphabet, scheme, seat, first, from, to)
+      a_pair_is_counted(alphabet, scheme, seat, second, from, to)
     } else {
       prove first[at] == second[at]
-      prove moved_from(alphabet, scheme, seat, first, at + 1)
-        == moved_from(alphabet, scheme, seat, second, at + 1)
+      prove moved_from(alphabet, scheme, seat, first, source_for(seat, at))
+        == moved_from(alphabet, scheme, seat, second, source_for(seat, at))
     }
   }
 }
 
-// The codes are those of a word's last two letters, in each of two texts.
-proof fn pairs_count_alike(a: u16, a_alef: u16, b: u16, b_alef: u16, mask: u16, bit: u8) {
-  require a | u16(bit) == b | u16(bit), a_alef | u16(bit) == b_alef | u16(bit)
-  require (a | a_alef) & u16(bit) == (b | b_alef) & u16(bit)
+// At the end of a word, a fathatan leaves one of the two letters, and arrives at the other.
+proof fn a_pair_is_counted(
+  alphabet: Alphabet,
+  scheme: Scheme,
+  seat: Seat,
+  letters: [Seen],
+  from: Int,
+  to: Int,
+) {
+  require scheme.accepts_either_fathatan and from == source_for(seat, to)
+  require has_last_alef_at(alphabet, scheme, letters, max(from, to))
 
-  spec from_a = vowels_of(a_alef & mask) & bit
-  spec from_b = vowels_of(b_alef & mask) & bit
+  spec moved = letters[from].vowels & fathatan_bit(alphabet)
 
-  claim vowels_of(a & mask) | from_a == vowels_of(b & mask) | from_b
-  claim vowels_of(a_alef & mask) & ~from_a == vowels_of(b_alef & mask) & ~from_b
+  claim counted_at(alphabet, scheme, seat, letters, from).vowels == letters[from].vowels & ~moved
+  claim counted_at(alphabet, scheme, seat, letters, to).vowels == letters[to].vowels | moved
+
+  prove moved_from(alphabet, scheme, seat, letters, from) == moved
+  prove moved_from(alphabet, scheme, seat, letters, to) == 0
+  prove moved_from(alphabet, scheme, seat, letters, source_for(seat, from)) == 0
+}
+
+// The codes are those of a word's last two letters, in each of two texts. The fathatan moves from
+// the second of each pair to the first.
+proof fn pairs_count_alike(a: u16, a_from: u16, b: u16, b_from: u16, mask: u16, bit: u8) {
+  require a | u16(bit) == b | u16(bit), a_from | u16(bit) == b_from | u16(bit)
+  require (a | a_from) & u16(bit) == (b | b_from) & u16(bit)
+
+  spec in_a = vowels_of(a_from & mask) & bit
+  spec in_b = vowels_of(b_from & mask) & bit
+
+  claim vowels_of(a & mask) | in_a == vowels_of(b & mask) | in_b
+  claim vowels_of(a_from & mask) & ~in_a == vowels_of(b_from & mask) & ~in_b
 }
 
 proof fn fathatan_stays_near(
@@ -355,7 +383,8 @@ proof fn fathatan_stays_near(
 
   if has_fathatan(alphabet, a, at)
       and counted(alphabet, scheme, seat, a) == counted(alphabet, scheme, seat, b) {
-    place = if moved_from(alphabet, scheme, seat, a, at) != 0 { at - 1 } else { at }
+    beside = if seat is :before_alef { at - 1 } else { at + 1 }
+    place = if moved_from(alphabet, scheme, seat, a, at) != 0 { beside } else { at }
     prove counted_at(alphabet, scheme, seat, a, place)
       == counted_at(alphabet, scheme, seat, b, place)
     prove counted_at(alphabet, scheme, seat, a, place).vowels & fathatan_bit(alphabet) != 0
@@ -383,4 +412,90 @@ proof fn one_word_in_a_reading(
   words_are_counted_apart(alphabet, a.scheme, seat, b.answer)
   prove change.turns(before.answer, after.answer)
   one_change_costs_at_most_one(before, after, change, origin())
+}
+
+// Whether two schemes differ at most in whether they accept either fathatan.
+spec fn charge_alike(a: Scheme, b: Scheme) -> Bool {
+  a == Scheme { ..b, accepts_either_fathatan: a.accepts_either_fathatan }
+}
+
+proof fn levels_charge_alike(alphabet: Alphabet, level: Level, on: Scheme, off: Scheme) {
+  require Scheme(level, alphabet) returns made and made == on
+  require Scheme(Level { ..level, accepts_either_fathatan: false }, alphabet) returns made
+    and made == off
+
+  claim charge_alike(on, off) and not off.accepts_either_fathatan
+}
+
+proof fn letters_cost_alike(a: Texts, b: Texts, from: Place) {
+  require a.model == b.model and a.answer == b.answer and charge_alike(a.scheme, b.scheme)
+  decreases max(a.model.size - from.model, 0) + max(a.answer.size - from.answer, 0)
+
+  claim a.least_cost(from, a.end()) == b.least_cost(from, a.end())
+
+  prove a.change_cost(from) == b.change_cost(from)
+
+  if from.model < a.model.size { letters_cost_alike(a, b, from.moved(1, 0)) }
+  if from.answer < a.answer.size { letters_cost_alike(a, b, from.moved(0, 1)) }
+  if from.model < a.model.size and from.answer < a.answer.size {
+    letters_cost_alike(a, b, from.moved(1, 1))
+  }
+}
+
+proof fn words_cost_no_more(a: WordTexts, b: WordTexts, from: Place) {
+  require a.model == b.model and a.answer == b.answer and charge_alike(a.scheme, b.scheme)
+  require a.have(from)
+  decreases a.words_left(from)
+
+  claim a.least_cost(from) <= b.least_cost(from)
+
+  nothing_left_is_free(a)
+  if from != a.end() {
+    to = best_step(b, from)
+    prove a.step_cost(from, to) == b.step_cost(from, to)
+    no_step_is_cheaper(a, from, to)
+    words_cost_no_more(a, b, to)
+  }
+}
+
+proof fn nothing_moves(alphabet: Alphabet, scheme: Scheme, seat: Seat, letters: [Seen]) {
+  require avoids(alphabet, scheme, letters, seat is :before_alef)
+
+  claim counted(alphabet, scheme, seat, letters) == letters
+
+  prove every at: Int { moved_from(alphabet, scheme, seat, letters, at) == 0 } by {
+    alef = fathatan_rules.alef_for(seat, at)
+    prove not has_last_alef_at(alphabet, scheme, letters, alef)
+      or not has_fathatan(alphabet, letters, at)
+  }
+
+  prove every at, letter in letters { counted_at(alphabet, scheme, seat, letters, at) == letter }
+}
+
+// The reading in which the texts' fathatans are already where they count is the texts as typed.
+proof fn one_reading_is_as_typed(alphabet: Alphabet, on: Texts, off: Texts, the_alef: Bool) {
+  require on.model == off.model and on.answer == off.answer
+  require charge_alike(on.scheme, off.scheme) and not off.scheme.accepts_either_fathatan
+
+  claim if avoids(alphabet, on.scheme, on.model, the_alef)
+      and avoids(alphabet, on.scheme, on.answer, the_alef) {
+    cheaper = cheaper_reading(alphabet, on)
+    cheaper.least_cost(origin(), cheaper.end()) <= off.least_cost(origin(), off.end())
+      and cheaper_word_reading(alphabet, on).score() >= cheaper_word_reading(alphabet, off).score()
+  }
+
+  if avoids(alphabet, on.scheme, on.model, the_alef)
+      and avoids(alphabet, on.scheme, on.answer, the_alef) {
+    seat: Seat = if the_alef { :before_alef } else { :on_alef }
+    nothing_moves(alphabet, on.scheme, seat, on.model)
+    nothing_moves(alphabet, on.scheme, seat, on.answer)
+    letters_cost_alike(on, off, origin())
+    words_are_counted_apart(alphabet, on.scheme, :before_alef, on.model)
+    words_are_counted_apart(alphabet, on.scheme, :on_alef, on.model)
+    words_cost_no_more(
+      word_reading_of(alphabet, seat, on),
+      word_reading_of(alphabet, seat, off),
+      origin(),
+    )
+  }
 }
