@@ -38,3 +38,14 @@ test "with the hamza as a mark, each letter that has one matches its decomposed 
   expect marked.score == marked.out_of and marked.by_letter.score == marked.by_letter.out_of
   expect marked.unknown_in_model == [] and marked.unknown_in_answer == []
 }
+
+test "for any of the three marks, every character of the table still matches its decomposition" {
+  all: List<Str> = ["U+0653", "U+0654", "U+0655"]
+  chosen = all.filter(_ => each(true, false))
+  alphabet = Alphabet.parse(advised_table(chosen))
+  for char in "ءآأؤإئابةتثجحخدذرزسشصضطظعغفقكلمنهوىيٱ\u{fef5}\u{fef7}\u{fef9}\u{fefb}".chars {
+    marked = WordDictation(alphabet, "{char}").mark(unicode.nfkd("{char}"))
+    expect marked.mistakes == [] and marked.by_letter.mistakes == []
+    expect marked.unknown_in_model == [] and marked.unknown_in_answer == []
+  }
+}
