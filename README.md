@@ -164,8 +164,23 @@ An answer gets the cheaper reading, and a tie goes to the first. One reading app
 **Where neither reading excuses a slip at a word's end, it may still cost vowels.** With dots hidden, شيئً for شيئًا gets 11 of 16, though it only lacks its alef and gets 12 with dots checked. The same can happen when two slips in one answer would each need a different reading.
 
 ## Two limits that nothing warns of
-- A combining hamza or madda that the table lists as a `mark` stays a mark, so ا with that mark differs from the one-character أ or آ. To make them alike, take أ off its `shape` line and add `same أ ا U+0654` below the `mark` line, and likewise `same آ ا U+0653`.
+- A combining hamza or madda that the table lists as a `mark` stays a mark, so ا with that mark differs from the one-character أ or آ. The next section says how to make them alike.
 - A mark belongs to the letter that it's typed after. So كتاباً (the fathatan after the alef) differs from كتابًا (before it), and a mark after the one-character ﻻ goes on the alef, even if it was meant for the lam. `accepts_either_fathatan` lifts this just for a fathatan at the end of a word.
+
+## A hamza or a madda as a mark
+The standard table has all 8 marks, so the new `mark` line has to take the place of one, such as the sukun's, which is then unknown. Then, with that mark's row below:
+
+1. Take each of its letters off their `shape` lines.
+2. Add its new lines at the end of the table.
+3. Replace the lam and alef line that starts with the same number.
+
+| Mark | Letters | New lines | Lam and alef line |
+|-|-|-|-|
+| The hamza, U+0654 | أ, ؤ and ئ | `same أ U+0627 U+0654`, `same ؤ U+0648 U+0654` and `same ئ U+064A U+0654` | `same U+FEF7 U+0644 U+0627 U+0654` |
+| The hamza below, U+0655 | إ | `same إ U+0627 U+0655` | `same U+FEF9 U+0644 U+0627 U+0655` |
+| The madda, U+0653 | آ | `same آ U+0627 U+0653` | `same U+FEF5 U+0644 U+0627 U+0653` |
+
+**The words to practise then lose that mark,** as they do all others. So a student who writes قرا for قرأ is told to practise قرا, which is their own misspelling. The mistake's `expected` still has the hamza, if the level checks it. Leaving the hamza out is then a mistake of vowels, and not of dots.
 
 ## Speed
 By letter, matching stretches are compared four letters to a 64-bit word, so the time depends mostly on how many mistakes there are. bench/main.stet gave these on one core of a cloud server. Build it with `stet build bench/main.stet`.
@@ -233,6 +248,7 @@ The first is claimed in src/fathatan.stet, the others are in src/fathatan_laws.s
 
 ## What's only tested
 - Reading the lines of a table's text, and refusing a bad table. That includes which characters are punctuation. Generated tables are read back, and must mean the same and be refused at the same line with any line ends. The standard one is checked entry by entry (tests/standard.tests).
+- The advice for a hamza or a madda that's a mark (tests/advice.tests follows it).
 - The byte offset at which each letter starts, and so a mistake's offsets.
 - Which of two equally cheap explanations is listed, and the order of students and of equally common confusions and words. By word, that choice can decide which words are to be practised.
 - The spellings `expected` and `written` in a mistake by word.

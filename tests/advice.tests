@@ -49,3 +49,9 @@ test "for any of the three marks, every character of the table still matches its
     expect marked.unknown_in_model == [] and marked.unknown_in_answer == []
   }
 }
+
+test "the word to practise then lacks its hamza, as README.md warns" {
+  marked = WordDictation(Alphabet.parse(advised_table(["U+0654"])), "قرأ").mark("قرا")
+  expect marked.mistakes.map(m => (m.kind, m.expected, m.to_practise))
+    == [(:vowels, "قرا\u{654}", ["قرا"])]
+}
