@@ -58,9 +58,6 @@ fn move_fathatans(alphabet: Alphabet, scheme: Scheme, seat: Seat, bit: u8, edit 
   }
 
   proof moves_are_seen(alphabet, scheme, seat, old packed, packed.codes, typed.size)
-  prove every at in 0..typed.size {
-    seen_at(packed, scheme, at) == counted_at(alphabet, scheme, seat, typed, at)
-  }
 }
 
 // Whether a letter is an alef that ends a word of two or more letters.

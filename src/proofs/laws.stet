@@ -349,8 +349,6 @@ proof fn a_pair_is_counted(
   claim counted_at(alphabet, scheme, seat, letters, to).vowels == letters[to].vowels | moved
 
   prove moved_from(alphabet, scheme, seat, letters, from) == moved
-  prove moved_from(alphabet, scheme, seat, letters, to) == 0
-  prove moved_from(alphabet, scheme, seat, letters, source_for(seat, from)) == 0
 }
 
 // The codes are those of a word's last two letters, in each of two texts. The fathatan moves from
@@ -433,8 +431,6 @@ proof fn letters_cost_alike(a: Texts, b: Texts, from: Place) {
 
   claim a.least_cost(from, a.end()) == b.least_cost(from, a.end())
 
-  prove a.change_cost(from) == b.change_cost(from)
-
   if from.model < a.model.size { letters_cost_alike(a, b, from.moved(1, 0)) }
   if from.answer < a.answer.size { letters_cost_alike(a, b, from.moved(0, 1)) }
   if from.model < a.model.size and from.answer < a.answer.size {
@@ -449,10 +445,10 @@ proof fn words_cost_no_more(a: WordTexts, b: WordTexts, from: Place) {
 
   claim a.least_cost(from) <= b.least_cost(from)
 
-  nothing_left_is_free(a)
   if from != a.end() {
     to = best_step(b, from)
-    prove a.step_cost(from, to) == b.step_cost(from, to)
+
+    // The best step under one scheme is a step of the same cost under the other.
     no_step_is_cheaper(a, from, to)
     words_cost_no_more(a, b, to)
   }
@@ -463,13 +459,7 @@ proof fn nothing_moves(alphabet: Alphabet, scheme: Scheme, seat: Seat, letters: 
 
   claim counted(alphabet, scheme, seat, letters) == letters
 
-  prove every at: Int { moved_from(alphabet, scheme, seat, letters, at) == 0 } by {
-    alef = fathatan_rules.alef_for(seat, at)
-    prove not has_last_alef_at(alphabet, scheme, letters, alef)
-      or not has_fathatan(alphabet, letters, at)
-  }
-
-  prove every at, letter in letters { counted_at(alphabet, scheme, seat, letters, at) == letter }
+  prove every at: Int { moved_from(alphabet, scheme, seat, letters, at) == 0 }
 }
 
 // The reading in which the texts' fathatans are already where they count is the texts as typed.

@@ -88,6 +88,8 @@ proof fn a_space_parts_readings(alphabet: Alphabet, a: [Char], space: Char, b: [
   nothing_comes_before_a_letter(alphabet, expanded(alphabet, a))
   prove read(alphabet, a + [space], :word) == first.after_key(alphabet, space)
   prove read(alphabet, a + [space], :word) == spaced(first, Reading { unit: :word })
+
+  // The keys after the space are read just as they would be at the start of a text.
   reading_goes_on(alphabet, :word, a + [space], b)
   reading_goes_on(alphabet, :word, [], b)
   keys_stay_past_a_space(alphabet, first, expanded(alphabet, b))
@@ -100,8 +102,6 @@ proof fn a_space_parts_glyphs(alphabet: Alphabet, first: Reading, second: Readin
     } else {
       first.glyphs(alphabet) + second.glyphs(alphabet)
     }
-
-  prove space_glyph().composed(alphabet) == space_glyph()
 }
 
 proof fn words_are_parted(alphabet: Alphabet, a: [Seen], space: Seen, b: [Seen]) {
@@ -131,11 +131,7 @@ proof fn a_space_parts_words(
   second = letters_in(alphabet, scheme, b)
   between = seen_glyph(scheme, space_glyph())
   whole = letters_in(alphabet, scheme, a + [space] + b)
-  if first.is_empty() {
-    prove whole == second
-  } else if second.is_empty() {
-    prove whole == first
-  } else {
+  if not first.is_empty() and not second.is_empty() {
     prove whole == first + [between] + second
     words_are_parted(alphabet, first, between, second)
   }
@@ -161,13 +157,11 @@ proof fn a_word_is_read_alone(
   prove words_in(alphabet, scheme, []).is_empty()
   prove words_in(alphabet, scheme, before + word) == earlier + words_in(alphabet, scheme, word) by {
     if before.last() is some(space) {
-      prove before + word == before[..before.size - 1] + [space] + word
       a_space_parts_words(alphabet, scheme, before[..before.size - 1], space, word)
     }
   }
 
   if after.first() is some(space) {
-    prove before + word + after == before + word + [space] + after[1..]
     a_space_parts_words(alphabet, scheme, before + word, space, after[1..])
   }
 }
