@@ -81,6 +81,11 @@ test "a split and a join each cost one word" {
   expect spellings(marked) == [("وقرأ", "و قرا"), ("إن شاء", "إنشاء")]
 }
 
+test "in a tie, a join counts as two of the model's words" {
+  // A join and an extra word would cost the same, and lose less by letter.
+  expect spellings(mark("إن شاء", "إنشاء إن")) == [("", "إنشاء"), ("شاء", "")]
+}
+
 test "a join also costs the smaller of its two words' own mistakes" {
   marked = mark("مَا زَالَ هنا", "مارال هنا")
   expect total(marked) == (7, 12) and located(marked) == [(:joined, 5, 0, 0)]
