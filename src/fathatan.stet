@@ -6,11 +6,11 @@
 
 import ./alphabet { Alphabet }
 import ./codes { Code, difference, dots_of, shape_of, vowel_bits, vowels_of }
-import ./fathatan_rules { counted, counted_at, fathatan_bit, has_last_alef_at }
+import ./fathatan_rules { counted, fathatan_bit, has_last_alef_at }
 import ./levels { Scheme }
 import ./packing { Packed }
 import ./proofs/fathatan as moving { are_moved_up_to, moves_are_seen }
-import ./rules { seen, seen_at }
+import ./rules { seen }
 
 const fathatan: Char = '\u{64b}'
 

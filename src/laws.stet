@@ -17,9 +17,7 @@ import ./reading {
   reported, with_char,
 }
 import ./proofs/fathatan as moving { words_are_counted_apart }
-import ./proofs/word_distance {
-  best_step, no_step_is_cheaper, nothing_left_is_free, one_change_costs_at_most_one,
-}
+import ./proofs/word_distance { best_step, no_step_is_cheaper, one_change_costs_at_most_one }
 import ./rules { Place, Seen, Texts, origin, seen, seen_at, texts_of }
 import ./word_marking { WordDictation }
 import ./word_rules { WordChange, WordTexts, words_of }
