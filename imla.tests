@@ -1,9 +1,9 @@
-import ./src/samples { dagger_alef, damma, fatha, hamza_above, kasra, shadda, standard }
+import ./src/samples { dagger_alef, damma, fatha, fathatan, hamza_above, kasra, shadda, standard }
 
 const beginner = Level { vowels: :only([]) }
 
 fn mark(model: Str, answer: Str, level: Level = Level {}) -> Marking {
-  Dictation(standard(), model, level).mark(answer)
+  Dictation(standard, model, level).mark(answer)
 }
 
 fn kinds(marked: Marking) -> List<Kind> { marked.mistakes.map(mistake => mistake.kind) }
@@ -50,7 +50,7 @@ test "unknown characters are reported for both texts, even if they cost nothing"
   expect marked.unknown_in_model
     == [Unknown { char: '\u{670}', offset: 2 }, Unknown { char: '7', offset: 9 }]
   expect marked.unknown_in_answer == [Unknown { char: '7', offset: 7 }]
-  expect Dictation(standard(), "ب7").unknown() == [Unknown { char: '7', offset: 2 }]
+  expect Dictation(standard, "ب7").unknown() == [Unknown { char: '7', offset: 2 }]
 }
 
 test "a hamza on a tatweel doesn't turn the letter before it into another" {
@@ -61,7 +61,7 @@ test "a hamza on a tatweel doesn't turn the letter before it into another" {
 }
 
 test "a mark belongs to the letter that it's typed after" {
-  expect kinds(mark("كتاب\u{64b}ا", "كتابا\u{64b}")) == [:vowels, :vowels]
+  expect kinds(mark("كتاب{fathatan}ا", "كتابا{fathatan}")) == [:vowels, :vowels]
   expect kinds(mark("ل{fatha}ا", "\u{fefb}{fatha}")) == [:vowels, :vowels]
   expect kinds(mark("لا{fatha}", "\u{fefb}{fatha}")) == []
 }
@@ -115,20 +115,20 @@ test "the standard table marks alike when it's saved with CR or CR LF" {
 }
 
 test "a blank answer scores 0, and no answer scores less" {
-  expect mark("في البيت", each("", " \n", fatha, "the quick brown fox jumps")).score == 0
+  expect mark("في البيت", each("", " \n", "{fatha}", "the quick brown fox jumps")).score == 0
 }
 
 test "a scaled score rounds down" {
-  marked = mark("ب".repeat(100), "ب".repeat(100) + fatha)
+  marked = mark("ب".repeat(100), "ب".repeat(100) + "{fatha}")
   expect marked.score == 399 and marked.scaled_to(20) == 19 and marked.scaled_to(1000) == 997
 }
 
 test "a model needs a letter" {
-  expect Dictation(Alphabet.parse(standard_table), each("", " ", fatha)) fails EmptyModel {}
+  expect Dictation(standard, each("", " ", "{fatha}")) fails EmptyModel {}
 }
 
 test "a caller can pack letters and mask them itself" {
-  packed = pack(standard(), "بَتُ").codes
+  packed = pack(standard, "بَتُ").codes
   expect packed == [0b00011_000_00000010, 0b00011_001_00000100]
   expect classify(packed[0], packed[1], shape_bits | dots_bits | vowel_bits) == :dots_and_vowels
   expect classify(packed[0], packed[1], shape_bits | dots_bits) == :dots

@@ -3,12 +3,10 @@ import ./levels { Level, Scheme }
 import ./packing { pack }
 import ./samples { dagger_alef, fatha, shadda, standard }
 
-const alphabet = standard()
-
 fn edits_of(model: Str, answer: Str) -> List<(Kind, Int, Int)> {
-  packed_model = pack(alphabet, model)
-  packed_answer = pack(alphabet, answer)
-  edits = align(Comparison(packed_model, packed_answer, Scheme(Level {}, alphabet)))
+  packed_model = pack(standard, model)
+  packed_answer = pack(standard, answer)
+  edits = align(Comparison(packed_model, packed_answer, Scheme(Level {}, standard)))
   edits.map(each_edit => (each_edit.kind, each_edit.at.model, each_edit.at.answer))
 }
 
@@ -51,9 +49,9 @@ fn least_cost(comparison: Comparison) -> Int {
 
 // Checks that the edits lead from start to end with only matches between them, at the least cost.
 fn check_alignment(model: Str, answer: Str, level: Level, trail_step: Size) {
-  packed_model = pack(alphabet, model)
-  packed_answer = pack(alphabet, answer)
-  comparison = Comparison(packed_model, packed_answer, Scheme(level, alphabet))
+  packed_model = pack(standard, model)
+  packed_answer = pack(standard, answer)
+  comparison = Comparison(packed_model, packed_answer, Scheme(level, standard))
   var at = Point { model: 0, answer: 0 }, cost = 0
   for Edit { kind, at: next } in align(comparison, trail_step) {
     expect comparison.slide(at, next) == next
@@ -86,7 +84,7 @@ test "longer texts get a cheapest alignment, at any costs and however sparse the
   costs: [levels.Cost; 3],
 ) {
   var rng = random.new(seed)
-  pieces = ["ب", "ت", "د", "ب", " ", fatha, shadda, "x", "y", dagger_alef]
+  pieces = ["ب", "ت", "د", "ب", " ", "{fatha}", "{shadda}", "x", "y", "{dagger_alef}"]
   variety = 2 + rng.below(pieces.size - 1)
   model = List.filled_by(rng.below(80), _ => pieces[rng.below(variety)])
   var answer = copy model

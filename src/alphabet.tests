@@ -12,13 +12,12 @@ test "letters on one line share a shape, and differ in their dots" {
 }
 
 test "the standard table gives each Arabic letter a code of its own" {
-  alphabet = standard()
   for char in "ءآأؤإئابةتثجحخدذرزسشصضطظعغفقكلمنهوىي".chars {
-    expect alphabet.role(char) is :letter(code) and alphabet.base_of(code) == char
+    expect standard.role(char) is :letter(code) and standard.base_of(code) == char
   }
 
-  expect alphabet.role('\n') == :space and alphabet.role('\u{200f}') == :ignored
-  expect alphabet.role('\u{fefb}') == :alias and alphabet.meaning('\u{fefb}') == ['ل', 'ا']
+  expect standard.role('\n') == :space and standard.role('\u{200f}') == :ignored
+  expect standard.role('\u{fefb}') == :alias and standard.meaning('\u{fefb}') == ['ل', 'ا']
 }
 
 // Writes each character as itself or by its number.
@@ -137,8 +136,7 @@ test "each sign of punctuation is read as a shape line of its own, but parts wor
 }
 
 test "the standard table's punctuation is its ten signs" {
-  alphabet = standard()
-  expect alphabet.punctuation.map(shape => alphabet.shapes[shape - first_shape]).join([])
+  expect standard.punctuation.map(shape => standard.shapes[shape - first_shape]).join([])
     == ".،؛:؟!\"()-".char_list()
 }
 

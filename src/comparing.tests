@@ -6,10 +6,9 @@ const start = Point { model: 0, answer: 0 }
 
 // Returns where the first mistake is, and its kind.
 fn first_mistake(model: Str, answer: Str, level: Level = Level {}) -> (Int, Kind)? {
-  alphabet = standard()
-  packed_model = pack(alphabet, model)
-  packed_answer = pack(alphabet, answer)
-  comparison = Comparison(packed_model, packed_answer, Scheme(level, alphabet))
+  packed_model = pack(standard, model)
+  packed_answer = pack(standard, answer)
+  comparison = Comparison(packed_model, packed_answer, Scheme(level, standard))
   stop = comparison.slide(start, comparison.end())
   if stop == comparison.end() { return none }
   if stop.model == comparison.end().model { return (stop.model, :extra) }

@@ -3,7 +3,7 @@ import ./marking { Dictation }
 import ./samples { damma, fatha, kasra, shadda, standard }
 
 fn mark(model: Str, answer: Str, level: Level = Level {}) -> Marking {
-  Dictation(standard(), model, level).mark(answer)
+  Dictation(standard, model, level).mark(answer)
 }
 
 fn confusions(model: Str, answer: Str, level: Level = Level {}) -> List<Text> {
@@ -47,7 +47,7 @@ type Answer = right | dots | both | blank
 test "each report has all of that student's work, and nobody else's" (
   work: List<(Student, Answer)>,
 ) {
-  dictation = Dictation(standard(), "ب{fatha}")
+  dictation = Dictation(standard, "ب{fatha}")
   var book = Gradebook()
   for (student, answer) in work {
     text: Text = match answer {

@@ -1,6 +1,6 @@
 import ./samples { standard }
 
-fn mask(level: Level) -> u16 { Scheme(level, standard()).mask }
+fn mask(level: Level) -> u16 { Scheme(level, standard).mask }
 
 test mask {
   Level {}                     => 0xffff
@@ -14,12 +14,12 @@ test "a misspelled mark is refused, since it would otherwise be hidden" {
 }
 
 test "vowels cost less than dots, and dots less than letters" {
-  scheme = Scheme(Level {}, standard())
+  scheme = Scheme(Level {}, standard)
   kinds: List<Kind> = [:vowels, :dots, :dots_and_vowels, :shape, :missing, :extra]
   expect kinds.map(kind => Int(scheme.cost(kind))) == [1, 2, 3, 4, 4, 4]
 }
 
 test "two mistakes on one letter cost no more than the letter" {
-  scheme = Scheme(Level { letter_cost: 255, dots_cost: 200, vowel_cost: 200 }, standard())
+  scheme = Scheme(Level { letter_cost: 255, dots_cost: 200, vowel_cost: 200 }, standard)
   expect scheme.cost(:dots_and_vowels) == 255
 }

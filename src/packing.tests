@@ -2,10 +2,10 @@ import ./samples {
   dagger_alef, damma, fatha, hamza_above, hamza_below, shadda, small_meem, standard,
 }
 
-fn codes_of(text: Str) -> List<Code> { pack(standard(), text).codes }
+fn codes_of(text: Str) -> List<Code> { pack(standard, text).codes }
 
 test "a letter and its marks are one code" {
-  packed = pack(standard(), "ب{fatha}ت{shadda}{damma} ا")
+  packed = pack(standard, "ب{fatha}ت{shadda}{damma} ا")
   expect packed.codes
     == [code_of(3, 0, 0b10), code_of(3, 1, 0b101), code_of(1, 0, 0), code_of(2, 0, 0)]
   expect packed.offsets == [0, 4, 10, 11]
@@ -26,7 +26,7 @@ test "these pack alike" {
   )
 
   expect codes_of(a) == codes_of(b)
-  expect pack(standard(), a).unknown == []
+  expect pack(standard, a).unknown == []
 }
 
 test "an alias may stand for marks, with or without a letter" {
@@ -38,16 +38,15 @@ test "an alias may stand for marks, with or without a letter" {
 
 test "the order of marks leaves no trace, even if the table lacks some" (picks: List<u8>) {
   marks = [fatha, damma, shadda, hamza_above, hamza_below, dagger_alef, small_meem]
-  typed = picks.map(pick => marks[Int(pick) % marks.size])
+  typed = picks.map(pick => "{marks[Int(pick) % marks.size]}")
   base = each("ب", "ا", "x", "")
-  alphabet = standard()
-  a = pack(alphabet, "{base}{typed.join("")}د")
-  b = pack(alphabet, "{base}{typed.sorted().join("")}د")
+  a = pack(standard, "{base}{typed.join("")}د")
+  b = pack(standard, "{base}{typed.sorted().join("")}د")
   expect a.codes == b.codes and a.overflows == b.overflows
 }
 
 test "what's missing from the table is kept and reported" {
-  packed = pack(standard(), "ه{dagger_alef}{fatha}x{damma}😀")
+  packed = pack(standard, "ه{dagger_alef}{fatha}x{damma}😀")
   expect packed.codes == [code_of(15, 0, 0b10), code_of(0, 0, 0b100), code_of(0, 0, 0)]
   expect packed.overflows.entry_list().map(entry => (entry.key, entry.value)) == [
     (0, Overflow { marks: ['\u{670}'] }),
@@ -63,7 +62,7 @@ test "what's missing from the table is kept and reported" {
 }
 
 test "an unknown mark is reported even with no letter to sit on" {
-  expect pack(standard(), " {dagger_alef}").unknown == [Unknown { char: '\u{670}', offset: 1 }]
+  expect pack(standard, " {dagger_alef}").unknown == [Unknown { char: '\u{670}', offset: 1 }]
 }
 
 test "a letter of the table can be spelled with a base that the table lacks" {
@@ -77,14 +76,14 @@ test "a hamza that the table lists as a mark stays a mark" {
 }
 
 test "a hamza that spells none of the table's letters is kept and reported" {
-  packed = pack(standard(), "ى{hamza_above}ا{hamza_below}{hamza_above}")
+  packed = pack(standard, "ى{hamza_above}ا{hamza_below}{hamza_above}")
   expect packed.codes == codes_of("ىأ")
   expect packed.unknown
     == [Unknown { char: '\u{654}', offset: 2 }, Unknown { char: '\u{655}', offset: 6 }]
 }
 
 test "a hamza on a tatweel isn't lost as a repeat of its letter's own" {
-  packed = pack(standard(), "ي{hamza_above}\u{640}{hamza_above}")
+  packed = pack(standard, "ي{hamza_above}\u{640}{hamza_above}")
   expect packed.codes == codes_of("ي") and packed.unknown.map(unknown => unknown.offset) == [2, 6]
 }
 
@@ -110,9 +109,9 @@ test "a mark goes unreported just when Unicode makes it part of one of the table
 
   keys = "اىيوx \u{a0}\u{640}\u{200d}{fatha}{damma}{dagger_alef}".char_list()
   others = picks.map(pick => "{keys[Int(pick) % keys.size]}")
-  for mark in [hamza_above, hamza_below, "\u{653}"] {
+  for mark in [hamza_above, hamza_below, '\u{653}'] {
     for at in 0..=others.size {
-      text = others[..at].join("") + mark + others[at..].join("")
+      text = others[..at].join("") + "{mark}" + others[at..].join("")
       composed = unicode.nfc(text)
       lacking = composed.chars.filter(char => alphabet.role(char) is :unknown)
       packed = pack(alphabet, text)

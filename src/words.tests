@@ -4,12 +4,9 @@ import ./marking { Dictation }
 import ./packing { pack }
 import ./samples { dagger_alef, damma, fatha, standard }
 
-const standard_alphabet = standard()
-
 fn words_in(text: Str) -> List<(Int, Int)> {
-  scheme = Scheme(Level {}, standard_alphabet)
-  find_words(standard_alphabet, pack(standard_alphabet, text), scheme)
-    .map(word => (word.start, word.size))
+  scheme = Scheme(Level {}, standard)
+  find_words(standard, pack(standard, text), scheme).map(word => (word.start, word.size))
 }
 
 test "spaces and punctuation part words, and nothing else does" {
@@ -21,9 +18,9 @@ test "spaces and punctuation part words, and nothing else does" {
 
 // Compares two texts, and asks a question of their words.
 fn ask<T: Owned>(model: Str, answer: Str, level: Level, question: fn(WordComparison) -> T) -> T {
-  expected = pack(standard_alphabet, model)
-  written = pack(standard_alphabet, answer)
-  question(WordComparison(standard_alphabet, expected, written, Scheme(level, standard_alphabet)))
+  expected = pack(standard, model)
+  written = pack(standard, answer)
+  question(WordComparison(standard, expected, written, Scheme(level, standard)))
 }
 
 fn kind_of(model: Str, answer: Str) -> Kind? {
@@ -59,7 +56,6 @@ test "the loss by letter is what marking by letter takes off, with one space bet
       level,
       words => words.letter_loss(words.model, words.answer),
     )
-    expect loss
-      == Dictation(standard_alphabet, model, level).mark(answer).mistakes.sum(m => Int(m.cost))
+    expect loss == Dictation(standard, model, level).mark(answer).mistakes.sum(m => Int(m.cost))
   }
 }

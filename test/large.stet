@@ -2,6 +2,8 @@
 
 import imla { Alphabet, Dictation, Level, WordDictation }
 
+const fathatan: Char = '\u{64b}'
+
 // It has 20 letters and spaces, and 4 words.
 const sentence: Str = "ذَهَبَ عُمَرُ إِلَى الْمَدْرَسَةِ "
 
@@ -42,13 +44,13 @@ fn main() {
   check_by_word("one long word", page, "x".repeat(20_000), 200 * 4)
 
   either = Level { accepts_either_fathatan: true }
-  before_alef = "كتاب\u{64b}ا هد\u{64b}ى "
-  on_alef = "كتابا\u{64b} هدى\u{64b} "
+  before_alef = "كتاب{fathatan}ا هد{fathatan}ى "
+  on_alef = "كتابا{fathatan} هدى{fathatan} "
   check("200,000 fathatans", before_alef.repeat(100_000), on_alef.repeat(100_000), 0, either)
   check_by_word("2,000 fathatans", on_alef.repeat(1000), before_alef.repeat(1000), 0, either)
 
   // Only the second reading excuses these.
-  (right, wrong) = ("خطأ\u{64b} ", "خطا\u{64b} ")
+  (right, wrong) = ("خطأ{fathatan} ", "خطا{fathatan} ")
   check("1,000 last alefs", (page + right).repeat(1000), (page + wrong).repeat(1000), 2000, either)
   check_by_word("500 last alefs", right.repeat(500), wrong.repeat(500), 1000, either)
 }

@@ -2,18 +2,18 @@
 
 import imla { Alphabet, Dictation, Level, Unknown, WordDictation, WordKind, WordMarking }
 import random
+import ../src/samples { fathatan, standard }
 
-const alphabet = Alphabet.parse(imla.standard_table) catch e { panic("{e}") }
 const no_vowels = Level { vowels: :only([]) }
 
 fn mark(model: Str, answer: Str, level: Level = Level {}) -> WordMarking {
-  WordDictation(alphabet, model, level).mark(answer)
+  WordDictation(standard, model, level).mark(answer)
 }
 
 fn total(marked: WordMarking) -> (Int, Int) { (marked.score, marked.out_of) }
 
 fn total_by_letter(model: Str, answer: Str) -> (Int, Int) {
-  marked = Dictation(alphabet, model).mark(answer)
+  marked = Dictation(standard, model).mark(answer)
   (marked.score, marked.out_of)
 }
 
@@ -62,7 +62,7 @@ test "a misspelt word is paired with the word that it's most like" {
 test "a tie that's left goes the way that it does for letters" {
   (model, answer) = each(("بب", "ب"), ("ب", "بب"), ("بد", "ك"), ("ب", "كم"), ("بد", "كم"))
   spaced = [model, answer].map(text => text.chars.map(char => "{char}").join(" "))
-  by_letter = Dictation(alphabet, model).mark(answer).mistakes
+  by_letter = Dictation(standard, model).mark(answer).mistakes
 
   // A letter has two bytes, and with its space it has three.
   expect mark(spaced[0], spaced[1]).mistakes
@@ -190,10 +190,10 @@ test "a mark after a space doesn't stand in for one that the word before lacks" 
 }
 
 test "a model needs a word, and a level needs the table's marks" {
-  expect WordDictation(alphabet, each("...", "", " \u{64e}")) fails imla.NoWords {}
+  expect WordDictation(standard, each("...", "", " \u{64e}")) fails imla.NoWords {}
   expect "{imla.NoWords {}}" == "the model text has no words"
   expect total_by_letter("...", "...") == (12, 12)
-  expect WordDictation(alphabet, "ب", Level { vowels: :only(["x"]) }) fails imla.NoSuchMark { .. }
+  expect WordDictation(standard, "ب", Level { vowels: :only(["x"]) }) fails imla.NoSuchMark { .. }
 }
 
 test "an answer with no words scores 0, and no answer scores less" {
@@ -237,7 +237,7 @@ test "changing, adding or leaving out one word never costs more than one word's 
   model = List.filled_by(1 + rng.below(4), _ => pool[rng.below(pool.size)])
   answer = List.filled_by(rng.below(5), _ => pool[rng.below(pool.size)])
   level = Level { letter_cost: u8(1 + rng.below(5)), dots_cost: u8(1 + rng.below(5)) }
-  dictation = WordDictation(alphabet, model.join(" "), level)
+  dictation = WordDictation(standard, model.join(" "), level)
   most = lost(dictation, answer) + level.letter_cost
   for at in 0..=answer.size {
     before = answer[..at]
@@ -252,7 +252,7 @@ test "changing, adding or leaving out one word never costs more than one word's 
 
 test "whatever letters and marks I type for one word, no other word is faulted" (seed: u64) {
   var rng = random.new(seed)
-  keys = "اوx\u{640}\u{200f}\u{64b}\u{64e}\u{651}\u{654}\u{670}".char_list()
+  keys = "اوx\u{640}\u{200f}{fathatan}\u{64e}\u{651}\u{654}\u{670}".char_list()
   words: List<Text> = ["قرا\u{654}", went, "شكرا", "ف\u{650}ي"]
   var answer = copy words
   at = rng.below(words.size)

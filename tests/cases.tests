@@ -2,6 +2,7 @@
 
 import imla { Alphabet, Level, Unknown }
 import random
+import ../src/samples { fathatan, hamza_above }
 
 // Each row is a shape. The last two aren't in the table.
 pub const shapes: List<Text> = ["بتث", "دذ", "اأ", "ىي", "ل", "x", "😀"]
@@ -13,15 +14,13 @@ pub const marks: List<(Text, Char)> = [
   ("damma", '\u{64f}'),
   ("kasra", '\u{650}'),
   ("sukun", '\u{652}'),
-  ("fathatan", '\u{64b}'),
+  ("fathatan", fathatan),
   ("dammatan", '\u{64c}'),
   ("kasratan", '\u{64d}'),
   ("", '\u{670}'),
   ("", '\u{6e2}'),
 ]
 
-pub const fathatan: Char = '\u{64b}'
-const hamza: Char = '\u{654}'
 const unknown: List<Char> = ['x', '😀', '\u{670}', '\u{6e2}']
 const spaces: List<Char> = " \t\n\u{a0}".char_list()
 
@@ -39,7 +38,7 @@ const aliases: List<(Char, List<Char>)> = [
   ('پ', ['ب']),
   ('\u{618}', ['\u{64e}']),
   ('\u{fc60}', ['\u{64e}', '\u{651}']),
-  ('\u{fd3d}', ['ا', '\u{64b}']),
+  ('\u{fd3d}', ['ا', fathatan]),
   ('\u{fedf}', ['ل', 'د']),
 ]
 
@@ -141,7 +140,7 @@ pub fn typed(letters: [Written], edit rng: random.Rng, is_by_word: Bool = false)
   keys = keys_for(letters, is_by_word, edit rng)
   var out = Typed {}, at = 0
   while at < keys.size {
-    is_before_hamza = keys[at..].first_where(key => not is_mark(key)) == hamza
+    is_before_hamza = keys[at..].first_where(key => not is_mark(key)) == hamza_above
     if not is_before_hamza and rng.below(8) == 0 { out.text.push_char(any_of(ignored, edit rng)) }
     var char = keys[at], count = 1
     for (alias, meaning) in aliases {
@@ -154,7 +153,7 @@ pub fn typed(letters: [Written], edit rng: random.Rng, is_by_word: Bool = false)
     for key in keys[at..at + count] {
       // A letter starts at its base, and a space at the first of its run.
       next = letters.get(out.offsets.size)?.base
-      is_base = not spaces.has(key) and key != hamza and not is_mark(key)
+      is_base = not spaces.has(key) and key != hamza_above and not is_mark(key)
       if is_base or (spaces.has(key) and next == ' ') { out.offsets.push(out.text.size) }
     }
 
@@ -202,7 +201,7 @@ fn keys_for(letters: [Written], is_by_word: Bool, edit rng: random.Rng) -> List<
 
     if base != letter.base {
       run = rest.find_where(key => not is_mark(key)) else rest.size
-      rest.insert(rng.below(run + 1), hamza)
+      rest.insert(rng.below(run + 1), hamza_above)
     }
 
     keys.push(base)

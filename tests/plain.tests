@@ -3,9 +3,8 @@
 
 import imla { Confusion, Dictation, Gradebook, Kind, Letter, Level, Marking, Mistake, Tally }
 import random
-import ./cases {
-  Case, Typed, Written, alphabet, any_case, any_dotting, fathatan, marks, shapes, typed,
-}
+import ../src/samples { fathatan }
+import ./cases { Case, Typed, Written, alphabet, any_case, any_dotting, marks, shapes, typed }
 
 pub fn shape_of(base: Char) -> Int? { shapes.find_where(row => row.char_list().has(base)) }
 

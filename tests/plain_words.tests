@@ -5,7 +5,8 @@ import imla {
   Dictation, Gradebook, Level, WordDictation, WordKind, WordMarking, WordMistake, WordTally,
 }
 import random
-import ./cases { Typed, Written, alphabet, any_dotting, fathatan, marks, shapes }
+import ../src/samples { fathatan }
+import ./cases { Typed, Written, alphabet, any_dotting, marks, shapes }
 import ./plain { counted_word, is_checked, plain_kind, plain_penalty, shape_of, shown }
 import ./word_cases { Word, WordCase, any_word_case, typed_words }
 

@@ -1,9 +1,8 @@
 // The words to practise, on cases that were worked by hand.
 
-import imla { Alphabet, Dictation, Gradebook, Level, Report, WordDictation, WordTally }
+import imla { Dictation, Gradebook, Level, Report, WordDictation, WordTally }
 import random
-
-const alphabet = Alphabet.parse(imla.standard_table) catch e { panic("{e}") }
+import ../src/samples { standard }
 
 fn report(book: Gradebook, student: Str) -> Report {
   book.report(student) else panic("{student} was recorded")
@@ -13,7 +12,7 @@ fn counts(words: [WordTally]) -> List<(Text, Int)> { words.map(tally => (tally.w
 
 fn report_after(model: Str, answer: Str, level: Level = Level {}) -> Report {
   var book = Gradebook()
-  book.record_by_word("Lina", WordDictation(alphabet, model, level).mark(answer))
+  book.record_by_word("Lina", WordDictation(standard, model, level).mark(answer))
   report(book, "Lina")
 }
 
@@ -24,7 +23,7 @@ test "a split word is to be practised, and so are both words of a join" {
 
 test "a right word between a missing one and an extra one isn't to be practised" {
   (model, answer) = ("جلس الولد في الحديقة", "جلس في تلك الحديقة")
-  marked = WordDictation(alphabet, model).mark(answer)
+  marked = WordDictation(standard, model).mark(answer)
   expect marked.score == 8 and marked.out_of == 16
   expect marked.mistakes.map(m => (m.kind, m.expected, m.written, m.model_offset, m.answer_offset))
     == [(:missing, "الولد", "", 7, 7), (:extra, "", "تلك", 23, 12)]
@@ -61,7 +60,7 @@ test "punctuation makes confusions, but no words to practise" {
 
 test "a student's words are counted by mistakes, and the class's by students" {
   model = "هذا بيت وهذا باب هذا"
-  dictation = WordDictation(alphabet, model)
+  dictation = WordDictation(standard, model)
   var book = Gradebook()
   expect book.class_report() == []
   for (student, answer, score) in [
@@ -74,7 +73,7 @@ test "a student's words are counted by mistakes, and the class's by students" {
     book.record_by_word(student, marking)
   }
 
-  by_letter = Dictation(alphabet, model).mark("هذا بنت وهذا ناب هذا")
+  by_letter = Dictation(standard, model).mark("هذا بنت وهذا ناب هذا")
   expect by_letter.score == 74 and by_letter.out_of == 80
   book.record("Omar", by_letter)
 

@@ -4,8 +4,7 @@ import imla { Alphabet, Dictation, Kind, Level, WordDictation }
 import random
 import unicode
 import ./cases { Typed, any_case, ignored, typed }
-
-const alphabet = Alphabet.parse(imla.standard_table) catch e { panic("{e}") }
+import ../src/samples { fathatan, standard }
 
 // Each letter that has dots, a hamza or a madda, and what's left when those are rubbed out.
 const undotted: Map<Char, Char> = Map.of_pairs([
@@ -49,7 +48,7 @@ const variants: List<(Char, Char)> = [
 
 // In Unicode's order, which isn't the table's.
 const marks: List<(Text, Char)> = [
-  ("fathatan", '\u{64b}'),
+  ("fathatan", fathatan),
   ("dammatan", '\u{64c}'),
   ("kasratan", '\u{64d}'),
   ("fatha", '\u{64e}'),
@@ -63,14 +62,14 @@ const spaces: List<Char> = " \t\n\r\u{a0}\u{202f}".char_list()
 const ligatures: List<Char> = "\u{fef5}\u{fef7}\u{fef9}\u{fefb}".char_list()
 
 fn kinds(model: Str, answer: Str, level: Level = Level {}) -> List<Kind> {
-  Dictation(alphabet, model, level).mark(answer).mistakes.map(mistake => mistake.kind)
+  Dictation(standard, model, level).mark(answer).mistakes.map(mistake => mistake.kind)
 }
 
 fn shape_of(letter: Char) -> Char { undotted.get(letter) else letter }
 
 test "mixing up two letters is a mistake of dots only if they're alike without their dots" {
   for expected in letters {
-    dictation = Dictation(alphabet, "{expected}")
+    dictation = Dictation(standard, "{expected}")
     for written in letters.filter(letter => letter != expected) {
       kind: Kind = if shape_of(expected) == shape_of(written) { :dots } else { :shape }
       expect dictation.mark("{written}").mistakes.map(mistake => mistake.kind) == [kind]
@@ -85,7 +84,7 @@ test "a level checks just the marks that it names, for any choice of names" {
       if (choice >> i) & 1 == 1 { names.push(name) }
     }
 
-    dictation = Dictation(alphabet, "ب", Level { vowels: :only(names) })
+    dictation = Dictation(standard, "ب", Level { vowels: :only(names) })
     for (name, mark) in marks {
       shown = dictation.mark("ب{mark}").mistakes.map(mistake => mistake.written?.marks else [])
       expect shown == if names.has(name) { [[mark]] } else { [] }
@@ -111,8 +110,8 @@ test "invisible characters between the letters of either text never change a sco
   case = any_case(edit rng)
   model = typed(case.model, edit rng)
   answer = typed(case.answer, edit rng)
-  before = Dictation(alphabet, model.text, case.level).mark(answer.text)
-  after = Dictation(alphabet, pasted(model, edit rng), case.level).mark(pasted(answer, edit rng))
+  before = Dictation(standard, model.text, case.level).mark(answer.text)
+  after = Dictation(standard, pasted(model, edit rng), case.level).mark(pasted(answer, edit rng))
   expect (after.score, after.out_of) == (before.score, before.out_of)
 }
 
@@ -146,9 +145,9 @@ fn with_signs(words: [Str], edit rng: random.Rng) -> Text {
 
 test "right words get full marks by word, whatever ordinary signs touch them" (seed: u64) {
   var rng = random.new(seed)
-  model = with_signs(["قال", "شكر\u{64b}ا", "هدى\u{64b}"], edit rng)
-  answer = with_signs(["قال", "شكرا\u{64b}", "هد\u{64b}ى"], edit rng)
-  marking = WordDictation(alphabet, model, Level { accepts_either_fathatan: true }).mark(answer)
+  model = with_signs(["قال", "شكر{fathatan}ا", "هدى{fathatan}"], edit rng)
+  answer = with_signs(["قال", "شكرا{fathatan}", "هد{fathatan}ى"], edit rng)
+  marking = WordDictation(standard, model, Level { accepts_either_fathatan: true }).mark(answer)
   expect marking.score == 12 and marking.out_of == 12
   expect marking.unknown_in_model == [] and marking.unknown_in_answer == []
 }
@@ -167,7 +166,7 @@ test "the table has those characters, and no others" {
   var known = List<Char>()
   for number in 0..u32(0x10000) {
     char = Char.of(number) else continue
-    if imla.pack(alphabet, "{char}").unknown.is_empty() { known.push(char) }
+    if imla.pack(standard, "{char}").unknown.is_empty() { known.push(char) }
   }
 
   expect known == listed.sorted()
