@@ -1,15 +1,10 @@
 import ./src/samples { dagger_alef, damma, fatha, fathatan, hamza_above, kasra, shadda, standard }
+import ./tests/helpers { by_letter, kinds, total }
 
 const beginner = Level { vowels: :only([]) }
 
-fn mark(model: Str, answer: Str, level: Level = Level {}) -> Marking {
-  Dictation(standard, model, level).mark(answer)
-}
-
-fn kinds(marked: Marking) -> List<Kind> { marked.mistakes.map(mistake => mistake.kind) }
-
 test "an answer with each kind of mistake, worked by hand" {
-  marked = mark("كَتَبَ دَرْسًا", "كُثَتُ رْصًاو")
+  marked = by_letter("كَتَبَ دَرْسًا", "كُثَتُ رْصًاو")
   expect kinds(marked) == [:vowels, :dots, :dots_and_vowels, :missing, :shape, :extra]
   expect marked.out_of == 8 * 4 and marked.score == 32 - (1 + 2 + 3 + 4 + 4 + 4)
   expect marked.mistakes[2] == Mistake {
@@ -27,25 +22,25 @@ test "an answer with each kind of mistake, worked by hand" {
 }
 
 test "the order of marks doesn't matter" {
-  marked = mark("ر{shadda}{fatha}{dagger_alef}", "ر{dagger_alef}{fatha}{shadda}")
+  marked = by_letter("ر{shadda}{fatha}{dagger_alef}", "ر{dagger_alef}{fatha}{shadda}")
   expect marked.score == marked.out_of
 }
 
 test "a level charges only for what it checks" {
   model = "م{damma}د{fatha}ر{shadda}{kasra}سة"
   answer = "م{kasra}درسه"
-  expect kinds(mark(model, answer)) == [:vowels, :vowels, :vowels, :dots]
-  expect kinds(mark(model, answer, Level { vowels: :only(["shadda"]) })) == [:vowels, :dots]
-  expect kinds(mark(model, answer, beginner)) == [:dots]
-  expect kinds(mark(model, answer, Level { ..beginner, checks_dots: false })) == []
+  expect kinds(by_letter(model, answer)) == [:vowels, :vowels, :vowels, :dots]
+  expect kinds(by_letter(model, answer, Level { vowels: :only(["shadda"]) })) == [:vowels, :dots]
+  expect kinds(by_letter(model, answer, beginner)) == [:dots]
+  expect kinds(by_letter(model, answer, Level { ..beginner, checks_dots: false })) == []
 }
 
 test "a hidden mark is free even where there's no letter to hold it" {
-  expect kinds(mark("ب د", "{fatha} ب {kasra} د {dagger_alef}", beginner)) == []
+  expect kinds(by_letter("ب د", "{fatha} ب {kasra} د {dagger_alef}", beginner)) == []
 }
 
 test "unknown characters are reported for both texts, even if they cost nothing" {
-  marked = mark("ه{dagger_alef}ذا 7", "هذا 7", beginner)
+  marked = by_letter("ه{dagger_alef}ذا 7", "هذا 7", beginner)
   expect marked.mistakes == []
   expect marked.unknown_in_model
     == [Unknown { char: '\u{670}', offset: 2 }, Unknown { char: '7', offset: 9 }]
@@ -55,15 +50,15 @@ test "unknown characters are reported for both texts, even if they cost nothing"
 
 test "a hamza on a tatweel doesn't turn the letter before it into another" {
   // The Quran's spelling of شيئا, and an answer that leaves out its ي.
-  marked = mark("شي\u{640}{hamza_above}ا", "شئا", beginner)
+  marked = by_letter("شي\u{640}{hamza_above}ا", "شئا", beginner)
   expect marked.score < marked.out_of
   expect marked.unknown_in_model == [Unknown { char: '\u{654}', offset: 6 }]
 }
 
 test "a mark belongs to the letter that it's typed after" {
-  expect kinds(mark("كتاب{fathatan}ا", "كتابا{fathatan}")) == [:vowels, :vowels]
-  expect kinds(mark("ل{fatha}ا", "\u{fefb}{fatha}")) == [:vowels, :vowels]
-  expect kinds(mark("لا{fatha}", "\u{fefb}{fatha}")) == []
+  expect kinds(by_letter("كتاب{fathatan}ا", "كتابا{fathatan}")) == [:vowels, :vowels]
+  expect kinds(by_letter("ل{fatha}ا", "\u{fefb}{fatha}")) == [:vowels, :vowels]
+  expect kinds(by_letter("لا{fatha}", "\u{fefb}{fatha}")) == []
 }
 
 test "a hamza that's listed as a mark only matches أ if the table says that they're the same" {
@@ -74,7 +69,7 @@ test "a hamza that's listed as a mark only matches أ if the table says that the
 }
 
 test "a mistake shows the unknown character that was written" {
-  expect mark("ب", "پ{fatha}{dagger_alef}").mistakes[0].written
+  expect by_letter("ب", "پ{fatha}{dagger_alef}").mistakes[0].written
     == Letter { base: 'پ', marks: ['\u{64e}', '\u{670}'] }
 }
 
@@ -85,41 +80,41 @@ fn located(marked: Marking) -> List<(Kind, Int, Int)> {
 
 test "a right answer that's pasted with invisible characters gets full marks" {
   answer = each("\u{202b}ذهب الولد\u{202c}", "\u{202b} ذهب \u{200b} الولد \u{202c}")
-  expect mark("ذهب الولد", answer)
+  expect by_letter("ذهب الولد", answer)
     == Marking { score: 36, out_of: 36, mistakes: [], unknown_in_model: [], unknown_in_answer: [] }
 }
 
 test "invisible characters are passed over in both texts, but count in the offsets" {
-  marked = mark("\u{2067}مدرسة\u{2069}", "مد\u{200b}رسه")
-  expect marked.score == 18 and marked.out_of == 20 and located(marked) == [(:dots, 11, 11)]
+  marked = by_letter("\u{2067}مدرسة\u{2069}", "مد\u{200b}رسه")
+  expect total(marked) == (18, 20) and located(marked) == [(:dots, 11, 11)]
   expect marked.unknown_in_model == [] and marked.unknown_in_answer == []
 }
 
 test "a zero-width space doesn't part two words" {
-  marked = mark("ذهب الولد", "ذهب\u{200b}الولد")
-  expect marked.score == 32 and marked.out_of == 36 and located(marked) == [(:missing, 6, 9)]
+  marked = by_letter("ذهب الولد", "ذهب\u{200b}الولد")
+  expect total(marked) == (32, 36) and located(marked) == [(:missing, 6, 9)]
   expect marked.mistakes[0].expected == Letter { base: ' ' }
 }
 
 test "an invisible character is still unknown to a table that lacks it" {
   marked = Dictation(Alphabet.parse("shape ب ت"), "ب").mark("ب\u{200b}")
-  expect marked.score == 0 and marked.out_of == 4 and kinds(marked) == [:extra]
+  expect total(marked) == (0, 4) and kinds(marked) == [:extra]
   expect marked.unknown_in_answer == [Unknown { char: '\u{200b}', offset: 2 }]
 }
 
 test "the standard table marks alike when it's saved with CR or CR LF" {
   alphabet = Alphabet.parse(standard_table.replace("\n", each("\r", "\r\n")))
   marked = Dictation(alphabet, "مدرسة").mark("مدرسه")
-  expect marked.score == 18 and marked.out_of == 20 and kinds(marked) == [:dots]
+  expect total(marked) == (18, 20) and kinds(marked) == [:dots]
   expect marked.unknown_in_model == [] and marked.unknown_in_answer == []
 }
 
 test "a blank answer scores 0, and no answer scores less" {
-  expect mark("في البيت", each("", " \n", "{fatha}", "the quick brown fox jumps")).score == 0
+  expect by_letter("في البيت", each("", " \n", "{fatha}", "the quick brown fox jumps")).score == 0
 }
 
 test "a scaled score rounds down" {
-  marked = mark("ب".repeat(100), "ب".repeat(100) + "{fatha}")
+  marked = by_letter("ب".repeat(100), "ب".repeat(100) + "{fatha}")
   expect marked.score == 399 and marked.scaled_to(20) == 19 and marked.scaled_to(1000) == 997
 }
 

@@ -1,14 +1,11 @@
 import ./levels { Level }
 import ./marking { Dictation }
 import ./samples { damma, fatha, kasra, shadda, standard }
-
-fn mark(model: Str, answer: Str, level: Level = Level {}) -> Marking {
-  Dictation(standard, model, level).mark(answer)
-}
+import ../tests/helpers { by_letter }
 
 fn confusions(model: Str, answer: Str, level: Level = Level {}) -> List<Text> {
   var book = Gradebook()
-  book.record("Lina", mark(model, answer, level))
+  book.record("Lina", by_letter(model, answer, level))
   report = book.report("Lina") else panic("Lina was just recorded")
   report.confusions.map(tally => "{tally.count} {tally.confusion}")
 }

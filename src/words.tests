@@ -1,8 +1,8 @@
 import random
 import ./levels { Level, Scheme }
-import ./marking { Dictation }
 import ./packing { pack }
 import ./samples { dagger_alef, damma, fatha, standard }
+import ../tests/helpers { by_letter }
 
 fn words_in(text: Str) -> List<(Int, Int)> {
   scheme = Scheme(Level {}, standard)
@@ -56,6 +56,6 @@ test "the loss by letter is what marking by letter takes off, with one space bet
       level,
       words => words.letter_loss(words.model, words.answer),
     )
-    expect loss == Dictation(standard, model, level).mark(answer).mistakes.sum(m => Int(m.cost))
+    expect loss == by_letter(model, answer, level).mistakes.sum(m => Int(m.cost))
   }
 }

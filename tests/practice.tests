@@ -1,7 +1,8 @@
 // The words to practise, on cases that were worked by hand.
 
-import imla { Dictation, Gradebook, Level, Report, WordDictation, WordTally }
+import imla { Gradebook, Level, Report, WordDictation, WordTally }
 import random
+import ./helpers { by_letter, by_word, total }
 import ../src/samples { standard }
 
 fn report(book: Gradebook, student: Str) -> Report {
@@ -12,7 +13,7 @@ fn counts(words: [WordTally]) -> List<(Text, Int)> { words.map(tally => (tally.w
 
 fn report_after(model: Str, answer: Str, level: Level = Level {}) -> Report {
   var book = Gradebook()
-  book.record_by_word("Lina", WordDictation(standard, model, level).mark(answer))
+  book.record_by_word("Lina", by_word(model, answer, level))
   report(book, "Lina")
 }
 
@@ -23,8 +24,8 @@ test "a split word is to be practised, and so are both words of a join" {
 
 test "a right word between a missing one and an extra one isn't to be practised" {
   (model, answer) = ("جلس الولد في الحديقة", "جلس في تلك الحديقة")
-  marked = WordDictation(standard, model).mark(answer)
-  expect marked.score == 8 and marked.out_of == 16
+  marked = by_word(model, answer)
+  expect total(marked) == (8, 16)
   expect marked.mistakes.map(m => (m.kind, m.expected, m.written, m.model_offset, m.answer_offset))
     == [(:missing, "الولد", "", 7, 7), (:extra, "", "تلك", 23, 12)]
   expect counts(report_after(model, answer).words) == [("الولد", 1)]
@@ -69,13 +70,13 @@ test "a student's words are counted by mistakes, and the class's by students" {
     ("Sara", "هذا بيت وهذا تاب هذا جدا", 14),
   ] {
     marking = dictation.mark(answer)
-    expect marking.score == score and marking.out_of == 20
+    expect total(marking) == (score, 20)
     book.record_by_word(student, marking)
   }
 
-  by_letter = Dictation(standard, model).mark("هذا بنت وهذا ناب هذا")
-  expect by_letter.score == 74 and by_letter.out_of == 80
-  book.record("Omar", by_letter)
+  second_try = by_letter(model, "هذا بنت وهذا ناب هذا")
+  expect total(second_try) == (74, 80)
+  book.record("Omar", second_try)
 
   lina = report(book, "Lina")
   expect counts(lina.words) == [("هذا", 2)]

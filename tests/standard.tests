@@ -1,9 +1,10 @@
 // Checks tables/standard.txt, entry by entry, against what a teacher would say about Arabic.
 
-import imla { Alphabet, Dictation, Kind, Level, WordDictation }
+import imla { Alphabet, Dictation, Kind, Level }
 import random
 import unicode
 import ./cases { Typed, any_case, ignored, typed }
+import ./helpers { by_letter, by_word, kinds, total }
 import ../src/samples { fathatan, standard }
 
 // Each letter that has dots, a hamza or a madda, and what's left when those are rubbed out.
@@ -61,10 +62,6 @@ const marks: List<(Text, Char)> = [
 const spaces: List<Char> = " \t\n\r\u{a0}\u{202f}".char_list()
 const ligatures: List<Char> = "\u{fef5}\u{fef7}\u{fef9}\u{fefb}".char_list()
 
-fn kinds(model: Str, answer: Str, level: Level = Level {}) -> List<Kind> {
-  Dictation(standard, model, level).mark(answer).mistakes.map(mistake => mistake.kind)
-}
-
 fn shape_of(letter: Char) -> Char { undotted.get(letter) else letter }
 
 test "mixing up two letters is a mistake of dots only if they're alike without their dots" {
@@ -72,7 +69,7 @@ test "mixing up two letters is a mistake of dots only if they're alike without t
     dictation = Dictation(standard, "{expected}")
     for written in letters.filter(letter => letter != expected) {
       kind: Kind = if shape_of(expected) == shape_of(written) { :dots } else { :shape }
-      expect dictation.mark("{written}").mistakes.map(mistake => mistake.kind) == [kind]
+      expect kinds(dictation.mark("{written}")) == [kind]
     }
   }
 }
@@ -93,8 +90,8 @@ test "a level checks just the marks that it names, for any choice of names" {
 }
 
 test "each space parts two words, and each ignored character leaves no trace" {
-  for space in spaces { expect kinds("ب د", "ب{space}د") == [] }
-  for char in ignored { expect kinds("بد", "ب{char}د") == [] }
+  for space in spaces { expect kinds(by_letter("ب د", "ب{space}د")) == [] }
+  for char in ignored { expect kinds(by_letter("بد", "ب{char}د")) == [] }
 }
 
 // Puts an ignored character before some of a text's letters and spaces, and at both its ends.
@@ -110,9 +107,9 @@ test "invisible characters between the letters of either text never change a sco
   case = any_case(edit rng)
   model = typed(case.model, edit rng)
   answer = typed(case.answer, edit rng)
-  before = Dictation(standard, model.text, case.level).mark(answer.text)
-  after = Dictation(standard, pasted(model, edit rng), case.level).mark(pasted(answer, edit rng))
-  expect (after.score, after.out_of) == (before.score, before.out_of)
+  before = by_letter(model.text, answer.text, case.level)
+  after = by_letter(pasted(model, edit rng), pasted(answer, edit rng), case.level)
+  expect total(after) == total(before)
 }
 
 test "a teacher who adds a character that's already passed over is told so" {
@@ -123,11 +120,13 @@ test "a teacher who adds a character that's already passed over is told so" {
 }
 
 test "each ligature stands for the letters that Unicode says it does" {
-  for ligature in ligatures { expect kinds(unicode.nfkc("{ligature}"), "{ligature}") == [] }
+  for ligature in ligatures {
+    expect kinds(by_letter(unicode.nfkc("{ligature}"), "{ligature}")) == []
+  }
 }
 
 test "each other way to type a sign is read as that sign" {
-  for (variant, sign) in variants { expect kinds("{sign}", "{variant}") == [] }
+  for (variant, sign) in variants { expect kinds(by_letter("{sign}", "{variant}")) == [] }
 }
 
 // Puts a run of any signs and spaces between some words, and perhaps at either end.
@@ -147,8 +146,8 @@ test "right words get full marks by word, whatever ordinary signs touch them" (s
   var rng = random.new(seed)
   model = with_signs(["قال", "شكر{fathatan}ا", "هدى{fathatan}"], edit rng)
   answer = with_signs(["قال", "شكرا{fathatan}", "هد{fathatan}ى"], edit rng)
-  marking = WordDictation(standard, model, Level { accepts_either_fathatan: true }).mark(answer)
-  expect marking.score == 12 and marking.out_of == 12
+  marking = by_word(model, answer, Level { accepts_either_fathatan: true })
+  expect total(marking) == (12, 12)
   expect marking.unknown_in_model == [] and marking.unknown_in_answer == []
 }
 
