@@ -1,16 +1,11 @@
 // Marking by word, on cases that were worked by hand.
 
-import imla { Alphabet, Level, Unknown, WordDictation, WordKind, WordMarking }
+import imla { Alphabet, Dictation, Level, Unknown, WordDictation }
 import random
-import ./helpers { by_letter, by_word, spellings, total }
-import ../src/samples { fathatan, standard }
+import ./helpers { by_letter, by_word, located, spellings, total }
+import ../src/samples { fathatan, hamza_above, standard }
 
 const no_vowels = Level { vowels: :only([]) }
-
-// Each mistake's kind and cost, and its bytes in the model and in the answer.
-fn located(marked: WordMarking) -> List<(WordKind, Int, Int, Int)> {
-  marked.mistakes.map(m => (m.kind, m.cost, m.model_offset, m.answer_offset))
-}
 
 test "a sentence with ten of its eleven words misspelt gets 7 of 20" {
   model = "ذهب الطالب إلى المدرسة صباحا، وقرأ كتابا جديدا عن تاريخ الأردن."
@@ -140,6 +135,24 @@ test "square brackets are still part of their word, and are reported" {
     == [Unknown { char: '[', offset: 0 }, Unknown { char: ']', offset: 7 }]
 }
 
+test "square brackets that stand for round ones are no part of their word" {
+  extended = Alphabet.parse("{imla.standard_table}\nsame [ (\nsame ] )")
+  (answer, letters_score) = each(("نعم", 12), ("(نعم)", 20))
+  marked = WordDictation(extended, "[نعم]").mark(answer)
+  letters = Dictation(extended, "[نعم]").mark(answer)
+  expect total(marked) == (4, 4) and total(letters) == (letters_score, 20)
+  expect marked.unknown_in_model == [] and marked.unknown_in_answer == []
+  expect letters.unknown_in_model == [] and letters.unknown_in_answer == []
+}
+
+test "a hyphen splits a word, and digits are the unknown letters of one" {
+  marked = by_word("وقرأ عام ١٩٤٦", "و-قرأ عام 1946")
+  expect total(marked) == (4, 12) and located(marked) == [(:split, 4, 0, 0), (:shape, 4, 16, 17)]
+  expect marked.mistakes[0].written == "و قرأ"
+  expect marked.mistakes.flat_map(m => m.to_practise) == ["وقرأ", "١٩٤٦"]
+  expect marked.unknown_in_model.size == 4 and marked.unknown_in_answer.size == 4
+}
+
 const went: Str = "ذ\u{64e}ه\u{64e}ب\u{64e}"
 const omar: Str = "ع\u{64f}م\u{64e}ر\u{64f}"
 
@@ -170,6 +183,14 @@ test "a hamza after a space doesn't part the word before from its own hamza" {
   expect total(by_word("قرأ عمر", "قرا\u{654} \u{654}عمر")) == (8, 8)
 }
 
+test "by word, that hamza and the word's own are still reported, as they are by letter" {
+  (model, answer) = ("قرأ عمر", "قرا{hamza_above} {hamza_above}عمر")
+  reported = [6, 9].map(offset => Unknown { char: hamza_above, offset })
+  letters = by_letter(model, answer)
+  expect total(letters) == (25, 28) and letters.unknown_in_answer == reported
+  expect by_word(model, answer).unknown_in_answer == reported
+}
+
 test "a mark after a space doesn't stand in for one that the word before lacks" {
   expect spellings(by_word("ب\u{64e} د", each("ب \u{64e}د", "\u{64e}ب د"))) == [("ب\u{64e}", "ب")]
   expect spellings(by_word("ب \u{64e}", "ب\u{64e}")) == [("ب", "ب\u{64e}")]
@@ -180,6 +201,20 @@ test "a model needs a word, and a level needs the table's marks" {
   expect "{imla.NoWords {}}" == "the model text has no words"
   expect total(by_letter("...", "...")) == (12, 12)
   expect WordDictation(standard, "ب", Level { vowels: :only(["x"]) }) fails imla.NoSuchMark { .. }
+}
+
+const only_signs: Str = "\u{ab}\u{61f}\u{bb}"
+
+test "a model of just punctuation is accepted by letter, and refused by word" {
+  expect Dictation(standard, only_signs) returns _
+  expect WordDictation(standard, only_signs) fails imla.NoWords {}
+}
+
+test "a misnamed mark is the reason for a refusal, even if the model has no words" {
+  level = Level { vowels: :only(["shada"]) }
+  model = each("", only_signs)
+  expect Dictation(standard, model, level) fails imla.NoSuchMark { name: "shada" }
+  expect WordDictation(standard, model, level) fails imla.NoSuchMark { name: "shada" }
 }
 
 test "an answer with no words scores 0, and no answer scores less" {

@@ -1,7 +1,7 @@
 // The fathatan on either side of a word's last alef, on cases that were worked by hand.
 
 import imla { Alphabet, Confusion, Dictation, Gradebook, Letter, Level, Marking, Tally, Unknown }
-import ./helpers { by_letter, by_word, kinds, spellings, total }
+import ./helpers { by_letter, by_word, kinds, located, spellings, total }
 import ../src/samples { fathatan, hamza_above, shadda }
 
 const either = Level { accepts_either_fathatan: true }
@@ -113,6 +113,47 @@ test "by word, the teacher's word is spelled as it was typed, even where dots ar
   model = each("خطأ{fathatan}", "خط{fathatan}أ", "خط{fathatan}أ{fathatan}")
   expect spellings(by_word(model, "خطأ", Level { ..either, checks_dots: false }))
     == [(model, "خطأ")]
+}
+
+test "marking by letter and by word each choose their own reading" {
+  model = "خطأ{fathatan} شيئ{fathatan}ا جزء{fathatan}ا بدء{fathatan}ا"
+  answer = "خطا{fathatan} شيئ{fathatan} جزء{fathatan} بدء{fathatan}"
+  letters = by_letter(model, answer, either)
+  expect total(letters) == (56, 72)
+  expect kinds(letters) == [:vowels, :dots_and_vowels, :missing, :missing, :missing]
+  expect letters.mistakes.map(m => m.expected?.base) == ['ط', 'أ', 'ا', 'ا', 'ا']
+
+  marked = by_word(model, answer, either)
+  expect total(marked) == (2, 16)
+  expect marked.mistakes.map(m => m.kind) == [:dots, :shape, :shape, :shape]
+
+  var book = Gradebook()
+  book.record_by_word("Lina", marked)
+  report = book.report("Lina") else panic("Lina was just recorded")
+  expect (report.score, report.out_of) == (2, 16)
+  expect report.confusions.map(tally => "{tally.count} {tally.confusion}") == [
+    "3 missing: expected ا, wrote nothing",
+    "1 vowels: expected nothing, wrote ◌{fathatan}",
+    "1 dots: expected أ, wrote ا",
+    "1 vowels: expected ◌{fathatan}, wrote nothing",
+  ]
+}
+
+test "the cheaper reading is listed even where both score 0" {
+  marked = by_word("خطأ{fathatan}", "خطا{fathatan} كبير جدا", either)
+  expect total(marked) == (0, 4)
+  expect located(marked) == [(:dots, 2, 0, 0), (:extra, 4, 8, 9), (:extra, 4, 8, 18)]
+}
+
+test "a last word that one text lacks is at the very end of that text" {
+  longer = "قرأ كتاب{fathatan}ا جديد{fathatan}ا."
+  shorter = "قرأ كتابا{fathatan}. "
+  cut_short = by_word(longer, shorter, either)
+  expect total(cut_short) == (8, 12) and located(cut_short) == [(:missing, 4, 20, 21)]
+
+  run_on = by_word(shorter, longer, either)
+  expect total(run_on) == (4, 8) and located(run_on) == [(:extra, 4, 21, 20)]
+  expect run_on.mistakes[0].to_practise == []
 }
 
 fn mark_with(table: Str, model: Str, answer: Str) -> Marking {

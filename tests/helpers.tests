@@ -1,6 +1,6 @@
 // Marks an answer under the standard table, and picks out what the tests compare.
 
-import imla { Dictation, Kind, Level, WordDictation }
+import imla { Dictation, Kind, Level, WordDictation, WordKind }
 import ../src/marking { Marking }
 import ../src/samples { standard }
 import ../src/word_marking { WordMarking }
@@ -31,4 +31,9 @@ pub fn kinds(marked: Marking) -> List<Kind> { marked.mistakes.map(mistake => mis
 // Each mistake's words in the model and in the answer.
 pub fn spellings(marked: WordMarking) -> List<(Text, Text)> {
   marked.mistakes.map(mistake => (mistake.expected, mistake.written))
+}
+
+// Each mistake's kind and cost, and its bytes in the model and in the answer.
+pub fn located(marked: WordMarking) -> List<(WordKind, Int, Int, Int)> {
+  marked.mistakes.map(m => (m.kind, m.cost, m.model_offset, m.answer_offset))
 }

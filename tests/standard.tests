@@ -119,6 +119,13 @@ test "a teacher who adds a character that's already passed over is told so" {
   }
 }
 
+test "so is one who adds the Latin comma, at that line" {
+  table_text = "{imla.standard_table}same U+002C U+060C"
+  line = table_text.lines().size
+  expect Alphabet.parse(table_text) fails imla.BadTable { line: at, problem: :listed_twice(',') }
+    and at == line
+}
+
 test "each ligature stands for the letters that Unicode says it does" {
   for ligature in ligatures {
     expect kinds(by_letter(unicode.nfkc("{ligature}"), "{ligature}")) == []
