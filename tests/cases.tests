@@ -136,8 +136,17 @@ pub data Typed { text: Text = "", offsets: List<Int> = [], unknown: List<Unknown
 
 fn is_mark(key: Char) -> Bool { marks.any(mark => mark.1 == key) }
 
-pub fn typed(letters: [Written], edit rng: random.Rng, is_by_word: Bool = false) -> Typed {
-  keys = keys_for(letters, is_by_word, edit rng)
+// Types a text that's to be marked by letter.
+pub fn typed(letters: [Written], edit rng: random.Rng) -> Typed {
+  text_of(letters, keys_by_letter(letters, edit rng), edit rng)
+}
+
+pub fn typed_by_word(letters: [Written], edit rng: random.Rng) -> Typed {
+  text_of(letters, keys_by_word(letters, edit rng), edit rng)
+}
+
+// Writes out the keys for some letters, with an alias for some, and ignored characters among them.
+fn text_of(letters: [Written], keys: [Char], edit rng: random.Rng) -> Typed {
   var out = Typed {}, at = 0
   while at < keys.size {
     is_before_hamza = keys[at..].first_where(key => not is_mark(key)) == hamza_above
@@ -165,50 +174,69 @@ pub fn typed(letters: [Written], edit rng: random.Rng, is_by_word: Bool = false)
   out
 }
 
-// Types each letter's marks in a random order, and some of them twice. By letter, some come among
-// the spaces that follow, and the first letter's may come before it. By word, any marks at all may
-// come in those places. Half the time, a hamza is typed as a mark, with only other marks between it
-// and its alef.
-fn keys_for(letters: [Written], is_by_word: Bool, edit rng: random.Rng) -> List<Char> {
+// Some of a letter's marks come among the spaces that follow it, and the first letter's may come
+// before it.
+fn keys_by_letter(letters: [Written], edit rng: random.Rng) -> List<Char> {
   var keys = any_spaces(0, edit rng)
-  if is_by_word { add_any_marks(edit keys, 0, edit rng) }
   for at, letter in letters {
     if letter.base == ' ' { continue }
-    var base = letter.base, rest = letter.marks.keys()
-    if base == 'أ' and rng.below(2) == 0 { base = 'ا' }
-    if not rest.is_empty() and rng.below(4) == 0 { rest.push(any_of(rest, edit rng)) }
-    if at == 0 and not is_by_word {
-      rng.shuffle(edit rest)
-      keys.append(rest.split_off(rng.below(rest.size + 1)))
+    var strokes = any_strokes(letter, edit rng)
+    if at == 0 {
+      rng.shuffle(edit strokes.rest)
+      keys.append(strokes.rest.split_off(rng.below(strokes.rest.size + 1)))
       rng.shuffle(edit keys)
     }
 
-    var gap = List<Char>()
-    if at == letters.size - 1 {
-      gap = any_spaces(0, edit rng)
-    } else if letters[at + 1].base == ' ' {
-      gap = any_spaces(1, edit rng)
-    }
-
-    if is_by_word {
-      rng.shuffle(edit rest)
-      if not gap.is_empty() { add_any_marks(edit gap, 1, edit rng) }
-      rest.append(gap)
-    } else {
-      rest.append(gap)
-      rng.shuffle(edit rest)
-    }
-
-    if base != letter.base {
-      run = rest.find_where(key => not is_mark(key)) else rest.size
-      rest.insert(rng.below(run + 1), hamza_above)
-    }
-
-    keys.push(base)
-    keys.append(rest)
+    strokes.rest.append(spaces_after(letters, at, edit rng))
+    rng.shuffle(edit strokes.rest)
+    keys.append(strokes.keys(edit rng))
   }
 
   keys
+}
+
+// A letter's marks stay next to it, and any marks at all may come at the start or after a space.
+fn keys_by_word(letters: [Written], edit rng: random.Rng) -> List<Char> {
+  var keys = any_spaces(0, edit rng)
+  add_any_marks(edit keys, 0, edit rng)
+  for at, letter in letters {
+    if letter.base == ' ' { continue }
+    var strokes = any_strokes(letter, edit rng)
+    var gap = spaces_after(letters, at, edit rng)
+    rng.shuffle(edit strokes.rest)
+    if not gap.is_empty() { add_any_marks(edit gap, 1, edit rng) }
+    strokes.rest.append(gap)
+    keys.append(strokes.keys(edit rng))
+  }
+
+  keys
+}
+
+// The key for a letter, the keys that follow it, and whether its hamza is still to be typed.
+data Strokes { base: Char, rest: List<Char>, needs_hamza: Bool }
+
+// A mark may be typed twice. Half the time, أ is typed as an alef and a hamza.
+fn any_strokes(letter: Written, edit rng: random.Rng) -> Strokes {
+  needs_hamza = letter.base == 'أ' and rng.below(2) == 0
+  var rest = letter.marks.keys()
+  if not rest.is_empty() and rng.below(4) == 0 { rest.push(any_of(rest, edit rng)) }
+  Strokes { base: if needs_hamza { 'ا' } else { letter.base }, rest, needs_hamza }
+}
+
+// A hamza has only other marks between it and its alef.
+fn Strokes.keys(self, edit rng: random.Rng) -> List<Char> {
+  var keys = [@base] + @rest
+  if @needs_hamza {
+    run = @rest.find_where(key => not is_mark(key)) else @rest.size
+    keys.insert(1 + rng.below(run + 1), hamza_above)
+  }
+
+  keys
+}
+
+fn spaces_after(letters: [Written], at: Int, edit rng: random.Rng) -> List<Char> {
+  next = letters.get(at + 1) else return any_spaces(0, edit rng)
+  if next.base == ' ' { any_spaces(1, edit rng) } else { [] }
 }
 
 // Puts up to two marks among some keys, from a position on.

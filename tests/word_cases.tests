@@ -2,7 +2,7 @@
 
 import imla { Level }
 import random
-import ./cases { Typed, Written, any_dotting, any_letter, any_level, shapes, typed }
+import ./cases { Typed, Written, any_dotting, any_letter, any_level, shapes, typed_by_word }
 import ./plain { shape_of }
 
 pub type Word = List<Written>
@@ -74,6 +74,6 @@ pub fn typed_words(words: [Word], edit rng: random.Rng) -> Typed {
   }
 
   if rng.below(2) == 0 { letters.push(Written { base: '؟' }) }
-  text = typed(letters, edit rng, is_by_word: true)
+  text = typed_by_word(letters, edit rng)
   Typed { ..text, offsets: starts.map(start => text.offsets[start]) }
 }
