@@ -1,6 +1,6 @@
 // Makes up dictations as lists of letters, and types them in all the ways that a keyboard could.
 
-import imla { Alphabet, Level, Unknown }
+import imla { Alphabet, Dictation, Level, Marking, Unknown }
 import random
 import ../src/samples { fathatan, hamza_above }
 
@@ -249,4 +249,10 @@ fn add_any_marks(edit keys: List<Char>, from: Int, edit rng: random.Rng) {
 
 fn any_spaces(fewest: Int, edit rng: random.Rng) -> List<Char> {
   List.filled_by(fewest + rng.below(3), _ => any_of(spaces, edit rng))
+}
+
+// Types both texts, in a new way each time, and marks the answer.
+pub fn Case.mark(self, edit rng: random.Rng) -> Marking {
+  model = typed(@model, edit rng)
+  Dictation(alphabet, model.text, @level).mark(typed(@answer, edit rng).text)
 }

@@ -8,7 +8,7 @@ import ./cases { Case, Typed, Written, alphabet, any_case, any_dotting, marks, s
 
 pub fn shape_of(base: Char) -> Int? { shapes.find_where(row => row.char_list().has(base)) }
 
-pub fn is_checked(mark: Char, level: Level) -> Bool {
+fn is_checked(mark: Char, level: Level) -> Bool {
   :only(names) = level.vowels else return true
   marks.any(((name, char)) => char == mark and names.has(name))
 }
@@ -97,11 +97,6 @@ pub fn plain_penalty(model: [Written], answer: [Written], level: Level) -> Int {
   above[answer.size]
 }
 
-fn mark(case: Case, edit rng: random.Rng) -> Marking {
-  model = typed(case.model, edit rng)
-  Dictation(alphabet, model.text, case.level).mark(typed(case.answer, edit rng).text)
-}
-
 fn verdict(marking: Marking) -> (Int, List<Kind>) {
   (marking.score, marking.mistakes.map(mistake => mistake.kind))
 }
@@ -109,7 +104,7 @@ fn verdict(marking: Marking) -> (Int, List<Kind>) {
 test "the score is the plain marker's" (seed: u64) {
   var rng = random.new(seed)
   case = any_case(edit rng)
-  marking = mark(case, edit rng)
+  marking = case.mark(edit rng)
   reading = counted(case)
   penalty = plain_penalty(reading.model, reading.answer, case.level)
   expect marking.mistakes.sum(mistake => Int(mistake.cost)) == penalty
@@ -202,16 +197,13 @@ fn plain_confusions(mistake: Mistake) -> List<Confusion> {
   found
 }
 
-// Counts each confusion, and lists the commonest first, and those that tie as they were first made.
-fn plain_tallies(made: [Confusion]) -> List<Tally> {
-  var tallies = List<Tally>()
-  for confusion in made {
-    tallies.push_unique(Tally { confusion, count: made.count(other => other == confusion) })
-  }
-
-  var ranked = List<Tally>()
-  for count in reverse 0..made.size + 1 {
-    ranked.append(tallies.filter(tally => tally.count == count))
+// Counts each item, and lists the commonest first, and those that tie as they first came.
+pub fn plain_ranking<T: Equal + Copy + Owned>(items: [T]) -> List<(T, Int)> {
+  var ranked = List<(T, Int)>()
+  for count in reverse 1..items.size + 1 {
+    for item in items {
+      if items.count(other => other == item) == count { ranked.push_unique((item, count)) }
+    }
   }
 
   ranked
@@ -222,7 +214,7 @@ test "a student's report is a plain count of their own mistakes" (seed: u64) {
   for _ in 0..6 {
     student = ["Lina", "lina", "Lina "][rng.below(3)]
     case = any_case(edit rng)
-    marking = mark(case, edit rng)
+    marking = case.mark(edit rng)
     for _ in 0..1 + rng.below(2) {
       book.record(student, marking)
       work.get_or_insert(student, []).push(marking)
@@ -236,7 +228,7 @@ test "a student's report is a plain count of their own mistakes" (seed: u64) {
       dictations: markings.size,
       score: markings.sum(marking => marking.score),
       out_of: markings.sum(marking => marking.out_of),
-      confusions: plain_tallies(made),
+      confusions: plain_ranking(made).map(((confusion, count)) => Tally { confusion, count }),
     }
   }
 }
@@ -246,27 +238,30 @@ test "typing the marks in another order, or by other keys, changes no score and 
 ) {
   var rng = random.new(seed)
   case = any_case(edit rng)
-  first = mark(case, edit rng)
-  second = mark(case, edit rng)
+  first = case.mark(edit rng)
+  second = case.mark(edit rng)
   expect verdict(first) == verdict(second)
   expect first.mistakes.map(m => (m.expected, m.written))
     == second.mistakes.map(m => (m.expected, m.written))
 }
 
+pub fn change_what_is_hidden(edit letters: List<Written>, level: Level, edit rng: random.Rng) {
+  for edit letter in letters {
+    shape = shape_of(letter.base) else continue
+    if not level.checks_dots { letter.base = any_dotting(shapes[shape], edit rng) }
+    letter.marks.retain(char => is_checked(char, level))
+    for (_, char) in marks {
+      if not is_checked(char, level) and rng.below(2) == 0 { letter.marks.add(char) }
+    }
+  }
+}
+
 test "changing what the level hides changes no score and no mistake" (seed: u64) {
   var rng = random.new(seed)
   var case = any_case(edit rng)
-  before = mark(case, edit rng)
-  for edit letter in case.answer {
-    shape = shape_of(letter.base) else continue
-    if not case.level.checks_dots { letter.base = any_dotting(shapes[shape], edit rng) }
-    letter.marks.retain(char => is_checked(char, case.level))
-    for (_, char) in marks {
-      if not is_checked(char, case.level) and rng.below(2) == 0 { letter.marks.add(char) }
-    }
-  }
-
-  expect verdict(mark(case, edit rng)) == verdict(before)
+  before = case.mark(edit rng)
+  change_what_is_hidden(edit case.answer, case.level, edit rng)
+  expect verdict(case.mark(edit rng)) == verdict(before)
 }
 
 test "any text at all gets full marks against itself" (text: Text) {

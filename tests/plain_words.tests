@@ -6,8 +6,10 @@ import imla {
 }
 import random
 import ../src/samples { fathatan }
-import ./cases { Typed, Written, alphabet, any_dotting, marks, shapes }
-import ./plain { counted_word, is_checked, plain_kind, plain_penalty, shape_of, shown }
+import ./cases { Typed, Written, alphabet }
+import ./plain {
+  change_what_is_hidden, counted_word, plain_kind, plain_penalty, plain_ranking, shape_of, shown,
+}
 import ./word_cases { Word, WordCase, any_word_case, typed_words }
 
 fn has_shapes(expected: [Written], written: [Written]) -> Bool {
@@ -168,11 +170,6 @@ test "a marking by word lists one of the plain marker's best explanations" (seed
   expect marking.unknown_in_answer == answer.unknown
 }
 
-fn mark(case: WordCase, edit rng: random.Rng) -> WordMarking {
-  model = typed_words(case.model, edit rng)
-  WordDictation(alphabet, model.text, case.level).mark(typed_words(case.answer, edit rng).text)
-}
-
 fn verdict(marking: WordMarking) -> (Int, List<(WordKind, Int, Text)>) {
   (marking.score, marking.mistakes.map(mistake => (mistake.kind, mistake.cost, mistake.expected)))
 }
@@ -182,19 +179,9 @@ test "the order of marks, punctuation and what the level hides change no score a
 ) {
   var rng = random.new(seed)
   var case = any_word_case(edit rng)
-  before = mark(case, edit rng)
-  for edit word in case.answer {
-    for edit letter in word {
-      shape = shape_of(letter.base) else continue
-      if not case.level.checks_dots { letter.base = any_dotting(shapes[shape], edit rng) }
-      letter.marks.retain(char => is_checked(char, case.level))
-      for (_, char) in marks {
-        if not is_checked(char, case.level) and rng.below(2) == 0 { letter.marks.add(char) }
-      }
-    }
-  }
-
-  expect verdict(mark(case, edit rng)) == verdict(before)
+  before = case.mark(edit rng)
+  for edit word in case.answer { change_what_is_hidden(edit word, case.level, edit rng) }
+  expect verdict(case.mark(edit rng)) == verdict(before)
 }
 
 // Wherever a word has a fathatan on or before its last alef, puts it on either letter, or on both.
@@ -213,12 +200,12 @@ test "where either place is accepted, the fathatan's place changes no score and 
   var rng = random.new(seed)
   var case = any_word_case(edit rng)
   case.level.accepts_either_fathatan = true
-  before = mark(case, edit rng)
+  before = case.mark(edit rng)
   place_fathatans(edit case.model, edit rng)
   place_fathatans(edit case.answer, edit rng)
 
   // The spellings show it where it was typed.
-  verdicts = [before, mark(case, edit rng)].map(marking => {
+  verdicts = [before, case.mark(edit rng)].map(marking => {
     (score, mistakes) = verdict(marking)
     (score, mistakes.map(((kind, cost, word)) => (kind, cost, word.replace("{fathatan}", ""))))
   })
@@ -226,18 +213,8 @@ test "where either place is accepted, the fathatan's place changes no score and 
   expect verdicts[0] == verdicts[1]
 }
 
-// Counts each word, and lists the commonest first, and those that tie as they first came.
 fn plain_tallies(wrong: [Text]) -> List<WordTally> {
-  var tallies = List<WordTally>()
-  for count in reverse 1..wrong.size + 1 {
-    for word in wrong {
-      if wrong.count(other => other == word) == count {
-        tallies.push_unique(WordTally { word, count })
-      }
-    }
-  }
-
-  tallies
+  plain_ranking(wrong).map(((word, count)) => WordTally { word, count })
 }
 
 test "the reports are a plain count of each student's own words" (seed: u64) {

@@ -1,8 +1,10 @@
 // Makes up short dictations as lists of words, and types them with spaces and punctuation.
 
-import imla { Level }
+import imla { Level, WordDictation, WordMarking }
 import random
-import ./cases { Typed, Written, any_dotting, any_letter, any_level, shapes, typed_by_word }
+import ./cases {
+  Typed, Written, alphabet, any_dotting, any_letter, any_level, shapes, typed_by_word,
+}
 import ./plain { shape_of }
 
 pub type Word = List<Written>
@@ -76,4 +78,10 @@ pub fn typed_words(words: [Word], edit rng: random.Rng) -> Typed {
   if rng.below(2) == 0 { letters.push(Written { base: '؟' }) }
   text = typed_by_word(letters, edit rng)
   Typed { ..text, offsets: starts.map(start => text.offsets[start]) }
+}
+
+// Types both texts, in a new way each time, and marks the answer.
+pub fn WordCase.mark(self, edit rng: random.Rng) -> WordMarking {
+  model = typed_words(@model, edit rng)
+  WordDictation(alphabet, model.text, @level).mark(typed_words(@answer, edit rng).text)
 }
