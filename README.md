@@ -213,7 +213,7 @@ By letter:
 - **A hidden difference costs nothing.** Two answers whose letters differ only in dots or marks that the level hides get the same score, whatever else is wrong with them. A level checks just the marks that it names, and is refused just when it names one that the table lacks.
 - **An unknown character is kept and reported.** It's listed with its byte offset, and stays on its letter if the text has any. The one exception is a character that combines with another into a letter of the table, as a hamza does with ا.
 - **Ignored characters between letters never change a score.** Any run of the table's `ignore` characters can go anywhere in the answer or the model, except just before a mark. There it could part a letter from its combining hamza or madda, which is then reported and can cost marks. Which characters the standard table ignores is only tested.
-- **Packing follows the rules** for marks, spaces, `ignore` and `same`, as src/reading.stet states them. Letters on one `shape` line share a shape and differ in their dots, and no other line has that shape.
+- **Packing follows the rules** for marks, spaces, `ignore` and `same`, as src/packing_rules.stet states them. Letters on one `shape` line share a shape and differ in their dots, and no other line has that shape.
 - **Every table that's accepted has at least one letter** that isn't punctuation.
 - **The listed mistakes are real, and are all there.** Each has the right kind and cost, and its letters show just the marks that the level checks. All the other letters match.
 - **They're the cheapest explanation of the answer,** and no mistake on one letter costs more than leaving the letter out.
@@ -257,6 +257,6 @@ The first is claimed in src/fathatan.stet, the others are in src/fathatan_laws.s
 - How much memory marking takes (test/memory.stet).
 - That a hamza or a madda only combines with its letter where Unicode would combine them.
 
-The proofs would share a mistake in src/reading.stet, src/rules.stet, src/word_rules.stet or src/fathatan_rules.stet. So whole markings and reports are also compared with those of plain markers that use none of them (tests/plain.tests and tests/plain_words.tests), on generated texts and levels.
+The proofs would share a mistake in src/packing_rules.stet, src/rules.stet, src/word_rules.stet or src/fathatan_rules.stet. So whole markings and reports are also compared with those of plain markers that use none of them (tests/plain.tests and tests/plain_words.tests), on generated texts and levels.
 
 Outside src/codes.stet, indexes and sums that the compiler can't prove safe are checked at run time.

@@ -44,8 +44,8 @@ pub proof fn fathatan_place_never_changes_a_score(
   b: Str,
   other: Str,
 ) {
-  spec letters = read(alphabet, a.char_list(), unit).glyphs(alphabet)
-  spec others = read(alphabet, b.char_list(), unit).glyphs(alphabet)
+  spec letters = scan_of(alphabet, a.char_list(), unit).glyphs(alphabet)
+  spec others = scan_of(alphabet, b.char_list(), unit).glyphs(alphabet)
 
   require level.accepts_either_fathatan and differ_in_place(alphabet, letters, others)
 

@@ -12,8 +12,8 @@ import ./fathatan_rules {
 import ./levels { Level, Scheme }
 import ./marking { Dictation }
 import ./packing { Packed, Unit, pack }
-import ./reading {
-  Glyph, Outsider, Reading, byte_count, is_combining, is_mark_key, is_rising, outsiders, read,
+import ./packing_rules {
+  Glyph, Outsider, Scan, byte_count, is_combining, is_mark_key, is_rising, outsiders, scan_of,
   reported, with_char,
 }
 import ./proofs/fathatan as moving { words_are_counted_apart }
@@ -57,7 +57,7 @@ pub proof fn mark_order_leaves_no_trace(alphabet: Alphabet, a: Str, b: Str, chan
       and every at in 0..first.codes.size { first.glyph(at) == second.glyph(at) }
   }
 
-  retyping_reads_alike(alphabet, :letter, change.before, change.marks, change.retyped, change.after)
+  retyping_scans_alike(alphabet, :letter, change.before, change.marks, change.retyped, change.after)
 }
 
 // The order in which I typed the marks on a letter never changes my score, and nor does the order
@@ -82,7 +82,7 @@ pub proof fn mark_order_never_changes_a_score(
     first == second
   }
 
-  retyping_reads_alike(alphabet, :letter, change.before, change.marks, change.retyped, change.after)
+  retyping_scans_alike(alphabet, :letter, change.before, change.marks, change.retyped, change.after)
   if Scheme(level, alphabet) returns scheme
       and pack(alphabet, a) returns first
       and pack(alphabet, b) returns second {
@@ -124,7 +124,7 @@ pub proof fn ignored_characters_never_change_a_score(
     first == second
   }
 
-  padding_reads_alike(alphabet, :letter, change.before, change.added, change.after)
+  padding_scans_alike(alphabet, :letter, change.before, change.added, change.after)
   if Scheme(level, alphabet) returns scheme
       and pack(alphabet, a) returns first
       and pack(alphabet, b) returns second {
@@ -152,8 +152,8 @@ pub proof fn hidden_differences_are_free(
   a: Str,
   b: Str,
 ) {
-  spec letters = read(alphabet, a.char_list(), :letter).glyphs(alphabet)
-  spec others = read(alphabet, b.char_list(), :letter).glyphs(alphabet)
+  spec letters = scan_of(alphabet, a.char_list(), :letter).glyphs(alphabet)
+  spec others = scan_of(alphabet, b.char_list(), :letter).glyphs(alphabet)
 
   require letters.size == others.size
   require every at in 0..letters.size { look_alike(alphabet, level, letters[at], others[at]) }
@@ -187,8 +187,8 @@ pub proof fn unknown_is_kept_and_reported(alphabet: Alphabet, text: Str, at: Int
 
   spec char = chars[at]
   spec offset = byte_count(chars[..at])
-  spec position = read(alphabet, chars[..at + 1], :letter).earlier.size
-  spec draft = read(alphabet, chars, :letter).draft(position)
+  spec position = scan_of(alphabet, chars[..at + 1], :letter).earlier.size
+  spec draft = scan_of(alphabet, chars, :letter).draft(position)
 
   claim if pack(alphabet, text) returns packed and not helps_spell(alphabet, draft, char) {
     packed.reports().has((char, offset))
@@ -197,6 +197,6 @@ pub proof fn unknown_is_kept_and_reported(alphabet: Alphabet, text: Str, at: Int
 
   outsider_is_listed(alphabet, chars, at)
   composing_keeps_the_rest(alphabet, draft, char)
-  glyphs = read(alphabet, chars, :letter).glyphs(alphabet)
+  glyphs = scan_of(alphabet, chars, :letter).glyphs(alphabet)
   held_is_reported(glyphs, outsiders(alphabet, chars), Outsider { char, offset, position })
 }

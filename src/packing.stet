@@ -5,8 +5,8 @@ part proofs/packing
 import unicode
 import ./alphabet { Alphabet, Role, number_of, space_shape, unknown_shape }
 import ./codes { Code, code_of }
-import ./reading {
-  Glyph, Outsider, Reading, byte_count, held, is_combining, is_rising, outsiders, read, reported,
+import ./packing_rules {
+  Glyph, Outsider, Scan, byte_count, held, is_combining, is_rising, outsiders, scan_of, reported,
   with_char,
 }
 
@@ -80,21 +80,17 @@ type Packer {
   is_on_letter: Bool = false,
   // What the rules make of the same characters.
   alphabet: ProofOnly<Alphabet>,
-  reading: ProofOnly<Reading>,
+  scan: ProofOnly<Scan>,
 }
 
 pub fn pack(alphabet: Alphabet, text: Str, unit: Unit = :letter) -> Packed {
-  spec glyphs = read(alphabet, text.char_list(), unit).glyphs(alphabet)
+  spec glyphs = scan_of(alphabet, text.char_list(), unit).glyphs(alphabet)
 
-  // The letters and the unknown characters are just those that reading.stet gives.
+  // The letters and the unknown characters are just those that packing_rules.stet gives.
   claim result.spells(glyphs)
   claim unit is :word or result.reports() == reported(glyphs, outsiders(alphabet, text.char_list()))
 
-  var packer = Packer {
-    unit,
-    alphabet: proof_only(alphabet),
-    reading: proof_only(Reading { unit }),
-  }
+  var packer = Packer { unit, alphabet: proof_only(alphabet), scan: proof_only(Scan { unit }) }
 
   packer.packed.codes.reserve(text.size / 2)
   packer.packed.offsets.reserve(text.size / 2)
@@ -102,7 +98,7 @@ pub fn pack(alphabet: Alphabet, text: Str, unit: Unit = :letter) -> Packed {
   spec var done = List<Char>()
   for char in text.chars {
     invariant done + _rest.char_list() == text.char_list() and offset == byte_count(done)
-    invariant packer.follows(alphabet, read(alphabet, done, unit))
+    invariant packer.follows(alphabet, scan_of(alphabet, done, unit))
     invariant unit is :word or packer.outsiders() == outsiders(alphabet, done)
 
     role = alphabet.role(char)
@@ -110,7 +106,7 @@ pub fn pack(alphabet: Alphabet, text: Str, unit: Unit = :letter) -> Packed {
       for at, part in alphabet.meaning(char) {
         spec keys = alphabet.keys_of(char)[..at]
 
-        invariant packer.follows(alphabet, read(alphabet, done, unit).after_keys(alphabet, keys))
+        invariant packer.follows(alphabet, scan_of(alphabet, done, unit).after_keys(alphabet, keys))
         invariant unit is :word or packer.outsiders() == outsiders(alphabet, done)
 
         packer.add(part, alphabet.role(part), offset)
@@ -127,18 +123,18 @@ pub fn pack(alphabet: Alphabet, text: Str, unit: Unit = :letter) -> Packed {
 }
 
 inline fn Packer.add(edit self, char: Char, role: Role, offset: Size) {
-  proved require @follows(@alphabet, @reading) and role == @alphabet.role(char)
+  proved require @follows(@alphabet, @scan) and role == @alphabet.role(char)
 
-  claim @follows(old @alphabet, (old @reading).after_key(old @alphabet, char))
+  claim @follows(old @alphabet, (old @scan).after_key(old @alphabet, char))
   claim @outsiders()
     == (old self).outsiders()
-      + if role is :unknown and not (old @reading).leaves_out(old @alphabet, char) {
-        [Outsider { char, offset, position: @reading.earlier.size }]
+      + if role is :unknown and not (old @scan).leaves_out(old @alphabet, char) {
+        [Outsider { char, offset, position: @scan.earlier.size }]
       } else {
         []
       }
 
-  @reading = proof_only(@reading.after_key(@alphabet, char))
+  @scan = proof_only(@scan.after_key(@alphabet, char))
   match role {
     :letter(code) => @add_letter(code, offset)
     :mark(_) if @leaves_marks_out() => {}
@@ -189,14 +185,14 @@ fn Packer.add_stray(edit self, char: Char, offset: Size) {
 }
 
 fn Packer.finish(take self, alphabet: Alphabet) -> Packed {
-  spec glyphs = (old @reading).glyphs(alphabet)
+  spec glyphs = (old @scan).glyphs(alphabet)
   spec all = (old self).outsiders()
-  proved require @follows(alphabet, @reading)
+  proved require @follows(alphabet, @scan)
 
   claim result.spells(glyphs)
   claim result.reports() == reported(glyphs, all)
 
-  spec drafts = @reading.earlier + [@reading.last]
+  spec drafts = @scan.earlier + [@scan.last]
   Packer { packed: unfinished, strays, early_marks, .. } = take self
   var packed = unfinished
   if packed.codes.is_empty() {

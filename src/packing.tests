@@ -97,8 +97,8 @@ test "each character that a table lacks is reported, in any text" (text: Text) {
   expect pack(alphabet, text).unknown == expected
 }
 
-// Unicode's own NFC is the judge here, so this shares nothing with reading.stet. A text has just
-// one hamza or madda, since NFC would go by the order of two, which mustn't count.
+// Unicode's own NFC is the judge here, so this shares nothing with packing_rules.stet. A text has
+// just one hamza or madda, since NFC would go by the order of two, which mustn't count.
 test "a mark goes unreported just when Unicode makes it part of one of the table's letters" (
   picks: [u8; 4],
 ) {

@@ -71,7 +71,7 @@ pub spec fn Respelling.turns(self, alphabet: Alphabet, text: Str, into: Str) -> 
 
 // Whether some characters, read by themselves, have no space or punctuation among their letters.
 pub spec fn is_unbroken(alphabet: Alphabet, chars: [Char]) -> Bool {
-  every glyph in read(alphabet, chars, :word).glyphs(alphabet) {
+  every glyph in scan_of(alphabet, chars, :word).glyphs(alphabet) {
     not alphabet.parts_words(shape_of(glyph.code))
   }
 }
@@ -123,7 +123,7 @@ pub proof fn mark_order_never_changes_a_word_score(
     first == second
   }
 
-  retyping_reads_alike(alphabet, :word, change.before, change.marks, change.retyped, change.after)
+  retyping_scans_alike(alphabet, :word, change.before, change.marks, change.retyped, change.after)
   if Scheme(level, alphabet) returns scheme
       and pack(alphabet, a, :word) returns first
       and pack(alphabet, b, :word) returns second {
@@ -152,7 +152,7 @@ pub proof fn ignored_characters_never_change_a_word_score(
     first == second
   }
 
-  padding_reads_alike(alphabet, :word, change.before, change.added, change.after)
+  padding_scans_alike(alphabet, :word, change.before, change.added, change.after)
   if Scheme(level, alphabet) returns scheme
       and pack(alphabet, a, :word) returns first
       and pack(alphabet, b, :word) returns second {
@@ -168,8 +168,8 @@ pub proof fn hidden_differences_are_free_by_word(
   a: Str,
   b: Str,
 ) {
-  spec letters = read(alphabet, a.char_list(), :word).glyphs(alphabet)
-  spec others = read(alphabet, b.char_list(), :word).glyphs(alphabet)
+  spec letters = scan_of(alphabet, a.char_list(), :word).glyphs(alphabet)
+  spec others = scan_of(alphabet, b.char_list(), :word).glyphs(alphabet)
 
   require letters.size == others.size
   require every at in 0..letters.size { look_alike(alphabet, level, letters[at], others[at]) }

@@ -15,28 +15,28 @@ spec fn expanded(alphabet: Alphabet, chars: [Char]) -> [Char] {
   expanded(alphabet, chars[..chars.size - 1]) + alphabet.keys_of(char)
 }
 
-proof fn keys_join(alphabet: Alphabet, start: Reading, a: [Char], b: [Char]) {
+proof fn keys_join(alphabet: Alphabet, start: Scan, a: [Char], b: [Char]) {
   claim start.after_keys(alphabet, a + b) == start.after_keys(alphabet, a).after_keys(alphabet, b)
 
   if b.size > 0 { keys_join(alphabet, start, a, b[..b.size - 1]) }
 }
 
-proof fn reading_goes_on(alphabet: Alphabet, unit: Unit, a: [Char], b: [Char]) {
-  claim read(alphabet, a + b, unit)
-    == read(alphabet, a, unit).after_keys(alphabet, expanded(alphabet, b))
+proof fn scan_goes_on(alphabet: Alphabet, unit: Unit, a: [Char], b: [Char]) {
+  claim scan_of(alphabet, a + b, unit)
+    == scan_of(alphabet, a, unit).after_keys(alphabet, expanded(alphabet, b))
 
   if b.last() is some(char) {
-    reading_goes_on(alphabet, unit, a, b[..b.size - 1])
+    scan_goes_on(alphabet, unit, a, b[..b.size - 1])
     keys_join(
       alphabet,
-      read(alphabet, a, unit),
+      scan_of(alphabet, a, unit),
       expanded(alphabet, b[..b.size - 1]),
       alphabet.keys_of(char),
     )
   }
 }
 
-proof fn two_marks_swap(alphabet: Alphabet, start: Reading, a: Char, b: Char) {
+proof fn two_marks_swap(alphabet: Alphabet, start: Scan, a: Char, b: Char) {
   require start.is_tidy(), is_mark_key(alphabet, a), is_mark_key(alphabet, b)
 
   claim start.after_key(alphabet, a).after_key(alphabet, b)
@@ -61,7 +61,7 @@ proof fn chars_swap(marks: [Char], a: Char, b: Char) {
   )
 }
 
-proof fn a_mark_moves(alphabet: Alphabet, start: Reading, keys: [Char], key: Char) {
+proof fn a_mark_moves(alphabet: Alphabet, start: Scan, keys: [Char], key: Char) {
   require start.is_tidy(), are_mark_keys(alphabet, keys), is_mark_key(alphabet, key)
 
   spec moved = start.after_keys(alphabet, keys).after_key(alphabet, key)
@@ -75,7 +75,7 @@ proof fn a_mark_moves(alphabet: Alphabet, start: Reading, keys: [Char], key: Cha
   }
 }
 
-proof fn runs_of_marks_swap(alphabet: Alphabet, start: Reading, a: [Char], b: [Char]) {
+proof fn runs_of_marks_swap(alphabet: Alphabet, start: Scan, a: [Char], b: [Char]) {
   require start.is_tidy(), are_mark_keys(alphabet, a), are_mark_keys(alphabet, b)
 
   spec both = start.after_keys(alphabet, a).after_keys(alphabet, b)
@@ -89,7 +89,7 @@ proof fn runs_of_marks_swap(alphabet: Alphabet, start: Reading, a: [Char], b: [C
   }
 }
 
-proof fn retyping_reads_alike(
+proof fn retyping_scans_alike(
   alphabet: Alphabet,
   unit: Unit,
   before: [Char],
@@ -100,46 +100,46 @@ proof fn retyping_reads_alike(
   require every mark in a { is_mark(alphabet, mark) and b.has(mark) }
   require every mark in b { a.has(mark) }
 
-  claim read(alphabet, before + a + after, unit) == read(alphabet, before + b + after, unit)
+  claim scan_of(alphabet, before + a + after, unit) == scan_of(alphabet, before + b + after, unit)
 
   runs_of_marks_swap(
     alphabet,
-    read(alphabet, before, unit),
+    scan_of(alphabet, before, unit),
     expanded(alphabet, a),
     expanded(alphabet, b),
   )
   runs_of_marks_swap(
     alphabet,
-    read(alphabet, before, unit),
+    scan_of(alphabet, before, unit),
     expanded(alphabet, b),
     expanded(alphabet, a),
   )
 
   // Both texts are read alike up to the end of the marks.
-  reading_goes_on(alphabet, unit, before, a)
-  reading_goes_on(alphabet, unit, before, b)
+  scan_goes_on(alphabet, unit, before, a)
+  scan_goes_on(alphabet, unit, before, b)
 
   // So they're read alike from there on.
-  reading_goes_on(alphabet, unit, before + a, after)
-  reading_goes_on(alphabet, unit, before + b, after)  // The same step, for the other text.
+  scan_goes_on(alphabet, unit, before + a, after)
+  scan_goes_on(alphabet, unit, before + b, after)  // The same step, for the other text.
 }
 
-// Whether two readings differ at most in whether the next mark would be typed on its letter.
-spec fn have_same_letters(a: Reading, b: Reading) -> Bool {
-  a == Reading { ..b, is_on_letter: a.is_on_letter }
+// Whether two scans differ at most in whether the next mark would be typed on its letter.
+spec fn have_same_letters(a: Scan, b: Scan) -> Bool {
+  a == Scan { ..b, is_on_letter: a.is_on_letter }
 }
 
 proof fn padding_adds_no_letter(alphabet: Alphabet, unit: Unit, before: [Char], added: [Char]) {
   require every char in added { alphabet.role(char) is :ignored }
 
-  claim have_same_letters(read(alphabet, before, unit), read(alphabet, before + added, unit))
+  claim have_same_letters(scan_of(alphabet, before, unit), scan_of(alphabet, before + added, unit))
 
   if added.size > 0 {
     padding_adds_no_letter(alphabet, unit, before, added[..added.size - 1])
   }
 }
 
-proof fn readings_meet(alphabet: Alphabet, a: Reading, b: Reading, keys: [Char]) {
+proof fn scans_meet(alphabet: Alphabet, a: Scan, b: Scan, keys: [Char]) {
   require have_same_letters(a, b)
   require every key in keys { alphabet.role(key) is :letter(_) | :mark(_) }
 
@@ -147,10 +147,10 @@ proof fn readings_meet(alphabet: Alphabet, a: Reading, b: Reading, keys: [Char])
   claim are_mark_keys(alphabet, keys)
     or a.after_keys(alphabet, keys) == b.after_keys(alphabet, keys)
 
-  if keys.size > 0 { readings_meet(alphabet, a, b, keys[..keys.size - 1]) }
+  if keys.size > 0 { scans_meet(alphabet, a, b, keys[..keys.size - 1]) }
 }
 
-proof fn padding_reads_alike(
+proof fn padding_scans_alike(
   alphabet: Alphabet,
   unit: Unit,
   before: [Char],
@@ -160,33 +160,33 @@ proof fn padding_reads_alike(
   require every char in added { alphabet.role(char) is :ignored }
   require after.is_empty() or not (is_mark(alphabet, after[0]) or is_combining(after[0]))
 
-  spec plain = read(alphabet, before + after, unit)
-  spec padded = read(alphabet, before + added + after, unit)
+  spec plain = scan_of(alphabet, before + after, unit)
+  spec padded = scan_of(alphabet, before + added + after, unit)
 
   claim have_same_letters(plain, padded) and (after.is_empty() or plain == padded)
 
   padding_adds_no_letter(alphabet, unit, before, added)
   if after.size > 1 {
-    padding_reads_alike(alphabet, unit, before, added, after[..after.size - 1])
+    padding_scans_alike(alphabet, unit, before, added, after[..after.size - 1])
   } else if after.size == 1 and alphabet.role(after[0]) is :alias {
-    readings_meet(
+    scans_meet(
       alphabet,
-      read(alphabet, before, unit),
-      read(alphabet, before + added, unit),
+      scan_of(alphabet, before, unit),
+      scan_of(alphabet, before + added, unit),
       alphabet.keys_of(after[0]),
     )
   }
 }
 
-spec fn has_kept(reading: Reading, position: Int, char: Char) -> Bool {
-  0 <= position <= reading.earlier.size
-    and reading.draft(position).holds(char)
-    and (reading.has_letter or (is_combining(char) and reading.earlier.is_empty()))
+spec fn has_kept(scan: Scan, position: Int, char: Char) -> Bool {
+  0 <= position <= scan.earlier.size
+    and scan.draft(position).holds(char)
+    and (scan.has_letter or (is_combining(char) and scan.earlier.is_empty()))
 }
 
 proof fn keys_drop_nothing(
   alphabet: Alphabet,
-  start: Reading,
+  start: Scan,
   keys: [Char],
   position: Int,
   char: Char,
@@ -203,18 +203,18 @@ proof fn keys_drop_nothing(
 proof fn outsider_is_listed(alphabet: Alphabet, chars: [Char], at: Int) {
   require 0 <= at < chars.size and alphabet.role(chars[at]) is :unknown
 
-  spec position = read(alphabet, chars[..at + 1], :letter).earlier.size
+  spec position = scan_of(alphabet, chars[..at + 1], :letter).earlier.size
 
   claim outsiders(alphabet, chars)
     .has(Outsider { char: chars[at], offset: byte_count(chars[..at]), position })
-  claim has_kept(read(alphabet, chars, :letter), position, chars[at])
+  claim has_kept(scan_of(alphabet, chars, :letter), position, chars[at])
 
   before = chars[..chars.size - 1]
   if at < before.size {
     outsider_is_listed(alphabet, before, at)
     keys_drop_nothing(
       alphabet,
-      read(alphabet, before, :letter),
+      scan_of(alphabet, before, :letter),
       alphabet.keys_of(chars[before.size]),
       position,
       chars[at],

@@ -1,4 +1,4 @@
-// How the packer's state stands for a Reading.
+// How the packer's state stands for a Scan.
 
 part of packing
 
@@ -23,26 +23,23 @@ spec fn Packer.glyph(self, at: Int) -> Glyph {
   Glyph { ..gathered(@strays, at), code }
 }
 
-spec fn Packer.stands_for(self, reading: Reading) -> Bool {
-  size = reading.earlier.size
-  @packed.codes.size == (if reading.has_letter { size + 1 } else { 0 })
-    and (reading.has_letter or (size == 0 and reading.last.base is none))
-    and reading.is_after_space == (@space_offset is not none)
-    and (reading.has_letter or not reading.is_after_space)
-    and reading.unit == @unit
-    and reading.is_on_letter == @is_on_letter
-    and reading.last == @glyph(size)
-    and (every at in 0..size { reading.earlier[at] == @glyph(at) })
+spec fn Packer.stands_for(self, scan: Scan) -> Bool {
+  size = scan.earlier.size
+  @packed.codes.size == (if scan.has_letter { size + 1 } else { 0 })
+    and (scan.has_letter or (size == 0 and scan.last.base is none))
+    and scan.is_after_space == (@space_offset is not none)
+    and (scan.has_letter or not scan.is_after_space)
+    and scan.unit == @unit
+    and scan.is_on_letter == @is_on_letter
+    and scan.last == @glyph(size)
+    and (every at in 0..size { scan.earlier[at] == @glyph(at) })
     and (every stray in @strays { stray.position <= size })
     and @packed.unknown.is_empty()
     and @packed.overflows.is_empty()
 }
 
-spec fn Packer.follows(self, alphabet: Alphabet, reading: Reading) -> Bool {
-  identical(@alphabet, alphabet)
-    and @reading == reading
-    and @stands_for(reading)
-    and are_sound(@strays)
+spec fn Packer.follows(self, alphabet: Alphabet, scan: Scan) -> Bool {
+  identical(@alphabet, alphabet) and @scan == scan and @stands_for(scan) and are_sound(@strays)
 }
 
 spec fn Packer.outsiders(self) -> [Outsider] { @strays.map(stray => stray.outsider()) }

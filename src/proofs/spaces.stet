@@ -14,7 +14,7 @@ spec fn seen_glyph(scheme: Scheme, glyph: Glyph) -> Seen {
 
 // What a level sees of some characters that are read by word.
 spec fn letters_in(alphabet: Alphabet, scheme: Scheme, chars: [Char]) -> [Seen] {
-  read(alphabet, chars, :word).glyphs(alphabet).map(glyph => seen_glyph(scheme, glyph))
+  scan_of(alphabet, chars, :word).glyphs(alphabet).map(glyph => seen_glyph(scheme, glyph))
 }
 
 spec fn words_in(alphabet: Alphabet, scheme: Scheme, chars: [Char]) -> [List<Seen>] {
@@ -24,7 +24,7 @@ spec fn words_in(alphabet: Alphabet, scheme: Scheme, chars: [Char]) -> [List<See
 }
 
 proof fn packed_words_are_read(alphabet: Alphabet, scheme: Scheme, chars: [Char], packed: Packed) {
-  require packed.spells(read(alphabet, chars, :word).glyphs(alphabet))
+  require packed.spells(scan_of(alphabet, chars, :word).glyphs(alphabet))
 
   claim words_of(alphabet, seen(packed, scheme)) == words_in(alphabet, scheme, chars)
 
@@ -33,38 +33,38 @@ proof fn packed_words_are_read(alphabet: Alphabet, scheme: Scheme, chars: [Char]
 
 spec fn space_glyph() -> Glyph { Glyph { code: code_of(space_shape, 0, 0) } }
 
-// The reading of two texts with a space between them, given that of each by itself.
-spec fn spaced(first: Reading, second: Reading) -> Reading {
+// The scan of two texts with a space between them, given that of each by itself.
+spec fn spaced(first: Scan, second: Scan) -> Scan {
   if not first.has_letter { return second }
   if not second.has_letter {
-    return Reading { ..first, is_after_space: true, is_on_letter: false }
+    return Scan { ..first, is_after_space: true, is_on_letter: false }
   }
 
-  Reading { ..second, earlier: first.earlier + [first.last, space_glyph()] + second.earlier }
+  Scan { ..second, earlier: first.earlier + [first.last, space_glyph()] + second.earlier }
 }
 
 proof fn nothing_comes_before_a_letter(alphabet: Alphabet, keys: [Char]) {
-  spec reading = Reading { unit: :word }.after_keys(alphabet, keys)
+  spec scan = Scan { unit: :word }.after_keys(alphabet, keys)
 
-  claim reading.has_letter or reading == Reading { unit: :word }
+  claim scan.has_letter or scan == Scan { unit: :word }
 
   if keys.size > 0 {
     nothing_comes_before_a_letter(alphabet, keys[..keys.size - 1])
   }
 }
 
-proof fn a_key_stays_past_a_space(alphabet: Alphabet, first: Reading, second: Reading, key: Char) {
+proof fn a_key_stays_past_a_space(alphabet: Alphabet, first: Scan, second: Scan, key: Char) {
   require first.unit is :word and second.unit is :word
-  require second.has_letter or second == Reading { unit: :word }
+  require second.has_letter or second == Scan { unit: :word }
 
   claim spaced(first, second).after_key(alphabet, key)
     == spaced(first, second.after_key(alphabet, key))
 }
 
-proof fn keys_stay_past_a_space(alphabet: Alphabet, first: Reading, keys: [Char]) {
+proof fn keys_stay_past_a_space(alphabet: Alphabet, first: Scan, keys: [Char]) {
   require first.unit is :word
 
-  spec start = Reading { unit: :word }
+  spec start = Scan { unit: :word }
 
   claim spaced(first, start).after_keys(alphabet, keys)
     == spaced(first, start.after_keys(alphabet, keys))
@@ -77,25 +77,25 @@ proof fn keys_stay_past_a_space(alphabet: Alphabet, first: Reading, keys: [Char]
   }
 }
 
-proof fn a_space_parts_readings(alphabet: Alphabet, a: [Char], space: Char, b: [Char]) {
+proof fn a_space_parts_scans(alphabet: Alphabet, a: [Char], space: Char, b: [Char]) {
   require alphabet.role(space) is :space
 
-  spec first = read(alphabet, a, :word)
+  spec first = scan_of(alphabet, a, :word)
 
-  claim read(alphabet, a + [space] + b, :word) == spaced(first, read(alphabet, b, :word))
+  claim scan_of(alphabet, a + [space] + b, :word) == spaced(first, scan_of(alphabet, b, :word))
 
-  reading_goes_on(alphabet, :word, [], a)
+  scan_goes_on(alphabet, :word, [], a)
   nothing_comes_before_a_letter(alphabet, expanded(alphabet, a))
-  prove read(alphabet, a + [space], :word) == first.after_key(alphabet, space)
-  prove read(alphabet, a + [space], :word) == spaced(first, Reading { unit: :word })
+  prove scan_of(alphabet, a + [space], :word) == first.after_key(alphabet, space)
+  prove scan_of(alphabet, a + [space], :word) == spaced(first, Scan { unit: :word })
 
   // The keys after the space are read just as they would be at the start of a text.
-  reading_goes_on(alphabet, :word, a + [space], b)
-  reading_goes_on(alphabet, :word, [], b)
+  scan_goes_on(alphabet, :word, a + [space], b)
+  scan_goes_on(alphabet, :word, [], b)
   keys_stay_past_a_space(alphabet, first, expanded(alphabet, b))
 }
 
-proof fn a_space_parts_glyphs(alphabet: Alphabet, first: Reading, second: Reading) {
+proof fn a_space_parts_glyphs(alphabet: Alphabet, first: Scan, second: Scan) {
   claim spaced(first, second).glyphs(alphabet)
     == if first.has_letter and second.has_letter {
       first.glyphs(alphabet) + [space_glyph()] + second.glyphs(alphabet)
@@ -125,8 +125,8 @@ proof fn a_space_parts_words(
   claim words_in(alphabet, scheme, a + [space] + b)
     == words_in(alphabet, scheme, a) + words_in(alphabet, scheme, b)
 
-  a_space_parts_readings(alphabet, a, space, b)
-  a_space_parts_glyphs(alphabet, read(alphabet, a, :word), read(alphabet, b, :word))
+  a_space_parts_scans(alphabet, a, space, b)
+  a_space_parts_glyphs(alphabet, scan_of(alphabet, a, :word), scan_of(alphabet, b, :word))
   first = letters_in(alphabet, scheme, a)
   second = letters_in(alphabet, scheme, b)
   between = seen_glyph(scheme, space_glyph())

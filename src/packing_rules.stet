@@ -1,5 +1,5 @@
-// The rules of reading a text, a character at a time, in the terms that the claims use. A
-// program doesn't call any of this.
+// The rules of packing, which scan a text a character at a time, in the terms that the claims use.
+// A program doesn't call any of this.
 
 import unicode
 import ./alphabet { Alphabet, space_shape }
@@ -15,8 +15,8 @@ pub spec data Glyph {
   loose: List<Char> = [],
 }
 
-// What has been read so far. Until there's a letter, `last` just collects marks.
-pub spec data Reading {
+// What has been scanned so far. Until there's a letter, `last` just collects marks.
+pub spec data Scan {
   unit: Unit = :letter,
   earlier: List<Glyph> = [],
   last: Glyph = Glyph {},
@@ -50,14 +50,14 @@ pub spec fn with_char(chars: [Char], char: Char) -> [Char] {
   if last < char { chars + [char] } else { with_char(chars[..chars.size - 1], char) + [last] }
 }
 
-pub spec fn Reading.is_tidy(self) -> Bool {
+pub spec fn Scan.is_tidy(self) -> Bool {
   is_rising(@last.marks) and is_rising(@last.loose) and (@has_letter or @earlier.is_empty())
 }
 
-pub spec fn Reading.after_letter(self, code: Code, base: Char?) -> Reading {
+pub spec fn Scan.after_letter(self, code: Code, base: Char?) -> Scan {
   if not @has_letter {
     first = Glyph { ..@last, code: code | @last.code, base }
-    return Reading { unit: @unit, last: first, has_letter: true, is_on_letter: true }
+    return Scan { unit: @unit, last: first, has_letter: true, is_on_letter: true }
   }
 
   space: List<Glyph> = if @is_after_space {
@@ -66,7 +66,7 @@ pub spec fn Reading.after_letter(self, code: Code, base: Char?) -> Reading {
     []
   }
 
-  Reading {
+  Scan {
     unit: @unit,
     earlier: @earlier + [@last] + space,
     last: Glyph { code, base },
@@ -84,30 +84,30 @@ pub spec fn is_letter_key(alphabet: Alphabet, key: Char) -> Bool {
 }
 
 // By word, a mark is left out at the very start, and after a space.
-pub spec fn Reading.leaves_out(self, alphabet: Alphabet, key: Char) -> Bool {
+pub spec fn Scan.leaves_out(self, alphabet: Alphabet, key: Char) -> Bool {
   @unit is :word and (not @has_letter or @is_after_space) and is_mark_key(alphabet, key)
 }
 
 // A key is a character that was typed, or one of those that an alias stands for.
-pub spec fn Reading.after_key(self, alphabet: Alphabet, key: Char) -> Reading {
+pub spec fn Scan.after_key(self, alphabet: Alphabet, key: Char) -> Scan {
   opaque
 
   if @leaves_out(alphabet, key) { return self }
   match alphabet.role(key) {
     :letter(code) => @after_letter(code, none)
-    :mark(bit) => Reading { ..self, last: Glyph { ..@last, code: @last.code | u16(bit) } }
-    :space => Reading { ..self, is_after_space: @has_letter, is_on_letter: false }
-    :ignored => Reading { ..self, is_on_letter: @is_on_letter and is_combining(key) }
+    :mark(bit) => Scan { ..self, last: Glyph { ..@last, code: @last.code | u16(bit) } }
+    :space => Scan { ..self, is_after_space: @has_letter, is_on_letter: false }
+    :ignored => Scan { ..self, is_on_letter: @is_on_letter and is_combining(key) }
     :alias => self
     :unknown if is_combining(key) => {
       loose = if @is_on_letter { @last.loose } else { with_char(@last.loose, key) }
-      Reading { ..self, last: Glyph { ..@last, marks: with_char(@last.marks, key), loose } }
+      Scan { ..self, last: Glyph { ..@last, marks: with_char(@last.marks, key), loose } }
     }
     :unknown => @after_letter(0, key)
   }
 }
 
-pub spec fn Reading.after_keys(self, alphabet: Alphabet, keys: [Char]) -> Reading {
+pub spec fn Scan.after_keys(self, alphabet: Alphabet, keys: [Char]) -> Scan {
   claim if @is_tidy() { result.is_tidy() }
   claim result.unit == @unit
   claim result.has_letter == (@has_letter or any key in keys { is_letter_key(alphabet, key) })
@@ -116,14 +116,14 @@ pub spec fn Reading.after_keys(self, alphabet: Alphabet, keys: [Char]) -> Readin
   @after_keys(alphabet, keys[..keys.size - 1]).after_key(alphabet, key)
 }
 
-pub spec fn read(alphabet: Alphabet, chars: [Char], unit: Unit) -> Reading {
+pub spec fn scan_of(alphabet: Alphabet, chars: [Char], unit: Unit) -> Scan {
   claim result.is_tidy() and result.unit == unit
   claim result.has_letter == any char in chars {
     any key in alphabet.keys_of(char) { is_letter_key(alphabet, key) }
   }
 
-  char = chars.last() else return Reading { unit }
-  read(alphabet, chars[..chars.size - 1], unit).after_keys(alphabet, alphabet.keys_of(char))
+  char = chars.last() else return Scan { unit }
+  scan_of(alphabet, chars[..chars.size - 1], unit).after_keys(alphabet, alphabet.keys_of(char))
 }
 
 // A character that's missing from the table, and the position of the letter that it's part of.
@@ -135,7 +135,7 @@ pub spec fn outsiders(alphabet: Alphabet, chars: [Char]) -> [Outsider] {
   char = chars.last() else return []
   before = chars[..chars.size - 1]
   if alphabet.role(char) is not :unknown { return outsiders(alphabet, before) }
-  position = read(alphabet, chars, :letter).earlier.size
+  position = scan_of(alphabet, chars, :letter).earlier.size
   outsiders(alphabet, before) + [Outsider { char, offset: byte_count(before), position }]
 }
 
@@ -159,10 +159,10 @@ pub spec fn Glyph.holds(self, char: Char) -> Bool {
 }
 
 // A letter as it was typed, before it's composed.
-pub spec fn Reading.draft(self, at: Int) -> Glyph { @earlier.get(at) else @last }
+pub spec fn Scan.draft(self, at: Int) -> Glyph { @earlier.get(at) else @last }
 
 // The letters and spaces of the finished text.
-pub spec fn Reading.glyphs(self, alphabet: Alphabet) -> [Glyph] {
+pub spec fn Scan.glyphs(self, alphabet: Alphabet) -> [Glyph] {
   if @has_letter { (@earlier + [@last]).map(glyph => glyph.composed(alphabet)) } else { [] }
 }
 
