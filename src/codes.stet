@@ -81,14 +81,14 @@ inline fn matching_of_four(model: [Code], answer: [Code], mask: u16) -> Int {
     if i == result { model[i] & mask != answer[i] & mask }
   }
 
-  wide_mask = word_of(mask, mask, mask, mask)
-  model_word = word_of(model[0], model[1], model[2], model[3])
-  answer_word = word_of(answer[0], answer[1], answer[2], answer[3])
-  differences = (model_word ^ answer_word) & wide_mask
+  wide_mask = side_by_side(mask, mask, mask, mask)
+  wide_model = side_by_side(model[0], model[1], model[2], model[3])
+  wide_answer = side_by_side(answer[0], answer[1], answer[2], answer[3])
+  differences = (wide_model ^ wide_answer) & wide_mask
   if differences == 0 { 4 } else { differences.trailing_zeros() / 16 }
 }
 
-// For four neighbors in a list, this compiles to a single load.
-inline fn word_of(a: u16, b: u16, c: u16, d: u16) -> u64 {
+// Puts four codes in 64 bits. For four neighbors in a list, this compiles to a single load.
+inline fn side_by_side(a: u16, b: u16, c: u16, d: u16) -> u64 {
   u64(a) | (u64(b) << 16) | (u64(c) << 32) | (u64(d) << 48)
 }

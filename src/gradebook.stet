@@ -91,7 +91,7 @@ spec fn Account.follows(self, before: Account, marking: Marking) -> Bool {
 }
 
 // A student's words to practise, and how often each was wrong.
-spec fn Gradebook.words_of(self, student: Str) -> Map<Text, Int> {
+spec fn Gradebook.words_to_practise(self, student: Str) -> Map<Text, Int> {
   (@accounts.get(student) else Account {}).words
 }
 
@@ -106,7 +106,7 @@ pub fn Gradebook.record(edit self, student: Str, marking: Marking) {
   }
 
   // It adds no words to practise.
-  claim identical(@words_of(student), (old self).words_of(student))
+  claim identical(@words_to_practise(student), (old self).words_to_practise(student))
 
   @accounts.get_or_insert(student, Account {}).add(marking)
 }
@@ -121,8 +121,8 @@ pub fn Gradebook.record_by_word(edit self, student: Str, marking: WordMarking) {
 
   // My words to practise are the words that I got wrong, all of them.
   claim is_counted(
-    @words_of(student),
-    (old self).words_of(student),
+    @words_to_practise(student),
+    (old self).words_to_practise(student),
     marking.mistakes.flat_map(mistake => mistake.to_practise),
   )
 
@@ -184,7 +184,7 @@ pub fn Gradebook.report(self, student: Str) -> Report? {
 
   // Likewise, it has each of their words once, with its count, and no other word.
   claim if result is some(report) {
-    is_ranking(report.words, @words_of(student)
+    is_ranking(report.words, @words_to_practise(student)
       .entry_list()
       .map(entry => WordTally { word: entry.key, count: entry.value }))
   }

@@ -1,4 +1,7 @@
-// SPEC.md's rules, proved of whole texts. A program doesn't call any of this.
+// Rules that must always hold, proved of whole texts. A program doesn't call any of this.
+//
+// This file has those for the order of marks, ignored characters, hidden differences and unknown
+// characters. word_laws.stet and fathatan_laws.stet have the rest.
 
 part word_laws, fathatan_laws, proofs/laws, proofs/spaces
 

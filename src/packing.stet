@@ -32,7 +32,8 @@ pub type Packed {
   pub readonly codes: List<Code> = [],
   // The byte offset in the text at which each of those starts.
   pub readonly offsets: List<Size> = [],
-  // Each character that's missing from the table, in the order of the text.
+  // The characters that are missing from the table, in the order of the text. Packing by letter,
+  // as `imla.pack` does, lists them all. Packing by word omits the marks that it leaves out.
   pub readonly unknown: List<Unknown> = [],
   // The key is a position in `codes`.
   pub readonly overflows: Map<Size, Overflow> = Map(),

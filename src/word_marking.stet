@@ -134,6 +134,7 @@ pub fn WordDictation.mark(self, answer_text: Str) -> WordMarking {
 
   proof only_a_match_is_free(texts, origin())
 
+  // Packing by word leaves some unknown marks out, so the ones to report are those by letter.
   by_letter = @letters.mark(answer_text)
   out_of = find_words(@letters.alphabet, @model, @letters.scheme).size * @letters.scheme.letter_cost
   WordMarking {
