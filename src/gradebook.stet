@@ -37,7 +37,7 @@ type Account {
   dictations: Int = 0,
   score: Int = 0,
   out_of: Int = 0,
-  counts: Map<Confusion, Int> = Map(),
+  confusions: Map<Confusion, Int> = Map(),
   words: Map<Text, Int> = Map(),
 }
 
@@ -77,28 +77,42 @@ spec fn bases(letter: Letter?) -> [Char] {
   if letter is some(present) { [present.base] } else { [] }
 }
 
-spec fn Account.count(self, confusion: Confusion) -> Int { @counts.get(confusion) else 0 }
+spec fn Account.count(self, confusion: Confusion) -> Int { @confusions.get(confusion) else 0 }
 
-// Whether this is an earlier account, with a marking's totals and all of its confusions added.
-spec fn Account.follows(self, before: Account, marking: Marking) -> Bool {
+// Whether this is an earlier account, with one dictation's totals added, and all the confusions in
+// its mistakes by letter.
+spec fn Account.follows(
+  self,
+  before: Account,
+  score: Int,
+  out_of: Int,
+  mistakes: [Mistake],
+) -> Bool {
   @dictations == before.dictations + 1
-    and @score == before.score + marking.score
-    and @out_of == before.out_of + marking.out_of
+    and @score == before.score + score
+    and @out_of == before.out_of + out_of
     and every confusion: Confusion {
-      made = marking.mistakes.count(mistake => shows(mistake, confusion))
+      made = mistakes.count(mistake => shows(mistake, confusion))
       @count(confusion) == min(before.count(confusion) + made, Int.max_value())
     }
 }
 
+// A student's account, which is empty until something is recorded.
+spec fn Gradebook.account_of(self, student: Str) -> Account {
+  @accounts.get(student) else Account {}
+}
+
 // A student's words to practise, and how often each was wrong.
 spec fn Gradebook.words_to_practise(self, student: Str) -> Map<Text, Int> {
-  (@accounts.get(student) else Account {}).words
+  @account_of(student).words
 }
 
 pub fn Gradebook.record(edit self, student: Str, marking: Marking) {
+  spec before = (old self).account_of(student)
+
   // All of my work is counted, once.
   claim @accounts.get(student) is some(account)
-    and account.follows((old @accounts).get(student) else Account {}, marking)
+    and account.follows(before, marking.score, marking.out_of, marking.mistakes)
 
   // Nobody is blamed for another student's work.
   claim every other: Text {
@@ -106,23 +120,23 @@ pub fn Gradebook.record(edit self, student: Str, marking: Marking) {
   }
 
   // It adds no words to practise.
-  claim identical(@words_to_practise(student), (old self).words_to_practise(student))
+  claim identical(@words_to_practise(student), before.words)
 
-  @accounts.get_or_insert(student, Account {}).add(marking)
+  @accounts.get_or_insert(student, Account {}).add(marking.score, marking.out_of, marking.mistakes)
 }
 
 // Adds the totals by word, the confusions by letter, and each word of the model that's in a
 // mistake.
 pub fn Gradebook.record_by_word(edit self, student: Str, marking: WordMarking) {
-  spec totals = Marking { ..marking.by_letter, score: marking.score, out_of: marking.out_of }
+  spec before = (old self).account_of(student)
 
   claim @accounts.get(student) is some(account)
-    and account.follows((old @accounts).get(student) else Account {}, totals)
+    and account.follows(before, marking.score, marking.out_of, marking.by_letter.mistakes)
 
   // My words to practise are the words that I got wrong, all of them.
   claim is_counted(
     @words_to_practise(student),
-    (old self).words_to_practise(student),
+    before.words,
     marking.mistakes.flat_map(mistake => mistake.to_practise),
   )
 
@@ -133,7 +147,7 @@ pub fn Gradebook.record_by_word(edit self, student: Str, marking: WordMarking) {
 
   wrong = marking.mistakes.flat_map(mistake => mistake.to_practise)
   edit account = @accounts.get_or_insert(student, Account {})
-  account.add(Marking { ..marking.by_letter, score: marking.score, out_of: marking.out_of })
+  account.add(marking.score, marking.out_of, marking.by_letter.mistakes)
   count_each(edit account.words, wrong)
   @words.extend(wrong)
 }
@@ -166,20 +180,14 @@ pub fn Gradebook.students(self) -> List<Text> { @accounts.keys() }
 pub fn Gradebook.report(self, student: Str) -> Report? {
   claim (result is not none) == @accounts.has(student)
 
-  // It has the student's totals, and each of their confusions once, with its count.
+  // It has the student's totals, and each of their confusions once, with its count, and the
+  // commonest comes first.
   claim if result is some(report) and @accounts.get(student) is some(own) {
     report.dictations == own.dictations
       and report.score == own.score
       and report.out_of == own.out_of
-      and is_permutation(report.confusions, own.counts.entry_list()
+      and is_ranking(report.confusions, own.confusions.entry_list()
         .map(entry => Tally { confusion: entry.key, count: entry.value }))
-  }
-
-  // The commonest comes first.
-  claim if result is some(report) {
-    every i in 1..report.confusions.size {
-      report.confusions[i - 1].count >= report.confusions[i].count
-    }
   }
 
   // Likewise, it has each of their words once, with its count, and no other word.
@@ -190,13 +198,11 @@ pub fn Gradebook.report(self, student: Str) -> Report? {
   }
 
   account = try @accounts.get(student)
-  var confusions = account.counts.map((confusion, count) => Tally { confusion, count })
-  confusions.sort_by(tally => -tally.count)
   Report {
     dictations: account.dictations,
     score: account.score,
     out_of: account.out_of,
-    confusions,
+    confusions: ranked(account.confusions.map((confusion, count) => Tally { confusion, count })),
     words: ranked(account.words.map((word, count) => WordTally { word, count })),
   }
 }
@@ -216,32 +222,48 @@ fn Gradebook.students_with(self, word: Str) -> Int {
   @accounts.count((_, account) => account.words.has(word))
 }
 
-// Whether a list has just some tallies, with the highest count first.
-spec fn is_ranking(listed: [WordTally], tallies: [WordTally]) -> Bool {
-  is_permutation(listed, tallies)
-    and every at in 1..listed.size { listed[at - 1].count >= listed[at].count }
+// A tally of either kind, for ranking.
+trait Counted { times(self) -> Int }
+
+Tally is Counted {
+  fn times(self) -> Int { @count }
 }
 
-fn ranked(tallies: [WordTally]) -> List<WordTally> { tallies.sorted_by(tally => -tally.count) }
+WordTally is Counted {
+  fn times(self) -> Int { @count }
+}
 
-fn Account.add(edit self, marking: Marking) {
-  claim @follows(old self, marking) and identical(@words, old @words)
+// Whether a list has just some tallies, with the highest count first.
+spec fn is_ranking<T: Counted + Equal>(listed: [T], tallies: [T]) -> Bool {
+  is_permutation(listed, tallies)
+    and every at in 1..listed.size { listed[at - 1].times() >= listed[at].times() }
+}
+
+// The sort is stable, so tallies that tie stay in the order in which they were first recorded.
+fn ranked<T: Counted + Owned>(take tallies: List<T>) -> List<T> {
+  var listed = take tallies
+  listed.sort_by(tally => -tally.times())
+  listed
+}
+
+fn Account.add(edit self, score: Int, out_of: Int, mistakes: [Mistake]) {
+  claim @follows(old self, score, out_of, mistakes) and identical(@words, old @words)
 
   @dictations += 1
-  @score += marking.score
-  @out_of += marking.out_of
-  for at, mistake in marking.mistakes {
+  @score += score
+  @out_of += out_of
+  for at, mistake in mistakes {
     invariant every confusion: Confusion {
-      made = marking.mistakes[..at].count(earlier => shows(earlier, confusion))
+      made = mistakes[..at].count(earlier => shows(earlier, confusion))
       @count(confusion) == min((old self).count(confusion) + made, Int.max_value())
     }
 
     match mistake.kind {
-      :shape | :dots | :missing | :extra => @counts.increment(of_letters(mistake, mistake.kind))
-      :vowels => @counts.increment(of_vowels(mistake))
+      :shape | :dots | :missing | :extra => @confusions.increment(of_letters(mistake, mistake.kind))
+      :vowels => @confusions.increment(of_vowels(mistake))
       :dots_and_vowels => {
-        @counts.increment(of_letters(mistake, :dots))
-        @counts.increment(of_vowels(mistake))
+        @confusions.increment(of_letters(mistake, :dots))
+        @confusions.increment(of_vowels(mistake))
       }
     }
   }
