@@ -12,6 +12,7 @@ import ./src/gradebook
 import ./src/levels
 import ./src/marking
 import ./src/packing
+import ./src/rubric
 import ./src/word_marking
 
 // A table for Modern Standard Arabic, to use as it is or to start your own from.
@@ -34,7 +35,7 @@ pub type EmptyModel = marking.EmptyModel
 pub type Marking = marking.Marking
 pub type Mistake = marking.Mistake
 pub type Kind = codes.Kind
-pub type Letter = marking.Letter
+pub type Letter = rubric.Letter
 pub type Unknown = packing.Unknown
 
 // Marking an answer by the word.

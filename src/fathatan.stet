@@ -9,7 +9,9 @@ import ./codes { Code, difference, dots_of, shape_of, vowel_bits, vowels_of }
 import ./fathatan_rules { counted, fathatan_bit, has_last_alef_at }
 import ./levels { Scheme }
 import ./packing { Packed }
+import ./passage { Passage }
 import ./proofs/fathatan as moving { are_moved_up_to, moves_are_seen }
+import ./rubric { Rubric }
 import ./rules { seen }
 
 const fathatan: Char = '\u{64b}'
@@ -18,19 +20,23 @@ const fathatan: Char = '\u{64b}'
 pub type Seat = before_alef | on_alef
 
 // Returns a text with each such fathatan on the letter where it counts.
-pub fn seated(alphabet: Alphabet, scheme: Scheme, seat: Seat, typed: Packed) -> Packed {
-  proved require scheme.accepts_either_fathatan
+pub fn seated(rubric: Rubric, seat: Seat, typed: Passage) -> Passage {
+  proved require rubric.scheme.accepts_either_fathatan
 
-  claim seen(result, scheme) == counted(alphabet, scheme, seat, seen(typed, scheme))
-  claim result.offsets == typed.offsets and result.codes.size == typed.codes.size
-  claim every at, code in typed.codes { alphabet.base(result.codes[at]) == alphabet.base(code) }
+  claim seen(result.packed, rubric.scheme)
+    == counted(rubric.alphabet, rubric.scheme, seat, seen(typed.packed, rubric.scheme))
+  claim result.packed.offsets == typed.packed.offsets and result.size == typed.size
+  claim result.packed.codes.size == typed.packed.codes.size
+    and every at, code in typed.packed.codes {
+      rubric.alphabet.base(result.packed.codes[at]) == rubric.alphabet.base(code)
+    }
 
-  var packed = copy typed
-  if alphabet.role(fathatan) is :mark(bit) {
-    move_fathatans(alphabet, scheme, seat, bit, edit packed)
+  var passage = copy typed
+  if rubric.alphabet.role(fathatan) is :mark(bit) {
+    move_fathatans(rubric.alphabet, rubric.scheme, seat, bit, edit passage.packed)
   }
 
-  packed
+  passage
 }
 
 fn move_fathatans(alphabet: Alphabet, scheme: Scheme, seat: Seat, bit: u8, edit packed: Packed) {

@@ -3,7 +3,8 @@
 import unicode
 import ./alphabet { number_of }
 import ./codes { Kind }
-import ./marking { Letter, Marking, Mistake }
+import ./marking { Marking, Mistake }
+import ./rubric { Letter }
 import ./word_marking { WordMarking }
 
 // What was written for what. For `vowels`, those are the marks that only one side has, whichever

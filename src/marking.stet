@@ -7,11 +7,10 @@ import ./comparing { Comparison }
 import ./fathatan { Seat, seated }
 import ./fathatan_rules { cheaper_reading, reading_of }
 import ./levels { Cost, Level, NoSuchMark, Scheme }
-import ./packing { Overflow, Packed, Unknown, pack }
-import ./rules { Seen, Texts, origin, seen, texts_of }
-
-// A letter as the table spells it, with just the marks that the level checks. A space is one too.
-pub data Letter { base: Char, marks: List<Char> = [] }
+import ./packing { Unknown, pack }
+import ./passage { Passage }
+import ./rubric { Letter, Rubric }
+import ./rules { Texts, origin, texts_of }
 
 pub data Mistake {
   kind: Kind,
@@ -58,12 +57,7 @@ EmptyModel is Shown {
 }
 
 // A model text at one level, packed once for a whole class.
-pub type Dictation {
-  internal readonly alphabet: Alphabet,
-  internal readonly scheme: Scheme,
-  internal readonly model: Packed,
-  internal readonly model_size: Size,
-}
+pub type Dictation { internal readonly rubric: Rubric, internal readonly model: Passage }
 
 pub fn Dictation.new(take alphabet: Alphabet, model_text: Str, level: Level = Level {}) -> Dictation
     fails EmptyModel | NoSuchMark {
@@ -73,28 +67,34 @@ pub fn Dictation.new(take alphabet: Alphabet, model_text: Str, level: Level = Le
   claim succeeds
     == (Scheme(level, table) returns _ and not pack(table, model_text).codes.is_empty())
   claim if succeeds {
-    identical(result.alphabet, table)
-      and result.scheme == Scheme(level, table)
-      and identical(result.model, pack(table, model_text))
-      and result.model_size == model_text.size
+    identical(result.rubric.alphabet, table)
+      and result.rubric.scheme == Scheme(level, table)
+      and identical(result.model, Passage(table, model_text, :letter))
   }
 
-  scheme = Scheme(level, alphabet)
-  model = pack(alphabet, model_text)
-  if model.codes.is_empty() { fail EmptyModel {} }
-  Dictation { alphabet, scheme, model, model_size: model_text.size }
+  rubric = Rubric(alphabet, level)
+  model = Passage(rubric.alphabet, model_text, :letter)
+  if model.packed.codes.is_empty() { fail EmptyModel {} }
+  Dictation { rubric, model }
 }
 
 // Returns the model's characters that are missing from the table, so that a teacher can add them
 // before anyone is marked. Each Marking has them too.
-pub fn Dictation.unknown(self) -> [Unknown] { @model.unknown }
+pub fn Dictation.unknown(self) -> [Unknown] { @model.packed.unknown }
 
 pub fn Dictation.mark(self, answer_text: Str) -> Marking {
-  spec packed = pack(@alphabet, answer_text)
-  spec texts = cheaper_reading(@alphabet, texts_of(@model, packed, @scheme))
+  claim result == mark_by_letter(@rubric, @model, answer_text)
+
+  mark_by_letter(@rubric, @model, answer_text)
+}
+
+// A marking by word includes one of these too.
+internal fn mark_by_letter(rubric: Rubric, model: Passage, answer_text: Str) -> Marking {
+  spec typed = Passage(rubric.alphabet, answer_text, :letter)
+  spec texts = cheaper_reading(rubric.alphabet, texts_of(model.packed, typed.packed, rubric.scheme))
 
   // Each mistake that's listed is one that the level shows, and all the other letters match.
-  claim @lists_all(result.mistakes, texts, @model, packed, answer_text.size)
+  claim lists_all(rubric, result.mistakes, texts, model, typed)
 
   // I'm charged for the cheapest way to explain my answer.
   claim result.mistakes.sum(mistake => mistake.cost) == texts.least_cost(origin(), texts.end())
@@ -102,58 +102,51 @@ pub fn Dictation.mark(self, answer_text: Str) -> Marking {
   // I get full marks just when my answer is the model, apart from what the level hides.
   claim (result.score == result.out_of) == (texts.model == texts.answer)
 
-  claim result.unknown_in_model == @model.unknown and result.unknown_in_answer == packed.unknown
-  claim result.out_of == @model.codes.size * @scheme.letter_cost
+  claim result.unknown_in_model == model.packed.unknown
+  claim result.unknown_in_answer == typed.packed.unknown
+  claim result.out_of == model.packed.codes.size * rubric.scheme.letter_cost
   claim result.score == max(result.out_of - result.mistakes.sum(mistake => mistake.cost), 0)
   claim (result.score == result.out_of) == result.mistakes.is_empty()
 
-  answer = pack(@alphabet, answer_text)
-  mistakes = if @scheme.accepts_either_fathatan {
-    first = @mistakes_when(:before_alef, answer, answer_text.size)
-    second = @mistakes_when(:on_alef, answer, answer_text.size)
+  answer = Passage(rubric.alphabet, answer_text, :letter)
+  mistakes = if rubric.scheme.accepts_either_fathatan {
+    first = mistakes_when(rubric, :before_alef, model, answer)
+    second = mistakes_when(rubric, :on_alef, model, answer)
     if total_cost(second) < total_cost(first) { second } else { first }
   } else {
-    @mistakes_between(@model, answer, answer_text.size)
+    mistakes_between(rubric, model, answer)
   }
 
-  out_of = @model.codes.size * @scheme.letter_cost
+  out_of = model.packed.codes.size * rubric.scheme.letter_cost
   Marking {
     score: max(out_of - total_cost(mistakes), 0),
     out_of,
     mistakes,
-    unknown_in_model: @model.unknown,
-    unknown_in_answer: answer.unknown,
+    unknown_in_model: model.packed.unknown,
+    unknown_in_answer: answer.packed.unknown,
   }
 }
 
 fn total_cost(mistakes: [Mistake]) -> Int { mistakes.sum(mistake => Int(mistake.cost)) }
 
 // Returns the mistakes in one reading of the fathatans.
-fn Dictation.mistakes_when(self, seat: Seat, answer: Packed, answer_size: Size) -> List<Mistake> {
-  spec texts = reading_of(@alphabet, seat, texts_of(@model, answer, @scheme))
-  proved require @scheme.accepts_either_fathatan
+fn mistakes_when(rubric: Rubric, seat: Seat, model: Passage, answer: Passage) -> List<Mistake> {
+  spec texts =
+    reading_of(rubric.alphabet, seat, texts_of(model.packed, answer.packed, rubric.scheme))
+  proved require rubric.scheme.accepts_either_fathatan
 
-  claim @lists_all(result, texts, @model, answer, answer_size) and are_cheapest(result, texts)
+  claim lists_all(rubric, result, texts, model, answer) and are_cheapest(result, texts)
 
-  @mistakes_between(
-    seated(@alphabet, @scheme, seat, @model),
-    seated(@alphabet, @scheme, seat, answer),
-    answer_size,
-  )
+  mistakes_between(rubric, seated(rubric, seat, model), seated(rubric, seat, answer))
 }
 
-fn Dictation.mistakes_between(
-  self,
-  model: Packed,
-  answer: Packed,
-  answer_size: Size,
-) -> List<Mistake> {
-  spec texts = texts_of(model, answer, @scheme)
+fn mistakes_between(rubric: Rubric, model: Passage, answer: Passage) -> List<Mistake> {
+  spec texts = texts_of(model.packed, answer.packed, rubric.scheme)
 
-  claim @lists_all(result, texts, model, answer, answer_size) and are_cheapest(result, texts)
+  claim lists_all(rubric, result, texts, model, answer) and are_cheapest(result, texts)
 
-  edits = align(Comparison(model, answer, @scheme))
-  edits.map(found => @describe(found, model, answer, answer_size))
+  edits = align(Comparison(model.packed, answer.packed, rubric.scheme))
+  edits.map(found => describe(rubric, found, model, answer))
 }
 
 spec fn are_cheapest(mistakes: [Mistake], texts: Texts) -> Bool {
@@ -162,85 +155,58 @@ spec fn are_cheapest(mistakes: [Mistake], texts: Texts) -> Bool {
 }
 
 // Whether some mistakes are those of one explanation of the texts.
-spec fn Dictation.lists_all(
-  self,
+spec fn lists_all(
+  rubric: Rubric,
   mistakes: [Mistake],
   texts: Texts,
-  model: Packed,
-  answer: Packed,
-  answer_size: Int,
+  model: Passage,
+  answer: Passage,
 ) -> Bool {
   any edits: List<Edit> {
     texts.explained_by(edits, texts.end())
       and edits.size == mistakes.size
-      and every at, found in edits {
-        @describes(mistakes[at], found, texts, model, answer, answer_size)
-      }
+      and every at, found in edits { describes(rubric, mistakes[at], found, texts, model, answer) }
   }
 }
 
 // Whether a Mistake has an edit's kind, cost, letters and offsets.
-spec fn Dictation.describes(
-  self,
+spec fn describes(
+  rubric: Rubric,
   mistake: Mistake,
   found: Edit,
   texts: Texts,
-  model: Packed,
-  answer: Packed,
-  answer_size: Int,
+  model: Passage,
+  answer: Passage,
 ) -> Bool {
   at = found.at
   mistake.kind == found.kind
-    and mistake.cost == @scheme.cost(found.kind)
+    and mistake.cost == rubric.scheme.cost(found.kind)
     and (if mistake.expected is some(letter) {
-      found.kind is not :extra and @shows(letter, model, texts.model, at.model)
+      found.kind is not :extra and rubric.shows(letter, model.packed, texts.model, at.model)
     } else {
       found.kind is :extra
     })
     and (if mistake.written is some(letter) {
-      found.kind is not :missing and @shows(letter, answer, texts.answer, at.answer)
+      found.kind is not :missing and rubric.shows(letter, answer.packed, texts.answer, at.answer)
     } else {
       found.kind is :missing
     })
-    and mistake.model_offset == (model.offsets.get(at.model) else @model_size)
-    and mistake.answer_offset == (answer.offsets.get(at.answer) else answer_size)
+    and mistake.model_offset == (model.packed.offsets.get(at.model) else model.size)
+    and mistake.answer_offset == (answer.packed.offsets.get(at.answer) else answer.size)
 }
 
-// Whether a Letter has a packed letter's base, and just the marks that are counted on it.
-spec fn Dictation.shows(self, letter: Letter, packed: Packed, counted: [Seen], at: Int) -> Bool {
-  if not (0 <= at < min(packed.codes.size, counted.size)) { return false }
-  (counted[at].unknown_base else @alphabet.base(packed.codes[at])) == letter.base
-    and letter.marks
-      == @alphabet.marks_in(counted[at].vowels, @alphabet.marks.size) + counted[at].unknown_marks
-}
+fn describe(rubric: Rubric, found: Edit, model: Passage, answer: Passage) -> Mistake {
+  spec texts = texts_of(model.packed, answer.packed, rubric.scheme)
 
-fn Dictation.describe(
-  self,
-  found: Edit,
-  model: Packed,
-  answer: Packed,
-  answer_size: Size,
-) -> Mistake {
-  claim @describes(result, found, texts_of(model, answer, @scheme), model, answer, answer_size)
+  claim describes(rubric, result, found, texts, model, answer)
 
   Edit { kind, at } = found
   Mistake {
     kind,
-    cost: @scheme.cost(kind),
-    expected: if kind == :extra { none } else { @letter(model, at.model) },
-    written: if kind == :missing { none } else { @letter(answer, at.answer) },
-    model_offset: model.offsets.get(at.model) else @model_size,
-    answer_offset: answer.offsets.get(at.answer) else answer_size,
+    cost: rubric.scheme.cost(kind),
+    expected: if kind == :extra { none } else { rubric.letter(model.packed, at.model) },
+    written: if kind == :missing { none } else { rubric.letter(answer.packed, at.answer) },
+    model_offset: model.offset(at.model),
+    answer_offset: answer.offset(at.answer),
   }
-}
-
-internal fn Dictation.letter(self, packed: Packed, position: Size) -> Letter {
-  claim @shows(result, packed, seen(packed, @scheme), position)
-
-  code = packed.codes[position]
-  overflow = packed.overflows.get(position) else Overflow {}
-  base = overflow.base else @alphabet.base_of(code) else panic("an unknown base has an overflow")
-  var marks = @alphabet.marks_of(code & @scheme.mask)
-  if @scheme.checks_unknown_marks { marks.extend(overflow.marks) }
-  Letter { base, marks }
 }

@@ -8,6 +8,7 @@ import ./fathatan_rules { cheaper_word_reading, word_reading_of }
 import ./levels { Level, NoSuchMark, Scheme }
 import ./marking { Dictation, EmptyModel, Marking }
 import ./packing { Packed, Unknown, pack }
+import ./passage { Passage }
 import ./proofs/word_distance { only_a_match_is_free }
 import ./rules { origin, seen, texts_of }
 import ./word_aligning { Step, align_words, lead_to }
@@ -78,11 +79,11 @@ pub fn WordDictation.new(
     == (Scheme(level, table) returns scheme
       and not words_of(table, seen(pack(table, model_text, :word), scheme)).is_empty())
   claim if succeeds {
-    identical(result.letters.alphabet, table)
-      and result.letters.scheme == Scheme(level, table)
-      and identical(result.letters.model, pack(table, model_text))
+    identical(result.letters.rubric.alphabet, table)
+      and result.letters.rubric.scheme == Scheme(level, table)
+      and identical(result.letters.model.packed, pack(table, model_text))
       and identical(result.model, pack(table, model_text, :word))
-      and result.letters.model_size == model_text.size
+      and result.letters.model.size == model_text.size
   }
 
   scheme = Scheme(level, alphabet)
@@ -103,9 +104,11 @@ fn Side.offset(self, word: Size) -> Size {
 }
 
 pub fn WordDictation.mark(self, answer_text: Str) -> WordMarking {
-  spec typed = texts_of(@model, pack(@letters.alphabet, answer_text, :word), @letters.scheme)
-  spec texts = cheaper_word_reading(@letters.alphabet, typed)
-  spec names = find_words(@letters.alphabet, @model, @letters.scheme).map(word => @name_of(word))
+  spec typed =
+    texts_of(@model, pack(@letters.rubric.alphabet, answer_text, :word), @letters.rubric.scheme)
+  spec texts = cheaper_word_reading(@letters.rubric.alphabet, typed)
+  spec names =
+    find_words(@letters.rubric.alphabet, @model, @letters.rubric.scheme).map(word => @name_of(word))
 
   // The mistakes are those of one explanation, all of them, and each has its own words to practise.
   claim lists_all(result.mistakes, texts, names)
@@ -119,12 +122,12 @@ pub fn WordDictation.mark(self, answer_text: Str) -> WordMarking {
 
   claim result.out_of == texts.model.size * texts.gap()
   claim result.score == max(result.out_of - texts.least_cost(origin()), 0)
-  claim result.unknown_in_model == @letters.model.unknown
-  claim result.unknown_in_answer == pack(@letters.alphabet, answer_text).unknown
+  claim result.unknown_in_model == @letters.model.packed.unknown
+  claim result.unknown_in_answer == pack(@letters.rubric.alphabet, answer_text).unknown
   claim result.by_letter == @letters.mark(answer_text)
 
-  answer = pack(@letters.alphabet, answer_text, :word)
-  mistakes = if @letters.scheme.accepts_either_fathatan {
+  answer = pack(@letters.rubric.alphabet, answer_text, :word)
+  mistakes = if @letters.rubric.scheme.accepts_either_fathatan {
     first = @mistakes_when(:before_alef, answer, answer_text.size)
     second = @mistakes_when(:on_alef, answer, answer_text.size)
     if total_cost(second) < total_cost(first) { second } else { first }
@@ -136,7 +139,8 @@ pub fn WordDictation.mark(self, answer_text: Str) -> WordMarking {
 
   // Packing by word leaves some unknown marks out, so the ones to report are those by letter.
   by_letter = @letters.mark(answer_text)
-  out_of = find_words(@letters.alphabet, @model, @letters.scheme).size * @letters.scheme.letter_cost
+  out_of = find_words(@letters.rubric.alphabet, @model, @letters.rubric.scheme).size
+    * @letters.rubric.scheme.letter_cost
   WordMarking {
     score: max(out_of - total_cost(mistakes), 0),
     out_of,
@@ -156,16 +160,23 @@ fn WordDictation.mistakes_when(
   answer: Packed,
   answer_size: Size,
 ) -> List<WordMistake> {
-  spec texts = word_reading_of(@letters.alphabet, seat, texts_of(@model, answer, @letters.scheme))
-  spec names = find_words(@letters.alphabet, @model, @letters.scheme).map(word => @name_of(word))
-  proved require @letters.scheme.accepts_either_fathatan
+  spec texts = word_reading_of(
+    @letters.rubric.alphabet,
+    seat,
+    texts_of(@model, answer, @letters.rubric.scheme),
+  )
+  spec names =
+    find_words(@letters.rubric.alphabet, @model, @letters.rubric.scheme).map(word => @name_of(word))
+  proved require @letters.rubric.scheme.accepts_either_fathatan
 
   claim lists_all(result, texts, names) and are_cheapest(result, texts)
   claim texts.model.size == names.size
 
-  counted_model = seated(@letters.alphabet, @letters.scheme, seat, @model)
-  counted_answer = seated(@letters.alphabet, @letters.scheme, seat, answer)
-  proof marks_move_no_word(@letters.alphabet, @letters.scheme, @model, counted_model)
+  counted_model =
+    seated(@letters.rubric, seat, Passage { packed: @model, size: @letters.model.size }).packed
+  counted_answer =
+    seated(@letters.rubric, seat, Passage { packed: answer, size: answer_size }).packed
+  proof marks_move_no_word(@letters.rubric.alphabet, @letters.rubric.scheme, @model, counted_model)
   @mistakes_between(counted_model, counted_answer, answer, answer_size)
 }
 
@@ -177,14 +188,16 @@ fn WordDictation.mistakes_between(
   typed_answer: Packed,
   answer_size: Size,
 ) -> List<WordMistake> {
-  spec texts = word_texts_of(@letters.alphabet, counted_model, counted_answer, @letters.scheme)
-  spec names =
-    find_words(@letters.alphabet, counted_model, @letters.scheme).map(word => @name_of(word))
+  spec texts =
+    word_texts_of(@letters.rubric.alphabet, counted_model, counted_answer, @letters.rubric.scheme)
+  spec names = find_words(@letters.rubric.alphabet, counted_model, @letters.rubric.scheme)
+    .map(word => @name_of(word))
 
   claim lists_all(result, texts, names) and are_cheapest(result, texts)
 
-  comparison = WordComparison(@letters.alphabet, counted_model, counted_answer, @letters.scheme)
-  model = Side { packed: @model, words: comparison.model, size: @letters.model_size }
+  comparison =
+    WordComparison(@letters.rubric.alphabet, counted_model, counted_answer, @letters.rubric.scheme)
+  model = Side { packed: @model, words: comparison.model, size: @letters.model.size }
   answer = Side { packed: typed_answer, words: comparison.answer, size: answer_size }
 
   steps = align_words(comparison)
@@ -256,7 +269,7 @@ spec fn gists_in(step: Step, texts: WordTexts, names: [List<Char>]) -> [Gist] {
 // The letters of one of the model's words, with their dots and without their marks.
 spec fn WordDictation.name_of(self, word: Word) -> [Char] {
   range_list(word.start, word.start + word.size).filter_map(at => {
-    @model.unknown_base(at) else @letters.alphabet.base(try @model.codes.get(at))
+    @model.unknown_base(at) else @letters.rubric.alphabet.base(try @model.codes.get(at))
   })
 }
 
@@ -341,7 +354,7 @@ fn WordDictation.spelling(self, packed: Packed, spelled: [Word]) -> Text {
   for i, word in spelled {
     if i > 0 { text.push(' ') }
     for at in word.start..word.end() {
-      letter = @letters.letter(packed, at)
+      letter = @letters.rubric.letter(packed, at)
       text.push_char(letter.base)
       for mark in letter.marks { text.push_char(mark) }
     }
@@ -354,6 +367,6 @@ fn WordDictation.bare_spelling(self, word: Word) -> Text {
   claim result.char_list() == @name_of(word)
 
   var text = ""
-  for at in word.start..word.end() { text.push_char(@letters.letter(@model, at).base) }
+  for at in word.start..word.end() { text.push_char(@letters.rubric.letter(@model, at).base) }
   text
 }
