@@ -19,8 +19,23 @@ const fathatan: Char = '\u{64b}'
 // Where a fathatan at the end of a word counts, in one reading of the texts.
 pub type Seat = before_alef | on_alef
 
-// Returns a text with each such fathatan on the letter where it counts.
-pub fn seated(rubric: Rubric, seat: Seat, typed: Passage) -> Passage {
+// Returns the mistakes that `find` finds between two texts. At a level that accepts either
+// fathatan, those are the mistakes of the cheaper reading, or of the first if the two tie.
+pub fn in_cheaper_reading<Found: Owned>(
+  rubric: Rubric,
+  model: Passage,
+  answer: Passage,
+  cost_of: fn([Found]) -> Int,
+  find: fn(Passage, Passage) -> List<Found>,
+) -> List<Found> {
+  if not rubric.scheme.accepts_either_fathatan { return find(model, answer) }
+  first = find(seated(rubric, :before_alef, model), seated(rubric, :before_alef, answer))
+  second = find(seated(rubric, :on_alef, model), seated(rubric, :on_alef, answer))
+  if cost_of(second) < cost_of(first) { second } else { first }
+}
+
+// Returns a text with each fathatan at the end of a word on the letter where it counts.
+fn seated(rubric: Rubric, seat: Seat, typed: Passage) -> Passage {
   proved require rubric.scheme.accepts_either_fathatan
 
   claim seen(result.packed, rubric.scheme)

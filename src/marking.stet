@@ -4,8 +4,8 @@ import ./aligning { Edit, align }
 import ./alphabet { Alphabet }
 import ./codes { Kind }
 import ./comparing { Comparison }
-import ./fathatan { Seat, seated }
-import ./fathatan_rules { cheaper_reading, reading_of }
+import ./fathatan { in_cheaper_reading }
+import ./fathatan_rules { cheaper_reading }
 import ./levels { Cost, Level, NoSuchMark, Scheme }
 import ./packing { Unknown, pack }
 import ./passage { Passage }
@@ -109,13 +109,15 @@ internal fn mark_by_letter(rubric: Rubric, model: Passage, answer_text: Str) -> 
   claim (result.score == result.out_of) == result.mistakes.is_empty()
 
   answer = Passage(rubric.alphabet, answer_text, :letter)
-  mistakes = if rubric.scheme.accepts_either_fathatan {
-    first = mistakes_when(rubric, :before_alef, model, answer)
-    second = mistakes_when(rubric, :on_alef, model, answer)
-    if total_cost(second) < total_cost(first) { second } else { first }
-  } else {
-    mistakes_between(rubric, model, answer)
-  }
+  mistakes = in_cheaper_reading(rubric, model, answer, total_cost, (expected, written) => {
+    spec reading = texts_of(expected.packed, written.packed, rubric.scheme)
+
+    found = mistakes_between(rubric, expected, written)
+
+    // Moving a fathatan changes no letter's base or offset.
+    prove lists_all(rubric, found, reading, model, answer)
+    found
+  })
 
   out_of = model.packed.codes.size * rubric.scheme.letter_cost
   Marking {
@@ -128,17 +130,6 @@ internal fn mark_by_letter(rubric: Rubric, model: Passage, answer_text: Str) -> 
 }
 
 fn total_cost(mistakes: [Mistake]) -> Int { mistakes.sum(mistake => Int(mistake.cost)) }
-
-// Returns the mistakes in one reading of the fathatans.
-fn mistakes_when(rubric: Rubric, seat: Seat, model: Passage, answer: Passage) -> List<Mistake> {
-  spec texts =
-    reading_of(rubric.alphabet, seat, texts_of(model.packed, answer.packed, rubric.scheme))
-  proved require rubric.scheme.accepts_either_fathatan
-
-  claim lists_all(rubric, result, texts, model, answer) and are_cheapest(result, texts)
-
-  mistakes_between(rubric, seated(rubric, seat, model), seated(rubric, seat, answer))
-}
 
 fn mistakes_between(rubric: Rubric, model: Passage, answer: Passage) -> List<Mistake> {
   spec texts = texts_of(model.packed, answer.packed, rubric.scheme)

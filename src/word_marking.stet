@@ -3,17 +3,18 @@
 import ./alphabet { Alphabet }
 import ./codes { Kind }
 import ./comparing { Point }
-import ./fathatan { Seat, seated }
-import ./fathatan_rules { cheaper_word_reading, word_reading_of }
+import ./fathatan { in_cheaper_reading }
+import ./fathatan_rules { cheaper_word_reading }
 import ./levels { Level, NoSuchMark, Scheme }
-import ./marking { Dictation, EmptyModel, Marking }
-import ./packing { Packed, Unknown, pack }
-import ./passage { Passage }
+import ./marking { Marking, mark_by_letter }
+import ./packing { Unknown, pack }
+import ./passage { Passage, WordPassage }
 import ./proofs/word_distance { only_a_match_is_free }
+import ./rubric { Rubric }
 import ./rules { origin, seen, texts_of }
 import ./word_aligning { Step, align_words, lead_to }
 import ./word_rules { WordTexts, kind_between_words, word_texts_of, words_of }
-import ./words { Word, WordComparison, find_words, marks_move_no_word }
+import ./words { Word, WordComparison, have_same_outline, marks_move_no_word }
 
 pub type WordKind = shape | dots | vowels | dots_and_vowels | missing | extra | split | joined
 
@@ -62,10 +63,12 @@ NoWords is Shown {
 
 // A model text at one level, to be marked by word.
 pub type WordDictation {
-  internal readonly letters: Dictation,
-  // Unlike the model in `letters`, it's packed by word.
-  internal readonly model: Packed,
+  internal readonly rubric: Rubric,
+  internal readonly model: WordPassage,
+  // The same text, packed by letter, for each marking's `by_letter`.
+  internal readonly model_by_letter: Passage,
 }
+  claim @model.is_parted(@rubric)
 
 pub fn WordDictation.new(
   take alphabet: Alphabet,
@@ -79,39 +82,32 @@ pub fn WordDictation.new(
     == (Scheme(level, table) returns scheme
       and not words_of(table, seen(pack(table, model_text, :word), scheme)).is_empty())
   claim if succeeds {
-    identical(result.letters.rubric.alphabet, table)
-      and result.letters.rubric.scheme == Scheme(level, table)
-      and identical(result.letters.model.packed, pack(table, model_text))
-      and identical(result.model, pack(table, model_text, :word))
-      and result.letters.model.size == model_text.size
+    identical(result.rubric.alphabet, table)
+      and result.rubric.scheme == Scheme(level, table)
+      and identical(result.model.letters, Passage(table, model_text, :word))
+      and identical(result.model_by_letter, Passage(table, model_text, :letter))
   }
 
-  scheme = Scheme(level, alphabet)
-  model = pack(alphabet, model_text, :word)
-  if find_words(alphabet, model, scheme).is_empty() { fail NoWords {} }
-  letters = Dictation(alphabet, model_text, level) catch EmptyModel(_) { fail NoWords {} }
-  WordDictation { letters, model }
+  // A word has a letter, so there's something to mark out of by letter too.
+  claim if succeeds { not result.model_by_letter.packed.codes.is_empty() }
+
+  rubric = Rubric(alphabet, level)
+  model = WordPassage(rubric, model_text)
+  if model.words.is_empty() { fail NoWords {} }
+  model_by_letter = Passage(rubric.alphabet, model_text, :letter)
+  WordDictation { rubric, model, model_by_letter }
 }
 
 // Returns the model's characters that are missing from the table, as Dictation.unknown does.
-pub fn WordDictation.unknown(self) -> [Unknown] { @letters.unknown() }
-
-// A text that's been packed and parted into words, and its size in bytes.
-data Side { packed: read Packed, words: [Word], size: Size }
-
-fn Side.offset(self, word: Size) -> Size {
-  if @words.get(word) is some(found) { @packed.offsets[found.start] } else { @size }
-}
+pub fn WordDictation.unknown(self) -> [Unknown] { @model_by_letter.packed.unknown }
 
 pub fn WordDictation.mark(self, answer_text: Str) -> WordMarking {
   spec typed =
-    texts_of(@model, pack(@letters.rubric.alphabet, answer_text, :word), @letters.rubric.scheme)
-  spec texts = cheaper_word_reading(@letters.rubric.alphabet, typed)
-  spec names =
-    find_words(@letters.rubric.alphabet, @model, @letters.rubric.scheme).map(word => @name_of(word))
+    texts_of(@model.letters.packed, pack(@rubric.alphabet, answer_text, :word), @rubric.scheme)
+  spec texts = cheaper_word_reading(@rubric.alphabet, typed)
 
   // The mistakes are those of one explanation, all of them, and each has its own words to practise.
-  claim lists_all(result.mistakes, texts, names)
+  claim lists_all(result.mistakes.map(mistake => gist(mistake)), texts, @names())
 
   // I'm charged for the cheapest way to explain my answer.
   claim result.mistakes.sum(mistake => mistake.cost) == texts.least_cost(origin())
@@ -122,27 +118,30 @@ pub fn WordDictation.mark(self, answer_text: Str) -> WordMarking {
 
   claim result.out_of == texts.model.size * texts.gap()
   claim result.score == max(result.out_of - texts.least_cost(origin()), 0)
-  claim result.unknown_in_model == @letters.model.packed.unknown
-  claim result.unknown_in_answer == pack(@letters.rubric.alphabet, answer_text).unknown
-  claim result.by_letter == @letters.mark(answer_text)
+  claim result.unknown_in_model == @model_by_letter.packed.unknown
+  claim result.unknown_in_answer == pack(@rubric.alphabet, answer_text).unknown
+  claim result.by_letter == mark_by_letter(@rubric, @model_by_letter, answer_text)
 
-  answer = pack(@letters.rubric.alphabet, answer_text, :word)
-  mistakes = if @letters.rubric.scheme.accepts_either_fathatan {
-    first = @mistakes_when(:before_alef, answer, answer_text.size)
-    second = @mistakes_when(:on_alef, answer, answer_text.size)
-    if total_cost(second) < total_cost(first) { second } else { first }
-  } else {
-    @mistakes_between(@model, answer, answer, answer_text.size)
-  }
+  answer = WordPassage(@rubric, answer_text)
+  slips = in_cheaper_reading(
+    @rubric,
+    @model.letters,
+    answer.letters,
+    total_cost,
+    (expected, written) => { @slips_between(expected, written) },
+  )
 
+  prove lists_all(slips.map(slip => slip.gist(@names())), texts, @names())
+    and are_cheapest(slips, texts)
+  mistakes = slips.map(slip => @describe(slip, answer))
+  prove mistakes.map(mistake => gist(mistake)) == slips.map(slip => slip.gist(@names()))
   proof only_a_match_is_free(texts, origin())
 
   // Packing by word leaves some unknown marks out, so the ones to report are those by letter.
-  by_letter = @letters.mark(answer_text)
-  out_of = find_words(@letters.rubric.alphabet, @model, @letters.rubric.scheme).size
-    * @letters.rubric.scheme.letter_cost
+  by_letter = mark_by_letter(@rubric, @model_by_letter, answer_text)
+  out_of = @model.words.size * @rubric.scheme.letter_cost
   WordMarking {
-    score: max(out_of - total_cost(mistakes), 0),
+    score: max(out_of - total_cost(slips), 0),
     out_of,
     mistakes,
     unknown_in_model: by_letter.unknown_in_model,
@@ -151,81 +150,50 @@ pub fn WordDictation.mark(self, answer_text: Str) -> WordMarking {
   }
 }
 
-fn total_cost(mistakes: [WordMistake]) -> Int { mistakes.sum(mistake => mistake.cost) }
+// A mistake that's been found, but not yet spelled out. Its step counts words, which a fathatan
+// never moves, so it can be found in either reading and described from the texts as they were
+// typed.
+data Slip { kind: WordKind, step: Step }
 
-// Returns the mistakes in one reading of the fathatans.
-fn WordDictation.mistakes_when(
-  self,
-  seat: Seat,
-  answer: Packed,
-  answer_size: Size,
-) -> List<WordMistake> {
-  spec texts = word_reading_of(
-    @letters.rubric.alphabet,
-    seat,
-    texts_of(@model, answer, @letters.rubric.scheme),
-  )
-  spec names =
-    find_words(@letters.rubric.alphabet, @model, @letters.rubric.scheme).map(word => @name_of(word))
-  proved require @letters.rubric.scheme.accepts_either_fathatan
+fn total_cost(slips: [Slip]) -> Int { slips.sum(slip => slip.step.cost) }
 
-  claim lists_all(result, texts, names) and are_cheapest(result, texts)
+// Takes the model and an answer, with each fathatan where it counts.
+fn WordDictation.slips_between(self, model: Passage, answer: Passage) -> List<Slip> {
+  spec texts = word_texts_of(@rubric.alphabet, model.packed, answer.packed, @rubric.scheme)
+  spec names = @names()
+  proved require have_same_outline(@rubric.scheme, @model.letters.packed, model.packed)
+
+  claim lists_all(result.map(slip => slip.gist(names)), texts, names)
+    and are_cheapest(result, texts)
   claim texts.model.size == names.size
 
-  counted_model =
-    seated(@letters.rubric, seat, Passage { packed: @model, size: @letters.model.size }).packed
-  counted_answer =
-    seated(@letters.rubric, seat, Passage { packed: answer, size: answer_size }).packed
-  proof marks_move_no_word(@letters.rubric.alphabet, @letters.rubric.scheme, @model, counted_model)
-  @mistakes_between(counted_model, counted_answer, answer, answer_size)
-}
-
-// It compares the texts as they're counted, but spells their words as they were typed.
-fn WordDictation.mistakes_between(
-  self,
-  counted_model: Packed,
-  counted_answer: Packed,
-  typed_answer: Packed,
-  answer_size: Size,
-) -> List<WordMistake> {
-  spec texts =
-    word_texts_of(@letters.rubric.alphabet, counted_model, counted_answer, @letters.rubric.scheme)
-  spec names = find_words(@letters.rubric.alphabet, counted_model, @letters.rubric.scheme)
-    .map(word => @name_of(word))
-
-  claim lists_all(result, texts, names) and are_cheapest(result, texts)
-
-  comparison =
-    WordComparison(@letters.rubric.alphabet, counted_model, counted_answer, @letters.rubric.scheme)
-  model = Side { packed: @model, words: comparison.model, size: @letters.model.size }
-  answer = Side { packed: typed_answer, words: comparison.answer, size: answer_size }
-
+  proof marks_move_no_word(@rubric.alphabet, @rubric.scheme, @model.letters.packed, model.packed)
+  comparison = WordComparison(@rubric.alphabet, model.packed, answer.packed, @rubric.scheme)
   steps = align_words(comparison)
-  var mistakes = List<WordMistake>()
+  var slips = List<Slip>()
   for done, step in steps {
-    invariant mistakes.map(mistake => gist(mistake))
+    invariant slips.map(slip => slip.gist(names))
       == steps[..done].flat_map(earlier => gists_in(earlier, texts, names))
-    invariant mistakes.sum(mistake => mistake.cost)
+    invariant slips.sum(slip => slip.step.cost)
       == steps[..done].sum(earlier => earlier.full_cost(texts))
-    invariant every mistake in mistakes { mistake.cost > 0 }
+    invariant every slip in slips { slip.step.cost > 0 }
 
-    mistakes.extend(@mistakes_in(step, comparison, model, answer))
+    slips.extend(@slips_in(step, comparison))
   }
 
-  mistakes
+  slips
 }
 
-spec fn are_cheapest(mistakes: [WordMistake], texts: WordTexts) -> Bool {
-  mistakes.sum(mistake => mistake.cost) == texts.least_cost(origin())
-    and every mistake in mistakes { mistake.cost > 0 }
+spec fn are_cheapest(slips: [Slip], texts: WordTexts) -> Bool {
+  slips.sum(slip => slip.step.cost) == texts.least_cost(origin())
+    and every slip in slips { slip.step.cost > 0 }
 }
 
 // Whether some mistakes are those of one explanation, given a name for each word of the model.
-spec fn lists_all(mistakes: [WordMistake], texts: WordTexts, names: [List<Char>]) -> Bool {
+spec fn lists_all(mistakes: [Gist], texts: WordTexts, names: [List<Char>]) -> Bool {
   any steps: List<Step> {
     lead_to(texts, steps, texts.end())
-      and mistakes.map(mistake => gist(mistake))
-        == steps.flat_map(step => gists_in(step, texts, names))
+      and mistakes == steps.flat_map(step => gists_in(step, texts, names))
   }
 }
 
@@ -237,6 +205,15 @@ spec fn gist(mistake: WordMistake) -> Gist {
     kind: mistake.kind,
     cost: mistake.cost,
     to_practise: mistake.to_practise.map(word => word.char_list()),
+  }
+}
+
+spec fn Slip.gist(self, names: [List<Char>]) -> Gist {
+  (from, to) = (@step.from.model, @step.to.model)
+  Gist {
+    kind: @kind,
+    cost: @step.cost,
+    to_practise: if from <= to <= names.size { names[from..to] } else { [] },
   }
 }
 
@@ -268,41 +245,36 @@ spec fn gists_in(step: Step, texts: WordTexts, names: [List<Char>]) -> [Gist] {
 
 // The letters of one of the model's words, with their dots and without their marks.
 spec fn WordDictation.name_of(self, word: Word) -> [Char] {
-  range_list(word.start, word.start + word.size).filter_map(at => {
-    @model.unknown_base(at) else @letters.rubric.alphabet.base(try @model.codes.get(at))
-  })
+  packed = @model.letters.packed
+  range_list(word.start, word.start + word.size)
+    .filter_map(at => packed.unknown_base(at) else @rubric.alphabet.base(try packed.codes.get(at)))
 }
 
-fn WordDictation.mistakes_in(
-  self,
-  step: Step,
-  comparison: WordComparison,
-  model: Side,
-  answer: Side,
-) -> List<WordMistake> {
-  proved require step.fits(comparison.texts) and model.words == comparison.model
+spec fn WordDictation.names(self) -> [List<Char>] { @model.words.map(word => @name_of(word)) }
 
-  claim result.map(mistake => gist(mistake))
-    == gists_in(step, comparison.texts, model.words.map(word => @name_of(word)))
-  claim result.sum(mistake => mistake.cost) == step.full_cost(comparison.texts)
-  claim every mistake in result { mistake.cost > 0 }
+fn WordDictation.slips_in(self, step: Step, comparison: WordComparison) -> List<Slip> {
+  spec names = @names()
+  proved require step.fits(comparison.texts) and comparison.model == @model.words
+
+  claim result.map(slip => slip.gist(names)) == gists_in(step, comparison.texts, names)
+  claim result.sum(slip => slip.step.cost) == step.full_cost(comparison.texts)
+  claim every slip in result { slip.step.cost > 0 }
 
   kind = kind_of(comparison, step) else return []
-  var mistakes: List<WordMistake> = [@describe(kind, step, model, answer)]
+  var slips: List<Slip> = [Slip { kind, step }]
   for passed in 0..step.extras() {
-    invariant mistakes.size == passed + 1
-    invariant mistakes.sum(mistake => mistake.cost) == step.cost + passed * comparison.texts.gap()
-    invariant every at in 1..mistakes.size {
-      gist(mistakes[at]) == Gist { kind: :extra, cost: comparison.texts.gap(), to_practise: [] }
+    invariant slips.size == passed + 1
+    invariant slips.sum(slip => slip.step.cost) == step.cost + passed * comparison.texts.gap()
+    invariant every at in 1..slips.size {
+      slips[at].gist(names) == Gist { kind: :extra, cost: comparison.texts.gap(), to_practise: [] }
     }
 
     from = Point { model: step.to.model, answer: step.from.answer + 1 + passed }
     to = Point { ..from, answer: from.answer + 1 }
-    extra = Step { move: :extra, from, to, cost: comparison.gap() }
-    mistakes.push(@describe(:extra, extra, model, answer))
+    slips.push(Slip { kind: :extra, step: Step { move: :extra, from, to, cost: comparison.gap() } })
   }
 
-  mistakes
+  slips
 }
 
 // Returns none for a word that's right.
@@ -325,36 +297,28 @@ table word_kind(kind: Kind) -> WordKind {
   :extra           => :extra
 }
 
-fn WordDictation.describe(
-  self,
-  kind: WordKind,
-  step: Step,
-  model: Side,
-  answer: Side,
-) -> WordMistake {
-  claim gist(result) == Gist {
-    kind,
-    cost: step.cost,
-    to_practise: model.words[step.from.model..step.to.model].map(word => @name_of(word)),
-  }
+fn WordDictation.describe(self, slip: Slip, answer: WordPassage) -> WordMistake {
+  claim gist(result) == slip.gist(@names())
 
+  Slip { kind, step } = slip
+  expected = step.expected(@model.words)
   WordMistake {
     kind,
     cost: step.cost,
-    expected: @spelling(model.packed, step.expected(model.words)),
-    written: @spelling(answer.packed, step.written(answer.words)),
-    to_practise: step.expected(model.words).map(word => @bare_spelling(word)),
-    model_offset: model.offset(step.from.model),
+    expected: @spelling(@model.letters, expected),
+    written: @spelling(answer.letters, step.written(answer.words)),
+    to_practise: expected.map(word => @bare_spelling(word)),
+    model_offset: @model.offset(step.from.model),
     answer_offset: answer.offset(step.from.answer),
   }
 }
 
-fn WordDictation.spelling(self, packed: Packed, spelled: [Word]) -> Text {
+fn WordDictation.spelling(self, passage: Passage, spelled: [Word]) -> Text {
   var text = ""
   for i, word in spelled {
     if i > 0 { text.push(' ') }
     for at in word.start..word.end() {
-      letter = @letters.rubric.letter(packed, at)
+      letter = @rubric.letter(passage.packed, at)
       text.push_char(letter.base)
       for mark in letter.marks { text.push_char(mark) }
     }
@@ -367,6 +331,9 @@ fn WordDictation.bare_spelling(self, word: Word) -> Text {
   claim result.char_list() == @name_of(word)
 
   var text = ""
-  for at in word.start..word.end() { text.push_char(@letters.rubric.letter(@model, at).base) }
+  for at in word.start..word.end() {
+    text.push_char(@rubric.letter(@model.letters.packed, at).base)
+  }
+
   text
 }

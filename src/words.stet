@@ -48,10 +48,15 @@ spec fn bounds(words: [Word]) -> [(Int, Int)] {
 
 spec fn shapes_of(letters: [Seen]) -> [Int] { letters.map(letter => Int(letter.shape)) }
 
+// Whether two texts have the same shapes, whatever their dots and marks are.
+pub spec fn have_same_outline(scheme: Scheme, a: Packed, b: Packed) -> Bool {
+  a.codes.size == b.codes.size
+    and every at, letter in seen(a, scheme) { letter.shape == seen(b, scheme)[at].shape }
+}
+
 // Texts with the same shapes have their words in the same places.
 pub proof fn marks_move_no_word(alphabet: Alphabet, scheme: Scheme, a: Packed, b: Packed) {
-  require a.codes.size == b.codes.size
-  require every at, letter in seen(a, scheme) { letter.shape == seen(b, scheme)[at].shape }
+  require have_same_outline(scheme, a, b)
 
   claim if find_words(alphabet, a, scheme) returns first
       and find_words(alphabet, b, scheme) returns second {
