@@ -235,7 +235,7 @@ By word:
 - **A student's words to practise are the model's words in their mistakes, all of them, and nobody else's.** Recording a marking by word counts each of them, adds its totals and the confusions of marking by letter, and changes no other student's record. A marking by letter adds no words.
 - **The reports list those words once each, the highest count first.** A student's has how often each was wrong. The class's has just the words that some student got wrong, with how many did.
 
-The first two are in src/word_laws.stet, and src/word_rules.stet defines the terms.
+The first is in src/word_laws.stet, the second is in src/laws.stet, and src/word_rules.stet defines the terms.
 
 For the fathatan, by letter and by word:
 

@@ -49,27 +49,13 @@ pub proof fn fathatan_place_never_changes_a_score(
 
   require level.accepts_either_fathatan and differ_in_place(alphabet, letters, others)
 
-  claim if unit is :letter
-      and score(alphabet, level, other, a) returns first
-      and score(alphabet, level, other, b) returns second {
+  claim if score(alphabet, level, unit, other, a) returns first
+      and score(alphabet, level, unit, other, b) returns second {
     first == second
   }
 
-  claim if unit is :letter
-      and score(alphabet, level, a, other) returns first
-      and score(alphabet, level, b, other) returns second {
-    first == second
-  }
-
-  claim if unit is :word
-      and word_score(alphabet, level, other, a) returns first
-      and word_score(alphabet, level, other, b) returns second {
-    first == second
-  }
-
-  claim if unit is :word
-      and word_score(alphabet, level, a, other) returns first
-      and word_score(alphabet, level, b, other) returns second {
+  claim if score(alphabet, level, unit, a, other) returns first
+      and score(alphabet, level, unit, b, other) returns second {
     first == second
   }
 
@@ -124,11 +110,11 @@ pub spec fn has_fathatan(alphabet: Alphabet, letters: [Seen], at: Int) -> Bool {
   0 <= at < letters.size and letters[at].vowels & fathatan_bit(alphabet) != 0
 }
 
-// Whether no word has a fathatan on its last alef, or else none has one on the letter before.
-pub spec fn avoids(alphabet: Alphabet, scheme: Scheme, letters: [Seen], the_alef: Bool) -> Bool {
+// Whether each fathatan at a last alef is in one of the two places, and none is in the other.
+pub spec fn keeps_to(alphabet: Alphabet, scheme: Scheme, seat: Seat, letters: [Seen]) -> Bool {
   every at in 0..letters.size {
     if has_last_alef_at(alphabet, scheme, letters, at) {
-      not has_fathatan(alphabet, letters, if the_alef { at } else { at - 1 })
+      not has_fathatan(alphabet, letters, if seat is :before_alef { at } else { at - 1 })
     }
   }
 }
@@ -138,47 +124,31 @@ pub spec fn avoids(alphabet: Alphabet, scheme: Scheme, letters: [Seen], the_alef
 pub proof fn accepting_either_never_lowers_a_score(
   alphabet: Alphabet,
   level: Level,
+  unit: Unit,
   model: Str,
   answer: Str,
-  the_alef: Bool,
+  seat: Seat,
 ) {
   require level.accepts_either_fathatan
 
   spec strict = Level { ..level, accepts_either_fathatan: false }
 
   claim if Scheme(level, alphabet) returns scheme
-      and avoids(alphabet, scheme, seen(pack(alphabet, model), scheme), the_alef)
-      and avoids(alphabet, scheme, seen(pack(alphabet, answer), scheme), the_alef)
-      and score(alphabet, strict, model, answer) returns without
-      and score(alphabet, level, model, answer) returns accepted {
-    accepted >= without
-  }
-
-  claim if Scheme(level, alphabet) returns scheme
-      and avoids(alphabet, scheme, seen(pack(alphabet, model, :word), scheme), the_alef)
-      and avoids(alphabet, scheme, seen(pack(alphabet, answer, :word), scheme), the_alef)
-      and word_score(alphabet, strict, model, answer) returns without
-      and word_score(alphabet, level, model, answer) returns accepted {
+      and keeps_to(alphabet, scheme, seat, seen(pack(alphabet, model, unit), scheme))
+      and keeps_to(alphabet, scheme, seat, seen(pack(alphabet, answer, unit), scheme))
+      and score(alphabet, strict, unit, model, answer) returns without
+      and score(alphabet, level, unit, model, answer) returns accepted {
     accepted >= without
   }
 
   if Scheme(level, alphabet) returns on and Scheme(strict, alphabet) returns off {
     levels_charge_alike(alphabet, level, on, off)
-    if pack(alphabet, model) returns first and pack(alphabet, answer) returns second {
+    if pack(alphabet, model, unit) returns first and pack(alphabet, answer, unit) returns second {
       one_reading_is_as_typed(
         alphabet,
+        seat,
         texts_of(first, second, on),
         texts_of(first, second, off),
-        the_alef,
-      )
-    }
-
-    if pack(alphabet, model, :word) returns first and pack(alphabet, answer, :word) returns second {
-      one_reading_is_as_typed(
-        alphabet,
-        texts_of(first, second, on),
-        texts_of(first, second, off),
-        the_alef,
       )
     }
   }

@@ -1,7 +1,8 @@
 // Rules that must always hold, proved of whole texts. A program doesn't call any of this.
 //
 // This file has those for the order of marks, ignored characters, hidden differences and unknown
-// characters. word_laws.stet and fathatan_laws.stet have the rest.
+// characters. A law that takes a Unit holds both by letter and by word. word_laws.stet has those
+// that are only about words, and fathatan_laws.stet has those for the fathatan.
 
 part word_laws, fathatan_laws, proofs/laws, proofs/spaces
 
@@ -25,9 +26,12 @@ import ./rules { Place, Seen, Texts, origin, seen, seen_at, texts_of }
 import ./word_marking { WordDictation }
 import ./word_rules { WordChange, WordTexts, words_of }
 
-// What a caller does to mark an answer.
-fn score(alphabet: Alphabet, level: Level, model: Str, answer: Str) -> Int {
-  Dictation(alphabet, model, level).mark(answer).score
+// What a caller does to mark an answer, by letter or by word.
+fn score(alphabet: Alphabet, level: Level, unit: Unit, model: Str, answer: Str) -> Int {
+  match unit {
+    :letter => Dictation(alphabet, model, level).mark(answer).score
+    :word => word_score(alphabet, level, model, answer)
+  }
 }
 
 // One of the table's marks, a combining mark that it lacks, or an alias for some marks.
@@ -68,6 +72,7 @@ pub proof fn mark_order_leaves_no_trace(alphabet: Alphabet, a: Str, b: Str, chan
 pub proof fn mark_order_never_changes_a_score(
   alphabet: Alphabet,
   level: Level,
+  unit: Unit,
   a: Str,
   b: Str,
   change: Retyping,
@@ -75,20 +80,20 @@ pub proof fn mark_order_never_changes_a_score(
 ) {
   require change.turns(alphabet, a, b)
 
-  claim if score(alphabet, level, other, a) returns first
-      and score(alphabet, level, other, b) returns second {
+  claim if score(alphabet, level, unit, other, a) returns first
+      and score(alphabet, level, unit, other, b) returns second {
     first == second
   }
 
-  claim if score(alphabet, level, a, other) returns first
-      and score(alphabet, level, b, other) returns second {
+  claim if score(alphabet, level, unit, a, other) returns first
+      and score(alphabet, level, unit, b, other) returns second {
     first == second
   }
 
-  retyping_scans_alike(alphabet, :letter, change.before, change.marks, change.retyped, change.after)
+  retyping_scans_alike(alphabet, unit, change.before, change.marks, change.retyped, change.after)
   if Scheme(level, alphabet) returns scheme
-      and pack(alphabet, a) returns first
-      and pack(alphabet, b) returns second {
+      and pack(alphabet, a, unit) returns first
+      and pack(alphabet, b, unit) returns second {
     alike_is_seen_alike(alphabet, level, scheme, first, second)
   }
 }
@@ -110,6 +115,7 @@ pub spec fn Insertion.pads(self, alphabet: Alphabet, text: Str, into: Str) -> Bo
 pub proof fn ignored_characters_never_change_a_score(
   alphabet: Alphabet,
   level: Level,
+  unit: Unit,
   a: Str,
   b: Str,
   change: Insertion,
@@ -117,20 +123,20 @@ pub proof fn ignored_characters_never_change_a_score(
 ) {
   require change.pads(alphabet, a, b)
 
-  claim if score(alphabet, level, other, a) returns first
-      and score(alphabet, level, other, b) returns second {
+  claim if score(alphabet, level, unit, other, a) returns first
+      and score(alphabet, level, unit, other, b) returns second {
     first == second
   }
 
-  claim if score(alphabet, level, a, other) returns first
-      and score(alphabet, level, b, other) returns second {
+  claim if score(alphabet, level, unit, a, other) returns first
+      and score(alphabet, level, unit, b, other) returns second {
     first == second
   }
 
-  padding_scans_alike(alphabet, :letter, change.before, change.added, change.after)
+  padding_scans_alike(alphabet, unit, change.before, change.added, change.after)
   if Scheme(level, alphabet) returns scheme
-      and pack(alphabet, a) returns first
-      and pack(alphabet, b) returns second {
+      and pack(alphabet, a, unit) returns first
+      and pack(alphabet, b, unit) returns second {
     alike_is_seen_alike(alphabet, level, scheme, first, second)
   }
 }
@@ -151,24 +157,25 @@ pub spec fn look_alike(alphabet: Alphabet, level: Level, a: Glyph, b: Glyph) -> 
 pub proof fn hidden_differences_are_free(
   alphabet: Alphabet,
   level: Level,
+  unit: Unit,
   model: Str,
   a: Str,
   b: Str,
 ) {
-  spec letters = scan_of(alphabet, a.char_list(), :letter).glyphs(alphabet)
-  spec others = scan_of(alphabet, b.char_list(), :letter).glyphs(alphabet)
+  spec letters = scan_of(alphabet, a.char_list(), unit).glyphs(alphabet)
+  spec others = scan_of(alphabet, b.char_list(), unit).glyphs(alphabet)
 
   require letters.size == others.size
   require every at in 0..letters.size { look_alike(alphabet, level, letters[at], others[at]) }
 
-  claim if score(alphabet, level, model, a) returns first
-      and score(alphabet, level, model, b) returns second {
+  claim if score(alphabet, level, unit, model, a) returns first
+      and score(alphabet, level, unit, model, b) returns second {
     first == second
   }
 
   if Scheme(level, alphabet) returns scheme
-      and pack(alphabet, a) returns first
-      and pack(alphabet, b) returns second {
+      and pack(alphabet, a, unit) returns first
+      and pack(alphabet, b, unit) returns second {
     alike_is_seen_alike(alphabet, level, scheme, first, second)
   }
 }

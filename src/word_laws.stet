@@ -1,4 +1,4 @@
-// The rules of marking by word, proved of whole texts. A program doesn't call any of this.
+// The rules that are only about words, proved of whole texts. A program doesn't call any of this.
 
 part of laws
 
@@ -99,89 +99,5 @@ pub proof fn one_typed_word_costs_at_most_one(
     packed_words_are_read(alphabet, scheme, b.char_list(), second)
     respelling_changes_one_word(alphabet, scheme, a, b, change)
     one_word_costs_at_most_one(alphabet, level, model, a, b, change.in_words(alphabet, scheme))
-  }
-}
-
-// By word too, the order of the marks in my answer, or in the model, never changes my score.
-pub proof fn mark_order_never_changes_a_word_score(
-  alphabet: Alphabet,
-  level: Level,
-  a: Str,
-  b: Str,
-  change: Retyping,
-  other: Str,
-) {
-  require change.turns(alphabet, a, b)
-
-  claim if word_score(alphabet, level, other, a) returns first
-      and word_score(alphabet, level, other, b) returns second {
-    first == second
-  }
-
-  claim if word_score(alphabet, level, a, other) returns first
-      and word_score(alphabet, level, b, other) returns second {
-    first == second
-  }
-
-  retyping_scans_alike(alphabet, :word, change.before, change.marks, change.retyped, change.after)
-  if Scheme(level, alphabet) returns scheme
-      and pack(alphabet, a, :word) returns first
-      and pack(alphabet, b, :word) returns second {
-    alike_is_seen_alike(alphabet, level, scheme, first, second)
-  }
-}
-
-// Nor do characters that the table ignores, between the letters of either.
-pub proof fn ignored_characters_never_change_a_word_score(
-  alphabet: Alphabet,
-  level: Level,
-  a: Str,
-  b: Str,
-  change: Insertion,
-  other: Str,
-) {
-  require change.pads(alphabet, a, b)
-
-  claim if word_score(alphabet, level, other, a) returns first
-      and word_score(alphabet, level, other, b) returns second {
-    first == second
-  }
-
-  claim if word_score(alphabet, level, a, other) returns first
-      and word_score(alphabet, level, b, other) returns second {
-    first == second
-  }
-
-  padding_scans_alike(alphabet, :word, change.before, change.added, change.after)
-  if Scheme(level, alphabet) returns scheme
-      and pack(alphabet, a, :word) returns first
-      and pack(alphabet, b, :word) returns second {
-    alike_is_seen_alike(alphabet, level, scheme, first, second)
-  }
-}
-
-// Nor does a difference that my level hides.
-pub proof fn hidden_differences_are_free_by_word(
-  alphabet: Alphabet,
-  level: Level,
-  model: Str,
-  a: Str,
-  b: Str,
-) {
-  spec letters = scan_of(alphabet, a.char_list(), :word).glyphs(alphabet)
-  spec others = scan_of(alphabet, b.char_list(), :word).glyphs(alphabet)
-
-  require letters.size == others.size
-  require every at in 0..letters.size { look_alike(alphabet, level, letters[at], others[at]) }
-
-  claim if word_score(alphabet, level, model, a) returns first
-      and word_score(alphabet, level, model, b) returns second {
-    first == second
-  }
-
-  if Scheme(level, alphabet) returns scheme
-      and pack(alphabet, a, :word) returns first
-      and pack(alphabet, b, :word) returns second {
-    alike_is_seen_alike(alphabet, level, scheme, first, second)
   }
 }

@@ -455,7 +455,7 @@ proof fn words_cost_no_more(a: WordTexts, b: WordTexts, from: Place) {
 }
 
 proof fn nothing_moves(alphabet: Alphabet, scheme: Scheme, seat: Seat, letters: [Seen]) {
-  require avoids(alphabet, scheme, letters, seat is :before_alef)
+  require keeps_to(alphabet, scheme, seat, letters)
 
   claim counted(alphabet, scheme, seat, letters) == letters
 
@@ -463,20 +463,19 @@ proof fn nothing_moves(alphabet: Alphabet, scheme: Scheme, seat: Seat, letters: 
 }
 
 // The reading in which the texts' fathatans are already where they count is the texts as typed.
-proof fn one_reading_is_as_typed(alphabet: Alphabet, on: Texts, off: Texts, the_alef: Bool) {
+proof fn one_reading_is_as_typed(alphabet: Alphabet, seat: Seat, on: Texts, off: Texts) {
   require on.model == off.model and on.answer == off.answer
   require charge_alike(on.scheme, off.scheme) and not off.scheme.accepts_either_fathatan
 
-  claim if avoids(alphabet, on.scheme, on.model, the_alef)
-      and avoids(alphabet, on.scheme, on.answer, the_alef) {
+  claim if keeps_to(alphabet, on.scheme, seat, on.model)
+      and keeps_to(alphabet, on.scheme, seat, on.answer) {
     cheaper = cheaper_reading(alphabet, on)
     cheaper.least_cost(origin(), cheaper.end()) <= off.least_cost(origin(), off.end())
       and cheaper_word_reading(alphabet, on).score() >= cheaper_word_reading(alphabet, off).score()
   }
 
-  if avoids(alphabet, on.scheme, on.model, the_alef)
-      and avoids(alphabet, on.scheme, on.answer, the_alef) {
-    seat: Seat = if the_alef { :before_alef } else { :on_alef }
+  if keeps_to(alphabet, on.scheme, seat, on.model)
+      and keeps_to(alphabet, on.scheme, seat, on.answer) {
     nothing_moves(alphabet, on.scheme, seat, on.model)
     nothing_moves(alphabet, on.scheme, seat, on.answer)
     letters_cost_alike(on, off, origin())
