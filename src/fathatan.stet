@@ -4,13 +4,16 @@
 // A slip at the end of a word can leave just one of the texts with a last alef, so that moving the
 // fathatan parts two that were typed alike. That's why an answer is marked with each side in turn.
 
+part proofs/fathatan/moving
+
 import ./alphabet { Alphabet }
-import ./codes { Code, difference, dots_of, shape_of, vowel_bits, vowels_of }
-import ./fathatan_rules { counted, fathatan_bit, has_last_alef_at }
+import ./codes { Code, difference, dots_of, shape_bits, shape_of, vowel_bits, vowels_of }
+import ./fathatan_rules {
+  alef_for, counted, fathatan_bit, has_last_alef_at, moved_from, source_for,
+}
 import ./levels { Scheme }
 import ./packing { Packed }
 import ./passage { Passage }
-import ./proofs/fathatan as moving { are_moved_up_to, moves_are_seen }
 import ./rubric { Rubric }
 import ./rules { seen }
 

@@ -4,7 +4,10 @@
 // characters. A law that takes a Unit holds both by letter and by word. word_laws.stet has those
 // that are only about words, and fathatan_laws.stet has those for the fathatan.
 
-part word_laws, fathatan_laws, proofs/laws, proofs/spaces
+part word_laws, fathatan_laws
+part proofs/scanning, proofs/mark_order, proofs/ignored_characters, proofs/unknown_characters
+part proofs/hidden_differences, proofs/words, proofs/spaces
+part proofs/fathatan/either_place, proofs/fathatan/setting, proofs/fathatan/within_words
 
 import ./alphabet { Alphabet, space_shape }
 import ./codes { code_of, dots_of, has_bit, shape_of, vowels_of }
@@ -20,11 +23,10 @@ import ./packing_rules {
   Glyph, Outsider, Scan, byte_count, is_combining, is_mark_key, is_rising, outsiders, scan_of,
   reported, with_char,
 }
-import ./proofs/fathatan as moving { words_are_counted_apart }
 import ./proofs/word_distance { best_step, no_step_is_cheaper, one_change_costs_at_most_one }
 import ./rules { Place, Seen, Texts, origin, seen, seen_at, texts_of }
 import ./word_marking { WordDictation }
-import ./word_rules { WordChange, WordTexts, words_of }
+import ./word_rules { WordChange, WordTexts, ends_in_word, words_of }
 
 // What a caller does to mark an answer, by letter or by word.
 fn score(alphabet: Alphabet, level: Level, unit: Unit, model: Str, answer: Str) -> Int {

@@ -2,16 +2,6 @@
 
 part of laws
 
-spec fn seen_glyph(scheme: Scheme, glyph: Glyph) -> Seen {
-  Seen {
-    shape: shape_of(glyph.code & scheme.mask),
-    dots: dots_of(glyph.code & scheme.mask),
-    vowels: vowels_of(glyph.code & scheme.mask),
-    unknown_base: glyph.base,
-    unknown_marks: if scheme.checks_unknown_marks { glyph.marks } else { [] },
-  }
-}
-
 // What a level sees of some characters that are read by word.
 spec fn letters_in(alphabet: Alphabet, scheme: Scheme, chars: [Char]) -> [Seen] {
   scan_of(alphabet, chars, :word).glyphs(alphabet).map(glyph => seen_glyph(scheme, glyph))
@@ -104,14 +94,6 @@ proof fn a_space_parts_glyphs(alphabet: Alphabet, first: Scan, second: Scan) {
     }
 }
 
-proof fn words_are_parted(alphabet: Alphabet, a: [Seen], space: Seen, b: [Seen]) {
-  require alphabet.parts_words(space.shape)
-
-  claim words_of(alphabet, a + [space] + b) == words_of(alphabet, a) + words_of(alphabet, b)
-
-  if b.size > 0 { words_are_parted(alphabet, a, space, b[..b.size - 1]) }
-}
-
 // The words of a text are those before any of its spaces, and those after, each read by themselves.
 proof fn a_space_parts_words(
   alphabet: Alphabet,
@@ -172,7 +154,7 @@ proof fn unbroken_is_one_word(alphabet: Alphabet, scheme: Scheme, chars: [Char])
   claim words_in(alphabet, scheme, chars).size <= 1
 
   letters = letters_in(alphabet, scheme, chars)
-  if letters.size > 0 { moving.one_more_word(alphabet, [], letters) }
+  if letters.size > 0 { one_more_word(alphabet, [], letters) }
 }
 
 // Returns the change to a text's words that comes of typing one of them in another way.
