@@ -30,10 +30,29 @@ import ./word_rules { WordChange, WordTexts, ends_in_word, words_of }
 
 // What a caller does to mark an answer, by letter or by word.
 fn score(alphabet: Alphabet, level: Level, unit: Unit, model: Str, answer: Str) -> Int {
+  claim if succeeds {
+    Scheme(level, alphabet) returns _
+      and pack(alphabet, model, unit) returns _
+      and pack(alphabet, answer, unit) returns _
+  }
+
+  claim if succeeds {
+    typed =
+      texts_of(pack(alphabet, model, unit), pack(alphabet, answer, unit), Scheme(level, alphabet))
+    result == score_of(alphabet, unit, typed)
+  }
+
   match unit {
     :letter => Dictation(alphabet, model, level).mark(answer).score
-    :word => word_score(alphabet, level, model, answer)
+    :word => WordDictation(alphabet, model, level).mark(answer).score
   }
+}
+
+// The score that the rules give two texts.
+spec fn score_of(alphabet: Alphabet, unit: Unit, typed: Texts) -> Int {
+  if unit is :word { return cheaper_word_reading(alphabet, typed).score() }
+  texts = cheaper_reading(alphabet, typed)
+  max(texts.model.size * texts.gap() - texts.least_cost(origin(), texts.end()), 0)
 }
 
 // One of the table's marks, a combining mark that it lacks, or an alias for some marks.

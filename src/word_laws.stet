@@ -2,23 +2,6 @@
 
 part of laws
 
-// What a caller does to mark an answer by word.
-fn word_score(alphabet: Alphabet, level: Level, model: Str, answer: Str) -> Int {
-  claim if succeeds {
-    Scheme(level, alphabet) returns _
-      and pack(alphabet, model, :word) returns _
-      and pack(alphabet, answer, :word) returns _
-  }
-
-  claim if succeeds {
-    typed =
-      texts_of(pack(alphabet, model, :word), pack(alphabet, answer, :word), Scheme(level, alphabet))
-    result == cheaper_word_reading(alphabet, typed).score()
-  }
-
-  WordDictation(alphabet, model, level).mark(answer).score
-}
-
 // Changing, adding or leaving out one word of my answer never costs me more than one word's worth.
 pub proof fn one_word_costs_at_most_one(
   alphabet: Alphabet,
@@ -33,8 +16,8 @@ pub proof fn one_word_costs_at_most_one(
         words_of(alphabet, seen(pack(alphabet, a, :word), scheme)),
         words_of(alphabet, seen(pack(alphabet, b, :word), scheme)),
       )
-      and word_score(alphabet, level, model, a) returns first
-      and word_score(alphabet, level, model, b) returns second {
+      and score(alphabet, level, :word, model, a) returns first
+      and score(alphabet, level, :word, model, b) returns second {
     second >= first - level.letter_cost
   }
 
@@ -87,8 +70,8 @@ pub proof fn one_typed_word_costs_at_most_one(
 ) {
   require change.turns(alphabet, a, b)
 
-  claim if word_score(alphabet, level, model, a) returns first
-      and word_score(alphabet, level, model, b) returns second {
+  claim if score(alphabet, level, :word, model, a) returns first
+      and score(alphabet, level, :word, model, b) returns second {
     second >= first - level.letter_cost
   }
 
