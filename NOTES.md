@@ -39,8 +39,6 @@ These hold by letter and by word, unless they say otherwise.
 - Its two readings are compared by what their mistakes cost, even where both would score 0, and not by how many words they fault.
 
 ### Mistakes and ties
-- A model with no letters is refused, and so is a level that names a mark that the table lacks.
-- A scaled score rounds down.
 - A letter of the wrong shape is one mistake, whatever its dots and vowels are.
 - The two words of a split or a join may have punctuation between them. They're spelled with one space.
 - The second half of a split is the first later word that has the rest of the shapes. Any extra words between the halves are listed after the split.
