@@ -7,8 +7,7 @@ import ./levels { Scheme }
 import ./packing { Packed }
 import ./rules { Seen, seen }
 import ./word_rules {
-  WordTexts, change_cost, ends_in_word, have_same_shapes, kind_between_words, make_up,
-  word_texts_of, words_of,
+  WordTexts, ends_in_word, have_same_shapes, kind_between_words, make_up, word_texts_of, words_of,
 }
 
 // A run of a packed text's letters, with no space or punctuation in it.
@@ -62,8 +61,6 @@ pub proof fn marks_move_no_word(alphabet: Alphabet, scheme: Scheme, a: Packed, b
       and find_words(alphabet, b, scheme) returns second {
     first == second
   }
-
-  prove shapes_of(seen(a, scheme)) == shapes_of(seen(b, scheme))
 }
 
 pub fn find_words(alphabet: Alphabet, packed: Packed, scheme: Scheme) -> List<Word> {

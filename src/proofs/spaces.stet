@@ -136,7 +136,6 @@ proof fn a_word_is_read_alone(
   claim words_in(alphabet, scheme, before + word + after)
     == earlier + words_in(alphabet, scheme, word) + later
 
-  prove words_in(alphabet, scheme, []).is_empty()
   prove words_in(alphabet, scheme, before + word) == earlier + words_in(alphabet, scheme, word) by {
     if before.last() is some(space) {
       a_space_parts_words(alphabet, scheme, before[..before.size - 1], space, word)
